@@ -1,0 +1,31 @@
+# Notes
+
+## Open questions
+- **Who is a linguist?** The brief doesn't say who appoints her. Anyone with an account may start a list, and is the linguist of that list alone.
+- **Is a word with no relatives "grouped"?** It is once the linguist puts it in a group of its own. Until then it counts in no comparison, so work that she hasn't done never makes two languages look unrelated.
+- **Who may read a shared word?** The list's linguist and its speakers, so that those who give words can check the results. Nothing is public.
+- **May the linguist download the words?** There's no export, since a speaker couldn't withdraw a word from a file. Nothing stops a reader from copying what's on the screen, and the form says so.
+
+## Rules that must always hold
+
+### Who may see and do what
+- **A visitor or a stranger** sees nothing of a list. Whoever holds an invitation sees the list's title, its introduction, its linguist's name and the invitation's language.
+- **A list's linguist** writes its meanings, adds its languages, invites and removes its speakers, and groups its shared words. She sees who gave each shared word.
+- **A speaker** gives words in the languages that they were invited for, and may edit, share, withdraw or delete their own at any time. They see the results and the shared words behind them, but not who gave those.
+- **A removed speaker** sees only their own words, and may still withdraw or delete them.
+- **Staff and admins** look after accounts. That gives them no view of any list or word.
+
+### Words
+- An unshared word is seen only by its speaker. Nobody else can tell that it exists.
+- Only its speaker can add, change, share, withdraw or delete a word.
+- A word can be shared only by a current speaker of its language, for a meaning on the same list.
+- A withdrawn word is gone from every result at once.
+- Only the list's linguist groups words, and a word that's new or respelled is in no group.
+- Nothing that the linguist does destroys another person's words.
+
+### Results
+- Two languages are compared only on meanings for which both have a shared, grouped word.
+- A meaning counts once for a pair, however many synonyms it has. It's related if any word of one language is in a group with any word of the other.
+- A speaker's form puts first the blanks that would add the most comparisons, if a word for them were shared and grouped.
+
+## Other rules
