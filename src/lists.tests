@@ -1,0 +1,31 @@
+import test_tabs { css, open_tab }
+import server/scenarios
+import ./account { join_by_form, joined }
+import ./main { play }
+
+test "a newcomer starts a list, which nobody else is shown" with scenarios, test_tabs {
+  play(() => {
+    tab = open_tab("/")
+    join_by_form(tab, "lena")
+    expect tab.is_visible("No word lists yet")
+    tab.click("Start a word list")
+    tab.type("Title", " ")
+    tab.click("Start")
+    expect tab.is_visible("Enter a title of up to 80 characters.")
+    tab.type("Title", "Outliers")
+    tab.click("Start")
+    tab.visit("/")
+    expect tab.texts(css(".list-card h2")) == ["Outliers"]
+    expect joined("mal").send(Server.lists.mine()).is_empty()
+  })
+}
+
+test "signing out clears every tab" with scenarios, test_tabs {
+  play(() => {
+    lena = joined("lena")
+    _ = lena.send(Server.lists.start(ListDetails { title: "Outliers" }))
+    (tab, other_tab) = (lena.open_tab("/"), lena.open_tab("/"))
+    other_tab.click("Sign out")
+    expect tab.is_visible("Sign in") and not tab.is_visible("Outliers")
+  })
+}
