@@ -14,6 +14,9 @@
 
 .cards { display: grid; gap: 1rem; grid-template-columns: repeat(auto-fill, minmax(min(100%, 19rem), 1fr)) }
 .cards > * { align-content: start; overflow-wrap: anywhere }
+.breadcrumb { color: var(--muted-foreground); overflow-wrap: anywhere }
+.breadcrumb + * { margin-top: 0.5rem }
+textarea.lines { min-height: 9rem; max-height: 40dvh }
 .account-links { flex-wrap: nowrap; justify-content: space-between }
 .account-links a { display: flex; align-items: center; gap: 0.5rem; color: inherit; text-decoration: none }
 

@@ -1,6 +1,8 @@
 // Word lists. Whoever starts one is its linguist.
+import calls { Edit }
 import server/backend { Tx, User }
 import ./access
+import ./account
 import ./state { Introduction, State, Title, WordList }
 
 pub data ListDetails { title: Title, introduction: Introduction = "" }
@@ -23,4 +25,28 @@ export mutation start(user: User, edit db: State, edit tx: Tx, details: ListDeta
   ListDetails { title, introduction } = details
   db.lists.insert(id, WordList { linguist_id: user.id, title, introduction })
   id
+}
+
+// What every screen of a list shows about it.
+pub data ListSummary { details: ListDetails, linguist: Text, is_linguist: Bool }
+
+export query summary(user: User, db: State, list_id: Text) -> ListSummary {
+  member = access.member(db, user, list_id)
+  ListSummary {
+    details: ListDetails(member.list),
+    linguist: account.name_of(db, member.list.linguist_id),
+    is_linguist: member.is_linguist,
+  }
+}
+
+export mutation update(
+  user: User,
+  edit db: State,
+  id: Text,
+  change: Edit<ListDetails>,
+) -> ListDetails {
+  saved = copy access.linguist(db, user, id).list
+  details = change.over(ListDetails(saved))
+  db.lists.put(id, WordList { ..saved, title: details.title, introduction: details.introduction })
+  details
 }

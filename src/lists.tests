@@ -2,6 +2,7 @@ import test_tabs { css, open_tab }
 import server/scenarios
 import ./account { join_by_form, joined }
 import ./main { play }
+import ./scenes { start_survey }
 
 test "a newcomer starts a list, which nobody else is shown" with scenarios, test_tabs {
   play(() => {
@@ -27,5 +28,19 @@ test "signing out clears every tab" with scenarios, test_tabs {
     (tab, other_tab) = (lena.open_tab("/"), lena.open_tab("/"))
     other_tab.click("Sign out")
     expect tab.is_visible("Sign in") and not tab.is_visible("Outliers")
+  })
+}
+
+test "a new title doesn't overwrite one from another device" with scenarios, test_tabs {
+  play(() => {
+    survey = start_survey()
+    tab = survey.open("settings")
+    tab.type("Title", "Atolls")
+    tab.click("Save")
+    expect tab.is_visible("Word lists / Atolls")
+
+    late = Edit.of(ListDetails { title: "Outliers" }, ListDetails { title: "Reefs" })
+    expect survey.lena.send(Server.lists.update(survey.id, late)) fails e
+      and e.code == "changed_elsewhere"
   })
 }

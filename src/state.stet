@@ -1,9 +1,11 @@
 // What the server saves, and the rules that it follows. Rows are held in memory, and each change is
 // synced to a log on disk before the reply is sent.
+import unicode
 import server/members
 import server/saved_state
 import server/store
 import ./roles { Role }
+import ./rules
 
 // A form shows the message that follows each `where`.
 pub type UserName = Text
@@ -15,6 +17,11 @@ pub type Title = Text
 pub type Introduction = Text
   where it.char_count() <= 1_000, "Keep the introduction to 1,000 characters."
 
+pub type Gloss = Text
+  where not it.is_blank() and it.char_count() <= 60, "Enter a meaning of up to 60 characters."
+
+pub type Hint = Text where it.char_count() <= 200, "Keep the hint to 200 characters."
+
 pub data WordList { linguist_id: Text, title: Title, introduction: Introduction }
 
 pub data ListIndexes { linguist: store.Index<Text> }
@@ -23,11 +30,24 @@ pub ListIndexes is store.Indexes<Text, WordList> {
   fn add_keys(edit self, _id: Text, list: WordList) { @linguist.add(list.linguist_id) }
 }
 
+// A meaning that's set aside isn't asked for or compared.
+pub data Meaning { list_id: Text, gloss: Gloss, hint: Hint, is_set_aside: Bool = false }
+
+pub data MeaningIndexes { list: store.Index<Text>, gloss: store.Index<(Text, Text)> }
+
+pub MeaningIndexes is store.Indexes<Text, Meaning> {
+  fn add_keys(edit self, _id: Text, meaning: Meaning) {
+    @list.add(meaning.list_id)
+    @gloss.add_unique((meaning.list_id, unicode.name_key(meaning.gloss)))
+  }
+}
+
 // Each table's key is an id, unless its comment says otherwise.
 pub type State {
   // By user id. Show these to others, and not email addresses.
   pub names: store.Table<Text, UserName> = store.Table(),
   pub lists: store.Table<Text, WordList, store.InMemory, ListIndexes> = store.Table(),
+  pub meanings: store.Table<Text, Meaning, store.InMemory, MeaningIndexes> = store.Table(),
 }
 
 pub State is store.Tables
@@ -53,8 +73,8 @@ pub State is saved_state.Stored {
   // This runs after every change, whichever mutation, job or sign-up made it. If a rule is broken,
   // nothing is saved. Those with a `proved require` are proved for every mutation too.
   fn rules(before: State, after: State, edit tx: saved_state.Tx) {
-    // A new table won't compile until it's listed here. Give it a rule, or write `name: _`.
-    State { names, lists } = after
+    // A new table won't compile until it's listed here. Give it a rule in rules.stet.
+    State { names, lists: _, meanings: _ } = after
 
     only_own_name = names.all_changes(before.names, (member_id, _, _) => member_id == tx.user_id)
     tx.guard_rule(
@@ -62,9 +82,16 @@ pub State is saved_state.Stored {
       only_own_name or tx.role >= Role.staff.rank(),
     )
 
-    only_own_lists = lists.all_old_rows(before.lists, list => list.linguist_id == tx.user_id)
-      and lists.all_new_values(before.lists, list => list.linguist_id, id => id == tx.user_id)
-    kept_own_lists = tx.keeps_rule("only its linguist can start or change a list", only_own_lists)
+    kept_own_lists = tx.keeps_rule(
+      "only its linguist can start or change a list",
+      rules.linguist_owns_list(before, after, tx.user_id),
+    )
     proved require kept_own_lists
+
+    kept_meanings = tx.keeps_rule(
+      "only a list's linguist writes its meanings",
+      rules.linguist_writes_meanings(before, after, tx.user_id),
+    )
+    proved require kept_meanings
   }
 }

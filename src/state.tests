@@ -5,6 +5,7 @@
 fn sample_state() -> State {
   var db = State {}
   db.lists.insert("list", list_of("lena"))
+  db.meanings.insert("water", Meaning { list_id: "list", gloss: "water", hint: "" })
   db
 }
 
@@ -30,4 +31,10 @@ test "only its linguist can start or change a list" {
   expect is_allowed("mal", db => db.lists.put("new", list_of("mal")))
   expect not is_allowed("mal", db => db.lists.put("new", list_of("lena")))
   expect not is_allowed("mal", Role.admin.rank(), db => db.lists.put("list", list_of("mal")))
+}
+
+test "only a list's linguist writes its meanings" {
+  fire = Meaning { list_id: "list", gloss: "fire", hint: "" }
+  expect is_allowed("lena", db => db.meanings.put("fire", fire))
+  expect not is_allowed("ana", db => db.meanings.put(each("fire", "water"), fire))
 }

@@ -1,7 +1,10 @@
 // The first screen has every list that the user takes part in.
+import editing { Draft }
 import icons { Icon }
-import ../../src/lists { ListCard }
-import ./layout { Field, FormButtons, FormDialog, HomeLayout }
+import router
+import ../../src/lists { ListCard, ListDetails }
+import ./layout { FormButtons, FormDialog, HomeLayout }
+import ./settings_screen { ListFields }
 
 view HomeScreen() at "/" in HomeLayout {
   live cards = await Server.lists.mine()
@@ -32,26 +35,23 @@ view HomeScreen() at "/" in HomeLayout {
 
 view Card(card: ListCard) {
   <article class="card stack list-card">
-    <h2>{card.details.title}</h2>
+    <h2><a href="/lists/{card.id}/meanings">{card.details.title}</a></h2>
   </article>
 }
 
 view NewListDialog(on.close) {
+  var draft = Draft<ListDetails>.blank()
+
   <FormDialog title="New word list" on.close={on.close()}>
     <form
+      edits={edit @draft}
+      key={1}
       on.submit={
-        _ = await Server.lists.start(form)
-        on.close()
+        id = await Server.lists.start(form)
+        router.push("/lists/{id}/meanings")
       }
     >
-      <Field label="Title" name="title" required autofocus autocomplete="off"/>
-      <label>
-        "Introduction"
-        <textarea name="introduction" rows="3"></textarea>
-        <small>
-          "Speakers read this before they join. Say who you are and what the words are for."
-        </small>
-      </label>
+      <ListFields draft={edit @draft}/>
       <FormButtons accept="Start" on.cancel={on.close()}/>
     </form>
   </FormDialog>

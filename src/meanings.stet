@@ -1,0 +1,93 @@
+// The everyday meanings that a list asks for.
+import calls { Edit }
+import fields
+import unicode
+import server/backend { Tx, User }
+import ./access
+import ./state { Gloss, Hint, Meaning, State }
+
+// Every pair of languages is compared on every meaning whenever the results are shown.
+const max_meanings = 1_000
+
+pub data MeaningDetails { gloss: Gloss, hint: Hint = "" }
+pub data ListedMeaning { key id: Text, gloss: Gloss, hint: Hint, is_set_aside: Bool }
+pub ListedMeaning is fields.Fields
+
+export query all(user: User, db: State, list_id: Text) -> List<ListedMeaning> {
+  access.linguist(db, user, list_id).meanings(db).map((id, meaning) => {
+    Meaning { gloss, hint, is_set_aside, .. } = meaning
+    ListedMeaning { id, gloss, hint, is_set_aside }
+  })
+}
+
+// Adds a meaning for each line, unless the list has it already, and returns how many were new.
+export mutation add(user: User, edit db: State, edit tx: Tx, list_id: Text, lines: Text) -> Int {
+  old_count = access.linguist(db, user, list_id).meanings(db).size
+  var added = 0
+  for MeaningDetails { gloss, hint } in parse_lines(lines) {
+    if find(db, list_id, gloss) is not none { continue }
+    if old_count + added >= max_meanings {
+      fail calls.invalid("A list can have up to 1,000 meanings.", field: "lines")
+    }
+
+    db.meanings.insert(tx.new_id(), Meaning { list_id, gloss, hint })
+    added += 1
+  }
+
+  if added == 0 {
+    fail calls.invalid("Enter a meaning that isn't on the list yet.", field: "lines")
+  }
+
+  added
+}
+
+export mutation update(
+  user: User,
+  edit db: State,
+  id: Text,
+  change: Edit<MeaningDetails>,
+) -> MeaningDetails {
+  saved = access.meaning_to_change(db, user, id)
+  details = change.over(MeaningDetails { gloss: saved.gloss, hint: saved.hint })
+  if find(db, saved.list_id, details.gloss) is some(other_id) and other_id != id {
+    fail calls.invalid("The list already has that meaning.", field: "gloss")
+  }
+
+  db.meanings.put(id, Meaning { ..saved, gloss: details.gloss, hint: details.hint })
+  details
+}
+
+// A meaning is never deleted. That would either destroy unshared words, or reveal them by refusing.
+export mutation set_aside(user: User, edit db: State, id: Text, is_set_aside: Bool) {
+  saved = access.meaning_to_change(db, user, id)
+  db.meanings.put(id, Meaning { ..saved, is_set_aside })
+}
+
+fn find(db: State, list_id: Str, gloss: Str) -> Text? {
+  db.meanings.find(it => it.gloss, (list_id, unicode.name_key(gloss)))?.0
+}
+
+// Reads lines such as "hand" and "water; the kind that you drink".
+fn parse_lines(lines: Str) -> List<MeaningDetails> {
+  var parsed = List<MeaningDetails>()
+  for index, line in lines.lines() {
+    if unicode.trim(line).is_empty() { continue }
+    parsed.push(
+      parse_line(line) else fail calls.invalid(
+        "Line {index + 1} needs a meaning of up to 60 characters, and a hint of no more than 200.",
+        field: "lines",
+      )
+    )
+  }
+
+  parsed
+}
+
+// A tab also starts the hint, so that two columns can be pasted from a spreadsheet.
+fn parse_line(line: Str) -> MeaningDetails? {
+  (gloss, hint) = line.cut(if line.has('\t') { '\t' } else { ';' })
+  MeaningDetails {
+    gloss: try Gloss.of(unicode.trim(gloss)),
+    hint: try Hint.of(unicode.trim(hint else "")),
+  }
+}
