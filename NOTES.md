@@ -31,3 +31,6 @@
 ## Other rules
 - A list has up to 1,000 meanings. Two that differ only in case are the same, and a repeated line is skipped.
 - A meaning is set aside, and not deleted. It's then neither asked for nor compared, and its words and groups return if it's brought back.
+- A list has up to 60 languages, with different names. A language may have several speakers, and a person, even the linguist, may speak several languages.
+- Each language has one link, which the linguist sends herself. It works for anyone until she replaces it or removes one of that language's speakers.
+- Removal is from one language. The speaker can't rejoin it by a link, and their shared words are out of every result until they're let back in.

@@ -34,6 +34,7 @@ textarea.lines { min-height: 9rem; max-height: 40dvh }
 .welcome > :first-child { --gap: 1.5rem }
 .welcome .brand { display: flex; align-items: center; gap: 0.5rem; color: var(--primary-text); font-weight: 600; text-decoration: none }
 .welcome .headline { font: 2.25rem / 1.15 var(--font-heading) }
+.introduction { white-space: pre-line; overflow-wrap: anywhere }
 .sky { display: flex; flex-wrap: wrap; gap: 0.75rem 1.5rem }
 .sky dt { color: var(--primary-text); font-size: 1.6rem }
 .sky dd { margin: 0; color: var(--muted-foreground) }

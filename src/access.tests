@@ -1,11 +1,14 @@
+import calls { Edit }
 import server/access_test { Customer }
 import server/scenarios { TestClient, anonymous }
 import server/two_worlds
 import ./account { joined, signed_in }
+import ./languages { LanguageDetails }
 import ./lists { ListDetails }
 import ./main { play }
 import ./people { invited }
-import ./meanings
+import ./meanings { MeaningDetails }
+import ./invitations
 
 // This fails if a user can see or change what's another's, or use what's only for staff. It finds
 // each export by itself. What the app is meant to share is listed here.
@@ -14,6 +17,7 @@ test "each route keeps users apart" with scenarios {
   access_test.run(play, set_up_users, [
     :shared("/_calls/account/join"),
     :shared("/_calls/reset/*"),
+    :shared_input("POST /_calls/invitations/*", "code"),  // A link works for whoever has it.
   ])
 }
 
@@ -59,4 +63,14 @@ fn set_up_users(name: Str) -> Customer {
 fn fill_list(user: TestClient, name: Str) {
   list_id = user.send(Server.lists.start(ListDetails { title: "{name}'s list" }))
   _ = user.send(Server.meanings.add(list_id, "{name}'s meaning"))
+  meaning = copy user.send(Server.meanings.all(list_id))[0]
+  details = MeaningDetails { gloss: meaning.gloss }
+  _ = user.send(Server.meanings.update(meaning.id, Edit.of(details, details)))
+
+  _ = user.send(Server.languages.add(list_id, LanguageDetails { name: "{name}'s language" }))
+  language = copy user.send(Server.languages.all(list_id))[0]
+  _ = user.send(Server.languages.update(language.id, Edit.of(language.details, language.details)))
+  _ = user.send(Server.invitations.accept(language.invitation))
+  speaker = copy user.send(Server.languages.all(list_id))[0].speakers[0]
+  user.send(Server.languages.set_removed(language.id, speaker.id, false))
 }

@@ -15,9 +15,8 @@ fn ListDetails.new(list: WordList) -> ListDetails {
 
 // The newest list comes first.
 export query mine(user: User, db: State) -> List<ListCard> {
-  access.own_lists(db, user)
-    .map((id, list) => ListCard { id, details: ListDetails(list) })
-    .reversed()
+  access.memberships(db, user)
+    .map(member => ListCard { id: member.list_id, details: ListDetails(member.list) })
 }
 
 export mutation start(user: User, edit db: State, edit tx: Tx, details: ListDetails) -> Text {

@@ -3,6 +3,8 @@ import server/backend
 import server/http
 import ./account
 import ./account_mail
+import ./invitations
+import ./languages
 import ./lists
 import ./meanings
 import ./people
@@ -19,6 +21,8 @@ pub fn config() -> http.Config {
 // A file's add_routes serves its queries and mutations.
 pub fn add(edit router: backend.Router) {
   account.add_routes(edit router)
+  invitations.add_routes(edit router)
+  languages.add_routes(edit router)
   lists.add_routes(edit router)
   meanings.add_routes(edit router)
   people.add_routes(edit router)

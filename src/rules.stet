@@ -19,3 +19,24 @@ pub fn linguist_writes_meanings(before: State, after: State, user_id: Str) -> Bo
       list_id => is_linguist(after, user_id, list_id),
     )
 }
+
+pub fn linguist_chooses_languages(before: State, after: State, user_id: Str) -> Bool {
+  after.languages.all_old_rows(before.languages, it => is_linguist(before, user_id, it.list_id))
+    and after.languages.all_new_values(
+      before.languages,
+      it => it.list_id,
+      list_id => is_linguist(after, user_id, list_id),
+    )
+}
+
+pub fn linguist_removes_speakers(before: State, after: State, user_id: Str) -> Bool {
+  after.speakers.all_changes(before.speakers, ((language_id, speaker_id), old_row, new_row) => {
+    language =
+      before.languages.get(language_id) else after.languages.get(language_id) else return false
+    if old_row is none {
+      speaker_id == user_id and new_row?.list_id == language.list_id
+    } else {
+      is_linguist(before, user_id, language.list_id)
+    }
+  })
+}

@@ -4,6 +4,8 @@ import server/scenarios { TestClient }
 import ./account { joined }
 import ./lists { ListDetails }
 import ./meanings
+import ./languages { LanguageDetails, ListedLanguage }
+import ./invitations
 
 // A list, and Lena, its linguist.
 pub data Survey { lena: TestClient, id: Text }
@@ -21,4 +23,32 @@ pub fn Survey.open(self, section: Str) -> BrowserTab { @lena.open_tab("/lists/{@
 pub fn Survey.meaning_id(self, gloss: Str) -> Text {
   listed = @lena.send(Server.meanings.all(@id))
   listed.first_where(meaning => meaning.gloss == gloss)?.id else panic("no such meaning")
+}
+
+pub fn Survey.language(self, name: Str) -> ListedLanguage {
+  listed = @lena.send(Server.languages.all(@id))
+  listed.first_where(language => language.details.name == name) else panic("no such language")
+}
+
+pub fn Survey.add_language(self, name: Str) -> ListedLanguage {
+  _ = @lena.send(Server.languages.add(@id, LanguageDetails { name }))
+  @language(name)
+}
+
+// A speaker of one of a survey's languages.
+pub data Islander { survey: Survey, client: TestClient, language_id: Text }
+
+// Has someone new join a language, which is added if the list doesn't have it.
+pub fn Survey.invite(self, name: Str, language: Str) -> Islander {
+  is_listed = @lena.send(Server.languages.all(@id)).any(it => it.details.name == language)
+  listed = if is_listed { @language(language) } else { @add_language(language) }
+  client = joined(name)
+  _ = client.send(Server.invitations.accept(listed.invitation))
+  Islander { survey: self, client, language_id: listed.id }
+}
+
+pub fn Survey.set_removed(self, name: Str, language: Str, is_removed: Bool) {
+  listed = @language(language)
+  speaker = listed.speakers.first_where(it => it.name == name) else panic("no such speaker")
+  @lena.send(Server.languages.set_removed(listed.id, speaker.id, is_removed))
 }

@@ -22,6 +22,11 @@ pub type Gloss = Text
 
 pub type Hint = Text where it.char_count() <= 200, "Keep the hint to 200 characters."
 
+pub type LanguageName = Text
+  where not it.is_blank() and it.char_count() <= 40, "Enter a name of up to 40 characters."
+
+pub type Place = Text where it.char_count() <= 60, "Keep the place to 60 characters."
+
 pub data WordList { linguist_id: Text, title: Title, introduction: Introduction }
 
 pub data ListIndexes { linguist: store.Index<Text> }
@@ -42,12 +47,46 @@ pub MeaningIndexes is store.Indexes<Text, Meaning> {
   }
 }
 
-// Each table's key is an id, unless its comment says otherwise.
+// `invitation` is the secret code in the link by which its speakers join.
+pub data Language { list_id: Text, name: LanguageName, place: Place, invitation: Text }
+
+pub data LanguageIndexes {
+  list: store.Index<Text>,
+  name: store.Index<(Text, Text)>,
+  invitation: store.Index<Text>,
+}
+
+pub LanguageIndexes is store.Indexes<Text, Language> {
+  fn add_keys(edit self, _id: Text, language: Language) {
+    @list.add(language.list_id)
+    @name.add_unique((language.list_id, unicode.name_key(language.name)))
+    @invitation.add_unique(language.invitation)
+  }
+}
+
+// A language's id and a user's. One person may speak several languages.
+pub type SpeakerKey = (Text, Text)
+
+pub data Speaker { list_id: Text, is_removed: Bool = false }
+
+// `current` has the list's id and the user's, unless they've been removed.
+pub data SpeakerIndexes { user: store.Index<Text>, current: store.Index<(Text, Text)> }
+
+pub SpeakerIndexes is store.Indexes<SpeakerKey, Speaker> {
+  fn add_keys(edit self, key: SpeakerKey, speaker: Speaker) {
+    @user.add(key.1)
+    if not speaker.is_removed { @current.add((speaker.list_id, key.1)) }
+  }
+}
+
+// A key that's a Text is the row's id, unless a comment says otherwise.
 pub type State {
   // By user id. Show these to others, and not email addresses.
   pub names: store.Table<Text, UserName> = store.Table(),
   pub lists: store.Table<Text, WordList, store.InMemory, ListIndexes> = store.Table(),
   pub meanings: store.Table<Text, Meaning, store.InMemory, MeaningIndexes> = store.Table(),
+  pub languages: store.Table<Text, Language, store.InMemory, LanguageIndexes> = store.Table(),
+  pub speakers: store.Table<SpeakerKey, Speaker, store.InMemory, SpeakerIndexes> = store.Table(),
 }
 
 pub State is store.Tables
@@ -74,7 +113,7 @@ pub State is saved_state.Stored {
   // nothing is saved. Those with a `proved require` are proved for every mutation too.
   fn rules(before: State, after: State, edit tx: saved_state.Tx) {
     // A new table won't compile until it's listed here. Give it a rule in rules.stet.
-    State { names, lists: _, meanings: _ } = after
+    State { names, lists: _, meanings: _, languages: _, speakers: _ } = after
 
     only_own_name = names.all_changes(before.names, (member_id, _, _) => member_id == tx.user_id)
     tx.guard_rule(
@@ -93,5 +132,17 @@ pub State is saved_state.Stored {
       rules.linguist_writes_meanings(before, after, tx.user_id),
     )
     proved require kept_meanings
+
+    kept_languages = tx.keeps_rule(
+      "only a list's linguist chooses its languages",
+      rules.linguist_chooses_languages(before, after, tx.user_id),
+    )
+    proved require kept_languages
+
+    kept_speakers = tx.keeps_rule(
+      "speakers join by themselves, and only the linguist removes them or lets them back in",
+      rules.linguist_removes_speakers(before, after, tx.user_id),
+    )
+    proved require kept_speakers
   }
 }

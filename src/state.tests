@@ -1,11 +1,20 @@
 // These tests break each rule in `State.rules` on purpose. The mutations never do, so nothing else
 // would notice if a rule were weakened or removed.
 
-// Lena is the linguist of one list.
+// Lena is the linguist of one list. Ana speaks Tongan, and so did Rex until he was removed.
 fn sample_state() -> State {
   var db = State {}
   db.lists.insert("list", list_of("lena"))
   db.meanings.insert("water", Meaning { list_id: "list", gloss: "water", hint: "" })
+  db.languages.insert("tongan", Language {
+    list_id: "list",
+    name: "Tongan",
+    place: "",
+    invitation: "code",
+  })
+
+  db.speakers.insert(("tongan", "ana"), Speaker { list_id: "list" })
+  db.speakers.insert(("tongan", "rex"), Speaker { list_id: "list", is_removed: true })
   db
 }
 
@@ -37,4 +46,18 @@ test "only a list's linguist writes its meanings" {
   fire = Meaning { list_id: "list", gloss: "fire", hint: "" }
   expect is_allowed("lena", db => db.meanings.put("fire", fire))
   expect not is_allowed("ana", db => db.meanings.put(each("fire", "water"), fire))
+}
+
+test "only a list's linguist chooses its languages" {
+  samoan = Language { list_id: "list", name: "Samoan", place: "", invitation: "other code" }
+  expect is_allowed("lena", db => db.languages.put("samoan", samoan))
+  expect not is_allowed("ana", db => db.languages.put(each("samoan", "tongan"), samoan))
+}
+
+test "speakers join by themselves, and only the linguist removes them or lets them back in" {
+  current = Speaker { list_id: "list" }
+  expect is_allowed("bo", db => db.speakers.put(("tongan", "bo"), current))
+  expect not is_allowed("lena", db => db.speakers.put(("tongan", "bo"), current))
+  expect is_allowed("lena", db => db.speakers.put(("tongan", "rex"), current))
+  expect not is_allowed(each("rex", "ana"), db => db.speakers.put(("tongan", "rex"), current))
 }

@@ -4,6 +4,8 @@ import calls { CallError }
 import site
 import ./account_screen
 import ./home_screen
+import ./join_screen
+import ./languages_screen
 import ./layout { Layout }
 import ./meanings_screen
 import ./people_screen

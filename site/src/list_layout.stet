@@ -19,6 +19,9 @@ pub view ListLayout(list_id: Text, children: view()) at "/lists/{list_id}" in La
           <SectionLink list_id={list_id} section="meanings">
             <Icon name={icons.list}/>"Meanings"
           </SectionLink>
+          <SectionLink list_id={list_id} section="languages">
+            <Icon name={icons.tree_palm}/>"Languages"
+          </SectionLink>
           <SectionLink list_id={list_id} section="settings">
             <Icon name={icons.settings}/>"Settings"
           </SectionLink>

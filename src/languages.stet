@@ -1,0 +1,101 @@
+// A list's languages and their speakers, as its linguist manages them.
+import calls { Edit }
+import unicode
+import server/backend { Tx, User }
+import ./access
+import ./account
+import ./state { Language, LanguageName, Place, Speaker, State }
+
+// Every pair of languages is compared on every meaning whenever the results are shown.
+const max_languages = 60
+
+pub data LanguageDetails { name: LanguageName, place: Place = "" }
+pub data ListedSpeaker { key id: Text, name: Text, is_removed: Bool }
+
+pub data ListedLanguage {
+  key id: Text,
+  details: LanguageDetails,
+  invitation: Text,
+  speakers: List<ListedSpeaker>,
+}
+
+pub fn LanguageDetails.new(language: Language) -> LanguageDetails {
+  LanguageDetails { name: language.name, place: language.place }
+}
+
+export query all(user: User, db: State, list_id: Text) -> List<ListedLanguage> {
+  access.linguist(db, user, list_id).languages(db).map((id, language) => ListedLanguage {
+    id,
+    details: LanguageDetails(language),
+    invitation: language.invitation,
+    speakers: access.speakers(db, user, id).map((speaker_id, speaker) => ListedSpeaker {
+      id: speaker_id,
+      name: account.name_of(db, speaker_id),
+      is_removed: speaker.is_removed,
+    }),
+  })
+}
+
+export mutation add(
+  user: User,
+  edit db: State,
+  edit tx: Tx,
+  list_id: Text,
+  details: LanguageDetails,
+) -> Text {
+  if access.linguist(db, user, list_id).languages(db).size >= max_languages {
+    fail calls.invalid("A list can have up to {max_languages} languages.")
+  }
+
+  id = tx.new_id()
+  LanguageDetails { name, place } = details
+  check_name_is_free(db, list_id, id, name)
+  db.languages.insert(id, Language { list_id, name, place, invitation: tx.new_id() })
+  id
+}
+
+export mutation update(
+  user: User,
+  edit db: State,
+  id: Text,
+  change: Edit<LanguageDetails>,
+) -> LanguageDetails {
+  saved = access.language_to_change(db, user, id)
+  details = change.over(LanguageDetails(saved))
+  check_name_is_free(db, saved.list_id, id, details.name)
+  db.languages.put(id, Language { ..saved, name: details.name, place: details.place })
+  details
+}
+
+export mutation replace_invitation(user: User, edit db: State, edit tx: Tx, id: Text) {
+  saved = access.language_to_change(db, user, id)
+  db.languages.put(id, Language { ..saved, invitation: tx.new_id() })
+}
+
+// A removed speaker's words stay theirs, and are left out of every result until they're let back
+// in.
+export mutation set_removed(
+  user: User,
+  edit db: State,
+  edit tx: Tx,
+  id: Text,
+  speaker_id: Text,
+  is_removed: Bool,
+) {
+  language = access.language_to_change(db, user, id)
+  speaker = db.speakers.get((id, speaker_id))
+    else fail calls.not_found("That person hasn't joined this language.")
+  db.speakers.put((id, speaker_id), Speaker { ..speaker, is_removed })
+
+  // Otherwise they could come back by the same link, with a new account.
+  if is_removed and not speaker.is_removed {
+    db.languages.put(id, Language { ..language, invitation: tx.new_id() })
+  }
+}
+
+fn check_name_is_free(db: State, list_id: Str, id: Str, name: Str) {
+  (other_id, _) = db.languages.find(it => it.name, (list_id, unicode.name_key(name))) else return
+  if other_id != id {
+    fail calls.invalid("The list already has that language.", field: "name")
+  }
+}
