@@ -2,7 +2,8 @@
 // test the user themselves.
 import calls
 import server/backend { User }
-import ./state { Language, Meaning, Speaker, State, WordList }
+import server/private_rows
+import ./state { Language, Meaning, Notebook, SharedWord, Speaker, State, Word, WordList }
 
 // ## Lists
 
@@ -85,4 +86,62 @@ pub fn invitation(db: State, code: Str) -> (Text, Language, WordList) {
     else fail calls.not_found("This link doesn't work any more. Ask the linguist for a new one.")
   list = db.lists.get(language.list_id) else fail no_such_thing()
   (id, language, list)
+}
+
+// ## A speaker's own words
+// They stay the speaker's even after the speaker is removed.
+
+pub fn own_language(db: State, user: User, language_id: Str) -> (Language, Speaker) {
+  speaker = db.speakers.get((language_id, user.id))
+    else fail calls.not_found("You haven't joined that language as a speaker.")
+  language = db.languages.get(language_id) else fail no_such_thing()
+  (language, speaker)
+}
+
+pub fn check_may_answer(db: State, user: User, language_id: Str, meaning_id: Str) {
+  (language, speaker) = own_language(db, user, language_id)
+  if speaker.is_removed {
+    fail calls.forbidden("You've been removed from this language, so you can't add or share words.")
+  }
+
+  meaning = db.meanings.get(meaning_id) else fail no_such_thing()
+  if meaning.list_id != language.list_id { fail no_such_thing() }
+  if meaning.is_set_aside {
+    fail calls.invalid("The linguist has set that meaning aside.")
+  }
+}
+
+// This is the only way to look at an unshared word.
+pub fn notebook(db: State, user: User, language_id: Str) -> Notebook {
+  claim result.words.size == 0 or db.notebooks.get((language_id, user.id))?.owner == user.id
+
+  stored = db.notebooks.get((language_id, user.id)) else return Notebook {}
+  stored.read(private_rows.read_as(user.id)) else Notebook {}
+}
+
+pub fn own_shared_word(db: State, user: User, language_id: Str, id: Str) -> SharedWord? {
+  shared = try db.shared_words.get(id)
+  if shared.speaker_id == user.id and shared.language_id == language_id { shared } else { none }
+}
+
+pub fn own_shared_words(db: State, user: User, language_id: Str) -> Map<Text, SharedWord> {
+  db.shared_words.all_with_key(it => it.speaker, (language_id, user.id)).to_map()
+}
+
+// Returns the word, and whether it's shared.
+pub fn own_word(db: State, user: User, language_id: Str, id: Str) -> (Word, Bool) {
+  if own_shared_word(db, user, language_id, id) is some(shared) { return (shared.word, true) }
+  unshared = notebook(db, user, language_id)
+  word = unshared.words.get(id)
+    else fail calls.not_found("That isn't one of your words. It may have been deleted.")
+  (word, false)
+}
+
+pub data GivenWord { id: Text, word: Word, is_shared: Bool }
+
+pub fn own_words(db: State, user: User, language_id: Str) -> List<GivenWord> {
+  shared = own_shared_words(db, user, language_id)
+  unshared = notebook(db, user, language_id)
+  shared.map((id, it) => GivenWord { id, word: it.word, is_shared: true })
+    + unshared.words.map((id, word) => GivenWord { id, word, is_shared: false })
 }

@@ -1,4 +1,4 @@
-import calls { Edit }
+import calls { Edit, Seen }
 import server/access_test { Customer }
 import server/scenarios { TestClient, anonymous }
 import server/two_worlds
@@ -7,8 +7,10 @@ import ./languages { LanguageDetails }
 import ./lists { ListDetails }
 import ./main { play }
 import ./people { invited }
+import ./words { Question, WordDetails }
 import ./meanings { MeaningDetails }
 import ./invitations
+import ./form
 
 // This fails if a user can see or change what's another's, or use what's only for staff. It finds
 // each export by itself. What the app is meant to share is listed here.
@@ -73,4 +75,25 @@ fn fill_list(user: TestClient, name: Str) {
   _ = user.send(Server.invitations.accept(language.invitation))
   speaker = copy user.send(Server.languages.all(list_id))[0].speakers[0]
   user.send(Server.languages.set_removed(language.id, speaker.id, false))
+  give_words(user, name, Question {
+    language_id: language.id,
+    meaning_id: meaning.id,
+    gloss: meaning.gloss,
+  })
+}
+
+// Leaves one word that's shared, and one that isn't.
+fn give_words(user: TestClient, name: Str, question: Question) {
+  language_id = question.language_id
+  for number in 1..=3 {
+    user.send(Server.words.add(question, WordDetails { spelling: "{name}'s word {number}" }, false))
+  }
+
+  given = user.send(Server.form.own_words(language_id)).answers.map(answer => answer.word)
+  user.send(Server.words.share(language_id, Seen.of(given[0])))
+  user.send(Server.words.withdraw(language_id, given[1].id))
+  _ = user.send(
+    Server.words.update(language_id, given[1].id, Edit.of(given[1].details, given[1].details))
+  )
+  user.send(Server.words.delete(language_id, Seen.of(given[2])))
 }

@@ -1,6 +1,6 @@
 // How saved rows may change. `State.rules` holds every change to these. Each is given the State as
 // it was before and after the change, and the user who made it.
-import ./state { State }
+import ./state { SharedWord, State }
 
 fn is_linguist(db: State, user_id: Str, list_id: Str) -> Bool {
   db.lists.get(list_id)?.linguist_id == user_id
@@ -38,5 +38,47 @@ pub fn linguist_removes_speakers(before: State, after: State, user_id: Str) -> B
     } else {
       is_linguist(before, user_id, language.list_id)
     }
+  })
+}
+
+pub fn speaker_owns_notebook(before: State, after: State, user_id: Str) -> Bool {
+  after.notebooks.all_changes(before.notebooks, ((_, speaker_id), _, new_row) => {
+    speaker_id == user_id and (new_row is none or new_row?.owner == user_id)
+  })
+}
+
+pub fn speaker_owns_shared_words(before: State, after: State, user_id: Str) -> Bool {
+  after.shared_words.all_changes(before.shared_words, (_, old_row, new_row) => {
+    if old_row is some(was)
+        and new_row is some(now)
+        and now == (SharedWord { ..was, group: now.group }) {
+      return true
+    }
+
+    (old_row is none or old_row?.speaker_id == user_id)
+      and (new_row is none or new_row?.speaker_id == user_id)
+  })
+}
+
+pub fn only_current_speakers_share(before: State, after: State) -> Bool {
+  after.shared_words.all_new_values(
+    before.shared_words,
+    it => (it.language_id, it.speaker_id, it.word.meaning_id),
+    ((language_id, speaker_id, meaning_id)) => {
+      after.speakers.get((language_id, speaker_id))?.is_removed == false
+        and after.languages.get(language_id) is some(language)
+        and after.meanings.get(meaning_id)?.list_id == language.list_id
+    },
+  )
+}
+
+// Anyone but the linguist can only leave a word in its group, or respell it, which ungroups it.
+pub fn linguist_groups_words(before: State, after: State, user_id: Str) -> Bool {
+  after.shared_words.all_changes(before.shared_words, (_, old_row, new_row) => {
+    now = new_row else return true
+    if old_row is some(was) and was.word.spelling != now.word.spelling { return now.group is none }
+    now.group == old_row?.group
+      or (after.meanings.get(now.word.meaning_id) is some(meaning)
+        and is_linguist(after, user_id, meaning.list_id))
   })
 }

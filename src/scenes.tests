@@ -1,11 +1,14 @@
 // What the scenes of every feature start from.
+import calls { Edit }
 import test_tabs { BrowserTab }
 import server/scenarios { TestClient }
 import ./account { joined }
+import ./form
+import ./invitations
+import ./languages { LanguageDetails, ListedLanguage }
 import ./lists { ListDetails }
 import ./meanings
-import ./languages { LanguageDetails, ListedLanguage }
-import ./invitations
+import ./words { OwnWord, Question, WordDetails }
 
 // A list, and Lena, its linguist.
 pub data Survey { lena: TestClient, id: Text }
@@ -51,4 +54,30 @@ pub fn Survey.set_removed(self, name: Str, language: Str, is_removed: Bool) {
   listed = @language(language)
   speaker = listed.speakers.first_where(it => it.name == name) else panic("no such speaker")
   @lena.send(Server.languages.set_removed(listed.id, speaker.id, is_removed))
+}
+
+pub fn Islander.question(self, gloss: Str) -> Question {
+  Question { language_id: @language_id, meaning_id: @survey.meaning_id(gloss), gloss }
+}
+
+pub fn Islander.give(self, gloss: Str, spelling: Str, is_shared: Bool = true) {
+  @client.send(Server.words.add(@question(gloss), WordDetails { spelling }, is_shared))
+}
+
+pub fn Islander.words(self) -> List<OwnWord> {
+  @client.send(Server.form.own_words(@language_id)).answers.map(answer => answer.word)
+}
+
+pub fn Islander.word(self, spelling: Str) -> OwnWord {
+  @words().first_where(word => word.details.spelling == spelling) else panic("no such word")
+}
+
+pub fn Islander.withdraw(self, spelling: Str) {
+  @client.send(Server.words.withdraw(@language_id, @word(spelling).id))
+}
+
+pub fn Islander.respell(self, old_spelling: Str, spelling: Str, note: Str = "") {
+  word = @word(old_spelling)
+  change = Edit.of(word.details, WordDetails { spelling, note })
+  _ = @client.send(Server.words.update(@language_id, word.id, change))
 }

@@ -2,6 +2,7 @@
 // synced to a log on disk before the reply is sent.
 import unicode
 import server/members
+import server/private_rows { Private }
 import server/saved_state
 import server/store
 import ./roles { Role }
@@ -26,6 +27,11 @@ pub type LanguageName = Text
   where not it.is_blank() and it.char_count() <= 40, "Enter a name of up to 40 characters."
 
 pub type Place = Text where it.char_count() <= 60, "Keep the place to 60 characters."
+
+pub type Spelling = Text
+  where not it.is_blank() and it.char_count() <= 80, "Enter a word of up to 80 characters."
+
+pub type Note = Text where it.char_count() <= 300, "Keep the note to 300 characters."
 
 pub data WordList { linguist_id: Text, title: Title, introduction: Introduction }
 
@@ -79,6 +85,24 @@ pub SpeakerIndexes is store.Indexes<SpeakerKey, Speaker> {
   }
 }
 
+// `asked_as` is how its meaning was worded when the speaker gave it.
+pub data Word { meaning_id: Text, asked_as: Gloss, spelling: Spelling, note: Note }
+
+// One speaker's unshared words in one language, by id.
+pub data Notebook { words: Map<Text, Word> = Map() }
+
+// A meaning's words that have the same `group` are judged to share an ancestor.
+pub data SharedWord { language_id: Text, speaker_id: Text, word: Word, group: Int? = none }
+
+pub data WordIndexes { meaning: store.Index<Text>, speaker: store.Index<SpeakerKey> }
+
+pub WordIndexes is store.Indexes<Text, SharedWord> {
+  fn add_keys(edit self, _id: Text, shared: SharedWord) {
+    @meaning.add(shared.word.meaning_id)
+    @speaker.add((shared.language_id, shared.speaker_id))
+  }
+}
+
 // A key that's a Text is the row's id, unless a comment says otherwise.
 pub type State {
   // By user id. Show these to others, and not email addresses.
@@ -87,6 +111,8 @@ pub type State {
   pub meanings: store.Table<Text, Meaning, store.InMemory, MeaningIndexes> = store.Table(),
   pub languages: store.Table<Text, Language, store.InMemory, LanguageIndexes> = store.Table(),
   pub speakers: store.Table<SpeakerKey, Speaker, store.InMemory, SpeakerIndexes> = store.Table(),
+  pub shared_words: store.Table<Text, SharedWord, store.InMemory, WordIndexes> = store.Table(),
+  pub notebooks: store.Table<SpeakerKey, Private<Notebook>> = store.Table(),
 }
 
 pub State is store.Tables
@@ -113,7 +139,15 @@ pub State is saved_state.Stored {
   // nothing is saved. Those with a `proved require` are proved for every mutation too.
   fn rules(before: State, after: State, edit tx: saved_state.Tx) {
     // A new table won't compile until it's listed here. Give it a rule in rules.stet.
-    State { names, lists: _, meanings: _, languages: _, speakers: _ } = after
+    State {
+      names,
+      lists: _,
+      meanings: _,
+      languages: _,
+      speakers: _,
+      shared_words: _,
+      notebooks: _,
+    } = after
 
     only_own_name = names.all_changes(before.names, (member_id, _, _) => member_id == tx.user_id)
     tx.guard_rule(
@@ -144,5 +178,29 @@ pub State is saved_state.Stored {
       rules.linguist_removes_speakers(before, after, tx.user_id),
     )
     proved require kept_speakers
+
+    kept_notebooks = tx.keeps_rule(
+      "only its speaker can change an unshared word",
+      rules.speaker_owns_notebook(before, after, tx.user_id),
+    )
+    proved require kept_notebooks
+
+    kept_shared_words = tx.keeps_rule(
+      "only its speaker can share, change or withdraw a word",
+      rules.speaker_owns_shared_words(before, after, tx.user_id),
+    )
+    proved require kept_shared_words
+
+    kept_sharers = tx.keeps_rule(
+      "a word is shared by a current speaker, for a meaning on their list",
+      rules.only_current_speakers_share(before, after),
+    )
+    proved require kept_sharers
+
+    kept_groups = tx.keeps_rule(
+      "only the linguist groups a word, and a respelled one is ungrouped",
+      rules.linguist_groups_words(before, after, tx.user_id),
+    )
+    proved require kept_groups
   }
 }

@@ -1,7 +1,8 @@
 // These tests break each rule in `State.rules` on purpose. The mutations never do, so nothing else
 // would notice if a rule were weakened or removed.
 
-// Lena is the linguist of one list. Ana speaks Tongan, and so did Rex until he was removed.
+// Lena is the linguist of one list. Ana speaks Tongan, and so did Rex until he was removed. Ana
+// has shared one word, which is grouped.
 fn sample_state() -> State {
   var db = State {}
   db.lists.insert("list", list_of("lena"))
@@ -15,7 +16,19 @@ fn sample_state() -> State {
 
   db.speakers.insert(("tongan", "ana"), Speaker { list_id: "list" })
   db.speakers.insert(("tongan", "rex"), Speaker { list_id: "list", is_removed: true })
+  db.shared_words.insert("vai", shared_by("ana", group: 1))
+  db.notebooks.insert(("tongan", "ana"), Private("ana", Notebook {}))
   db
+}
+
+fn shared_by(
+  speaker_id: Str,
+  spelling: Str = "vai",
+  meaning_id: Str = "water",
+  group: Int? = none,
+) -> SharedWord {
+  word = Word { meaning_id, asked_as: "water", spelling, note: "" }
+  SharedWord { language_id: "tongan", speaker_id, word, group }
 }
 
 fn list_of(linguist_id: Str) -> WordList {
@@ -60,4 +73,45 @@ test "speakers join by themselves, and only the linguist removes them or lets th
   expect not is_allowed("lena", db => db.speakers.put(("tongan", "bo"), current))
   expect is_allowed("lena", db => db.speakers.put(("tongan", "rex"), current))
   expect not is_allowed(each("rex", "ana"), db => db.speakers.put(("tongan", "rex"), current))
+}
+
+test "only its speaker can change an unshared word" {
+  expect is_allowed("ana", db => db.notebooks.remove(("tongan", "ana")))
+  expect not is_allowed("lena", db => db.notebooks.remove(("tongan", "ana")))
+  expect not is_allowed(
+    "ana",
+    db => db.notebooks.put(("tongan", "ana"), Private("lena", Notebook {})),
+  )
+}
+
+test "only its speaker can share, change or withdraw a word" {
+  expect is_allowed("ana", db => db.shared_words.remove("vai"))
+  expect not is_allowed("lena", db => db.shared_words.remove("vai"))
+  expect not is_allowed(
+    "lena",
+    db => db.shared_words.put(each("vai", "new"), shared_by("ana", spelling: "wai")),
+  )
+}
+
+test "a word is shared by a current speaker, for a meaning on their list" {
+  expect is_allowed("ana", db => db.shared_words.put("new", shared_by("ana")))
+  expect not is_allowed(
+    "ana",
+    db => db.shared_words.put("new", shared_by("ana", meaning_id: "sun")),
+  )
+  outsider = each("rex", "mal")
+  expect not is_allowed(outsider, db => db.shared_words.put("new", shared_by(outsider)))
+}
+
+test "only the linguist groups a word, and a respelled one is ungrouped" {
+  expect is_allowed("lena", db => db.shared_words.put("vai", shared_by("ana", group: 2)))
+  expect not is_allowed(
+    "ana",
+    db => db.shared_words.put(each("vai", "new"), shared_by("ana", group: 2)),
+  )
+  expect is_allowed("ana", db => db.shared_words.put("vai", shared_by("ana", spelling: "wai")))
+  expect not is_allowed(
+    "ana",
+    db => db.shared_words.put("vai", shared_by("ana", spelling: "wai", group: 1)),
+  )
 }

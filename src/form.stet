@@ -1,0 +1,39 @@
+// A speaker's form: the words that they've given, and the meanings that are still blank.
+import fields
+import server/backend { User }
+import ./access { GivenWord }
+import ./state { Gloss, Meaning, State }
+import ./words { OwnWord }
+
+// `gloss` is how the meaning is worded now, and `is_asked` says whether it takes new words.
+pub data Answer { meaning_id: Text, gloss: Gloss, asked_as: Text, is_asked: Bool, word: OwnWord }
+pub Answer is fields.Fields
+
+pub data OwnWords { language: Text, is_removed: Bool, answers: List<Answer> }
+
+// The user's words in one language, in the order of the list.
+export query own_words(user: User, db: State, language_id: Text) -> OwnWords {
+  (language, speaker) = access.own_language(db, user, language_id)
+  meanings = if speaker.is_removed {
+    Map<Text, Meaning>()
+  } else {
+    access.member(db, user, language.list_id).meanings(db)
+  }
+
+  answers = answers_to(meanings, access.own_words(db, user, language_id))
+  OwnWords { language: language.name, is_removed: speaker.is_removed, answers }
+}
+
+fn answers_to(meanings: Map<Text, Meaning>, given: [GivenWord]) -> List<Answer> {
+  in_order = given.sorted_by(it => (it.word.meaning_id[..], it.word.spelling[..]))
+  in_order.map(it => {
+    meaning = meanings.get(it.word.meaning_id)
+    Answer {
+      meaning_id: it.word.meaning_id,
+      gloss: meaning?.gloss else it.word.asked_as,
+      asked_as: it.word.asked_as,
+      is_asked: meaning?.is_set_aside == false,
+      word: OwnWord(it.id, it.word, it.is_shared),
+    }
+  })
+}

@@ -1,0 +1,145 @@
+// What a speaker does with their own words. A word is kept in one of two places: among the shared
+// words, from which every result is worked out, or in its speaker's notebook.
+import calls { Edit, Seen }
+import codec
+import unicode
+import server/backend { After, Tx, User }
+import server/private_rows { Private }
+import ./access
+import ./state { Gloss, Note, SharedWord, Spelling, State, Word }
+
+const max_synonyms = 8
+
+pub data WordDetails { spelling: Spelling, note: Note = "" }
+pub data OwnWord { key id: Text, details: WordDetails, is_shared: Bool }
+
+// `gloss` is the meaning as the speaker read it, which the linguist may since have reworded.
+pub data Question { language_id: Text, meaning_id: Text, gloss: Gloss }
+
+pub fn OwnWord.new(id: Str, word: Word, is_shared: Bool) -> OwnWord {
+  OwnWord { id, details: WordDetails { spelling: word.spelling, note: word.note }, is_shared }
+}
+
+// The id is random, so that a word that's shared later doesn't show when it was first written down.
+export mutation add(
+  _user: User,
+  question: Question,
+  details: WordDetails,
+  is_shared: Bool,
+) -> After<NewWord, ()> {
+  After(NewWord { id: codec.hex(Random.bytes(16)), question, details: tidied(details), is_shared })
+}
+
+data NewWord { id: Text, question: Question, details: WordDetails, is_shared: Bool }
+
+NewWord is backend.Change {
+  fn save(self, user: User, edit db: State, edit _tx: Tx) {
+    Question { language_id, meaning_id, gloss } = @question
+    word = Word { meaning_id, asked_as: gloss, spelling: @details.spelling, note: @details.note }
+    access.check_may_answer(db, user, language_id, meaning_id)
+    check_synonyms(db, user, language_id, @id, word)
+    if @is_shared {
+      db.shared_words.insert(@id, SharedWord { language_id, speaker_id: user.id, word })
+    } else {
+      put_in_notebook(edit db, user, language_id, @id, word)
+    }
+  }
+}
+
+// The linguist judged a word by its spelling, so a new spelling takes it out of its group.
+export mutation update(
+  user: User,
+  edit db: State,
+  language_id: Text,
+  word_id: Text,
+  change: Edit<WordDetails>,
+) -> WordDetails {
+  (saved, is_shared) = access.own_word(db, user, language_id, word_id)
+  details = tidied(change.over(OwnWord(word_id, saved, is_shared).details))
+  word = Word { ..saved, spelling: details.spelling, note: details.note }
+  check_synonyms(db, user, language_id, word_id, word)
+  if access.own_shared_word(db, user, language_id, word_id) is some(shared) {
+    group = if word.spelling == shared.word.spelling { shared.group } else { none }
+    db.shared_words.put(word_id, SharedWord { ..shared, word, group })
+  } else {
+    put_in_notebook(edit db, user, language_id, word_id, word)
+  }
+
+  details
+}
+
+// The speaker agrees to share the word that they saw, and not whatever it has become since.
+export mutation share(user: User, edit db: State, language_id: Text, seen: Seen<OwnWord>) {
+  id = seen.value.id
+  (word, is_shared) = access.own_word(db, user, language_id, id)
+  if is_shared { return }
+  seen.check_unchanged(OwnWord(id, word, is_shared))
+  access.check_may_answer(db, user, language_id, word.meaning_id)
+  remove_from_notebook(edit db, user, language_id, id)
+  db.shared_words.insert(id, SharedWord { language_id, speaker_id: user.id, word })
+}
+
+// This takes just an id, so that a screen that's out of date never stands in the way.
+export mutation withdraw(user: User, edit db: State, language_id: Text, word_id: Text) {
+  _ = access.own_word(db, user, language_id, word_id)
+  unshare(edit db, user, language_id, word_id)
+}
+
+export mutation withdraw_all(user: User, edit db: State, language_id: Text) {
+  _ = access.own_language(db, user, language_id)
+  for id in access.own_shared_words(db, user, language_id).keys() {
+    unshare(edit db, user, language_id, id)
+  }
+}
+
+export mutation delete(user: User, edit db: State, language_id: Text, seen: Seen<OwnWord>) {
+  id = seen.value.id
+  (word, is_shared) = access.own_word(db, user, language_id, id)
+  seen.check_unchanged(OwnWord(id, word, is_shared))
+  if is_shared {
+    db.shared_words.remove(id)
+  } else {
+    remove_from_notebook(edit db, user, language_id, id)
+  }
+}
+
+fn unshare(edit db: State, user: User, language_id: Str, id: Str) {
+  shared = access.own_shared_word(db, user, language_id, id) else return
+  db.shared_words.remove(id)
+  put_in_notebook(edit db, user, language_id, id, shared.word)
+}
+
+fn put_in_notebook(edit db: State, user: User, language_id: Str, id: Str, word: Word) {
+  var notebook = access.notebook(db, user, language_id)
+  notebook.words[id] = word
+  db.notebooks.put((language_id, user.id), Private(user.id, notebook))
+}
+
+fn remove_from_notebook(edit db: State, user: User, language_id: Str, id: Str) {
+  var notebook = access.notebook(db, user, language_id)
+  _ = notebook.words.swap_remove(id)
+  db.notebooks.put((language_id, user.id), Private(user.id, notebook))
+}
+
+// This looks only at the user's own words, so a refusal says nothing about anyone else's.
+fn check_synonyms(db: State, user: User, language_id: Str, id: Str, word: Word) {
+  others = access.own_words(db, user, language_id)
+    .filter(it => it.id != id and it.word.meaning_id == word.meaning_id)
+  if others.any(other => other.word.spelling == word.spelling) {
+    fail calls.invalid("You've already given that word for this meaning.", field: "spelling")
+  }
+
+  if others.size >= max_synonyms {
+    fail calls.invalid(
+      "You can give up to {max_synonyms} words for one meaning.",
+      field: "spelling",
+    )
+  }
+}
+
+// Keyboards differ in whether ā is one character or two.
+fn tidied(details: WordDetails) -> WordDetails {
+  spelling = Spelling.of(unicode.nfc(unicode.trim(details.spelling)))
+    else fail calls.invalid("Enter a word of up to 80 characters.", field: "spelling")
+  WordDetails { ..details, spelling }
+}
