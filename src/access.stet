@@ -91,6 +91,14 @@ pub fn invitation(db: State, code: Str) -> (Text, Language, WordList) {
 // ## A speaker's own words
 // They stay the speaker's even after the speaker is removed.
 
+// The languages that the user has joined, on any list, with their ids.
+pub fn own_languages(db: State, user: User) -> List<(Text, Language, Speaker)> {
+  db.speakers.all_with_key(it => it.user, user.id).keys().map(((id, _)) => {
+    (language, speaker) = own_language(db, user, id)
+    (id, language, speaker)
+  })
+}
+
 pub fn own_language(db: State, user: User, language_id: Str) -> (Language, Speaker) {
   speaker = db.speakers.get((language_id, user.id))
     else fail calls.not_found("You haven't joined that language as a speaker.")
@@ -144,4 +152,16 @@ pub fn own_words(db: State, user: User, language_id: Str) -> List<GivenWord> {
   unshared = notebook(db, user, language_id)
   shared.map((id, it) => GivenWord { id, word: it.word, is_shared: true })
     + unshared.words.map((id, word) => GivenWord { id, word, is_shared: false })
+}
+
+// ## Shared words
+
+// The words that may be used for a meaning, with their ids. Every result gets its words from here.
+pub fn Member.shared_words(self, db: State, meaning_id: Str) -> List<(Text, SharedWord)> {
+  claim every found in result { db.shared_words.get(found.0) == found.1 }
+
+  db.shared_words.all_with_key(it => it.meaning, meaning_id).to_list().filter(((_, shared)) => {
+    speaker = db.speakers.get((shared.language_id, shared.speaker_id)) else return false
+    speaker.list_id == @list_id and not speaker.is_removed
+  })
 }

@@ -2,6 +2,8 @@
 import fields
 import server/backend { User }
 import ./access { GivenWord }
+import ./blanks { Blank }
+import ./evidence
 import ./state { Gloss, Meaning, State }
 import ./words { OwnWord }
 
@@ -36,4 +38,13 @@ fn answers_to(meanings: Map<Text, Meaning>, given: [GivenWord]) -> List<Answer> 
       word: OwnWord(it.id, it.word, it.is_shared),
     }
   })
+}
+
+// A meaning that the user has an unshared word for isn't blank, so they aren't pressed to share it.
+export query blanks_left(user: User, db: State, language_id: Text) -> List<Blank> {
+  (language, speaker) = access.own_language(db, user, language_id)
+  if speaker.is_removed { return [] }
+  found = evidence.gather(db, access.member(db, user, language.list_id))
+  answered = Set.of(access.own_words(db, user, language_id).map(it => it.word.meaning_id))
+  blanks.for_language(found, found.position_of(language_id), answered)
 }

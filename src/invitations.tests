@@ -18,6 +18,7 @@ test "a visitor reads a copied invitation, makes an account and joins" with scen
     join_by_form(tab, "ana")
     tab.click("Give words in Tongan")
     expect survey.language("Tongan").speakers.map(it => it.name) == ["ana"]
+    expect tab.is_visible("Your words in Tongan")
     tab.visit("/")
     expect tab.is_visible("Outliers")
   })

@@ -1,22 +1,47 @@
 // Word lists. Whoever starts one is its linguist.
 import calls { Edit }
 import server/backend { Tx, User }
-import ./access
+import ./access { Member }
 import ./account
 import ./state { Introduction, State, Title, WordList }
 
 pub data ListDetails { title: Title, introduction: Introduction = "" }
 
-pub data ListCard { key id: Text, details: ListDetails }
+pub data OwnLanguage { key id: Text, name: Text }
+
+// A list, and the user's part in it.
+pub data ListSummary {
+  key id: Text,
+  details: ListDetails,
+  linguist: Text,
+  is_linguist: Bool,
+  own_languages: List<OwnLanguage>,
+}
 
 fn ListDetails.new(list: WordList) -> ListDetails {
   ListDetails { title: list.title, introduction: list.introduction }
 }
 
+fn ListSummary.new(db: State, user: User, member: Member) -> ListSummary {
+  ListSummary {
+    id: member.list_id,
+    details: ListDetails(member.list),
+    linguist: account.name_of(db, member.list.linguist_id),
+    is_linguist: member.is_linguist,
+    own_languages: access.own_languages(db, user).filter_map(((id, language, speaker)) => {
+      if speaker.is_removed or speaker.list_id != member.list_id { return none }
+      some(OwnLanguage { id, name: language.name })
+    }),
+  }
+}
+
 // The newest list comes first.
-export query mine(user: User, db: State) -> List<ListCard> {
-  access.memberships(db, user)
-    .map(member => ListCard { id: member.list_id, details: ListDetails(member.list) })
+export query mine(user: User, db: State) -> List<ListSummary> {
+  access.memberships(db, user).map(member => ListSummary(db, user, member))
+}
+
+export query summary(user: User, db: State, list_id: Text) -> ListSummary {
+  ListSummary(db, user, access.member(db, user, list_id))
 }
 
 export mutation start(user: User, edit db: State, edit tx: Tx, details: ListDetails) -> Text {
@@ -24,18 +49,6 @@ export mutation start(user: User, edit db: State, edit tx: Tx, details: ListDeta
   ListDetails { title, introduction } = details
   db.lists.insert(id, WordList { linguist_id: user.id, title, introduction })
   id
-}
-
-// What every screen of a list shows about it.
-pub data ListSummary { details: ListDetails, linguist: Text, is_linguist: Bool }
-
-export query summary(user: User, db: State, list_id: Text) -> ListSummary {
-  member = access.member(db, user, list_id)
-  ListSummary {
-    details: ListDetails(member.list),
-    linguist: account.name_of(db, member.list.linguist_id),
-    is_linguist: member.is_linguist,
-  }
 }
 
 export mutation update(

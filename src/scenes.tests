@@ -81,3 +81,7 @@ pub fn Islander.respell(self, old_spelling: Str, spelling: Str, note: Str = "") 
   change = Edit.of(word.details, WordDetails { spelling, note })
   _ = @client.send(Server.words.update(@language_id, word.id, change))
 }
+
+pub fn Islander.open_form(self) -> BrowserTab {
+  @client.open_tab("/lists/{@survey.id}/form/{@language_id}")
+}

@@ -2,12 +2,12 @@
 import editing { Draft }
 import icons { Icon }
 import router
-import ../../src/lists { ListCard, ListDetails }
+import ../../src/lists { ListDetails, ListSummary }
 import ./layout { FormButtons, FormDialog, HomeLayout }
 import ./settings_screen { ListFields }
 
 view HomeScreen() at "/" in HomeLayout {
-  live cards = await Server.lists.mine()
+  live mine = await Server.lists.mine()
   var is_starting = false
 
   <title>"Your word lists"</title>
@@ -18,7 +18,7 @@ view HomeScreen() at "/" in HomeLayout {
       "Start a word list"
     </button>
   </header>
-  if @cards.is_empty() {
+  if @mine.is_empty() {
     <div class="empty">
       <Icon name={icons.tree_palm}/>
       <h2>"No word lists yet"</h2>
@@ -28,14 +28,29 @@ view HomeScreen() at "/" in HomeLayout {
     </div>
   }
   <div class="cards">
-    for card in @cards { <Card card={card}/> }
+    for list in @mine { <ListCard list={list}/> }
   </div>
   if @is_starting { <NewListDialog on.close={@is_starting = false}/> }
 }
 
-view Card(card: ListCard) {
+view ListCard(list: ListSummary) {
   <article class="card stack list-card">
-    <h2><a href="/lists/{card.id}/meanings">{card.details.title}</a></h2>
+    <hgroup>
+      <h2><a href="/lists/{list.id}/meanings">{list.details.title}</a></h2>
+      <p>
+        if list.is_linguist { "You're the linguist" } else { "From {list.linguist}" }
+      </p>
+    </hgroup>
+    if not list.details.introduction.is_empty() {
+      <p class="introduction">{list.details.introduction}</p>
+    }
+    <div class="row">
+      for language in list.own_languages {
+        <a class="button small" href="/lists/{list.id}/form/{language.id}">
+          <Icon name={icons.pencil}/>{language.name}
+        </a>
+      }
+    </div>
   </article>
 }
 

@@ -49,8 +49,8 @@ view Answer(code: Text, language: Str) {
       <button
         class="primary"
         on.click={
-          _ = await Server.invitations.accept(code)
-          router.replace("/")
+          joined = await Server.invitations.accept(code)
+          router.replace("/lists/{joined.list_id}/form/{joined.language_id}")
         }
       >
         "Give words in {language}"

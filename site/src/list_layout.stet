@@ -15,6 +15,14 @@ pub view ListLayout(list_id: Text, children: view()) at "/lists/{list_id}" in La
     <header>
       <Brand/>
       <nav>
+        if @list.own_languages.first() is some(language) {
+          <a
+            href="/lists/{list_id}/form/{language.id}"
+            aria-current={if is_open("form") { "page" }}
+          >
+            <Icon name={icons.pencil}/>"My form"
+          </a>
+        }
         if @list.is_linguist {
           <SectionLink list_id={list_id} section="meanings">
             <Icon name={icons.list}/>"Meanings"
@@ -36,10 +44,10 @@ pub view ListLayout(list_id: Text, children: view()) at "/lists/{list_id}" in La
   </div>
 }
 
-view SectionLink(list_id: Str, section: Str, children: view()) {
-  live is_current = router.segments().get(2) == section
+fn is_open(section: Str) -> Bool { router.segments().get(2) == section }
 
-  <a href="/lists/{list_id}/{section}" aria-current={if @is_current { "page" }}>
+view SectionLink(list_id: Str, section: Str, children: view()) {
+  <a href="/lists/{list_id}/{section}" aria-current={if is_open(section) { "page" }}>
     children()
   </a>
 }

@@ -1,0 +1,75 @@
+// A speaker's form, with the most useful blanks first.
+import ../../src/blanks { Blank }
+import ../../src/form
+import ../../src/words { Question }
+import ./list_layout { ListLayout }
+import ./word_form { WordForm }
+
+const blanks_per_batch = 10
+
+view FormScreen(
+  list_id: Text,
+  language_id: Text,
+) at "/lists/{list_id}/form/{language_id}" in ListLayout {
+  live own = await Server.form.own_words(language_id)
+  live left = await Server.form.blanks_left(language_id)
+
+  <title>"Your words in {@own.language}"</title>
+  <hgroup>
+    <h1>"Your words in {@own.language}"</h1>
+    <p>
+      "The linguist and this list's speakers can read the words that you share. Only you can see the rest."
+    </p>
+  </hgroup>
+  <Blanks language_id={language_id} left={@left}/>
+}
+
+view Blanks(language_id: Text, left: List<Blank>) {
+  var limit = blanks_per_batch
+
+  fn focus_next(answered_id: Str, position: Int) {
+    rest = left.filter(blank => blank.meaning_id != answered_id)
+    if rest.get(position) is some(next) { Window.focus(word_form.field_id(next.meaning_id)) }
+  }
+
+  if left.is_empty() {
+    <p class="empty">"There's nothing left to fill in."</p>
+    return
+  }
+  <div class="stack">
+    <p class="muted">
+      "Those that would add the most comparisons come first. Skip any that you like."
+    </p>
+    for position, blank in left if position < @limit {
+      <article class="card blank">
+        <Prompt blank={blank}/>
+        <WordForm
+          question={Question { language_id, meaning_id: blank.meaning_id, gloss: blank.gloss }}
+          on.save={focus_next(blank.meaning_id, position)}
+        />
+      </article>
+    }
+    if left.size > @limit {
+      <button on.click={@limit += blanks_per_batch}>"Show more meanings"</button>
+    }
+  </div>
+}
+
+view Prompt(blank: Blank) {
+  <div class="prompt">
+    <h2>{blank.gloss}</h2>
+    if not blank.hint.is_empty() { <p>{blank.hint}</p> }
+    <p class="gain muted">
+      if not blank.partners.is_empty() {
+        <span class="badge primary">
+          "+{blank.partners.size.with_noun("comparison", "comparisons")}"
+        </span>
+        " with {blank.partners.join(", ")}"
+      } else if blank.is_given {
+        "Another speaker has shared a word for this."
+      } else {
+        "Nothing to compare it with yet."
+      }
+    </p>
+  </div>
+}

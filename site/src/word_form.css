@@ -1,0 +1,9 @@
+.word-form { display: grid; grid-template-columns: 1fr 1fr; align-items: start; gap: 0.5rem; max-width: none }
+.letters { display: flex; align-self: center }
+.letters button { min-width: 2rem; padding-inline: 0; font: 1.05rem var(--font-heading) }
+.choices { display: flex; justify-content: end; gap: 0.5rem }
+
+@media (width < 48rem) {
+  .word-form { grid-template-columns: 1fr }
+  .letters > *, .choices > * { flex: 1 }
+}

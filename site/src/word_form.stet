@@ -1,0 +1,84 @@
+// The form in which a speaker gives a word.
+import icons { Icon }
+import widgets/toasts
+import ../../src/words { Question, WordDetails }
+
+type Choice = keep | share
+
+const special_letters: List<Text> = ["ā", "ē", "ī", "ō", "ū", "ʻ", "ŋ"]
+
+pub fn field_id(meaning_id: Str) -> Text { "word-{meaning_id}" }
+
+// Phones are often shared, so nothing that's typed here is stored on the device.
+pub view WordForm(question: Question, on.save) {
+  var spelling = ""
+  var selection = (0, 0)
+
+  fn save(details: WordDetails, choice: Choice) {
+    await Server.words.add(question, details, choice is :share)
+    toasts.show(match choice {
+      :share => "Shared “{details.spelling}”"
+      :keep => "Saved “{details.spelling}”. Only you can see it."
+    })
+
+    await on.save()
+  }
+
+  fn insert(letter: Str) {
+    before = "{@spelling.first_bytes(@selection.0)}{letter}"
+    after = Text(@spelling[@spelling.first_bytes(@selection.1).size..])
+    @spelling = "{before}{after}"
+    @selection = (before.size, before.size)
+    Window.place_caret(field_id(question.meaning_id), before)
+  }
+
+  <form class="word-form" data-never-store="" on.submit={await save(form)}>
+    <div>
+      <input
+        id="word-{question.meaning_id}"
+        name="spelling"
+        class="word"
+        aria-label="Your word for {question.gloss}"
+        placeholder="Your word"
+        required
+        autocomplete="off"
+        autocapitalize="none"
+        spellcheck="false"
+        value={edit @spelling}
+        on.input={@selection = event.selection else (value.size, value.size)}
+        on.selectionchange={@selection = event.selection else @selection}
+      />
+    </div>
+    <div>
+      <input
+        name="note"
+        aria-label="Note on {question.gloss}"
+        placeholder="Note (optional)"
+        autocomplete="off"
+        spellcheck="false"
+      />
+    </div>
+    <div class="letters" role="group" aria-label="Special letters">
+      for letter in special_letters {
+        <button
+          type="button"
+          class="ghost small"
+          tabindex="-1"
+          aria-label="Type {letter} for {question.gloss}"
+          on.click={insert(letter)}
+        >
+          {letter}
+        </button>
+      }
+    </div>
+    // Enter presses the first button, so a word is never shared by a slip of the keyboard.
+    <div class="choices">
+      <button name="choice" value="keep" aria-label="Keep private: {question.gloss}">
+        <Icon name={icons.lock}/>"Keep private"
+      </button>
+      <button name="choice" value="share" aria-label="Share: {question.gloss}">
+        <Icon name={icons.users}/>"Share"
+      </button>
+    </div>
+  </form>
+}
