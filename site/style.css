@@ -12,6 +12,8 @@
 /* A word in one of the languages. */
 .word { font-family: var(--font-heading); font-size: 1.15em; overflow-wrap: anywhere }
 
+.detail { display: block; color: var(--muted-foreground); font-weight: normal }
+.row-buttons { display: flex; align-items: center; justify-content: end; gap: 0.25rem }
 .cards { display: grid; gap: 1rem; grid-template-columns: repeat(auto-fill, minmax(min(100%, 19rem), 1fr)) }
 .cards > * { align-content: start; overflow-wrap: anywhere }
 .breadcrumb { color: var(--muted-foreground); overflow-wrap: anywhere }

@@ -10,7 +10,7 @@ import ./people { invited }
 import ./words { Question, WordDetails }
 import ./meanings { MeaningDetails }
 import ./invitations
-import ./form
+import ./forms
 
 // This fails if a user can see or change what's another's, or use what's only for staff. It finds
 // each export by itself. What the app is meant to share is listed here.
@@ -64,7 +64,7 @@ fn set_up_users(name: Str) -> Customer {
 // Gives the user a list that has one of everything.
 fn fill_list(user: TestClient, name: Str) {
   list_id = user.send(Server.lists.start(ListDetails { title: "{name}'s list" }))
-  _ = user.send(Server.meanings.add(list_id, "{name}'s meaning"))
+  _ = user.send(Server.meanings.add(list_id, "{name}'s meaning\n{name}'s blank"))
   meaning = copy user.send(Server.meanings.all(list_id))[0]
   details = MeaningDetails { gloss: meaning.gloss }
   _ = user.send(Server.meanings.update(meaning.id, Edit.of(details, details)))
@@ -89,11 +89,16 @@ fn give_words(user: TestClient, name: Str, question: Question) {
     user.send(Server.words.add(question, WordDetails { spelling: "{name}'s word {number}" }, false))
   }
 
-  given = user.send(Server.form.own_words(language_id)).answers.map(answer => answer.word)
+  given = user.send(Server.forms.own_words(language_id)).answers.map(answer => answer.word)
   user.send(Server.words.share(language_id, Seen.of(given[0])))
   user.send(Server.words.withdraw(language_id, given[1].id))
   _ = user.send(
-    Server.words.update(language_id, given[1].id, Edit.of(given[1].details, given[1].details))
+    Server.words.update(
+      language_id,
+      given[1].id,
+      Seen.of(false),
+      Edit.of(given[1].details, given[1].details),
+    )
   )
   user.send(Server.words.delete(language_id, Seen.of(given[2])))
 }

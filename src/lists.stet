@@ -40,6 +40,13 @@ export query mine(user: User, db: State) -> List<ListSummary> {
   access.memberships(db, user).map(member => ListSummary(db, user, member))
 }
 
+// The languages that the user has been removed from, in which they may still have words.
+export query former_languages(user: User, db: State) -> List<OwnLanguage> {
+  access.own_languages(db, user).filter_map(((id, language, speaker)) => {
+    if speaker.is_removed { some(OwnLanguage { id, name: language.name }) } else { none }
+  })
+}
+
 export query summary(user: User, db: State, list_id: Text) -> ListSummary {
   ListSummary(db, user, access.member(db, user, list_id))
 }

@@ -3,7 +3,7 @@ import server/backend
 import server/http
 import ./account
 import ./account_mail
-import ./form
+import ./forms
 import ./invitations
 import ./languages
 import ./lists
@@ -23,7 +23,7 @@ pub fn config() -> http.Config {
 // A file's add_routes serves its queries and mutations.
 pub fn add(edit router: backend.Router) {
   account.add_routes(edit router)
-  form.add_routes(edit router)
+  forms.add_routes(edit router)
   invitations.add_routes(edit router)
   languages.add_routes(edit router)
   lists.add_routes(edit router)

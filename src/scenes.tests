@@ -1,9 +1,9 @@
 // What the scenes of every feature start from.
-import calls { Edit }
+import calls { Edit, Seen }
 import test_tabs { BrowserTab }
 import server/scenarios { TestClient }
 import ./account { joined }
-import ./form
+import ./forms
 import ./invitations
 import ./languages { LanguageDetails, ListedLanguage }
 import ./lists { ListDetails }
@@ -65,7 +65,7 @@ pub fn Islander.give(self, gloss: Str, spelling: Str, is_shared: Bool = true) {
 }
 
 pub fn Islander.words(self) -> List<OwnWord> {
-  @client.send(Server.form.own_words(@language_id)).answers.map(answer => answer.word)
+  @client.send(Server.forms.own_words(@language_id)).answers.map(answer => answer.word)
 }
 
 pub fn Islander.word(self, spelling: Str) -> OwnWord {
@@ -79,7 +79,7 @@ pub fn Islander.withdraw(self, spelling: Str) {
 pub fn Islander.respell(self, old_spelling: Str, spelling: Str, note: Str = "") {
   word = @word(old_spelling)
   change = Edit.of(word.details, WordDetails { spelling, note })
-  _ = @client.send(Server.words.update(@language_id, word.id, change))
+  _ = @client.send(Server.words.update(@language_id, word.id, Seen.of(word.is_shared), change))
 }
 
 pub fn Islander.open_form(self) -> BrowserTab {

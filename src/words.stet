@@ -52,9 +52,16 @@ export mutation update(
   edit db: State,
   language_id: Text,
   word_id: Text,
+  seen_as_shared: Seen<Bool>,
   change: Edit<WordDetails>,
 ) -> WordDetails {
   (saved, is_shared) = access.own_word(db, user, language_id, word_id)
+
+  // Otherwise a note that was typed for a private word could be saved on a shared one.
+  seen_as_shared.check_unchanged(
+    is_shared,
+    message: "This word has just been shared or withdrawn on another screen.",
+  )
   details = tidied(change.over(OwnWord(word_id, saved, is_shared).details))
   word = Word { ..saved, spelling: details.spelling, note: details.note }
   check_synonyms(db, user, language_id, word_id, word)

@@ -1,4 +1,4 @@
-// These call the server directly, as anyone could. form.tests uses the page.
+// These call the server directly, as anyone could. forms.tests uses the page.
 import server/scenarios { kill, start }
 import ./account { joined, signed_in }
 import ./lists { ListDetails }
@@ -39,8 +39,9 @@ test "nobody else can touch a word, not even the linguist or an admin" {
       expect other.send(Server.words.share(tongan, Seen.of(word))) fails e and e.kind is :not_found
       expect other.send(Server.words.withdraw(tongan, word.id)) fails e and e.kind is :not_found
       expect other.send(Server.words.delete(tongan, Seen.of(word))) fails e and e.kind is :not_found
-      expect other.send(Server.words.update(tongan, word.id, change)) fails e
-        and e.kind is :not_found
+      expect other.send(
+        Server.words.update(tongan, word.id, Seen.of(word.is_shared), change)
+      ) fails e and e.kind is :not_found
       _ = other.post_call(Server.words.withdraw_all(tongan))
     }
 
@@ -58,6 +59,19 @@ test "a word that has changed on another device isn't shared or deleted unread" 
       and e.code == "changed_elsewhere"
     expect ana.client.send(Server.words.delete(ana.language_id, seen)) fails e
       and e.code == "changed_elsewhere"
+  })
+}
+
+test "a note that was typed for a private word isn't saved once the word is shared" {
+  play(() => {
+    ana = start_survey().invite("ana", "Tongan")
+    ana.give("water", "vai", is_shared: false)
+    word = ana.word("vai")
+    ana.client.send(Server.words.share(ana.language_id, Seen.of(word)))
+    change = Edit.of(word.details, WordDetails { spelling: "vai", note: "Only for the family" })
+    expect ana.client.send(
+      Server.words.update(ana.language_id, word.id, Seen.of(false), change)
+    ) fails e and e.message.starts_with("This word has just been shared")
   })
 }
 

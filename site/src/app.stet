@@ -9,6 +9,7 @@ import ./join_screen
 import ./languages_screen
 import ./layout { Layout }
 import ./meanings_screen
+import ./own_words
 import ./people_screen
 import ./reset_screens
 import ./settings_screen

@@ -1,18 +1,25 @@
 // A speaker's form, with the most useful blanks first.
+import widgets/tabs
 import ../../src/blanks { Blank }
-import ../../src/form
+import ../../src/forms
+import ../../src/lists
 import ../../src/words { Question }
 import ./list_layout { ListLayout }
+import ./own_words { OwnWordsTable }
 import ./word_form { WordForm }
+
+type Part = blanks | given
 
 const blanks_per_batch = 10
 
 view FormScreen(
   list_id: Text,
   language_id: Text,
+  edit show: Part = :blanks,
 ) at "/lists/{list_id}/form/{language_id}" in ListLayout {
-  live own = await Server.form.own_words(language_id)
-  live left = await Server.form.blanks_left(language_id)
+  live list = await Server.lists.summary(list_id)
+  live own = await Server.forms.own_words(language_id)
+  live left = await Server.forms.blanks_left(language_id)
 
   <title>"Your words in {@own.language}"</title>
   <hgroup>
@@ -21,7 +28,40 @@ view FormScreen(
       "The linguist and this list's speakers can read the words that you share. Only you can see the rest."
     </p>
   </hgroup>
-  <Blanks language_id={language_id} left={@left}/>
+
+  // A link that mixed two lists could get someone to share with the wrong people.
+  if not @list.own_languages.any(language => language.id == language_id) {
+    <p class="empty">"You aren't a speaker of this language on this list."</p>
+    return
+  }
+  if @list.own_languages.size > 1 {
+    <nav class="row" aria-label="Your other languages">
+      <span class="muted">"You also speak"</span>
+      for language in @list.own_languages if language.id != language_id {
+        <a href="/lists/{list_id}/form/{language.id}">{language.name}</a>
+      }
+    </nav>
+  }
+  <tabs.Tabs
+    id="form"
+    aria-label="Parts of the form"
+    items={Part.all}
+    selected={@show}
+    on.select={@show = value}
+  >
+    view label(shown) {
+      match shown {
+        :blanks => "To fill in ({@left.size})"
+        :given => "Given ({@own.answers.size})"
+      }
+    }
+  </tabs.Tabs>
+  <tabs.Panel id="form">
+    match @show {
+      :blanks => <Blanks language_id={language_id} left={@left}/>
+      :given => <OwnWordsTable language_id={language_id} own={@own}/>
+    }
+  </tabs.Panel>
 }
 
 view Blanks(language_id: Text, left: List<Blank>) {

@@ -8,6 +8,7 @@ import ./settings_screen { ListFields }
 
 view HomeScreen() at "/" in HomeLayout {
   live mine = await Server.lists.mine()
+  live former = await Server.lists.former_languages()
   var is_starting = false
 
   <title>"Your word lists"</title>
@@ -30,6 +31,16 @@ view HomeScreen() at "/" in HomeLayout {
   <div class="cards">
     for list in @mine { <ListCard list={list}/> }
   </div>
+  if not @former.is_empty() {
+    <section>
+      <h2>"Languages that you were removed from"</h2>
+      <ul class="list">
+        for language in @former {
+          <li><a href="/words/{language.id}">"Your words in {language.name}"</a></li>
+        }
+      </ul>
+    </section>
+  }
   if @is_starting { <NewListDialog on.close={@is_starting = false}/> }
 }
 

@@ -3,6 +3,8 @@
 .letters button { min-width: 2rem; padding-inline: 0; font: 1.05rem var(--font-heading) }
 .choices { display: flex; justify-content: end; gap: 0.5rem }
 
+:global(dialog) .word-form { grid-template-columns: 1fr }
+
 @media (width < 48rem) {
   .word-form { grid-template-columns: 1fr }
   .letters > *, .choices > * { flex: 1 }

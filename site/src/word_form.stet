@@ -46,7 +46,7 @@ pub view WordForm(question: Question, on.save) {
         spellcheck="false"
         value={edit @spelling}
         on.input={@selection = event.selection else (value.size, value.size)}
-        on.selectionchange={@selection = event.selection else @selection}
+        on.keyup={@selection = event.selection else @selection}
       />
     </div>
     <div>

@@ -1,0 +1,111 @@
+import calls { Edit }
+import test_tabs { css }
+import server/scenarios { wait }
+import ./main { play }
+import ./meanings { MeaningDetails }
+import ./scenes { start_survey }
+
+with scenarios
+
+test "a speaker chooses whether to share each word, and Enter doesn't share it" with test_tabs {
+  play(() => {
+    ana = start_survey().invite("ana", "Tongan")
+    tab = ana.open_form()
+    tab.type("Your word for water", "vai")
+    tab.type("Note on water", "Fresh water")
+    tab.click("Share: water")
+    expect tab.is_focused("Your word for hand")
+    tab.type("Your word for hand", "nima")
+    tab.click("Keep private: hand")
+    expect tab.texts(css(".blank h2")) == ["fire"]
+    tab.type("Your word for fire", "afi")
+    tab.press("enter")
+
+    expect tab.is_visible("There's nothing left to fill in.")
+    expect ana.words().map(it => it.is_shared) == [true, false, false]
+    expect ana.word("vai").details.note == "Fresh water"
+  })
+}
+
+test "the letter buttons type what a keyboard lacks" with test_tabs {
+  play(() => {
+    tab = start_survey().invite("ana", "Tongan").open_form()
+    tab.type("Your word for fire", "la")
+    tab.click("Type ʻ for fire")
+    tab.click("Type ā for fire")
+    expect tab.value("Your word for fire") == "laʻā"
+  })
+}
+
+test "a word is saved once, whatever the network does" with test_tabs {
+  play(() => {
+    ana = start_survey().invite("ana", "Tongan")
+    tab = ana.open_form()
+    tab.type("Your word for water", "vai")
+    tab.set_network(each(:lost_request(1), :lost_reply(1), :repeat(5s)))
+    tab.click("Share: water")
+    wait(45s)
+    expect ana.words().size == 1 and tab.texts(css(".blank h2")) == ["hand", "fire"]
+    expect not tab.has_text(css("body"), "already given")
+  })
+}
+
+test "a speaker shares, edits, withdraws and deletes their words" with test_tabs {
+  play(() => {
+    ana = start_survey().invite("ana", "Tongan")
+    ana.give("hand", "nima")
+    ana.give("water", "via", is_shared: false)
+    tab = ana.open_form()
+    expect tab.is_visible("To fill in (1)")
+    tab.click("Given (2)")
+    expect tab.texts(css("td .badge")) == ["Only you", "Shared"]
+
+    tab.click("More for via")
+    tab.click("Edit")
+    tab.type("Spelling", "vai")
+    tab.click("Save")
+    tab.click("Share vai")
+    tab.click("Withdraw nima")
+    expect tab.texts(css("td .badge")) == ["Shared", "Only you"]
+
+    tab.click("More for nima")
+    tab.click("Add another word")
+    tab.type("Your word for hand", "toʻukupu")
+    tab.click("Share: hand")
+    tab.click("More for nima")
+    tab.click("Delete")
+    tab.click("Delete it")
+    expect tab.texts(css("td .word")) == ["vai", "toʻukupu"]
+
+    tab.click("Withdraw all")
+    tab.click("Withdraw them")
+    expect tab.texts(css("td .badge")) == ["Only you", "Only you"]
+  })
+}
+
+test "a word shows the wording that it was given for, if that has changed" with test_tabs {
+  play(() => {
+    survey = start_survey()
+    ana = survey.invite("ana", "Tongan")
+    ana.give("water", "vai")
+    change = Edit.of(MeaningDetails { gloss: "water" }, MeaningDetails { gloss: "sea water" })
+    _ = survey.lena.send(Server.meanings.update(survey.meaning_id("water"), change))
+    tab = ana.open_form()
+    tab.click("Given (1)")
+    expect tab.has_text(css("tbody"), "sea water") and tab.is_visible("Given for “water”")
+  })
+}
+
+test "a removed speaker finds their words on the first screen, and withdraws one" with test_tabs {
+  play(() => {
+    survey = start_survey()
+    ana = survey.invite("ana", "Tongan")
+    ana.give("water", "vai")
+    survey.set_removed("ana", "Tongan", true)
+    tab = ana.client.open_tab("/")
+    expect not tab.is_visible("Outliers")
+    tab.click("Your words in Tongan")
+    tab.click("Withdraw vai")
+    expect tab.is_visible("Only you") and not tab.is_visible("Share vai")
+  })
+}
