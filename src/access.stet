@@ -165,3 +165,14 @@ pub fn Member.shared_words(self, db: State, meaning_id: Str) -> List<(Text, Shar
     speaker.list_id == @list_id and not speaker.is_removed
   })
 }
+
+pub fn word_to_group(db: State, user: User, id: Str) -> SharedWord {
+  if db.shared_words.get(id) is some(shared)
+      and db.speakers.get((shared.language_id, shared.speaker_id))?.is_removed == false
+      and db.meanings.get(shared.word.meaning_id) is some(meaning)
+      and db.lists.get(meaning.list_id)?.linguist_id == user.id {
+    return shared
+  }
+
+  fail calls.not_found("That word isn't yours to group. Its speaker may have just withdrawn it.")
+}

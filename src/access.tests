@@ -3,14 +3,15 @@ import server/access_test { Customer }
 import server/scenarios { TestClient, anonymous }
 import server/two_worlds
 import ./account { joined, signed_in }
+import ./forms
+import ./groups { Judged }
+import ./invitations
 import ./languages { LanguageDetails }
 import ./lists { ListDetails }
 import ./main { play }
+import ./meanings { MeaningDetails }
 import ./people { invited }
 import ./words { Question, WordDetails }
-import ./meanings { MeaningDetails }
-import ./invitations
-import ./forms
 
 // This fails if a user can see or change what's another's, or use what's only for staff. It finds
 // each export by itself. What the app is meant to share is listed here.
@@ -82,7 +83,7 @@ fn fill_list(user: TestClient, name: Str) {
   })
 }
 
-// Leaves one word that's shared, and one that isn't.
+// Leaves one word that's shared and grouped, and one that isn't shared.
 fn give_words(user: TestClient, name: Str, question: Question) {
   language_id = question.language_id
   for number in 1..=3 {
@@ -101,4 +102,8 @@ fn give_words(user: TestClient, name: Str, question: Question) {
     )
   )
   user.send(Server.words.delete(language_id, Seen.of(given[2])))
+
+  judged = Judged { id: given[0].id, spelling: given[0].details.spelling }
+  user.send(Server.groups.place(judged, :alone))
+  user.send(Server.groups.gather([judged]))
 }

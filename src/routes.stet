@@ -4,6 +4,7 @@ import server/http
 import ./account
 import ./account_mail
 import ./forms
+import ./groups
 import ./invitations
 import ./languages
 import ./lists
@@ -24,6 +25,7 @@ pub fn config() -> http.Config {
 pub fn add(edit router: backend.Router) {
   account.add_routes(edit router)
   forms.add_routes(edit router)
+  groups.add_routes(edit router)
   invitations.add_routes(edit router)
   languages.add_routes(edit router)
   lists.add_routes(edit router)

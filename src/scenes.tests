@@ -4,6 +4,7 @@ import test_tabs { BrowserTab }
 import server/scenarios { TestClient }
 import ./account { joined }
 import ./forms
+import ./groups { BoardWord, Judged }
 import ./invitations
 import ./languages { LanguageDetails, ListedLanguage }
 import ./lists { ListDetails }
@@ -84,4 +85,14 @@ pub fn Islander.respell(self, old_spelling: Str, spelling: Str, note: Str = "") 
 
 pub fn Islander.open_form(self) -> BrowserTab {
   @client.open_tab("/lists/{@survey.id}/form/{@language_id}")
+}
+
+pub fn Survey.board(self, gloss: Str) -> List<BoardWord> {
+  @lena.send(Server.groups.board(@meaning_id(gloss))).words
+}
+
+// Makes a group of a meaning's words that have these spellings.
+pub fn Survey.group(self, gloss: Str, spellings: [Str]) {
+  chosen = @board(gloss).filter(word => spellings.has(word.spelling))
+  @lena.send(Server.groups.gather(chosen.map(it => Judged { id: it.id, spelling: it.spelling })))
 }

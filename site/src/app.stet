@@ -4,6 +4,7 @@ import calls { CallError }
 import site
 import ./account_screen
 import ./form_screen
+import ./groups_screen
 import ./home_screen
 import ./join_screen
 import ./languages_screen

@@ -24,6 +24,9 @@ pub view ListLayout(list_id: Text, children: view()) at "/lists/{list_id}" in La
           </a>
         }
         if @list.is_linguist {
+          <SectionLink list_id={list_id} section="groups">
+            <Icon name={icons.group}/>"Groups"
+          </SectionLink>
           <SectionLink list_id={list_id} section="meanings">
             <Icon name={icons.list}/>"Meanings"
           </SectionLink>

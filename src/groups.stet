@@ -1,0 +1,103 @@
+// The linguist's judgments of which words share an ancestor.
+import calls
+import server/backend { User }
+import ./access
+import ./account
+import ./evidence
+import ./state { SharedWord, State }
+
+pub data Progress { key id: Text, gloss: Text, words: Int, ungrouped: Int }
+
+// What a judgment of a word rests on.
+pub data Judged { id: Text, spelling: Text }
+
+pub data BoardWord {
+  key id: Text,
+  spelling: Text,
+  note: Text,
+  asked_as: Text,
+  language: Text,
+  speaker: Text,
+  group: Int?,
+}
+
+pub data Board { gloss: Text, hint: Text, words: List<BoardWord> }
+
+// A group is named by a word that's in it. Its number may be given to another group once its words
+// have been withdrawn.
+pub type Placement = ungrouped | alone | beside(Judged)
+
+export query progress(user: User, db: State, list_id: Text) -> List<Progress> {
+  evidence.gather(db, access.linguist(db, user, list_id)).entries.map(entry => Progress {
+    id: entry.id,
+    gloss: entry.meaning.gloss,
+    words: entry.row.size,
+    ungrouped: entry.row.count(item => item.group is none),
+  })
+}
+
+export query board(user: User, db: State, meaning_id: Text) -> Board {
+  meaning = access.meaning_to_change(db, user, meaning_id)
+  linguist = access.linguist(db, user, meaning.list_id)
+  languages = linguist.languages(db)
+  var words = linguist.shared_words(db, meaning_id).map(((id, shared)) => BoardWord {
+    id,
+    spelling: shared.word.spelling,
+    note: shared.word.note,
+    asked_as: shared.word.asked_as,
+    language: languages.get(shared.language_id)?.name
+      else panic("a speaker's language is on their list"),
+    speaker: account.name_of(db, shared.speaker_id),
+    group: shared.group,
+  })
+
+  words.sort_by(word => (word.language[..], word.spelling[..]))
+  Board { gloss: meaning.gloss, hint: meaning.hint, words }
+}
+
+export mutation place(user: User, edit db: State, word: Judged, placement: Placement) {
+  shared = word_as_judged(db, user, word)
+  group = match placement {
+    :ungrouped => none
+    :alone => some(unused_group(db, shared.word.meaning_id))
+    :beside(relative) => some(group_to_join(word_as_judged(db, user, relative), shared))
+  }
+
+  db.shared_words.put(word.id, SharedWord { ..shared, group })
+}
+
+// Makes a new group of these words, which saves time when a whole family has the same word.
+export mutation gather(user: User, edit db: State, words: List<Judged>) {
+  first = words.first() else return
+  meaning_id = copy word_as_judged(db, user, first).word.meaning_id
+  group = unused_group(db, meaning_id)
+  for judged in words {
+    shared = word_as_judged(db, user, judged)
+    if shared.word.meaning_id != meaning_id { fail different_meanings() }
+    db.shared_words.put(judged.id, SharedWord { ..shared, group })
+  }
+}
+
+fn word_as_judged(db: State, user: User, judged: Judged) -> SharedWord {
+  shared = access.word_to_group(db, user, judged.id)
+  if shared.word.spelling != judged.spelling {
+    fail calls.invalid("A speaker has just respelled one of those words. Take another look.")
+  }
+
+  shared
+}
+
+fn group_to_join(relative: SharedWord, joining: SharedWord) -> Int {
+  if relative.word.meaning_id != joining.word.meaning_id { fail different_meanings() }
+  relative.group else fail calls.invalid("That group has just changed. Take another look.")
+}
+
+fn different_meanings() -> calls.CallError {
+  calls.invalid("Only words for the same meaning can be grouped.")
+}
+
+// This counts a removed speaker's words too, or they'd join a stranger's group on their return.
+fn unused_group(db: State, meaning_id: Str) -> Int {
+  words = db.shared_words.all_with_key(it => it.meaning, meaning_id).values()
+  (words.filter_map(shared => shared.group).max() else 0) + 1
+}

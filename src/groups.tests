@@ -1,0 +1,125 @@
+import calls { Seen }
+import tasks
+import test_tabs { BrowserTab, css }
+import server/scenarios { becomes_true }
+import ./main { play }
+import ./scenes { Islander, Survey, start_survey }
+import ./words
+
+with scenarios
+
+// Ana has shared "vai" for water, and Hemi "wai".
+fn two_waters() -> (Survey, Islander, Islander) {
+  survey = start_survey()
+  (ana, hemi) = (survey.invite("ana", "Tongan"), survey.invite("hemi", "Māori"))
+  ana.give("water", "vai")
+  hemi.give("water", "wai")
+  (survey, ana, hemi)
+}
+
+fn judged(speaker: Islander, spelling: Str) -> Judged {
+  Judged { id: speaker.word(spelling).id, spelling }
+}
+
+fn tray(tab: BrowserTab, label: Str) -> List<Text> {
+  tab.texts(css("[aria-label='{label}'] .word"))
+}
+
+test "the linguist groups one meaning's words, and goes on to the next" with test_tabs {
+  play(() => {
+    (survey, ana, hemi) = two_waters()
+    hemi.give("water", "honu")
+    ana.give("hand", "nima", is_shared: false)
+    ana.give("fire", "afi")
+    tab = survey.open("groups")
+    expect tab.is_visible("4 words to group")
+    tab.click("Begin with “water”")
+    tab.click("Make these one group")
+    tab.click("Move Māori honu")
+    tab.click("To New group")
+    expect tray(tab, "Group 1") == ["wai", "vai"] and tray(tab, "Group 2") == ["honu"]
+
+    tab.click("Move Tongan vai")
+    tab.click("To Not grouped")
+    tab.click("Move Māori wai")
+    tab.click("To Group 2")
+    expect tray(tab, "Not grouped") == ["vai"] and tray(tab, "Group 2") == ["honu", "wai"]
+    tab.click("Next: fire")
+    expect tab.is_visible("Tongan · ana")
+  })
+}
+
+test "a word can be dragged into a group" with test_tabs {
+  test_tabs.browser_only()
+  play(() => {
+    (survey, _, _) = two_waters()
+    survey.group("water", ["wai"])
+    tab = survey.open("groups/{survey.meaning_id("water")}")
+    tab.drag(css(".word", text: "vai"), css(".word", text: "wai"))
+    expect becomes_true(2s, () => survey.board("water").all(word => word.group == 1))
+  })
+}
+
+test "a word keeps its group through a new note, but not a new spelling or a withdrawal" {
+  play(() => {
+    (survey, ana, hemi) = two_waters()
+    survey.group("water", ["vai", "wai"])
+    ana.respell("vai", "vai", note: "Fresh water")
+    expect survey.board("water").all(word => word.group == 1)
+    ana.respell("vai", "tahi")
+    hemi.withdraw("wai")
+    hemi.client.send(Server.words.share(hemi.language_id, Seen.of(hemi.word("wai"))))
+    expect survey.board("water").map(word => word.group) == [none, none]
+  })
+}
+
+test "a judgment is refused if either word has changed since the linguist saw it" {
+  play(() => {
+    (survey, ana, hemi) = two_waters()
+    survey.group("water", ["wai"])
+    judgment = Server.groups.place(judged(ana, "vai"), :beside(judged(hemi, "wai")))
+    if each(true, false) { ana.respell("vai", "tahi") } else { hemi.respell("wai", "tai") }
+    expect survey.lena.send(judgment) fails e and e.message.contains("just respelled")
+  })
+}
+
+test "a speaker can't group words, and nobody can group them across meanings" {
+  play(() => {
+    (survey, ana, _) = two_waters()
+    ana.give("fire", "afi")
+    survey.group("fire", ["afi"])
+    (vai, afi) = (judged(ana, "vai"), judged(ana, "afi"))
+    for call in [Server.groups.place(vai, :beside(afi)), Server.groups.gather([vai, afi])] {
+      expect ana.client.send(call) fails e and e.message.starts_with("That word isn't yours")
+      expect survey.lena.send(call) fails e and e.message.starts_with("Only words for the same")
+    }
+
+    expect survey.board("water").all(word => word.group is none)
+  })
+}
+
+test "a removed speaker's word comes back to its own group, and not to a newer one" {
+  play(() => {
+    (survey, _, _) = two_waters()
+    survey.group("water", ["vai"])
+    survey.set_removed("ana", "Tongan", true)
+    expect survey.board("water").size == 1
+    survey.group("water", ["wai"])
+    survey.set_removed("ana", "Tongan", false)
+    expect survey.board("water").map(word => word.group) == [2, 1]
+  })
+}
+
+test "a word that's withdrawn while it's being grouped stays withdrawn" {
+  play(() => {
+    (survey, ana, hemi) = two_waters()
+    (vai, wai) = (judged(ana, "vai"), judged(hemi, "wai"))
+    racers = [
+      (copy survey.lena, Server.groups.gather([vai, wai])),
+      (copy ana.client, Server.words.withdraw(ana.language_id, vai.id)),
+    ]
+    _ = simulate(only: [], () => tasks.map_index(2, i => racers[i].0.post_call(racers[i].1)))
+    expect survey.board("water").map(word => word.spelling) == ["wai"]
+    expect ana.words().map(word => word.is_shared) == [false]
+  })
+}
