@@ -22,6 +22,24 @@ textarea.lines { min-height: 9rem; max-height: 40dvh }
 .account-links { flex-wrap: nowrap; justify-content: space-between }
 .account-links a { display: flex; align-items: center; gap: 0.5rem; color: inherit; text-decoration: none }
 
+/* The table of pairs. Its cells are drawn by extra/data_table, so a sheet beside matrix.stet wouldn't reach them. */
+
+.matrix { max-height: 80dvh }
+.matrix :is(th, td):not(:first-child) { padding: 2px; text-align: center }
+.matrix tbody :is(th, td) { border: 0 }
+.tile {
+  display: grid;
+  place-content: center;
+  min-width: 6rem;
+  height: 3.5rem;
+  border-radius: 6px;
+  background: color-mix(in oklab, var(--primary) calc(var(--share) * var(--share) * 0.0055%), var(--muted));
+  color: var(--foreground);
+  text-decoration: none;
+}
+.tile small { color: inherit }
+.tile:hover { outline: 2px solid var(--primary); outline-offset: -2px }
+
 /* Signing in */
 
 .welcome {

@@ -12,6 +12,7 @@ import ./main { play }
 import ./meanings { MeaningDetails }
 import ./people { invited }
 import ./words { Question, WordDetails }
+import ./results
 
 // This fails if a user can see or change what's another's, or use what's only for staff. It finds
 // each export by itself. What the app is meant to share is listed here.
@@ -75,7 +76,11 @@ fn fill_list(user: TestClient, name: Str) {
   _ = user.send(Server.languages.update(language.id, Edit.of(language.details, language.details)))
   _ = user.send(Server.invitations.accept(language.invitation))
   speaker = copy user.send(Server.languages.all(list_id))[0].speakers[0]
-  user.send(Server.languages.set_removed(language.id, speaker.id, false))
+
+  other_id = user.send(Server.languages.add(list_id, LanguageDetails { name: "{name}'s dialect" }))
+  _ = user.send(Server.invitations.accept(user.send(Server.languages.all(list_id))[1].invitation))
+  user.send(Server.languages.set_removed(other_id, speaker.id, true))
+  _ = user.send(Server.results.pair(list_id, language.id, other_id))
   give_words(user, name, Question {
     language_id: language.id,
     meaning_id: meaning.id,

@@ -50,7 +50,6 @@ test "the linguist groups one meaning's words, and goes on to the next" with tes
 }
 
 test "a word can be dragged into a group" with test_tabs {
-  test_tabs.browser_only()
   play(() => {
     (survey, _, _) = two_waters()
     survey.group("water", ["wai"])

@@ -65,6 +65,11 @@ pub fn Islander.give(self, gloss: Str, spelling: Str, is_shared: Bool = true) {
   @client.send(Server.words.add(@question(gloss), WordDetails { spelling }, is_shared))
 }
 
+// Shares a word for each meaning.
+pub fn Islander.give_all(self, answers: [(Str, Str)]) {
+  for (gloss, spelling) in answers { @give(gloss, spelling) }
+}
+
 pub fn Islander.words(self) -> List<OwnWord> {
   @client.send(Server.forms.own_words(@language_id)).answers.map(answer => answer.word)
 }

@@ -11,8 +11,10 @@ import ./languages_screen
 import ./layout { Layout }
 import ./meanings_screen
 import ./own_words
+import ./pair_screen
 import ./people_screen
 import ./reset_screens
+import ./results_screen
 import ./settings_screen
 import ./welcome { Welcome }
 

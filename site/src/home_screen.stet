@@ -47,7 +47,7 @@ view HomeScreen() at "/" in HomeLayout {
 view ListCard(list: ListSummary) {
   <article class="card stack list-card">
     <hgroup>
-      <h2><a href="/lists/{list.id}/meanings">{list.details.title}</a></h2>
+      <h2><a href="/lists/{list.id}/results">{list.details.title}</a></h2>
       <p>
         if list.is_linguist { "You're the linguist" } else { "From {list.linguist}" }
       </p>

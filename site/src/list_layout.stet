@@ -23,6 +23,9 @@ pub view ListLayout(list_id: Text, children: view()) at "/lists/{list_id}" in La
             <Icon name={icons.pencil}/>"My form"
           </a>
         }
+        <SectionLink list_id={list_id} section="results">
+          <Icon name={icons.grid_3x3}/>"Results"
+        </SectionLink>
         if @list.is_linguist {
           <SectionLink list_id={list_id} section="groups">
             <Icon name={icons.group}/>"Groups"

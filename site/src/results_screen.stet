@@ -1,0 +1,41 @@
+// How many meanings each pair of languages has related words for.
+import ../../src/lists
+import ../../src/results { Overview }
+import ./list_layout { ListLayout }
+import ./matrix { Matrix }
+
+view ResultsScreen(list_id: Text) at "/lists/{list_id}/results" in ListLayout {
+  live list = await Server.lists.summary(list_id)
+  live overview = await Server.results.overview(list_id)
+
+  <title>"How the languages compare"</title>
+  <header>
+    <h1>"How the languages compare"</h1>
+    if @list.is_linguist and @overview.ungrouped > 0 {
+      <a class="button primary" href="/lists/{list_id}/groups">"Group the new words"</a>
+    }
+  </header>
+  <Totals overview={@overview}/>
+  <section class="stack">
+    <hgroup>
+      <h2>"Meanings with related words"</h2>
+      <p>
+        "Out of those for which both languages have a shared, grouped word. Choose a pair to see its words."
+      </p>
+    </hgroup>
+    if @overview.pairs.is_empty() {
+      <p class="empty">"The comparison begins once the list has two languages."</p>
+    } else {
+      <Matrix list_id={list_id} overview={@overview}/>
+    }
+  </section>
+}
+
+view Totals(overview: Overview) {
+  <dl class="stats">
+    <div><dt>"Languages"</dt><dd>{overview.languages.size}</dd></div>
+    <div><dt>"Meanings"</dt><dd>{overview.meanings.with_commas()}</dd></div>
+    <div><dt>"Shared words"</dt><dd>{overview.words.with_commas()}</dd></div>
+    <div><dt>"Not grouped yet"</dt><dd>{overview.ungrouped.with_commas()}</dd></div>
+  </dl>
+}

@@ -1,0 +1,91 @@
+// The comparison, as a list's linguist and its speakers see it. It never says who gave a word.
+import calls
+import fields
+import server/backend { User }
+import ./access
+import ./comparison { Score, Verdict }
+import ./evidence { Entry, NamedLanguage }
+import ./state { State }
+
+pub data Pair { first: NamedLanguage, second: NamedLanguage, score: Score }
+
+pub data Overview {
+  languages: List<NamedLanguage>,
+  pairs: List<Pair>,
+  meanings: Int,
+  words: Int,
+  ungrouped: Int,
+}
+
+export query overview(user: User, db: State, list_id: Text) -> Overview {
+  found = evidence.gather(db, access.member(db, user, list_id))
+  rows = found.entries.map(entry => entry.row)
+  var pairs = List<Pair>()
+  for i, first in found.languages {
+    for j, second in found.languages {
+      if i < j {
+        pairs.push(Pair { first, second, score: comparison.score(rows, i, j) })
+      }
+    }
+  }
+
+  Overview {
+    languages: found.languages,
+    pairs,
+    meanings: rows.size,
+    words: rows.sum(row => row.size),
+    ungrouped: rows.sum(row => row.count(item => item.group is none)),
+  }
+}
+
+pub data ShownWord { spelling: Text, note: Text, group: Int? }
+
+pub data Line {
+  id: Text,
+  gloss: Text,
+  first: List<ShownWord>,
+  second: List<ShownWord>,
+  verdict: Verdict,
+}
+
+pub Line is fields.Fields
+
+pub data PairDetail { pair: Pair, lines: List<Line> }
+
+// The words behind one pair's score, for each meaning that either language has a word for.
+export query pair(
+  user: User,
+  db: State,
+  list_id: Text,
+  first_id: Text,
+  second_id: Text,
+) -> PairDetail {
+  found = evidence.gather(db, access.member(db, user, list_id))
+  (i, j) = (found.position_of(first_id), found.position_of(second_id))
+  if i == j {
+    fail calls.not_found("A language isn't compared with itself.")
+  }
+
+  var lines = found.entries.map(entry => Line {
+    id: entry.id,
+    gloss: entry.meaning.gloss,
+    first: words_in(entry, first_id),
+    second: words_in(entry, second_id),
+    verdict: comparison.verdict(entry.row, i, j),
+  })
+
+  lines.retain(line => line.first.size + line.second.size > 0)
+  score = comparison.score(found.entries.map(entry => entry.row), i, j)
+  PairDetail { pair: Pair { first: found.languages[i], second: found.languages[j], score }, lines }
+}
+
+// A word that several speakers have given alike is shown once.
+fn words_in(entry: Entry, language_id: Str) -> List<ShownWord> {
+  var words = List<ShownWord>()
+  for (_, shared) in entry.words {
+    word = ShownWord { spelling: shared.word.spelling, note: shared.word.note, group: shared.group }
+    if shared.language_id == language_id and not words.has(word) { words.push(word) }
+  }
+
+  words.sorted_by(word => word.spelling[..])
+}
