@@ -110,5 +110,6 @@ fn give_words(user: TestClient, name: Str, question: Question) {
 
   judged = Judged { id: given[0].id, spelling: given[0].details.spelling }
   user.send(Server.groups.place(judged, :alone))
+  user.send(Server.groups.place(judged, :beside(judged)))
   user.send(Server.groups.gather([judged]))
 }

@@ -3,6 +3,7 @@ import calls
 import fields
 import server/backend { User }
 import ./access
+import ./blanks
 import ./comparison { Score, Verdict }
 import ./evidence { Entry, NamedLanguage }
 import ./state { State }
@@ -88,4 +89,26 @@ fn words_in(entry: Entry, language_id: Str) -> List<ShownWord> {
   }
 
   words.sorted_by(word => word.spelling[..])
+}
+
+// A word that's missing, and how many comparisons it would add.
+pub data Gap { language: Text, gloss: Text, gain: Int }
+
+const gaps_shown = 6
+
+// Where a new word would add the most, over all the languages. A word that's waiting to be grouped
+// isn't missing.
+export query widest_gaps(user: User, db: State, list_id: Text) -> List<Gap> {
+  found = evidence.gather(db, access.member(db, user, list_id))
+  var gaps = List<Gap>()
+  for position, language in found.languages {
+    for blank in blanks.for_language(found, position, Set()) {
+      if blank.is_given or blank.partners.is_empty() { continue }
+      gaps.push(Gap { language: language.name, gloss: blank.gloss, gain: blank.partners.size })
+    }
+  }
+
+  gaps.sort_by(gap => -gap.gain)
+  gaps.truncate(gaps_shown)
+  gaps
 }

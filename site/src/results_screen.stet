@@ -1,12 +1,13 @@
 // How many meanings each pair of languages has related words for.
 import ../../src/lists
-import ../../src/results { Overview }
+import ../../src/results { Gap, Overview }
 import ./list_layout { ListLayout }
 import ./matrix { Matrix }
 
 view ResultsScreen(list_id: Text) at "/lists/{list_id}/results" in ListLayout {
   live list = await Server.lists.summary(list_id)
   live overview = await Server.results.overview(list_id)
+  live gaps = await Server.results.widest_gaps(list_id)
 
   <title>"How the languages compare"</title>
   <header>
@@ -29,6 +30,7 @@ view ResultsScreen(list_id: Text) at "/lists/{list_id}/results" in ListLayout {
       <Matrix list_id={list_id} overview={@overview}/>
     }
   </section>
+  if not @gaps.is_empty() { <Gaps gaps={@gaps}/> }
 }
 
 view Totals(overview: Overview) {
@@ -38,4 +40,23 @@ view Totals(overview: Overview) {
     <div><dt>"Shared words"</dt><dd>{overview.words.with_commas()}</dd></div>
     <div><dt>"Not grouped yet"</dt><dd>{overview.ungrouped.with_commas()}</dd></div>
   </dl>
+}
+
+view Gaps(gaps: List<Gap>) {
+  <section class="stack">
+    <hgroup>
+      <h2>"What to ask next"</h2>
+      <p>"A shared word for one of these would add the most comparisons."</p>
+    </hgroup>
+    <div class="cards">
+      for gap in gaps key (gap.language, gap.gloss) {
+        <p class="card row gap">
+          <span><strong>{gap.gloss}</strong>" in {gap.language}"</span>
+          <span class="badge primary end">
+            "+{gap.gain.with_noun("comparison", "comparisons")}"
+          </span>
+        </p>
+      }
+    </div>
+  </section>
 }
