@@ -2,6 +2,7 @@
 import editing { Draft }
 import icons { Icon }
 import router
+import ../../src/example
 import ../../src/lists { ListDetails, ListSummary }
 import ./layout { FormButtons, FormDialog, HomeLayout }
 import ./settings_screen { ListFields }
@@ -14,6 +15,14 @@ view HomeScreen() at "/" in HomeLayout {
   <title>"Your word lists"</title>
   <header>
     <h1>"Your word lists"</h1>
+    <button
+      on.click={
+        id = await Server.example.load()
+        router.push("/lists/{id}/results")
+      }
+    >
+      "Try an example"
+    </button>
     <button class="primary" on.click={@is_starting = true}>
       <Icon name={icons.plus}/>
       "Start a word list"

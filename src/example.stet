@@ -1,0 +1,80 @@
+// A list to practice on. Nobody may give a word in another's name, so whoever loads it is its
+// linguist and the speaker of all its languages.
+import server/backend { Tx, User }
+import ./state {
+  Gloss, Language, LanguageName, Meaning, Place, SharedWord, Speaker, Spelling, State, Word,
+  WordList,
+}
+
+const introduction = "Dictionary words to practice on. You're the linguist, and every speaker too."
+
+const languages: List<(LanguageName, Place)> = [
+  ("Fijian", "Viti Levu"), ("Tongan", "Tongatapu"), ("Samoan", "Upolu"), ("Tahitian", "Tahiti"),
+  ("Māori", "Aotearoa"), ("Hawaiian", "Hawaiʻi"),
+]
+
+// Each line has a meaning, and then each language's words. A word's group follows a colon.
+const word_table = """
+  water | wai:1      | vai:1    | vai:1    | pape:2 vai:1 | wai:1    | wai:1
+  hand  | liga:1     | nima:1   | lima:1   | rima:1       | ringa:1  | lima:1
+  eye   | mata:1     | mata:1   | mata:1   | mata:1       | mata:1   | maka:1
+  fire  | bukawaqa:1 | afi:2    | afi:2    |              | ahi:2    | ahi:2
+  moon  | vula:1     | māhina:2 | māsina:2 | ʻāvaʻe:3     | marama:4 | mahina:2
+  sun   | siga:1     | laʻā:2   | lā:2     | mahana:3     | rā:2     | lā:2
+  fish  | ika:1      | ika:1    | iʻa:1    | iʻa:1        | ika:1    |
+  head  | ulu:1      | ʻulu:1   | ulu:1    | upoʻo:2      | upoko:2  | poʻo:2
+  tooth | bati:1     | nifo:2   | nifo:2   | niho:2       | niho:2   | niho:2
+  sky   |            | langi:1  | lagi:1   |              | rangi:1  | lani:1
+  house | vale       | fale     | fale     | fare         | whare    | hale
+  star  | kalokalo:1 | fetuʻu:2 | fetū:2   |              | whetū    | hōkū
+  rain  | uca:1      | ʻuha:1   |          |              |          |
+  canoe |            |          |          |              |          |
+  """
+
+export mutation load(user: User, edit db: State, edit tx: Tx) -> Text {
+  list_id = tx.new_id()
+  db.lists.insert(list_id, WordList {
+    linguist_id: user.id,
+    title: "An example from six islands",
+    introduction,
+  })
+
+  var language_ids = List<Text>()
+  for (name, place) in languages {
+    id = tx.new_id()
+    db.languages.insert(id, Language { list_id, name, place, invitation: tx.new_id() })
+    db.speakers.insert((id, user.id), Speaker { list_id })
+    language_ids.push(id)
+  }
+
+  for (gloss, entries) in read_table() {
+    meaning_id = tx.new_id()
+    db.meanings.insert(meaning_id, Meaning { list_id, gloss, hint: "" })
+    for TableEntry { column, spelling, group } in entries {
+      word = Word { meaning_id, asked_as: gloss, spelling, note: "" }
+      shared = SharedWord { language_id: language_ids[column], speaker_id: user.id, word, group }
+      db.shared_words.insert(tx.new_id(), shared)
+    }
+  }
+
+  list_id
+}
+
+data TableEntry { column: Int, spelling: Spelling, group: Int? }
+
+fn read_table() -> List<(Gloss, List<TableEntry>)> {
+  word_table.lines().map(line => read_line(line))
+}
+
+fn read_line(line: Str) -> (Gloss, List<TableEntry>) {
+  cells = line.split('|').list()
+  var entries = List<TableEntry>()
+  for column, cell in cells[1..] {
+    for word in cell.words() {
+      (spelling, group) = word.cut(':')
+      entries.push(TableEntry { column, spelling, group: group?.to_int() })
+    }
+  }
+
+  (Gloss.of(cells[0].trim()) else panic("each line begins with a meaning"), entries)
+}
