@@ -56,6 +56,17 @@ export query board(user: User, db: State, meaning_id: Text) -> Board {
 }
 
 export mutation place(user: User, edit db: State, word: Judged, placement: Placement) {
+  place_word(edit db, user, word, placement)
+}
+
+// Makes a new group of these words, which saves time when a whole family has the same word.
+export mutation gather(user: User, edit db: State, words: List<Judged>) {
+  first = words.first() else return
+  place_word(edit db, user, first, :alone)
+  for word in words[1..] { place_word(edit db, user, word, :beside(first)) }
+}
+
+fn place_word(edit db: State, user: User, word: Judged, placement: Placement) {
   shared = word_as_judged(db, user, word)
   group = match placement {
     :ungrouped => none
@@ -64,18 +75,6 @@ export mutation place(user: User, edit db: State, word: Judged, placement: Place
   }
 
   db.shared_words.put(word.id, SharedWord { ..shared, group })
-}
-
-// Makes a new group of these words, which saves time when a whole family has the same word.
-export mutation gather(user: User, edit db: State, words: List<Judged>) {
-  first = words.first() else return
-  meaning_id = copy word_as_judged(db, user, first).word.meaning_id
-  group = unused_group(db, meaning_id)
-  for judged in words {
-    shared = word_as_judged(db, user, judged)
-    if shared.word.meaning_id != meaning_id { fail different_meanings() }
-    db.shared_words.put(judged.id, SharedWord { ..shared, group })
-  }
 }
 
 fn word_as_judged(db: State, user: User, judged: Judged) -> SharedWord {

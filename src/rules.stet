@@ -72,13 +72,22 @@ pub fn only_current_speakers_share(before: State, after: State) -> Bool {
   )
 }
 
-// Anyone but the linguist can only leave a word in its group, or respell it, which ungroups it.
+// A speaker can take a word out of its group, by respelling or withdrawing it.
 pub fn linguist_groups_words(before: State, after: State, user_id: Str) -> Bool {
+  after.shared_words.all_new_values(
+    before.shared_words,
+    it => (it.group, it.word.meaning_id),
+    ((group, meaning_id)) => {
+      group is none
+        or (after.meanings.get(meaning_id) is some(meaning)
+          and is_linguist(after, user_id, meaning.list_id))
+    },
+  )
+}
+
+pub fn respelled_words_are_ungrouped(before: State, after: State) -> Bool {
   after.shared_words.all_changes(before.shared_words, (_, old_row, new_row) => {
-    now = new_row else return true
-    if old_row is some(was) and was.word.spelling != now.word.spelling { return now.group is none }
-    now.group == old_row?.group
-      or (after.meanings.get(now.word.meaning_id) is some(meaning)
-        and is_linguist(after, user_id, meaning.list_id))
+    (some(was), some(now)) = (old_row, new_row) else return true
+    now.word.spelling == was.word.spelling or now.group is none
   })
 }

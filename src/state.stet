@@ -198,9 +198,14 @@ pub State is saved_state.Stored {
     proved require kept_sharers
 
     kept_groups = tx.keeps_rule(
-      "only the linguist groups a word, and a respelled one is ungrouped",
+      "only the linguist groups a word",
       rules.linguist_groups_words(before, after, tx.user_id),
     )
     proved require kept_groups
+
+    tx.guard_rule(
+      "a respelled word is in no group",
+      rules.respelled_words_are_ungrouped(before, after),
+    )
   }
 }
