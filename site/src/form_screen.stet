@@ -67,11 +67,6 @@ view FormScreen(
 view Blanks(language_id: Text, left: List<Blank>) {
   var limit = blanks_per_batch
 
-  fn focus_next(answered_id: Str, position: Int) {
-    rest = left.filter(blank => blank.meaning_id != answered_id)
-    if rest.get(position) is some(next) { Window.focus(word_form.field_id(next.meaning_id)) }
-  }
-
   if left.is_empty() {
     <p class="empty">"There's nothing left to fill in."</p>
     return
@@ -81,11 +76,12 @@ view Blanks(language_id: Text, left: List<Blank>) {
       "Those that would add the most comparisons come first. Skip any that you like."
     </p>
     for position, blank in left if position < @limit {
+      next_id = left.get(position + 1)?.meaning_id
       <article class="card blank">
         <Prompt blank={blank}/>
         <WordForm
           question={Question { language_id, meaning_id: blank.meaning_id, gloss: blank.gloss }}
-          on.save={focus_next(blank.meaning_id, position)}
+          on.save={if next_id is some(id) { Window.focus(word_form.field_id(id)) }}
         />
       </article>
     }

@@ -1,5 +1,5 @@
 // The words that a speaker has given, each of which they can share, withdraw, edit or delete.
-import calls { Seen }
+import calls
 import editing { Draft }
 import icons { Icon }
 import extra/data_table { DataTable }
@@ -152,13 +152,14 @@ view WordButtons(language_id: Text, answer: Answer, on.open: Task) {
 
 view EditDialog(language_id: Text, word: OwnWord, on.close) {
   var draft = Draft.of(word.details)
+  live sharing = calls.deciding_on(word.is_shared)
 
   <FormDialog title="Edit your word" on.close={on.close()}>
     <form
       edits={edit @draft}
       key={word.id}
       on.submit={
-        await Server.words.update(language_id, word.id, Seen.of(word.is_shared), form)
+        await Server.words.update(language_id, word.id, @sharing.seen, form)
         on.close()
       }
     >
