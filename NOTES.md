@@ -40,3 +40,4 @@
 - A blank is a meaning for which this speaker has no word, shared or not. It adds one comparison for each other language that has a grouped word for it, or none if the speaker's own language has one.
 - Among blanks that add equally many, those that no fellow speaker has shared a word for come first, then those that more languages have shared words for, and then the list's order.
 - Pressing Enter on the form saves a word unshared. Sharing takes its own button.
+- Anyone may load an example list, of which they're the linguist and every speaker.
