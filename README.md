@@ -17,7 +17,7 @@ NOTES.md has the rules. These are proved:
 
 That a respelled word leaves its group is checked on every change, and not proved.
 
-The rest is only tested, including who may read a list, that a withdrawn word leaves every screen, and all of the page. Whoever runs the server can read every word from its disk and its backups.
+The rest is only tested, including who may read a list, that no reply reveals an unshared word, that a withdrawn word leaves every screen, and all of the page. Whoever runs the server can read every word from its disk and its backups.
 
 ## Where things are
 - src/ is the server. Start with state.stet and rules.stet for the data, access.stet for who may see what, and comparison.stet for the arithmetic.
