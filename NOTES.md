@@ -41,3 +41,4 @@
 - Among blanks that add equally many, those that no fellow speaker has shared a word for come first, then those that more languages have shared words for, and then the list's order.
 - Pressing Enter on the form saves a word unshared. Sharing takes its own button.
 - Anyone may load an example list, of which they're the linguist and every speaker.
+- A language can be deleted only until someone joins it.

@@ -67,6 +67,15 @@ export mutation update(
   details
 }
 
+// This goes by who has joined, and not by their words, so a refusal can't reveal an unshared one.
+export mutation delete(user: User, edit db: State, id: Text) {
+  if access.speakers(db, user, id).size > 0 {
+    fail calls.invalid("Someone has joined this language, so it can't be deleted.")
+  }
+
+  db.languages.remove(id)
+}
+
 export mutation replace_invitation(user: User, edit db: State, edit tx: Tx, id: Text) {
   saved = access.language_to_change(db, user, id)
   db.languages.put(id, Language { ..saved, invitation: tx.new_id() })

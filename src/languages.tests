@@ -52,3 +52,17 @@ test "a list has up to 60 languages" with scenarios {
       and e.message == "A list can have up to 60 languages."
   })
 }
+
+test "a language can be deleted only until someone joins it" with scenarios, test_tabs {
+  play(() => {
+    survey = start_survey()
+    (ana, _) = (survey.invite("ana", "Tongan"), survey.add_language("Samoan"))
+    tab = survey.open("languages")
+    tab.click("More for Samoan")
+    tab.click("Delete")
+    tab.click("Delete it")
+    expect tab.texts(css("article h2")) == ["Tongan"]
+    expect survey.lena.send(Server.languages.delete(ana.language_id)) fails e
+      and e.message.starts_with("Someone has joined")
+  })
+}

@@ -89,6 +89,7 @@ fn statuses_as_linguist(survey: Survey, client: TestClient) -> List<Int> {
     client.post_call(Server.languages.all(survey.id)),
     client.post_call(Server.languages.add(survey.id, LanguageDetails { name: "Fijian" })),
     client.post_call(Server.languages.update(tongan.id, Edit.of(tongan.details, tongan.details))),
+    client.post_call(Server.languages.delete(tongan.id)),
     client.post_call(Server.languages.replace_invitation(tongan.id)),
     client.post_call(Server.languages.set_removed(tongan.id, tongan.speakers[0].id, true)),
     client.post_call(Server.groups.progress(survey.id)),

@@ -20,6 +20,9 @@ pub view LanguageCard(language: ListedLanguage, on.open) {
         <menus.MenuItem on.click={await replace_link(language.id)}>
           "Replace the link"
         </menus.MenuItem>
+        if language.speakers.is_empty() {
+          <menus.MenuItem on.click={await delete_language(language)}>"Delete"</menus.MenuItem>
+        }
       </menus.Menu>
     </div>
     <InvitationLink name={@name} code={language.invitation}/>
@@ -33,6 +36,13 @@ pub view LanguageCard(language: ListedLanguage, on.open) {
       </ul>
     }
   </article>
+}
+
+fn delete_language(language: ListedLanguage) {
+  question = "Delete {language.details.name} and its link?"
+  if await dialog.confirm(question, accept: "Delete it", is_destructive: true) {
+    await Server.languages.delete(language.id)
+  }
 }
 
 fn replace_link(language_id: Text) {
