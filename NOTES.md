@@ -36,9 +36,10 @@
 - Removal is from one language. The speaker can't rejoin it by a link, and their shared words are out of every result until they're let back in.
 - A speaker gives up to eight different words for a meaning. A word's note is shared and withdrawn with it.
 - A withdrawn word stays with its speaker, unshared. It loses its group, so it has to be judged again if it's shared again.
-- If a meaning is reworded, its words stay, and show the wording that they were given for.
+- If a meaning is reworded, its words stay, and their speakers and the linguist see the wording that they were given for.
 - A blank is a meaning for which this speaker has no word, shared or not. It adds one comparison for each other language that has a grouped word for it, or none if the speaker's own language has one.
 - Among blanks that add equally many, those that no fellow speaker has shared a word for come first, then those that more languages have shared words for, and then the list's order.
 - Pressing Enter on the form saves a word unshared. Sharing takes its own button.
 - Anyone may load an example list, of which they're the linguist and every speaker.
 - A language can be deleted only until someone joins it.
+- A list is never deleted. Its linguist can put it away, which changes only her first screen.

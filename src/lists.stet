@@ -15,6 +15,7 @@ pub data ListSummary {
   details: ListDetails,
   linguist: Text,
   is_linguist: Bool,
+  is_put_away: Bool,
   own_languages: List<OwnLanguage>,
 }
 
@@ -28,6 +29,7 @@ fn ListSummary.new(db: State, user: User, member: Member) -> ListSummary {
     details: ListDetails(member.list),
     linguist: account.name_of(db, member.list.linguist_id),
     is_linguist: member.is_linguist,
+    is_put_away: member.is_linguist and member.list.is_put_away,
     own_languages: access.own_languages(db, user).filter_map(((id, language, speaker)) => {
       if speaker.is_removed or speaker.list_id != member.list_id { return none }
       some(OwnLanguage { id, name: language.name })
@@ -68,4 +70,10 @@ export mutation update(
   details = change.over(ListDetails(saved))
   db.lists.put(id, WordList { ..saved, title: details.title, introduction: details.introduction })
   details
+}
+
+// A list is never deleted, since the words on it belong to its speakers.
+export mutation put_away(user: User, edit db: State, id: Text, is_put_away: Bool) {
+  saved = copy access.linguist(db, user, id).list
+  db.lists.put(id, WordList { ..saved, is_put_away })
 }

@@ -44,3 +44,16 @@ test "a new title doesn't overwrite one from another device" with scenarios, tes
       and e.code == "changed_elsewhere"
   })
 }
+
+test "a list that's put away leaves only the linguist's first screen" with scenarios, test_tabs {
+  play(() => {
+    survey = start_survey()
+    ana = survey.invite("ana", "Tongan")
+    tab = survey.open("settings")
+    tab.click("Put it away")
+    expect survey.lena.open_tab("/").count(css(".list-card")) == 0
+    expect ana.client.open_tab("/").count(css(".list-card")) == 1
+    tab.click("Bring it back")
+    expect survey.lena.open_tab("/").count(css(".list-card")) == 1
+  })
+}

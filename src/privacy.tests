@@ -82,6 +82,7 @@ fn statuses_as_linguist(survey: Survey, client: TestClient) -> List<Int> {
   (title, gloss) = (ListDetails { title: "Outliers" }, MeaningDetails { gloss: "water" })
   [
     client.post_call(Server.lists.update(survey.id, Edit.of(title, title))),
+    client.post_call(Server.lists.put_away(survey.id, true)),
     client.post_call(Server.meanings.all(survey.id)),
     client.post_call(Server.meanings.add(survey.id, "sun")),
     client.post_call(Server.meanings.update(water, Edit.of(gloss, gloss))),

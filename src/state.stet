@@ -33,7 +33,12 @@ pub type Spelling = Text
 
 pub type Note = Text where it.char_count() <= 300, "Keep the note to 300 characters."
 
-pub data WordList { linguist_id: Text, title: Title, introduction: Introduction }
+pub data WordList {
+  linguist_id: Text,
+  title: Title,
+  introduction: Introduction,
+  is_put_away: Bool = false,
+}
 
 pub data ListIndexes { linguist: store.Index<Text> }
 

@@ -38,8 +38,18 @@ view HomeScreen() at "/" in HomeLayout {
     </div>
   }
   <div class="cards">
-    for list in @mine { <ListCard list={list}/> }
+    for list in @mine if not list.is_put_away { <ListCard list={list}/> }
   </div>
+  if @mine.any(list => list.is_put_away) {
+    <details>
+      <summary>"Lists that you've put away"</summary>
+      <ul class="list">
+        for list in @mine if list.is_put_away {
+          <li><a href="/lists/{list.id}/settings">{list.details.title}</a></li>
+        }
+      </ul>
+    </details>
+  }
   if not @former.is_empty() {
     <section>
       <h2>"Languages that you were removed from"</h2>

@@ -27,6 +27,12 @@ view SettingsScreen(list_id: Text) at "/lists/{list_id}/settings" in ListLayout 
     <ListFields draft={edit @draft}/>
     <footer><button class="primary">"Save"</button></footer>
   </form>
+  <div class="card row">
+    <p>"Putting a list away tidies your first screen. Nothing changes for its speakers."</p>
+    <button class="end" on.click={await Server.lists.put_away(list_id, not @list.is_put_away)}>
+      if @list.is_put_away { "Bring it back" } else { "Put it away" }
+    </button>
+  </div>
 }
 
 pub view ListFields(edit draft: Draft<ListDetails>) {
