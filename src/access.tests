@@ -13,6 +13,7 @@ import ./meanings { MeaningDetails }
 import ./people { invited }
 import ./words { Question, WordDetails }
 import ./results
+import ./example
 
 // This fails if a user can see or change what's another's, or use what's only for staff. It finds
 // each export by itself. What the app is meant to share is listed here.
@@ -53,6 +54,7 @@ fn set_up_users(name: Str) -> Customer {
   expect signed_out.post("/_calls/sign_out", "").status() == 204
   ((clerk, _), (leaver, leaver_id)) =
     (invited("clerk-{name}", :staff), invited("left-{name}", :staff))
+  add_to_example(user, name)
   fill_list(user, name)
   Customer {
     people: [user],
@@ -61,6 +63,16 @@ fn set_up_users(name: Str) -> Customer {
     refused: [(signed_out, "/_calls/account/my_name"), (clerk, only_for_admins)],
     leavers: [(leaver, admin.new_call(Server.people.set_disabled(leaver_id, true)))],
   }
+}
+
+// The test repeats the first `words.add` that it sees, after just the calls that made its ids. On
+// any other list, those would leave out accepting the invitation.
+fn add_to_example(user: TestClient, name: Str) {
+  list_id = user.send(Server.example.load())
+  language = copy user.send(Server.languages.all(list_id))[0]
+  meaning = copy user.send(Server.meanings.all(list_id))[0]
+  question = Question { language_id: language.id, meaning_id: meaning.id, gloss: meaning.gloss }
+  user.send(Server.words.add(question, WordDetails { spelling: "{name}'s synonym" }, true))
 }
 
 // Gives the user a list that has one of everything.
