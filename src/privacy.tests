@@ -20,12 +20,15 @@ test "neither the linguist nor a fellow speaker can tell that an unshared word e
   two_worlds.run(play, worlds => {
     survey = start_survey("water")
     (ana, bo) = (survey.invite("ana", "Tongan"), survey.invite("bo", "Tongan"))
+    samoan = survey.add_language("Samoan")
     keeping = Server.words.add(ana.question("water"), WordDetails { spelling: "vai" }, false)
     _ = worlds.secretly(
       owner: ana.client,
       outsiders: [survey.lena, bo.client],
       () => ana.client.post_call(keeping),
     )
+    _ = survey.lena.send(Server.results.pair(survey.id, ana.language_id, samoan.id))
+    _ = bo.client.send(Server.results.pair(survey.id, ana.language_id, samoan.id))
   })
 }
 
