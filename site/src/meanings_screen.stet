@@ -41,7 +41,9 @@ view MeaningsScreen(list_id: Text) at "/lists/{list_id}/meanings" in ListLayout 
           <strong>{meaning.gloss}</strong>
           if meaning.is_set_aside { " " <span class="badge">"Set aside"</span> }
         }
-        "hint" => <span class="muted">if meaning.hint.is_empty() { "—" } else { {meaning.hint} }</span>
+        "hint" => <span class="muted">
+          if meaning.hint.is_empty() { "—" } else { {meaning.hint} }
+        </span>
         else => <MeaningButtons meaning={meaning} on.open={@editing_id = meaning.id}/>
       }
     }

@@ -1,4 +1,5 @@
 // The form in which a speaker gives a word.
+import browser
 import icons { Icon }
 import widgets/toasts
 import ../../src/words { Question, WordDetails }
@@ -12,7 +13,6 @@ pub fn field_id(meaning_id: Str) -> Text { "word-{meaning_id}" }
 // Phones are often shared, so nothing that's typed here is stored on the device.
 pub view WordForm(question: Question, on.save) {
   var spelling = ""
-  var selection = (0, 0)
 
   fn save(details: WordDetails, choice: Choice) {
     await Server.words.add(question, details, choice is :share)
@@ -25,11 +25,17 @@ pub view WordForm(question: Question, on.save) {
   }
 
   fn insert(letter: Str) {
-    before = "{@spelling.first_bytes(@selection.0)}{letter}"
-    after = Text(@spelling[@spelling.first_bytes(@selection.1).size..])
-    @spelling = "{before}{after}"
-    @selection = (before.size, before.size)
-    Window.place_caret(field_id(question.meaning_id), before)
+    if document.get_element_by_id(field_id(question.meaning_id))?.as<HTMLInputElement>()
+        is some(field) {
+      field.focus()
+      field.set_range_text(
+        letter,
+        field.selection_start else 0,
+        field.selection_end else 0,
+        selection_mode: :end,
+      )
+      @spelling = field.value
+    }
   }
 
   <form class="word-form" data-never-store="" on.submit={await save(form)}>
@@ -45,8 +51,6 @@ pub view WordForm(question: Question, on.save) {
         autocapitalize="none"
         spellcheck="false"
         value={edit @spelling}
-        on.input={@selection = event.selection else (value.size, value.size)}
-        on.keyup={@selection = event.selection else @selection}
       />
     </div>
     <div>
