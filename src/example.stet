@@ -48,9 +48,13 @@ export mutation load(user: User, edit db: State, edit tx: Tx) -> Text {
   }
 
   for (gloss, entries) in read_table() {
+    invariant keeps_words(old db, db)
+
     meaning_id = tx.new_id()
     db.meanings.insert(meaning_id, Meaning { list_id, gloss, hint: "" })
     for TableEntry { column, spelling, group } in entries {
+      invariant keeps_words(old db, db)
+
       word = Word { meaning_id, asked_as: gloss, spelling, note: "" }
       shared = SharedWord { language_id: language_ids[column], speaker_id: user.id, word, group }
       db.shared_words.insert(tx.new_id(), shared)
@@ -58,6 +62,12 @@ export mutation load(user: User, edit db: State, edit tx: Tx) -> Text {
   }
 
   list_id
+}
+
+spec fn keeps_words(before: State, after: State) -> Bool {
+  every id: Text {
+    if before.shared_words.row(id) is some(shared) { after.shared_words.row(id) == shared }
+  }
 }
 
 data TableEntry { column: Int, spelling: Spelling, group: Int? }

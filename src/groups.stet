@@ -63,7 +63,23 @@ export mutation place(user: User, edit db: State, word: Judged, placement: Place
 export mutation gather(user: User, edit db: State, words: List<Judged>) {
   first = words.first() else return
   place_word(edit db, user, first, :alone)
-  for word in words[1..] { place_word(edit db, user, word, :beside(first)) }
+  for word in words[1..] {
+    invariant differs_only_in_groups(old db, db, user.id)
+
+    place_word(edit db, user, word, :beside(first))
+  }
+}
+
+// Every word is as it was, apart from the groups of those on this linguist's lists.
+spec fn differs_only_in_groups(before: State, after: State, linguist_id: Str) -> Bool {
+  every id: Text {
+    after.shared_words.row(id) == before.shared_words.row(id)
+      or (before.shared_words.row(id) is some(was)
+        and after.shared_words.row(id) is some(now)
+        and now == (SharedWord { ..was, group: now.group })
+        and before.meanings.row(was.word.meaning_id) is some(meaning)
+        and before.lists.row(meaning.list_id)?.linguist_id == linguist_id)
+  }
 }
 
 fn place_word(edit db: State, user: User, word: Judged, placement: Placement) {

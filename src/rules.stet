@@ -6,6 +6,10 @@ fn is_linguist(db: State, user_id: Str, list_id: Str) -> Bool {
   db.lists.get(list_id)?.linguist_id == user_id
 }
 
+fn is_linguist_of_meaning(db: State, user_id: Str, meaning_id: Str) -> Bool {
+  db.meanings.get(meaning_id) is some(meaning) and is_linguist(db, user_id, meaning.list_id)
+}
+
 pub fn linguist_owns_list(before: State, after: State, user_id: Str) -> Bool {
   after.lists.all_old_rows(before.lists, list => list.linguist_id == user_id)
     and after.lists.all_new_values(before.lists, list => list.linguist_id, id => id == user_id)
@@ -47,12 +51,13 @@ pub fn speaker_owns_notebook(before: State, after: State, user_id: Str) -> Bool 
   })
 }
 
+// A word's group is the linguist's, and the rest of it is its speaker's.
 pub fn speaker_owns_shared_words(before: State, after: State, user_id: Str) -> Bool {
   after.shared_words.all_changes(before.shared_words, (_, old_row, new_row) => {
     if old_row is some(was)
         and new_row is some(now)
         and now == (SharedWord { ..was, group: now.group }) {
-      return true
+      return is_linguist_of_meaning(after, user_id, now.word.meaning_id)
     }
 
     (old_row is none or old_row?.speaker_id == user_id)
@@ -72,17 +77,22 @@ pub fn only_current_speakers_share(before: State, after: State) -> Bool {
   )
 }
 
-// A speaker can take a word out of its group, by respelling or withdrawing it.
 pub fn linguist_groups_words(before: State, after: State, user_id: Str) -> Bool {
   after.shared_words.all_new_values(
     before.shared_words,
     it => (it.group, it.word.meaning_id),
-    ((group, meaning_id)) => {
-      group is none
-        or (after.meanings.get(meaning_id) is some(meaning)
-          and is_linguist(after, user_id, meaning.list_id))
-    },
+    ((group, meaning_id)) => group is none or is_linguist_of_meaning(after, user_id, meaning_id),
   )
+}
+
+// A withdrawn word also leaves its group, since its row is removed.
+pub fn linguist_ungroups_words(before: State, after: State, user_id: Str) -> Bool {
+  after.shared_words.all_changes(before.shared_words, (_, old_row, new_row) => {
+    (some(was), some(now)) = (old_row, new_row) else return true
+    now.group == was.group
+      or now.word.spelling != was.word.spelling
+      or is_linguist_of_meaning(after, user_id, was.word.meaning_id)
+  })
 }
 
 pub fn respelled_words_are_ungrouped(before: State, after: State) -> Bool {

@@ -208,6 +208,12 @@ pub State is saved_state.Stored {
     )
     proved require kept_groups
 
+    kept_in_groups = tx.keeps_rule(
+      "only the linguist takes a word out of its group, unless it's respelled",
+      rules.linguist_ungroups_words(before, after, tx.user_id),
+    )
+    proved require kept_in_groups
+
     tx.guard_rule(
       "a respelled word is in no group",
       rules.respelled_words_are_ungrouped(before, after),

@@ -25,9 +25,10 @@ fn shared_by(
   speaker_id: Str,
   spelling: Str = "vai",
   meaning_id: Str = "water",
+  note: Str = "",
   group: Int? = none,
 ) -> SharedWord {
-  word = Word { meaning_id, asked_as: "water", spelling, note: "" }
+  word = Word { meaning_id, asked_as: "water", spelling, note }
   SharedWord { language_id: "tongan", speaker_id, word, group }
 }
 
@@ -114,4 +115,19 @@ test "only the linguist groups a word, and a respelled one is ungrouped" {
     "ana",
     db => db.shared_words.put("vai", shared_by("ana", spelling: "wai", group: 1)),
   )
+}
+
+test "only the linguist takes a word out of its group, unless it's respelled" {
+  expect is_allowed("lena", db => db.shared_words.put("vai", shared_by("ana")))
+  expect not is_allowed(
+    each("ana", "rex", "mal"),
+    each(0, Role.admin.rank()),
+    db => db.shared_words.put("vai", shared_by("ana")),
+  )
+}
+
+test "a speaker's new note leaves their word in its group" {
+  noted = shared_by("ana", note: "Fresh water")
+  expect is_allowed("ana", db => db.shared_words.put("vai", SharedWord { ..noted, group: 1 }))
+  expect not is_allowed("ana", db => db.shared_words.put("vai", noted))
 }
