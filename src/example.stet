@@ -48,12 +48,13 @@ export mutation load(user: User, edit db: State, edit tx: Tx) -> Text {
   }
 
   for (gloss, entries) in read_table() {
-    invariant keeps_words(old db, db)
+    invariant only_adds_to_new_meanings(old db, db)
+    invariant every id: Text { if (old db).meanings.has(id) { db.meanings.has(id) } }
 
     meaning_id = tx.new_id()
     db.meanings.insert(meaning_id, Meaning { list_id, gloss, hint: "" })
     for TableEntry { column, spelling, group } in entries {
-      invariant keeps_words(old db, db)
+      invariant only_adds_to_new_meanings(old db, db)
 
       word = Word { meaning_id, asked_as: gloss, spelling, note: "" }
       shared = SharedWord { language_id: language_ids[column], speaker_id: user.id, word, group }
@@ -64,9 +65,13 @@ export mutation load(user: User, edit db: State, edit tx: Tx) -> Text {
   list_id
 }
 
-spec fn keeps_words(before: State, after: State) -> Bool {
+// No word has changed, and each that has been added is for a meaning that's new too.
+spec fn only_adds_to_new_meanings(before: State, after: State) -> Bool {
   every id: Text {
-    if before.shared_words.row(id) is some(shared) { after.shared_words.row(id) == shared }
+    match (before.shared_words.row(id), after.shared_words.row(id)) {
+      (none, some(added)) => before.meanings.row(added.word.meaning_id) is none
+      (was, now) => now == was
+    }
   }
 }
 

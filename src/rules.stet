@@ -101,3 +101,11 @@ pub fn respelled_words_are_ungrouped(before: State, after: State) -> Bool {
     now.word.spelling == was.word.spelling or now.group is none
   })
 }
+
+// The example's words come grouped, but their meanings are new too.
+pub fn newly_shared_words_are_ungrouped(before: State, after: State) -> Bool {
+  after.shared_words.all_changes(before.shared_words, (_, old_row, new_row) => {
+    (none, some(now)) = (old_row, new_row) else return true
+    now.group is none or not before.meanings.has(now.word.meaning_id)
+  })
+}

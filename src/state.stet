@@ -214,9 +214,16 @@ pub State is saved_state.Stored {
     )
     proved require kept_in_groups
 
-    tx.guard_rule(
+    kept_respelled = tx.keeps_rule(
       "a respelled word is in no group",
       rules.respelled_words_are_ungrouped(before, after),
     )
+    proved require kept_respelled
+
+    kept_newly_shared = tx.keeps_rule(
+      "a word that has just been shared is in no group",
+      rules.newly_shared_words_are_ungrouped(before, after),
+    )
+    proved require kept_newly_shared
   }
 }

@@ -2,7 +2,7 @@
 // would notice if a rule were weakened or removed.
 
 // Lena is the linguist of one list. Ana speaks Tongan, and so did Rex until he was removed. Ana
-// has shared one word, which is grouped.
+// has shared one word, which is grouped. Lena speaks Tongan too.
 fn sample_state() -> State {
   var db = State {}
   db.lists.insert("list", list_of("lena"))
@@ -15,6 +15,7 @@ fn sample_state() -> State {
   })
 
   db.speakers.insert(("tongan", "ana"), Speaker { list_id: "list" })
+  db.speakers.insert(("tongan", "lena"), Speaker { list_id: "list" })
   db.speakers.insert(("tongan", "rex"), Speaker { list_id: "list", is_removed: true })
   db.shared_words.insert("vai", shared_by("ana", group: 1))
   db.notebooks.insert(("tongan", "ana"), Private("ana", Notebook {}))
@@ -130,4 +131,13 @@ test "a speaker's new note leaves their word in its group" {
   noted = shared_by("ana", note: "Fresh water")
   expect is_allowed("ana", db => db.shared_words.put("vai", SharedWord { ..noted, group: 1 }))
   expect not is_allowed("ana", db => db.shared_words.put("vai", noted))
+}
+
+test "even the linguist's own word is shared outside any group, unless its meaning is new" {
+  expect is_allowed("lena", db => db.shared_words.put("new", shared_by("lena")))
+  expect not is_allowed("lena", db => db.shared_words.put("new", shared_by("lena", group: 1)))
+  expect is_allowed("lena", db => {
+    db.meanings.put("fire", Meaning { list_id: "list", gloss: "fire", hint: "" })
+    db.shared_words.put("new", shared_by("lena", meaning_id: "fire", group: 1))
+  })
 }
