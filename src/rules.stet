@@ -109,3 +109,21 @@ pub fn newly_shared_words_are_ungrouped(before: State, after: State) -> Bool {
     now.group is none or not before.meanings.has(now.word.meaning_id)
   })
 }
+
+// A rule can't look inside a notebook, so this keeps every row that a word might depend on.
+pub fn words_keep_their_places(before: State, after: State) -> Bool {
+  keeps_lists = after.lists.all_changes(before.lists, (_, _, new_row) => new_row is not none)
+  keeps_meanings = after.meanings.all_changes(before.meanings, (_, old_row, new_row) => {
+    old_row is none or new_row?.list_id == old_row?.list_id
+  })
+
+  keeps_speakers = after.speakers.all_changes(before.speakers, (_, old_row, new_row) => {
+    old_row is none or new_row?.list_id == old_row?.list_id
+  })
+
+  keeps_languages = after.languages.all_changes(before.languages, (id, old_row, new_row) => {
+    old_row is none or new_row?.list_id == old_row?.list_id or after.speakers.count_under(id) == 0
+  })
+
+  keeps_lists and keeps_meanings and keeps_speakers and keeps_languages
+}

@@ -225,5 +225,11 @@ pub State is saved_state.Stored {
       rules.newly_shared_words_are_ungrouped(before, after),
     )
     proved require kept_newly_shared
+
+    kept_places = tx.keeps_rule(
+      "no list, meaning, speaker or joined language is deleted, or moved to another list",
+      rules.words_keep_their_places(before, after),
+    )
+    proved require kept_places
   }
 }

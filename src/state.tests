@@ -1,19 +1,16 @@
 // These tests break each rule in `State.rules` on purpose. The mutations never do, so nothing else
 // would notice if a rule were weakened or removed.
 
-// Lena is the linguist of one list. Ana speaks Tongan, and so did Rex until he was removed. Ana
-// has shared one word, which is grouped. Lena speaks Tongan too.
+// Lena is the linguist of two lists, and the second is empty. She and Ana speak Tongan, and so did
+// Rex until he was removed. Nobody has joined Niuean. Ana has shared one word, which is grouped.
 fn sample_state() -> State {
   var db = State {}
   db.lists.insert("list", list_of("lena"))
+  db.lists.insert("second", list_of("lena"))
   db.meanings.insert("water", Meaning { list_id: "list", gloss: "water", hint: "" })
-  db.languages.insert("tongan", Language {
-    list_id: "list",
-    name: "Tongan",
-    place: "",
-    invitation: "code",
-  })
-
+  db.meanings.insert("hand", Meaning { list_id: "list", gloss: "hand", hint: "" })
+  db.languages.insert("tongan", language_named("Tongan"))
+  db.languages.insert("niuean", language_named("Niuean"))
   db.speakers.insert(("tongan", "ana"), Speaker { list_id: "list" })
   db.speakers.insert(("tongan", "lena"), Speaker { list_id: "list" })
   db.speakers.insert(("tongan", "rex"), Speaker { list_id: "list", is_removed: true })
@@ -31,6 +28,10 @@ fn shared_by(
 ) -> SharedWord {
   word = Word { meaning_id, asked_as: "water", spelling, note }
   SharedWord { language_id: "tongan", speaker_id, word, group }
+}
+
+fn language_named(name: Str) -> Language {
+  Language { list_id: "list", name, place: "", invitation: "{name}'s code" }
 }
 
 fn list_of(linguist_id: Str) -> WordList {
@@ -64,7 +65,7 @@ test "only a list's linguist writes its meanings" {
 }
 
 test "only a list's linguist chooses its languages" {
-  samoan = Language { list_id: "list", name: "Samoan", place: "", invitation: "other code" }
+  samoan = language_named("Samoan")
   expect is_allowed("lena", db => db.languages.put("samoan", samoan))
   expect not is_allowed("ana", db => db.languages.put(each("samoan", "tongan"), samoan))
 }
@@ -139,5 +140,28 @@ test "even the linguist's own word is shared outside any group, unless its meani
   expect is_allowed("lena", db => {
     db.meanings.put("fire", Meaning { list_id: "list", gloss: "fire", hint: "" })
     db.shared_words.put("new", shared_by("lena", meaning_id: "fire", group: 1))
+  })
+}
+
+// No shared word is for "hand" or by Rex, but an unshared one might be.
+test "the linguist can't delete anything that a word might depend on" {
+  expect not is_allowed("lena", db => db.lists.remove("list"))
+  expect not is_allowed("lena", db => db.meanings.remove(each("water", "hand")))
+  expect not is_allowed("lena", db => db.speakers.remove(("tongan", each("ana", "rex"))))
+  expect not is_allowed("lena", db => db.languages.remove("tongan"))
+  expect is_allowed("lena", db => db.languages.remove("niuean"))
+}
+
+test "the linguist can't move a meaning, a speaker or a joined language to another list" {
+  expect not is_allowed("lena", db => {
+    _ = db.meanings.update("water", it => { it.list_id = "second" })
+  })
+
+  expect not is_allowed("lena", db => {
+    _ = db.speakers.update(("tongan", "ana"), it => { it.list_id = "second" })
+  })
+
+  expect not is_allowed("lena", db => {
+    _ = db.languages.update("tongan", it => { it.list_id = "second" })
   })
 }
