@@ -4,6 +4,7 @@ import calls
 import server/backend { User }
 import server/private_rows
 import ./state { Language, Meaning, Notebook, SharedWord, Speaker, State, Word, WordList }
+import ./terms
 
 // ## Lists
 
@@ -20,6 +21,11 @@ fn no_such_thing() -> calls.CallError {
 }
 
 pub fn member(db: State, user: User, list_id: Str) -> Member {
+  claim succeeds == terms.takes_part(db, list_id, user.id)
+  claim if succeeds {
+    result.list_id == list_id and result.is_linguist == terms.is_linguist(db, list_id, user.id)
+  }
+
   list = db.lists.get(list_id) else fail no_such_thing()
   is_linguist = list.linguist_id == user.id
   is_speaker = db.speakers.count_by(it => it.current, (list_id, user.id)) > 0
@@ -52,6 +58,9 @@ pub fn memberships(db: State, user: User) -> List<Member> {
 
 // By id, in the order that they were added, including those that are set aside.
 pub fn Member.meanings(self, db: State) -> Map<Text, Meaning> {
+  claim every id, meaning in result { db.meanings.row(id) == meaning }
+  claim every id: Text { result.has(id) == (db.meanings.row(id)?.list_id == @list_id) }
+
   db.meanings.all_with_key(it => it.list, @list_id).to_map()
 }
 
@@ -65,6 +74,11 @@ pub fn meaning_to_change(db: State, user: User, id: Str) -> Meaning {
 
 // By id, in the order that they were added.
 pub fn Member.languages(self, db: State) -> Map<Text, Language> {
+  claim every id, language in result { db.languages.row(id) == language }
+  claim every id: Text {
+    result.has(id) == (db.languages.row(id)?.list_id == @list_id)
+  }
+
   db.languages.all_with_key(it => it.list, @list_id).to_map()
 }
 
@@ -159,6 +173,19 @@ pub fn own_words(db: State, user: User, language_id: Str) -> List<GivenWord> {
 // The words that may be used for a meaning, with their ids. Every result gets its words from here.
 pub fn Member.shared_words(self, db: State, meaning_id: Str) -> List<(Text, SharedWord)> {
   claim every found in result { db.shared_words.get(found.0) == found.1 }
+  claim every (_, shared) in result { terms.is_usable(db, @list_id, meaning_id, shared) }
+
+  // None is left out, and none comes twice.
+  claim every id: Text {
+    if db.shared_words.row(id) is some(shared)
+        and terms.is_usable(db, @list_id, meaning_id, shared) {
+      result.has((id, shared))
+    }
+  }
+
+  claim every j in 0..result.size {
+    every i in 0..j { result[i].0 != result[j].0 }
+  }
 
   db.shared_words.all_with_key(it => it.meaning, meaning_id).to_list().filter(((_, shared)) => {
     speaker = db.speakers.get((shared.language_id, shared.speaker_id)) else return false

@@ -49,7 +49,9 @@ export mutation load(user: User, edit db: State, edit tx: Tx) -> Text {
 
   for (gloss, entries) in read_table() {
     invariant only_adds_to_new_meanings(old db, db)
-    invariant every id: Text { if (old db).meanings.has(id) { db.meanings.has(id) } }
+    invariant every id: Text {
+      if (old db).meanings.has(id) { db.meanings.has(id) }
+    }
 
     meaning_id = tx.new_id()
     db.meanings.insert(meaning_id, Meaning { list_id, gloss, hint: "" })
