@@ -5,6 +5,7 @@ import ./access { GivenWord }
 import ./blanks { Blank }
 import ./evidence
 import ./state { Gloss, Meaning, State }
+import ./terms
 import ./words { OwnWord }
 
 // `gloss` is how the meaning is worded now, and `is_asked` says whether it takes new words.
@@ -42,6 +43,10 @@ fn answers_to(meanings: Map<Text, Meaning>, given: [GivenWord]) -> List<Answer> 
 
 // A meaning that the user has an unshared word for isn't blank, so they aren't pressed to share it.
 export query blanks_left(user: User, db: State, language_id: Text) -> List<Blank> {
+  claim if succeeds and not result.is_empty() {
+    db.languages.row(language_id) is some(it) and terms.takes_part(db, it.list_id, user.id)
+  }
+
   (language, speaker) = access.own_language(db, user, language_id)
   if speaker.is_removed { return [] }
   found = evidence.gather(db, access.member(db, user, language.list_id))

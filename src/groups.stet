@@ -5,6 +5,7 @@ import ./access
 import ./account
 import ./evidence
 import ./state { SharedWord, State }
+import ./terms
 
 pub data Progress { key id: Text, gloss: Text, words: Int, ungrouped: Int }
 
@@ -28,6 +29,8 @@ pub data Board { gloss: Text, hint: Text, words: List<BoardWord> }
 pub type Placement = ungrouped | alone | beside(Judged)
 
 export query progress(user: User, db: State, list_id: Text) -> List<Progress> {
+  claim succeeds == terms.is_linguist(db, list_id, user.id)
+
   evidence.gather(db, access.linguist(db, user, list_id)).entries.map(entry => Progress {
     id: entry.id,
     gloss: entry.meaning.gloss,
@@ -37,6 +40,9 @@ export query progress(user: User, db: State, list_id: Text) -> List<Progress> {
 }
 
 export query board(user: User, db: State, meaning_id: Text) -> Board {
+  claim succeeds
+    == (db.meanings.row(meaning_id) is some(it) and terms.is_linguist(db, it.list_id, user.id))
+
   meaning = access.meaning_to_change(db, user, meaning_id)
   linguist = access.linguist(db, user, meaning.list_id)
   languages = linguist.languages(db)

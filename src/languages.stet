@@ -5,6 +5,7 @@ import server/backend { Tx, User }
 import ./access
 import ./account
 import ./state { Language, LanguageName, Place, Speaker, State }
+import ./terms
 
 // Every pair of languages is compared on every meaning whenever the results are shown.
 const max_languages = 60
@@ -24,6 +25,8 @@ pub fn LanguageDetails.new(language: Language) -> LanguageDetails {
 }
 
 export query all(user: User, db: State, list_id: Text) -> List<ListedLanguage> {
+  claim succeeds == terms.is_linguist(db, list_id, user.id)
+
   access.linguist(db, user, list_id).languages(db).map((id, language) => ListedLanguage {
     id,
     details: LanguageDetails(language),

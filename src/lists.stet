@@ -4,6 +4,7 @@ import server/backend { Tx, User }
 import ./access { Member }
 import ./account
 import ./state { Introduction, State, Title, WordList }
+import ./terms
 
 pub data ListDetails { title: Title, introduction: Introduction = "" }
 
@@ -39,6 +40,10 @@ fn ListSummary.new(db: State, user: User, member: Member) -> ListSummary {
 
 // The newest list comes first.
 export query mine(user: User, db: State) -> List<ListSummary> {
+  claim if succeeds {
+    every list in result { terms.takes_part(db, list.id, user.id) }
+  }
+
   access.memberships(db, user).map(member => ListSummary(db, user, member))
 }
 
@@ -50,6 +55,8 @@ export query former_languages(user: User, db: State) -> List<OwnLanguage> {
 }
 
 export query summary(user: User, db: State, list_id: Text) -> ListSummary {
+  claim if succeeds { terms.takes_part(db, list_id, user.id) }
+
   ListSummary(db, user, access.member(db, user, list_id))
 }
 

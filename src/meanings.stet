@@ -5,6 +5,7 @@ import unicode
 import server/backend { Tx, User }
 import ./access
 import ./state { Gloss, Hint, Meaning, State }
+import ./terms
 
 // Every pair of languages is compared on every meaning whenever the results are shown.
 const max_meanings = 1_000
@@ -14,6 +15,8 @@ pub data ListedMeaning { key id: Text, gloss: Gloss, hint: Hint, is_set_aside: B
 pub ListedMeaning is fields.Fields
 
 export query all(user: User, db: State, list_id: Text) -> List<ListedMeaning> {
+  claim succeeds == terms.is_linguist(db, list_id, user.id)
+
   access.linguist(db, user, list_id).meanings(db).map((id, meaning) => {
     Meaning { gloss, hint, is_set_aside, .. } = meaning
     ListedMeaning { id, gloss, hint, is_set_aside }

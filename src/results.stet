@@ -7,6 +7,7 @@ import ./blanks
 import ./comparison { Score, Verdict }
 import ./evidence { Entry, NamedLanguage }
 import ./state { State }
+import ./terms
 
 pub data Pair { first: NamedLanguage, second: NamedLanguage, score: Score }
 
@@ -19,6 +20,8 @@ pub data Overview {
 }
 
 export query overview(user: User, db: State, list_id: Text) -> Overview {
+  claim succeeds == terms.takes_part(db, list_id, user.id)
+
   found = evidence.gather(db, access.member(db, user, list_id))
   rows = found.entries.map(entry => entry.row)
   var pairs = List<Pair>()
@@ -61,6 +64,8 @@ export query pair(
   first_id: Text,
   second_id: Text,
 ) -> PairDetail {
+  claim if succeeds { terms.takes_part(db, list_id, user.id) }
+
   found = evidence.gather(db, access.member(db, user, list_id))
   (i, j) = (found.position_of(first_id), found.position_of(second_id))
   if i == j {
@@ -99,6 +104,8 @@ const gaps_shown = 6
 // Where a new word would add the most, over all the languages. A word that's waiting to be grouped
 // isn't missing.
 export query widest_gaps(user: User, db: State, list_id: Text) -> List<Gap> {
+  claim succeeds == terms.takes_part(db, list_id, user.id)
+
   found = evidence.gather(db, access.member(db, user, list_id))
   var gaps = List<Gap>()
   for position, language in found.languages {
