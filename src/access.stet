@@ -183,9 +183,7 @@ pub fn Member.shared_words(self, db: State, meaning_id: Str) -> List<(Text, Shar
     }
   }
 
-  claim every j in 0..result.size {
-    every i in 0..j { result[i].0 != result[j].0 }
-  }
+  claim result.all_distinct(found => found.0)
 
   db.shared_words.all_with_key(it => it.meaning, meaning_id).to_list().filter(((_, shared)) => {
     speaker = db.speakers.get((shared.language_id, shared.speaker_id)) else return false

@@ -23,3 +23,47 @@ pub spec fn is_usable(db: State, list_id: Str, meaning_id: Str, shared: SharedWo
   shared.word.meaning_id == meaning_id
     and is_current_speaker(db, list_id, shared.language_id, shared.speaker_id)
 }
+
+pub spec fn is_asked(db: State, list_id: Str, meaning_id: Str) -> Bool {
+  db.meanings.row(meaning_id) is some(meaning)
+    and meaning.list_id == list_id
+    and not meaning.is_set_aside
+}
+
+// The ids of the meanings that a list asks for, each once.
+pub spec fn asked_meanings(db: State, list_id: Str) -> List<Text> {
+  db.meanings.entries().map(it => it.0).filter(id => is_asked(db, list_id, id))
+}
+
+pub spec fn has_word_in_group(
+  db: State,
+  list_id: Str,
+  meaning_id: Str,
+  language_id: Str,
+  group: Int,
+) -> Bool {
+  any id: Text {
+    db.shared_words.row(id) is some(shared)
+      and is_usable(db, list_id, meaning_id, shared)
+      and shared.language_id == language_id
+      and shared.group == group
+  }
+}
+
+pub spec fn has_grouped_word(db: State, list_id: Str, meaning_id: Str, language_id: Str) -> Bool {
+  any group: Int {
+    has_word_in_group(db, list_id, meaning_id, language_id, group)
+  }
+}
+
+pub spec fn is_compared(db: State, list_id: Str, meaning_id: Str, first: Str, second: Str) -> Bool {
+  has_grouped_word(db, list_id, meaning_id, first)
+    and has_grouped_word(db, list_id, meaning_id, second)
+}
+
+pub spec fn is_related(db: State, list_id: Str, meaning_id: Str, first: Str, second: Str) -> Bool {
+  any group: Int {
+    has_word_in_group(db, list_id, meaning_id, first, group)
+      and has_word_in_group(db, list_id, meaning_id, second, group)
+  }
+}
