@@ -13,15 +13,15 @@ pub type Verdict = related | unrelated | not_compared
 // related.
 pub data Score { compared: Int, related: Int }
 
-spec fn has_grouped_word(row: [Item], language: Int) -> Bool {
+pub spec fn has_grouped_word(row: [Item], language: Int) -> Bool {
   any item in row { item.language == language and item.group is not none }
 }
 
-spec fn is_compared(row: [Item], first: Int, second: Int) -> Bool {
+pub spec fn is_compared(row: [Item], first: Int, second: Int) -> Bool {
   has_grouped_word(row, first) and has_grouped_word(row, second)
 }
 
-spec fn is_related(row: [Item], first: Int, second: Int) -> Bool {
+pub spec fn is_related(row: [Item], first: Int, second: Int) -> Bool {
   any a in row {
     any b in row {
       a.language == first and b.language == second and a.group is not none and a.group == b.group

@@ -1,7 +1,10 @@
 // Everything that a list's results rest on. No result is saved. Each is worked out afresh from
 // this, so there's nowhere for a withdrawn word to linger.
+part proofs/evidence
+
 import calls
 import ./access { Member }
+import ./comparison
 import ./comparison { Item, Row }
 import ./state { Meaning, SharedWord, State }
 import ./terms
@@ -86,13 +89,6 @@ pub fn gather(db: State, member: Member) -> Evidence {
 
   proof same_ids_are_permutation(entries.map(it => it.id), terms.asked_meanings(db, member.list_id))
   Evidence { languages, entries }
-}
-
-proof fn same_ids_are_permutation(a: [Text], b: [Text]) {
-  require a.all_distinct(id => id), b.all_distinct(id => id)
-  require every id in a { b.has(id) }
-  require every id in b { a.has(id) }
-  claim is_permutation(a, b)
 }
 
 pub fn Evidence.position_of(self, language_id: Str) -> Size {

@@ -11,6 +11,24 @@ import ./terms
 
 pub data Pair { first: NamedLanguage, second: NamedLanguage, score: Score }
 
+spec fn Pair.is_right(self, db: State, list_id: Str) -> Bool {
+  @score.compared == terms.meanings_compared(db, list_id, @first.id, @second.id)
+    and @score.related == terms.meanings_related(db, list_id, @first.id, @second.id)
+}
+
+// Whether every two languages are among the pairs, as far as this place in their table.
+spec fn has_pairs_before(pairs: [Pair], languages: [NamedLanguage], row: Int, column: Int) -> Bool {
+  every j in 0..languages.size {
+    every i in 0..j {
+      if i < row or (i == row and j < column) {
+        any it in pairs {
+          it.first.id == languages[i].id and it.second.id == languages[j].id
+        }
+      }
+    }
+  }
+}
+
 pub data Overview {
   languages: List<NamedLanguage>,
   pairs: List<Pair>,
@@ -21,13 +39,27 @@ pub data Overview {
 
 export query overview(user: User, db: State, list_id: Text) -> Overview {
   claim succeeds == terms.takes_part(db, list_id, user.id)
+  claim if succeeds {
+    every it in result.pairs { it.is_right(db, list_id) }
+  }
+
+  // Every two of the list's languages are a pair.
+  claim if succeeds { evidence.are_languages_of(result.languages, db, list_id) }
+  claim if succeeds {
+    has_pairs_before(result.pairs, result.languages, result.languages.size, 0)
+  }
 
   found = evidence.gather(db, access.member(db, user, list_id))
   rows = found.entries.map(entry => entry.row)
   var pairs = List<Pair>()
   for i, first in found.languages {
+    invariant has_pairs_before(pairs, found.languages, i, 0)
+
     for j, second in found.languages {
+      invariant has_pairs_before(pairs, found.languages, i, j)
+
       if i < j {
+        proof evidence.pair_compares_as_saved(found, db, list_id, i, j)
         pairs.push(Pair { first, second, score: comparison.score(rows, i, j) })
       }
     }
@@ -64,7 +96,26 @@ export query pair(
   first_id: Text,
   second_id: Text,
 ) -> PairDetail {
-  claim if succeeds { terms.takes_part(db, list_id, user.id) }
+  claim succeeds
+    == (terms.takes_part(db, list_id, user.id)
+      and db.languages.row(first_id)?.list_id == list_id
+      and db.languages.row(second_id)?.list_id == list_id
+      and first_id != second_id)
+
+  claim if succeeds {
+    result.pair.first.id == first_id and result.pair.second.id == second_id
+  }
+
+  claim if succeeds { result.pair.is_right(db, list_id) }
+  claim if succeeds {
+    every line in result.lines {
+      terms.is_asked(db, list_id, line.id)
+        and (line.verdict != :not_compared)
+          == terms.is_compared(db, list_id, line.id, first_id, second_id)
+        and (line.verdict == :related)
+          == terms.is_related(db, list_id, line.id, first_id, second_id)
+    }
+  }
 
   found = evidence.gather(db, access.member(db, user, list_id))
   (i, j) = (found.position_of(first_id), found.position_of(second_id))
@@ -72,6 +123,7 @@ export query pair(
     fail calls.not_found("A language isn't compared with itself.")
   }
 
+  proof evidence.pair_compares_as_saved(found, db, list_id, i, j)
   var lines = found.entries.map(entry => Line {
     id: entry.id,
     gloss: entry.meaning.gloss,

@@ -1,6 +1,6 @@
 // The terms of SPEC.md and NOTES.md, defined on the saved rows. Only claims use these, and they
 // share no code with what they check.
-import ./state { SharedWord, Speaker, State }
+import ./state { SharedWord, State }
 
 pub spec fn is_current_speaker(db: State, list_id: Str, language_id: Str, user_id: Str) -> Bool {
   db.speakers.row((language_id, user_id)) is some(speaker)
@@ -35,24 +35,25 @@ pub spec fn asked_meanings(db: State, list_id: Str) -> List<Text> {
   db.meanings.entries().map(it => it.0).filter(id => is_asked(db, list_id, id))
 }
 
-pub spec fn has_word_in_group(
+// The word with this id, if it's shared and may be used for this meaning in this language.
+pub spec fn usable_word(
   db: State,
   list_id: Str,
   meaning_id: Str,
   language_id: Str,
-  group: Int,
-) -> Bool {
-  any id: Text {
-    db.shared_words.row(id) is some(shared)
-      and is_usable(db, list_id, meaning_id, shared)
-      and shared.language_id == language_id
-      and shared.group == group
+  id: Str,
+) -> SharedWord? {
+  shared = try db.shared_words.row(id)
+  if shared.language_id == language_id and is_usable(db, list_id, meaning_id, shared) {
+    shared
+  } else {
+    none
   }
 }
 
 pub spec fn has_grouped_word(db: State, list_id: Str, meaning_id: Str, language_id: Str) -> Bool {
-  any group: Int {
-    has_word_in_group(db, list_id, meaning_id, language_id, group)
+  any id: Text {
+    usable_word(db, list_id, meaning_id, language_id, id)?.group is not none
   }
 }
 
@@ -62,8 +63,19 @@ pub spec fn is_compared(db: State, list_id: Str, meaning_id: Str, first: Str, se
 }
 
 pub spec fn is_related(db: State, list_id: Str, meaning_id: Str, first: Str, second: Str) -> Bool {
-  any group: Int {
-    has_word_in_group(db, list_id, meaning_id, first, group)
-      and has_word_in_group(db, list_id, meaning_id, second, group)
+  any a: Text {
+    any b: Text {
+      usable_word(db, list_id, meaning_id, first, a)?.group is some(group)
+        and usable_word(db, list_id, meaning_id, second, b)?.group == group
+    }
   }
+}
+
+// A pair's score counts meanings, so synonyms can't add to it.
+pub spec fn meanings_compared(db: State, list_id: Str, first: Str, second: Str) -> Int {
+  asked_meanings(db, list_id).count(id => is_compared(db, list_id, id, first, second))
+}
+
+pub spec fn meanings_related(db: State, list_id: Str, first: Str, second: Str) -> Int {
+  asked_meanings(db, list_id).count(id => is_related(db, list_id, id, first, second))
 }
