@@ -162,6 +162,19 @@ pub fn own_word(db: State, user: User, language_id: Str, id: Str) -> (Word, Bool
 pub data GivenWord { id: Text, word: Word, is_shared: Bool }
 
 pub fn own_words(db: State, user: User, language_id: Str) -> List<GivenWord> {
+  claim every it in result {
+    if it.is_shared {
+      terms.own_shared_word(db, language_id, user.id, it.id) == it.word
+    } else {
+      terms.own_unshared_word(db, language_id, user.id, it.id) == it.word
+    }
+  }
+
+  claim every meaning_id: Text {
+    (any it in result { it.word.meaning_id == meaning_id })
+      == terms.has_answered(db, language_id, user.id, meaning_id)
+  }
+
   shared = own_shared_words(db, user, language_id)
   unshared = notebook(db, user, language_id)
   shared.map((id, it) => GivenWord { id, word: it.word, is_shared: true })

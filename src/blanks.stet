@@ -14,9 +14,28 @@ pub data Blank {
 
 // The meanings that aren't among `answered`, for a speaker of the language at this position.
 pub fn for_language(found: Evidence, language: Int, answered: Set<Text>) -> List<Blank> {
-  most_useful_first(found.entries.filter_map(entry => {
+  claim is_permutation(
+    result.map(blank => blank.meaning_id),
+    found.entries.map(entry => entry.id).filter(id => not answered.has(id)),
+  )
+
+  claim every blank in result {
+    any entry in found.entries {
+      blank.meaning_id == entry.id
+        and blank.gloss == entry.meaning.gloss
+        and blank.partners.size == entry.gain(language, found.languages.size)
+    }
+  }
+
+  claim every i in 1..result.size { result[i - 1].partners.size >= result[i].partners.size }
+
+  blanks = found.entries.filter_map(entry => {
     if answered.has(entry.id) { none } else { some(Blank(entry, language, found.languages)) }
-  }))
+  })
+
+  prove blanks.map(blank => blank.meaning_id)
+    == found.entries.map(entry => entry.id).filter(id => not answered.has(id))
+  most_useful_first(blanks)
 }
 
 fn Blank.new(entry: Entry, language: Int, languages: [NamedLanguage]) -> Blank {

@@ -29,6 +29,10 @@ pub spec fn is_related(row: [Item], first: Int, second: Int) -> Bool {
   }
 }
 
+pub spec fn is_new_partner(row: [Item], language: Int, other: Int) -> Bool {
+  has_grouped_word(row, other) and not is_compared(row, language, other)
+}
+
 // The groups that a language's words for one meaning are in.
 fn groups_of(row: [Item], language: Int) -> List<Int> {
   claim result.is_empty() == not has_grouped_word(row, language)
@@ -66,13 +70,12 @@ pub fn score(rows: [Row], first: Int, second: Int) -> Score {
 // grouped word for it.
 pub fn new_partners(row: [Item], language: Int, language_count: Size) -> List<Int> {
   claim every other: Int {
-    result.has(other)
-      == (0 <= other < language_count
-        and has_grouped_word(row, other)
-        and not is_compared(row, language, other))
+    result.has(other) == (0 <= other < language_count and is_new_partner(row, language, other))
   }
 
   claim every i in 1..result.size { result[i - 1] < result[i] }
+  claim result.size
+    == range_list(0, language_count).count(other => is_new_partner(row, language, other))
 
   var partners = List<Int>()
   if not groups_of(row, language).is_empty() { return partners }

@@ -53,6 +53,11 @@ pub spec fn Evidence.is_as_saved(self, db: State, list_id: Str) -> Bool {
     and every entry in @entries { entry.has_row_of_words(@languages) }
 }
 
+// How many comparisons the language at this position would gain by a grouped word here.
+pub spec fn Entry.gain(self, language: Int, language_count: Int) -> Int {
+  range_list(0, language_count).count(other => comparison.is_new_partner(@row, language, other))
+}
+
 pub fn gather(db: State, member: Member) -> Evidence {
   claim result.is_as_saved(db, member.list_id)
 

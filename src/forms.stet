@@ -47,9 +47,38 @@ export query blanks_left(user: User, db: State, language_id: Text) -> List<Blank
     db.languages.row(language_id) is some(it) and terms.takes_part(db, it.list_id, user.id)
   }
 
+  claim every list_id: Text {
+    if db.lists.has(list_id)
+        and db.languages.row(language_id)?.list_id == list_id
+        and terms.is_current_speaker(db, list_id, language_id, user.id) {
+      succeeds and is_form_for(result, db, list_id, language_id, user.id)
+    }
+  }
+
   (language, speaker) = access.own_language(db, user, language_id)
   if speaker.is_removed { return [] }
   found = evidence.gather(db, access.member(db, user, language.list_id))
   answered = Set.of(access.own_words(db, user, language_id).map(it => it.word.meaning_id))
-  blanks.for_language(found, found.position_of(language_id), answered)
+  position = found.position_of(language_id)
+  proof evidence.gains_are_as_saved(found, db, language.list_id, position)
+  blanks.for_language(found, position, answered)
+}
+
+// The form has each meaning that's asked and that the user hasn't answered, once, with what it
+// would add. None comes after one that would add less.
+spec fn is_form_for(
+  form: [Blank],
+  db: State,
+  list_id: Str,
+  language_id: Str,
+  user_id: Str,
+) -> Bool {
+  unanswered = terms.asked_meanings(db, list_id)
+    .filter(id => not terms.has_answered(db, language_id, user_id, id))
+  is_permutation(form.map(blank => blank.meaning_id), unanswered)
+    and (every blank in form {
+      db.meanings.row(blank.meaning_id)?.gloss == blank.gloss
+        and blank.partners.size == terms.gain(db, list_id, blank.meaning_id, language_id)
+    })
+    and every i in 1..form.size { form[i - 1].partners.size >= form[i].partners.size }
 }

@@ -1,6 +1,7 @@
 // The terms of SPEC.md and NOTES.md, defined on the saved rows. Only claims use these, and they
 // share no code with what they check.
-import ./state { SharedWord, State }
+import server/private_rows
+import ./state { SharedWord, State, Word }
 
 pub spec fn is_current_speaker(db: State, list_id: Str, language_id: Str, user_id: Str) -> Bool {
   db.speakers.row((language_id, user_id)) is some(speaker)
@@ -33,6 +34,11 @@ pub spec fn is_asked(db: State, list_id: Str, meaning_id: Str) -> Bool {
 // The ids of the meanings that a list asks for, each once.
 pub spec fn asked_meanings(db: State, list_id: Str) -> List<Text> {
   db.meanings.entries().map(it => it.0).filter(id => is_asked(db, list_id, id))
+}
+
+// The ids of a list's languages, each once.
+pub spec fn languages(db: State, list_id: Str) -> List<Text> {
+  db.languages.entries().map(it => it.0).filter(id => db.languages.row(id)?.list_id == list_id)
 }
 
 // The word with this id, if it's shared and may be used for this meaning in this language.
@@ -78,4 +84,42 @@ pub spec fn meanings_compared(db: State, list_id: Str, first: Str, second: Str) 
 
 pub spec fn meanings_related(db: State, list_id: Str, first: Str, second: Str) -> Int {
   asked_meanings(db, list_id).count(id => is_related(db, list_id, id, first, second))
+}
+
+pub spec fn is_new_partner(
+  db: State,
+  list_id: Str,
+  meaning_id: Str,
+  language_id: Str,
+  other: Str,
+) -> Bool {
+  has_grouped_word(db, list_id, meaning_id, other)
+    and not is_compared(db, list_id, meaning_id, language_id, other)
+}
+
+// How many comparisons a language would gain, if a word for this meaning were shared and grouped.
+pub spec fn gain(db: State, list_id: Str, meaning_id: Str, language_id: Str) -> Int {
+  languages(db, list_id).count(other => is_new_partner(db, list_id, meaning_id, language_id, other))
+}
+
+pub spec fn own_shared_word(db: State, language_id: Str, user_id: Str, id: Str) -> Word? {
+  shared = try db.shared_words.row(id)
+  if shared.language_id == language_id and shared.speaker_id == user_id {
+    shared.word
+  } else {
+    none
+  }
+}
+
+pub spec fn own_unshared_word(db: State, language_id: Str, user_id: Str, id: Str) -> Word? {
+  stored = try db.notebooks.row((language_id, user_id))
+  notebook = try stored.read(private_rows.read_as(user_id))
+  notebook.words.get(id)
+}
+
+pub spec fn has_answered(db: State, language_id: Str, user_id: Str, meaning_id: Str) -> Bool {
+  any id: Text {
+    own_shared_word(db, language_id, user_id, id)?.meaning_id == meaning_id
+      or own_unshared_word(db, language_id, user_id, id)?.meaning_id == meaning_id
+  }
 }

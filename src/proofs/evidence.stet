@@ -89,3 +89,44 @@ pub proof fn pair_compares_as_saved(found: Evidence, db: State, list_id: Str, i:
   prove rows.count(row => comparison.is_related(row, i, j))
     == ids.count(id => terms.is_related(db, list_id, id, first, second))
 }
+
+proof fn entry_gains_as_saved(
+  entry: Entry,
+  languages: [NamedLanguage],
+  db: State,
+  list_id: Str,
+  at: Int,
+) {
+  require entry.is_as_saved(db, list_id), entry.has_row_of_words(languages)
+  require are_languages_of(languages, db, list_id), 0 <= at < languages.size
+
+  spec language_id = languages[at].id
+  claim entry.gain(at, languages.size) == terms.gain(db, list_id, entry.id, language_id)
+
+  prove every other in 0..languages.size {
+    comparison.has_grouped_word(entry.row, other)
+      == terms.has_grouped_word(db, list_id, entry.id, languages[other].id)
+  } by {
+    row_has_saved_words(entry, languages, db, list_id, other)
+  }
+
+  spec ids = languages.map(it => it.id)
+  same_ids_are_permutation(ids, terms.languages(db, list_id))
+  prove entry.gain(at, languages.size)
+    == ids.count(other => terms.is_new_partner(db, list_id, entry.id, language_id, other))
+}
+
+pub proof fn gains_are_as_saved(found: Evidence, db: State, list_id: Str, at: Int) {
+  require found.is_as_saved(db, list_id), 0 <= at < found.languages.size
+  claim every entry in found.entries {
+    entry.gain(at, found.languages.size)
+      == terms.gain(db, list_id, entry.id, found.languages[at].id)
+  }
+
+  prove every entry in found.entries {
+    entry.gain(at, found.languages.size)
+      == terms.gain(db, list_id, entry.id, found.languages[at].id)
+  } by {
+    entry_gains_as_saved(entry, found.languages, db, list_id, at)
+  }
+}
