@@ -1,4 +1,6 @@
 // The comparison, as a list's linguist and its speakers see it. It never says who gave a word.
+part proofs/results
+
 import calls
 import fields
 import server/backend { User }
@@ -6,7 +8,7 @@ import ./access
 import ./blanks
 import ./comparison { Score, Verdict }
 import ./evidence { Entry, NamedLanguage }
-import ./state { State }
+import ./state { SharedWord, State }
 import ./terms
 
 pub data Pair { first: NamedLanguage, second: NamedLanguage, score: Score }
@@ -117,6 +119,10 @@ export query pair(
     }
   }
 
+  claim if succeeds {
+    every line in result.lines { line.is_usable(db, list_id, first_id, second_id) }
+  }
+
   found = evidence.gather(db, access.member(db, user, list_id))
   (i, j) = (found.position_of(first_id), found.position_of(second_id))
   if i == j {
@@ -132,15 +138,49 @@ export query pair(
     verdict: comparison.verdict(entry.row, i, j),
   })
 
+  prove every k, line in lines { line.is_usable(db, list_id, first_id, second_id) } by {
+    shown_words_are_usable(line.first, found.entries[k], db, list_id, first_id)
+    shown_words_are_usable(line.second, found.entries[k], db, list_id, second_id)
+  }
+
   lines.retain(line => line.first.size + line.second.size > 0)
   score = comparison.score(found.entries.map(entry => entry.row), i, j)
   PairDetail { pair: Pair { first: found.languages[i], second: found.languages[j], score }, lines }
 }
 
+spec fn Line.is_usable(self, db: State, list_id: Str, first_id: Str, second_id: Str) -> Bool {
+  are_usable(@first, db, list_id, @id, first_id)
+    and are_usable(@second, db, list_id, @id, second_id)
+}
+
+// Each of these is a word that a current speaker of this language is sharing for this meaning.
+spec fn are_usable(
+  words: [ShownWord],
+  db: State,
+  list_id: Str,
+  meaning_id: Str,
+  language_id: Str,
+) -> Bool {
+  every word in words {
+    any id: Text {
+      terms.usable_word(db, list_id, meaning_id, language_id, id) is some(shared)
+        and word.shows(shared)
+    }
+  }
+}
+
+spec fn ShownWord.shows(self, shared: SharedWord) -> Bool {
+  @spelling == shared.word.spelling and @note == shared.word.note and @group == shared.group
+}
+
 // A word that several speakers have given alike is shown once.
 fn words_in(entry: Entry, language_id: Str) -> List<ShownWord> {
+  claim every word in result { shows_one_of(word, entry, language_id) }
+
   var words = List<ShownWord>()
   for (_, shared) in entry.words {
+    invariant every word in words { shows_one_of(word, entry, language_id) }
+
     word = ShownWord { spelling: shared.word.spelling, note: shared.word.note, group: shared.group }
     if shared.language_id == language_id and not words.has(word) { words.push(word) }
   }

@@ -123,3 +123,7 @@ pub spec fn has_answered(db: State, language_id: Str, user_id: Str, meaning_id: 
       or own_unshared_word(db, language_id, user_id, id)?.meaning_id == meaning_id
   }
 }
+
+pub spec fn differs_only_in_notebooks(before: State, after: State) -> Bool {
+  identical(after, State { ..before, notebooks: after.notebooks })
+}

@@ -7,6 +7,7 @@ import server/backend { After, Tx, User }
 import server/private_rows { Private }
 import ./access
 import ./state { Gloss, Note, SharedWord, Spelling, State, Word }
+import ./terms
 
 const max_synonyms = 8
 
@@ -34,6 +35,8 @@ data NewWord { id: Text, question: Question, details: WordDetails, is_shared: Bo
 
 NewWord is backend.Change {
   fn save(self, user: User, edit db: State, edit _tx: Tx) {
+    claim if not @is_shared { terms.differs_only_in_notebooks(old db, db) }
+
     Question { language_id, meaning_id, gloss } = @question
     word = Word { meaning_id, asked_as: gloss, spelling: @details.spelling, note: @details.note }
     access.check_may_answer(db, user, language_id, meaning_id)
@@ -55,6 +58,10 @@ export mutation update(
   seen_as_shared: Seen<Bool>,
   change: Edit<WordDetails>,
 ) -> WordDetails {
+  claim if terms.own_shared_word(old db, language_id, user.id, word_id) is none {
+    terms.differs_only_in_notebooks(old db, db)
+  }
+
   (saved, is_shared) = access.own_word(db, user, language_id, word_id)
 
   // Otherwise a note that was typed for a private word could be saved on a shared one.
@@ -77,6 +84,13 @@ export mutation update(
 
 // The speaker agrees to share the word that they saw, and not whatever it has become since.
 export mutation share(user: User, edit db: State, language_id: Text, seen: Seen<OwnWord>) {
+  claim db.shared_words.differs_only_at((old db).shared_words, seen.value.id)
+  claim if succeeds and not (old db).shared_words.has(seen.value.id) {
+    terms.own_shared_word(db, language_id, user.id, seen.value.id) is some(it)
+      and it.spelling == seen.value.details.spelling
+      and it.note == seen.value.details.note
+  }
+
   id = seen.value.id
   (word, is_shared) = access.own_word(db, user, language_id, id)
   if is_shared { return }
@@ -88,18 +102,50 @@ export mutation share(user: User, edit db: State, language_id: Text, seen: Seen<
 
 // This takes just an id, so that a screen that's out of date never stands in the way.
 export mutation withdraw(user: User, edit db: State, language_id: Text, word_id: Text) {
+  claim if terms.own_shared_word(old db, language_id, user.id, word_id) is some(word) {
+    succeeds and is_withdrawn(db, language_id, user.id, word_id, word)
+  }
+
   _ = access.own_word(db, user, language_id, word_id)
   unshare(edit db, user, language_id, word_id)
 }
 
 export mutation withdraw_all(user: User, edit db: State, language_id: Text) {
+  claim every id: Text {
+    if succeeds and terms.own_shared_word(old db, language_id, user.id, id) is some(word) {
+      is_withdrawn(db, language_id, user.id, id, word)
+    }
+  }
+
   _ = access.own_language(db, user, language_id)
-  for id in access.own_shared_words(db, user, language_id).keys() {
+  ids = access.own_shared_words(db, user, language_id).keys()
+  for done, id in ids {
+    invariant every other: Text {
+      if terms.own_shared_word(old db, language_id, user.id, other) is some(word) {
+        is_withdrawn(db, language_id, user.id, other, word)
+          or (ids[done..].has(other)
+            and terms.own_shared_word(db, language_id, user.id, other) == word)
+      }
+    }
+
     unshare(edit db, user, language_id, id)
   }
 }
 
+// It's no longer among the shared words, and its speaker still has it.
+spec fn is_withdrawn(db: State, language_id: Str, user_id: Str, id: Str, word: Word) -> Bool {
+  not db.shared_words.has(id) and terms.own_unshared_word(db, language_id, user_id, id) == word
+}
+
 export mutation delete(user: User, edit db: State, language_id: Text, seen: Seen<OwnWord>) {
+  claim if succeeds {
+    terms.own_shared_word(db, language_id, user.id, seen.value.id) is none
+  }
+
+  claim if terms.own_shared_word(old db, language_id, user.id, seen.value.id) is none {
+    terms.differs_only_in_notebooks(old db, db)
+  }
+
   id = seen.value.id
   (word, is_shared) = access.own_word(db, user, language_id, id)
   seen.check_unchanged(OwnWord(id, word, is_shared))
