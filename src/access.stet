@@ -175,8 +175,10 @@ pub fn own_words(db: State, user: User, language_id: Str) -> List<GivenWord> {
       == terms.has_answered(db, language_id, user.id, meaning_id)
   }
 
-  shared = own_shared_words(db, user, language_id)
-  unshared = notebook(db, user, language_id)
+  given_words(own_shared_words(db, user, language_id), notebook(db, user, language_id))
+}
+
+fn given_words(shared: Map<Text, SharedWord>, unshared: Notebook) -> List<GivenWord> {
   shared.map((id, it) => GivenWord { id, word: it.word, is_shared: true })
     + unshared.words.map((id, word) => GivenWord { id, word, is_shared: false })
 }
