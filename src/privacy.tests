@@ -1,34 +1,108 @@
 // What people may not learn about each other's words and lists.
-import calls { Edit }
+import calls { Edit, Seen }
 import server/scenarios { TestClient, anonymous }
 import server/two_worlds
 import ./account { joined, signed_in }
 import ./forms
-import ./groups
+import ./groups { Judged }
 import ./languages { LanguageDetails }
 import ./lists { ListDetails }
 import ./main { play }
 import ./meanings { MeaningDetails }
 import ./results
 import ./scenes { Islander, Survey, start_survey }
-import ./words { WordDetails }
+import ./words { OwnWord, WordDetails }
 
 with scenarios
 
-test "neither the linguist nor a fellow speaker can tell that an unshared word exists" {
+// Ana and Bo speak Tongan, and so did Rex until he was removed. Sina speaks Samoan, and her word
+// for water is grouped. `outsiders` is everyone but Ana, with an admin and a visitor.
+data Village { survey: Survey, ana: Islander, samoan_id: Text, outsiders: List<TestClient> }
+
+fn start_village() -> Village {
+  survey = start_survey("water")
+  (ana, bo) = (survey.invite("ana", "Tongan"), survey.invite("bo", "Tongan"))
+  (rex, sina) = (survey.invite("rex", "Tongan"), survey.invite("sina", "Samoan"))
+  sina.give("water", "suāvai")
+  survey.group("water", ["suāvai"])
+  survey.set_removed("rex", "Tongan", true)
+  Village {
+    survey,
+    ana,
+    samoan_id: sina.language_id,
+    outsiders: [survey.lena, bo.client, rex.client, sina.client, signed_in("admin"), anonymous()],
+  }
+}
+
+// Has each outsider make the calls whose arguments have to agree, which two_worlds can't make up.
+fn Village.look_for(self, word: OwnWord) {
+  (tongan, water) = (@ana.language_id, @ana.question("water"))
+  judged = Judged { id: word.id, spelling: word.details.spelling }
+  change = Edit.of(word.details, WordDetails { spelling: "guess" })
+  for outsider in @outsiders {
+    _ = outsider.post_call(Server.results.pair(@survey.id, tongan, @samoan_id))
+    _ = outsider.post_call(Server.groups.place(judged, :beside(judged)))
+    _ = outsider.post_call(Server.words.update(tongan, word.id, Seen.of(false), change))
+    _ = outsider.post_call(Server.words.share(tongan, Seen.of(word)))
+    _ = outsider.post_call(Server.words.withdraw(tongan, word.id))
+    _ = outsider.post_call(Server.words.delete(tongan, Seen.of(word)))
+    _ = outsider.post_call(Server.words.add(water, word.details, false))
+  }
+}
+
+test "nobody else can tell that an unshared word exists" {
   set_time_limit(10m)
   two_worlds.run(play, worlds => {
-    survey = start_survey("water")
-    (ana, bo) = (survey.invite("ana", "Tongan"), survey.invite("bo", "Tongan"))
-    samoan = survey.add_language("Samoan")
-    keeping = Server.words.add(ana.question("water"), WordDetails { spelling: "vai" }, false)
-    _ = worlds.secretly(
+    village = start_village()
+    (ana, details) = (village.ana, WordDetails { spelling: "vai" })
+    keeping = Server.words.add(ana.question("water"), details, false)
+    _ = worlds.secretly(ana.client, village.outsiders, () => ana.client.post_call(keeping))
+    village.look_for(OwnWord { id: "guess", details, is_shared: false })
+  })
+}
+
+test "nobody else can tell that an unshared word was edited" {
+  set_time_limit(10m)
+  two_worlds.run(play, worlds => {
+    village = start_village()
+    ana = village.ana
+    ana.give("water", "vai", is_shared: false)
+    (word, details) = (ana.word("vai"), WordDetails { spelling: "tahi", note: "For the family" })
+    change = Edit.of(word.details, details)
+    editing = Server.words.update(ana.language_id, word.id, Seen.of(false), change)
+    _ = worlds.secretly(ana.client, village.outsiders, () => ana.client.post_call(editing))
+    village.look_for(OwnWord { ..word, details })
+  })
+}
+
+test "nobody else can tell that an unshared word was deleted" {
+  set_time_limit(10m)
+  two_worlds.run(play, worlds => {
+    village = start_village()
+    ana = village.ana
+    ana.give("water", "vai", is_shared: false)
+    word = ana.word("vai")
+    deleting = Server.words.delete(ana.language_id, Seen.of(word))
+    _ = worlds.secretly(ana.client, village.outsiders, () => ana.client.post_call(deleting))
+    village.look_for(word)
+  })
+}
+
+test "nobody else can tell a word that was withdrawn from one that was deleted" {
+  set_time_limit(10m)
+  two_worlds.run(play, worlds => {
+    village = start_village()
+    ana = village.ana
+    ana.give("water", "vai")
+    village.survey.group("water", ["suāvai", "vai"])
+    word = ana.word("vai")
+    _ = worlds.secretly_either(
       owner: ana.client,
-      outsiders: [survey.lena, bo.client],
-      () => ana.client.post_call(keeping),
+      outsiders: village.outsiders,
+      () => ana.client.post_call(Server.words.withdraw(ana.language_id, word.id)),
+      () => ana.client.post_call(Server.words.delete(ana.language_id, Seen.of(word))),
     )
-    _ = survey.lena.send(Server.results.pair(survey.id, ana.language_id, samoan.id))
-    _ = bo.client.send(Server.results.pair(survey.id, ana.language_id, samoan.id))
+    village.look_for(OwnWord { ..word, is_shared: false })
   })
 }
 
