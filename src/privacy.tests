@@ -1,6 +1,6 @@
 // What people may not learn about each other's words and lists.
 import calls { Edit, Seen }
-import server/scenarios { TestClient, anonymous }
+import server/scenarios { Reply, TestClient, anonymous }
 import server/two_worlds
 import ./account { joined, signed_in }
 import ./forms
@@ -11,13 +11,19 @@ import ./main { play }
 import ./meanings { MeaningDetails }
 import ./results
 import ./scenes { Islander, Survey, start_survey }
-import ./words { OwnWord, WordDetails }
+import ./words { OwnWord, Question, WordDetails }
 
 with scenarios
 
 // Ana and Bo speak Tongan, and so did Rex until he was removed. Sina speaks Samoan, and her word
-// for water is grouped. `outsiders` is everyone but Ana, with an admin and a visitor.
-data Village { survey: Survey, ana: Islander, samoan_id: Text, outsiders: List<TestClient> }
+// for water is grouped. The bystanders are Rex, Sina, an admin and a visitor.
+data Village {
+  survey: Survey,
+  ana: Islander,
+  bo: Islander,
+  samoan_id: Text,
+  bystanders: List<TestClient>,
+}
 
 fn start_village() -> Village {
   survey = start_survey("water")
@@ -29,17 +35,21 @@ fn start_village() -> Village {
   Village {
     survey,
     ana,
+    bo,
     samoan_id: sina.language_id,
-    outsiders: [survey.lena, bo.client, rex.client, sina.client, signed_in("admin"), anonymous()],
+    bystanders: [rex.client, sina.client, signed_in("admin"), anonymous()],
   }
 }
+
+// Everyone but Ana.
+fn Village.outsiders(self) -> List<TestClient> { [@survey.lena, @bo.client] + @bystanders }
 
 // Has each outsider make the calls whose arguments have to agree, which two_worlds can't make up.
 fn Village.look_for(self, word: OwnWord) {
   (tongan, water) = (@ana.language_id, @ana.question("water"))
   judged = Judged { id: word.id, spelling: word.details.spelling }
   change = Edit.of(word.details, WordDetails { spelling: "guess" })
-  for outsider in @outsiders {
+  for outsider in @outsiders() {
     _ = outsider.post_call(Server.results.pair(@survey.id, tongan, @samoan_id))
     _ = outsider.post_call(Server.groups.place(judged, :beside(judged)))
     _ = outsider.post_call(Server.words.update(tongan, word.id, Seen.of(false), change))
@@ -56,7 +66,7 @@ test "nobody else can tell that an unshared word exists" {
     village = start_village()
     (ana, details) = (village.ana, WordDetails { spelling: "vai" })
     keeping = Server.words.add(ana.question("water"), details, false)
-    _ = worlds.secretly(ana.client, village.outsiders, () => ana.client.post_call(keeping))
+    _ = worlds.secretly(ana.client, village.outsiders(), () => ana.client.post_call(keeping))
     village.look_for(OwnWord { id: "guess", details, is_shared: false })
   })
 }
@@ -70,7 +80,7 @@ test "nobody else can tell that an unshared word was edited" {
     (word, details) = (ana.word("vai"), WordDetails { spelling: "tahi", note: "For the family" })
     change = Edit.of(word.details, details)
     editing = Server.words.update(ana.language_id, word.id, Seen.of(false), change)
-    _ = worlds.secretly(ana.client, village.outsiders, () => ana.client.post_call(editing))
+    _ = worlds.secretly(ana.client, village.outsiders(), () => ana.client.post_call(editing))
     village.look_for(OwnWord { ..word, details })
   })
 }
@@ -83,7 +93,7 @@ test "nobody else can tell that an unshared word was deleted" {
     ana.give("water", "vai", is_shared: false)
     word = ana.word("vai")
     deleting = Server.words.delete(ana.language_id, Seen.of(word))
-    _ = worlds.secretly(ana.client, village.outsiders, () => ana.client.post_call(deleting))
+    _ = worlds.secretly(ana.client, village.outsiders(), () => ana.client.post_call(deleting))
     village.look_for(word)
   })
 }
@@ -98,12 +108,48 @@ test "nobody else can tell a word that was withdrawn from one that was deleted" 
     word = ana.word("vai")
     _ = worlds.secretly_either(
       owner: ana.client,
-      outsiders: village.outsiders,
+      outsiders: village.outsiders(),
       () => ana.client.post_call(Server.words.withdraw(ana.language_id, word.id)),
       () => ana.client.post_call(Server.words.delete(ana.language_id, Seen.of(word))),
     )
     village.look_for(OwnWord { ..word, is_shared: false })
   })
+}
+
+// The same three words are shared in both worlds, by two speakers in one and three in the other.
+// Two are spelled alike, so that their order could give their speakers away.
+test "a speaker can't tell who gave a shared word" {
+  set_time_limit(10m)
+  two_worlds.run(play, worlds => {
+    village = start_village()
+    Village { survey, ana, bo, samoan_id, bystanders } = village
+    (cy, di) = (survey.invite("cy", "Tongan"), survey.invite("di", "Tongan"))
+    (water, outsiders) = (ana.question("water"), [di.client] + bystanders)
+    _ = worlds.secretly_either(
+      owner: survey.lena,
+      outsiders: outsiders,
+      () => share_three_words(water, ana, bo, ana),
+      () => share_three_words(water, bo, ana, cy),
+    )
+    survey.group("water", ["suāvai", "vai"])
+    for outsider in outsiders {
+      _ = outsider.post_call(Server.results.pair(survey.id, ana.language_id, samoan_id))
+      _ = outsider.post_call(Server.words.add(water, WordDetails { spelling: "vai" }, true))
+    }
+  })
+}
+
+fn share_three_words(
+  question: Question,
+  first: Islander,
+  second: Islander,
+  third: Islander,
+) -> Reply {
+  for (speaker, note) in [(first, "To drink"), (second, "In a river")] {
+    speaker.client.send(Server.words.add(question, WordDetails { spelling: "vai", note }, true))
+  }
+
+  third.client.post_call(Server.words.add(question, WordDetails { spelling: "tahi" }, true))
 }
 
 test "a withdrawn word leaves the results just as they were before it was given" {
