@@ -1,0 +1,334 @@
+// Takes generated steps on the server and on a plain list of words, which is written from NOTES.md.
+// After each step, both have to agree on whether it was allowed, and on what everyone is shown.
+import calls { Edit, Seen }
+import server/scenarios { kill, start }
+import ./forms
+import ./groups { Judged }
+import ./main { play }
+import ./meanings
+import ./results
+import ./scenes { Islander, Survey, start_survey }
+import ./words { OwnWord, WordDetails }
+
+type Language = tongan | samoan | maori
+type Meaning = water | hand | fire
+type Spelling = vai | lima | afi
+
+table Person | language: Language {
+  ana        | :tongan
+  bo         | :tongan
+  sina       | :samoan
+  hemi       | :maori
+}
+
+// Chooses among the words that there are.
+type Pick = Int where 0 <= it <= 11
+
+type Step =
+  | give(Person, Meaning, Spelling, is_shared: Bool)
+  | change(Pick, Change)
+  | withdraw_all(Person)
+  | set_removed(Person, Bool)
+  | set_aside(Meaning, Bool)
+  | restart
+
+type Change = share | withdraw | delete | respell(Spelling) | ungroup | put_alone | put_beside(Pick)
+type Steps = List<Step> where it.size <= 12
+
+// ## The model
+
+data Word {
+  person: Person,
+  meaning: Meaning,
+  spelling: Spelling,
+  is_shared: Bool,
+  group: Int? = none,
+}
+
+data Model {
+  words: List<Word> = [],
+  removed: Set<Person> = Set(),
+  set_aside: Set<Meaning> = Set(),
+  groups_made: Int = 0,
+}
+
+// Returns whether the step is allowed.
+fn Model.step(edit self, step: Step) -> Bool {
+  match step {
+    :give(person, meaning, spelling, is_shared) => {
+      word = Word { person, meaning, spelling, is_shared }
+      if not @may_share(word) or @has_given(word) { return false }
+      @words.push(word)
+    }
+    :change(pick, change) => return @change(pick % @words.size, change)
+    :withdraw_all(person) => for edit word in @words {
+      if word.person == person { word = Word { ..word, is_shared: false, group: none } }
+    }
+    :set_removed(person, true) => _ = @removed.add(person)
+    :set_removed(person, false) => _ = @removed.swap_remove(person)
+    :set_aside(meaning, true) => _ = @set_aside.add(meaning)
+    :set_aside(meaning, false) => _ = @set_aside.swap_remove(meaning)
+    :restart => {}
+  }
+
+  true
+}
+
+fn Model.change(edit self, at: Int, change: Change) -> Bool {
+  word = copy @words[at]
+  match change {
+    :share => {
+      if not word.is_shared and not @may_share(word) { return false }
+      @words[at].is_shared = true
+    }
+    :withdraw => @words[at] = Word { ..word, is_shared: false, group: none }
+    :delete => _ = @words.remove(at)
+    :respell(spelling) => if spelling != word.spelling {
+      if @has_given(Word { ..word, spelling }) { return false }
+      @words[at] = Word { ..word, spelling, group: none }
+    }
+    :ungroup | :put_alone | :put_beside(_) if not @is_usable(word) => return false
+    :ungroup => @words[at].group = none
+    :put_alone => {
+      @groups_made += 1
+      @words[at].group = @groups_made
+    }
+    :put_beside(pick) => {
+      other = copy @words[pick % @words.size]
+      if not @is_usable(other) or other.meaning != word.meaning or other.group is none {
+        return false
+      }
+
+      @words[at].group = other.group
+    }
+  }
+
+  true
+}
+
+fn Model.may_share(self, word: Word) -> Bool {
+  not @removed.has(word.person) and not @set_aside.has(word.meaning)
+}
+
+fn Model.has_given(self, word: Word) -> Bool {
+  @words.any(
+    it => (it.person, it.meaning, it.spelling) == (word.person, word.meaning, word.spelling)
+  )
+}
+
+fn Model.is_usable(self, word: Word) -> Bool { word.is_shared and not @removed.has(word.person) }
+
+fn Model.asked(self) -> List<Meaning> { Meaning.all.filter(it => not @set_aside.has(it)) }
+
+fn Model.usable(self, meaning: Meaning) -> List<Word> {
+  @words.filter(word => word.meaning == meaning and @is_usable(word))
+}
+
+fn Model.usable_in(self, meaning: Meaning, language: Language) -> List<Word> {
+  @usable(meaning).filter(word => word.person.language == language)
+}
+
+fn Model.groups(self, meaning: Meaning, language: Language) -> List<Int> {
+  @usable_in(meaning, language).filter_map(word => word.group)
+}
+
+fn Model.gain(self, meaning: Meaning, language: Language) -> Int {
+  if not @groups(meaning, language).is_empty() { return 0 }
+  Language.all.count(other => not @groups(meaning, other).is_empty())
+}
+
+// The order of a form, for the meanings that are blank.
+fn Model.most_useful_first(self, blank: [Meaning], language: Language) -> List<Meaning> {
+  blank.sorted_by(
+    meaning => (
+      -@gain(meaning, language),
+      @usable_in(meaning, language).size > 0,
+      -Language.all.count(other => @usable_in(meaning, other).size > 0),
+      Int(meaning),
+    )
+  )
+}
+
+// ## The server
+
+// `islanders` is in the order of Person.
+data Real { survey: Survey, islanders: List<Islander> }
+
+fn Real.speaker(self, person: Person) -> read Islander { @islanders[Int(person)] }
+
+fn Real.own(self, word: Word) -> OwnWord {
+  speaker = @speaker(word.person)
+  answers = speaker.client.send(Server.forms.own_words(speaker.language_id)).answers
+  answers.first_where(it => {
+    it.asked_as == word.meaning.name and it.word.details.spelling == word.spelling.name
+  })?.word else panic("the server has lost a word")
+}
+
+fn Real.judged(self, word: Word) -> Judged {
+  Judged { id: @own(word).id, spelling: word.spelling.name }
+}
+
+// `words` is the model's, from before the step.
+fn Real.step(self, step: Step, words: [Word]) {
+  match step {
+    :give(person, meaning, spelling, is_shared) =>
+      @speaker(person).give(meaning.name, spelling.name, is_shared: is_shared)
+    :change(pick, change) => @change(words[pick % words.size], change, words)
+    :withdraw_all(person) =>
+      @speaker(person).client.send(Server.words.withdraw_all(@speaker(person).language_id))
+    :set_removed(person, is_removed) =>
+      @survey.set_removed(person.name, person.language.name, is_removed)
+    :set_aside(meaning, is_set_aside) =>
+      @survey.lena.send(Server.meanings.set_aside(@survey.meaning_id(meaning.name), is_set_aside))
+    :restart => {
+      kill()
+      start([])
+    }
+  }
+}
+
+fn Real.change(self, word: Word, change: Change, words: [Word]) {
+  Islander { client, language_id, .. } = @speaker(word.person)
+  (own, lena) = (@own(word), @survey.lena)
+  match change {
+    :share => client.send(Server.words.share(language_id, Seen.of(own)))
+    :withdraw => client.send(Server.words.withdraw(language_id, own.id))
+    :delete => client.send(Server.words.delete(language_id, Seen.of(own)))
+    :respell(spelling) => {
+      typed = Edit.of(own.details, WordDetails { spelling: spelling.name })
+      _ = client.send(Server.words.update(language_id, own.id, Seen.of(own.is_shared), typed))
+    }
+    :ungroup => lena.send(Server.groups.place(@judged(word), :ungrouped))
+    :put_alone => lena.send(Server.groups.place(@judged(word), :alone))
+    :put_beside(pick) =>
+      lena.send(Server.groups.place(@judged(word), :beside(@judged(words[pick % words.size]))))
+  }
+}
+
+// ## Comparing them
+
+fn Real.expect_forms(self, model: Model) {
+  for person in Person.all {
+    Islander { client, language_id, .. } = @speaker(person)
+    given = model.words.filter(word => word.person == person)
+    answers = client.send(Server.forms.own_words(language_id)).answers
+    expect answers
+        .map(it => "{it.asked_as} {it.word.details.spelling} {it.word.is_shared}")
+        .sorted()
+      == given.map(it => "{it.meaning.name} {it.spelling.name} {it.is_shared}").sorted()
+
+    blank = model.asked().filter(meaning => {
+      not model.removed.has(person) and not given.any(word => word.meaning == meaning)
+    })
+
+    expect client.send(Server.forms.blanks_left(language_id))
+        .map(it => "{it.gloss} {it.partners.size}")
+      == model.most_useful_first(blank, person.language)
+        .map(it => "{it.name} {model.gain(it, person.language)}")
+  }
+}
+
+// The groups' numbers are the server's to choose, so this compares which words are together.
+fn Real.expect_boards(self, model: Model) {
+  for meaning in Meaning.all {
+    shown = @survey.board(meaning.name).map(it => ("{it.speaker} {it.spelling}", it.group))
+    usable = model.usable(meaning).map(it => ("{it.person.name} {it.spelling.name}", it.group))
+    expect with_relatives(shown) == with_relatives(usable)
+  }
+
+  expect @survey.lena.send(Server.groups.progress(@survey.id))
+      .map(it => "{it.gloss} {it.words} {it.ungrouped}")
+    == model.asked().map(it => {
+      "{it.name} {model.usable(it).size} {model.usable(it).count(word => word.group is none)}"
+    })
+}
+
+fn with_relatives(words: [(Text, Int?)]) -> List<Text> {
+  words
+    .map(((name, group)) => {
+      relatives = words.filter(it => group is not none and it.1 == group).map(it => it.0)
+      "{name}: {relatives.sorted().join(", ")}"
+    })
+    .sorted()
+}
+
+fn Real.expect_scores(self, model: Model) {
+  overview = @survey.lena.send(Server.results.overview(@survey.id))
+  counted = model.asked().flat_map(meaning => model.usable(meaning))
+  expect (overview.meanings, overview.words) == (model.asked().size, counted.size)
+  expect overview.ungrouped == counted.count(word => word.group is none)
+
+  pairs: [(Language, Language)] = [(:tongan, :samoan), (:tongan, :maori), (:samoan, :maori)]
+  expect overview.pairs.size == pairs.size
+  for i, (first, second) in pairs {
+    pair = overview.pairs[i]
+    groups = model.asked().map(it => (model.groups(it, first), model.groups(it, second)))
+    expect pair.first.name == first.name and pair.second.name == second.name
+    expect pair.score.compared == groups.count(((a, b)) => a.size > 0 and b.size > 0)
+    expect pair.score.related == groups.count(((a, b)) => a.any(group => b.has(group)))
+
+    lines = @survey.lena.send(Server.results.pair(@survey.id, pair.first.id, pair.second.id)).lines
+    expect lines.map(
+      it => (
+        it.gloss,
+        Set.of(it.first.map(word => word.spelling)),
+        Set.of(it.second.map(word => word.spelling)),
+      )
+    )
+      == model.asked()
+        .map(it => (Text(it.name), model.spellings(it, first), model.spellings(it, second)))
+        .filter(it => it.1.size + it.2.size > 0)
+  }
+}
+
+fn Model.spellings(self, meaning: Meaning, language: Language) -> Set<Text> {
+  Set.of(@usable_in(meaning, language).map(word => Text(word.spelling.name)))
+}
+
+fn Real.expect_gaps(self, model: Model) {
+  var gaps = List<Text>()
+  for language in Language.all {
+    for meaning in model.asked() {
+      gain = model.gain(meaning, language)
+      if gain > 0 and model.usable_in(meaning, language).is_empty() {
+        gaps.push("{gain} {language.name} {meaning.name}")
+      }
+    }
+  }
+
+  shown = @survey.lena.send(Server.results.widest_gaps(@survey.id))
+  expect shown.map(it => "{it.gain} {it.language} {it.gloss}").sorted() == gaps.sorted()
+  expect shown == shown.sorted_by(gap => -gap.gain)
+}
+
+// So that even a few generated steps have synonyms, groups and unshared words to disturb.
+const opening: List<Step> = [
+  :give(:ana, :water, :vai, true), :give(:sina, :water, :vai, true), :give(:bo, :water, :afi, true),
+  :give(:hemi, :hand, :lima, true), :give(:sina, :hand, :lima, true),
+  :give(:ana, :hand, :lima, false), :give(:hemi, :fire, :afi, true), :change(0, :put_alone),
+  :change(1, :put_beside(0)), :change(2, :put_alone), :change(3, :put_alone),
+  :change(4, :put_alone),
+]
+
+test "the server agrees with a plain list of words" (steps: Steps) with scenarios {
+  set_time_limit(2m)
+  play(() => {
+    survey = start_survey(Meaning.all.map(it => it.name).join("\n"))
+    real = Real {
+      survey,
+      islanders: Person.all.map(it => survey.invite(it.name, it.language.name)),
+    }
+
+    var model = Model {}
+    for i, step in opening + steps {
+      if step is :change(_, _) and model.words.is_empty() { continue }
+      is_accepted = not (real.step(step, model.words) fails _)
+      expect is_accepted == model.step(step)
+      if i < opening.size - 1 { continue }
+      real.expect_forms(model)
+      real.expect_boards(model)
+      real.expect_scores(model)
+      real.expect_gaps(model)
+    }
+  })
+}
