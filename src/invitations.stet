@@ -3,7 +3,7 @@ import calls
 import server/backend { User }
 import ./access
 import ./account
-import ./state { Speaker, State }
+import ./state { Speaker, SpeakerKey, State }
 
 pub data Invitation { title: Text, introduction: Text, linguist: Text, language: Text }
 pub data Joined { list_id: Text, language_id: Text }
@@ -20,6 +20,15 @@ export query preview(db: State, code: Text) -> Invitation by anyone {
 }
 
 export mutation accept(user: User, edit db: State, code: Text) -> Joined {
+  // A code lets in only its holder, to only its language, and never undoes a removal.
+  claim every key: SpeakerKey {
+    if db.speakers.row(key) != (old db).speakers.row(key) {
+      key.1 == user.id
+        and db.languages.row(key.0)?.invitation == code
+        and not (old db).speakers.has(key)
+    }
+  }
+
   (language_id, language, _) = access.invitation(db, code)
   match db.speakers.get((language_id, user.id)) {
     none => db.speakers.insert((language_id, user.id), Speaker { list_id: language.list_id })
