@@ -152,6 +152,32 @@ fn share_three_words(
   third.client.post_call(Server.words.add(question, WordDetails { spelling: "tahi" }, true))
 }
 
+test "a removed speaker, an admin and a stranger learn nothing of the work on a list" {
+  set_time_limit(10m)
+  two_worlds.run(play, worlds => {
+    survey = start_survey("water")
+    (ana, rex) = (survey.invite("ana", "Tongan"), survey.invite("rex", "Tongan"))
+    samoan = survey.add_language("Samoan")
+    rex.give("water", "vai")
+    survey.set_removed("rex", "Tongan", true)
+    (water, wording) = (survey.meaning_id("water"), MeaningDetails { gloss: "water" })
+    outsiders = [rex.client, signed_in("admin"), joined("mal"), anonymous()]
+    _ = worlds.secretly(survey.lena, outsiders, () => {
+      ana.give("water", "vai")
+      survey.group("water", ["vai"])
+      _ = survey.lena.send(Server.meanings.update(water, Edit.of(wording, MeaningDetails {
+        gloss: "rain",
+      })))
+
+      survey.lena.post_call(Server.meanings.set_aside(water, true))
+    })
+
+    for outsider in outsiders {
+      _ = outsider.post_call(Server.results.pair(survey.id, ana.language_id, samoan.id))
+    }
+  })
+}
+
 test "a withdrawn word leaves the results just as they were before it was given" {
   play(() => {
     survey = start_survey()
