@@ -165,3 +165,9 @@ test "the linguist can't move a meaning, a speaker or a joined language to anoth
     _ = db.languages.update("tongan", it => { it.list_id = "second" })
   })
 }
+
+// A group's number means something else under another meaning.
+test "a speaker can't take a group along to another meaning" {
+  moved = shared_by("ana", meaning_id: "hand", group: 1)
+  expect not is_allowed("ana", db => db.shared_words.put("vai", moved))
+}
