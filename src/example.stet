@@ -56,8 +56,6 @@ export mutation load(user: User, edit db: State, edit tx: Tx) -> Text {
     meaning_id = tx.new_id()
     db.meanings.insert(meaning_id, Meaning { list_id, gloss, hint: "" })
     for TableEntry { column, spelling, group } in entries {
-      invariant only_adds_to_new_meanings(old db, db)
-
       word = Word { meaning_id, asked_as: gloss, spelling, note: "" }
       shared = SharedWord { language_id: language_ids[column], speaker_id: user.id, word, group }
       db.shared_words.insert(tx.new_id(), shared)

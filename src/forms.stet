@@ -61,6 +61,12 @@ export query blanks_left(user: User, db: State, language_id: Text) -> List<Blank
   answered = Set.of(access.own_words(db, user, language_id).map(it => it.word.meaning_id))
   position = found.position_of(language_id)
   proof evidence.gains_are_as_saved(found, db, language.list_id, position)
+
+  // The blanks are the same, whether they're picked from the evidence or from the saved rows.
+  prove is_permutation(
+    found.entries.map(entry => entry.id).filter(id => not answered.has(id)),
+    terms.unanswered_meanings(db, language.list_id, language_id, user.id),
+  )
   blanks.for_language(found, position, answered)
 }
 
@@ -73,8 +79,7 @@ spec fn is_form_for(
   language_id: Str,
   user_id: Str,
 ) -> Bool {
-  unanswered = terms.asked_meanings(db, list_id)
-    .filter(id => not terms.has_answered(db, language_id, user_id, id))
+  unanswered = terms.unanswered_meanings(db, list_id, language_id, user_id)
   is_permutation(form.map(blank => blank.meaning_id), unanswered)
     and (every blank in form {
       db.meanings.row(blank.meaning_id)?.gloss == blank.gloss

@@ -55,8 +55,6 @@ export query overview(user: User, db: State, list_id: Text) -> Overview {
   rows = found.entries.map(entry => entry.row)
   var pairs = List<Pair>()
   for i, first in found.languages {
-    invariant has_pairs_before(pairs, found.languages, i, 0)
-
     for j, second in found.languages {
       invariant has_pairs_before(pairs, found.languages, i, j)
 
@@ -179,8 +177,6 @@ fn words_in(entry: Entry, language_id: Str) -> List<ShownWord> {
 
   var words = List<ShownWord>()
   for (_, shared) in entry.words {
-    invariant every word in words { shows_one_of(word, entry, language_id) }
-
     word = ShownWord { spelling: shared.word.spelling, note: shared.word.note, group: shared.group }
     if shared.language_id == language_id and not words.has(word) { words.push(word) }
   }

@@ -124,6 +124,15 @@ pub spec fn has_answered(db: State, language_id: Str, user_id: Str, meaning_id: 
   }
 }
 
+pub spec fn unanswered_meanings(
+  db: State,
+  list_id: Str,
+  language_id: Str,
+  user_id: Str,
+) -> List<Text> {
+  asked_meanings(db, list_id).filter(id => not has_answered(db, language_id, user_id, id))
+}
+
 pub spec fn differs_only_in_notebooks(before: State, after: State) -> Bool {
   identical(after, State { ..before, notebooks: after.notebooks })
 }

@@ -15,10 +15,4 @@ proof fn shown_words_are_usable(
   require entry.is_as_saved(db, list_id)
   require every word in words { shows_one_of(word, entry, language_id) }
   claim are_usable(words, db, list_id, entry.id, language_id)
-
-  prove every found in entry.words {
-    if found.1.language_id == language_id {
-      terms.usable_word(db, list_id, entry.id, language_id, found.0) == found.1
-    }
-  }
 }
