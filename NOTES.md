@@ -20,7 +20,7 @@
 - Only its speaker can add, change, share, withdraw or delete a word.
 - A word can be shared only by a current speaker of its language, for a meaning on the same list.
 - A withdrawn word is gone from every result at once.
-- Only the list's linguist groups words, and a word that its speaker has just shared or respelled is in no group.
+- Only the list's linguist puts a word in a group or takes it out, except that a word that its speaker has just shared or respelled is in no group.
 - Nothing that the linguist does destroys another person's words.
 
 ### Results
@@ -34,12 +34,13 @@
 - A list has up to 60 languages, with different names. A language may have several speakers, and a person, even the linguist, may speak several languages.
 - Each language has one link, which the linguist sends herself. It works for anyone until she replaces it or removes one of that language's speakers.
 - Removal is from one language. The speaker can't rejoin it by a link, and their shared words are out of every result until they're let back in.
+- A removed speaker can still edit their words, and sees their language's name as it is now.
 - A speaker gives up to eight different words for a meaning. A word's note is shared and withdrawn with it.
 - A withdrawn word stays with its speaker, unshared. It loses its group, so it has to be judged again if it's shared again.
 - If a meaning is reworded, its words stay, and their speakers and the linguist see the wording that they were given for.
 - A blank is a meaning for which this speaker has no word, shared or not. It adds one comparison for each other language that has a grouped word for it, or none if the speaker's own language has one.
 - Among blanks that add equally many, those that no fellow speaker has shared a word for come first, then those that more languages have shared words for, and then the list's order.
 - Pressing Enter on the form saves a word unshared. Sharing takes its own button.
-- Anyone may load an example list, of which they're the linguist and every speaker.
+- Anyone may load an example list, of which they're the linguist and every speaker. Most of its words come already grouped.
 - A language can be deleted only until someone joins it.
 - A list is never deleted. Its linguist can put it away, which changes only her first screen.

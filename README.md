@@ -10,17 +10,32 @@ It's written in Stet, and starts with no settings. Create an account, with the c
     stet release        # writes a release of the server, with the page in it, to out/
 
 ## What's proved, and what's tested
-NOTES.md has the rules. These are proved:
-- **For every mutation:** only its speaker can add, change, share, withdraw or delete a word. Only a current speaker can share one, for a meaning on their list. Only a list's linguist can change the list, remove its speakers or put a word in a group.
-- **For the words that the comparison is given:** a pair is compared on just the meanings for which both have a grouped word, and each counts once. A blank's new comparisons are exactly those that are missing, and the blanks are sorted by them. Gathering a list's words, and choosing which meanings are blank, are only tested.
-- **For unshared words:** one function can read them, and it opens only those of the user that it's given.
+NOTES.md has the rules. The proofs cover the server's calls that return. They take the store's word for its tables, and trust sign-in to say who is calling.
 
-That a respelled word leaves its group is checked on every change, and not proved.
+**Proved for every mutation,** including any that's added later, and also checked at each save:
+- Only its speaker can add, change, share, withdraw or delete a word. Only a current speaker can share one, for a meaning on their list.
+- Only a list's linguist can change the list, remove its speakers, or put a word in a group. Only she can take a shared word out of one, unless its speaker respells it.
+- A respelled word is in no group. Nor is a newly shared one, unless its meaning is added in the same change, as the example's are.
+- No list, meaning or speaker's place in a language is deleted or moved to another list, and nor is a language that someone has joined.
 
-The rest is only tested, including who may read a list, that no reply reveals an unshared word, that a withdrawn word leaves every screen, and all of the page. Whoever runs the server can read every word from its disk and its backups.
+These are about changes, and don't test rows that were saved some other way.
+
+**Proved for today's queries and mutations.** A new one needs claims of its own.
+- **Scores.** The table has every pair of the list's languages. A pair's score counts, once each, just the meanings that aren't set aside and for which current speakers of both have a shared, grouped word, and those of them where two such words are in one group. A pair's screen has that score, the right verdict on each line, and no word that isn't being shared. That it leaves out no line or word is only tested.
+- **Forms.** A current speaker's form has each meaning that's asked and that they have no word for, once, with how many comparisons it would add, most first. The order of ties and the names of the other languages are only tested.
+- **Who may read.** A list's results and summary go only to its linguist and current speakers. Its lists of meanings and languages, and the grouping screens, go only to its linguist. An invitation adds only its holder to only its language, and never undoes a removal.
+- **Sharing.** Sharing a saved word shares just that word, with the spelling and note that its speaker saw. Withdrawing one word is never refused. After that, or after withdrawing all, they're gone from the shared words and their speaker still has them.
+- **Unshared words.** No query that's given the app's tables has a reply or a refusal that depends on someone else's unshared words (src/privacy.stet). Adding, editing or deleting one changes no other table of the app. In the whole program, one function can read them, and it opens only those of the user that it's given.
+
+**Only tested:**
+- That no mutation's reply reveals an unshared word, that a speaker can't tell who gave a shared one, and that removed speakers, admins and strangers learn nothing of the work on a list. src/privacy.tests plays each scene with and without its secret, and compares the replies. It leaves out how long they take, and reset/set_password, which reads no words.
+- What the grouping board shows, which group a word goes into, the totals above the table, the widest gaps, the screen of a speaker's own words, and that valid changes are accepted. src/model.tests compares these with a plain list of words, over generated steps.
+- Everything else, such as the limits, accounts, crashes, races and all of the page.
+
+Whoever runs the server can read every word from its disk and its backups.
 
 ## Where things are
-- src/ is the server. Start with state.stet and rules.stet for the data, access.stet for who may see what, and comparison.stet for the arithmetic.
+- src/ is the server. Start with state.stet and rules.stet for the data, access.stet for who may see what, and comparison.stet for the arithmetic. terms.stet defines the terms that the claims use, and src/proofs/ has their lemmas.
 - site/ is the page, which starts in site/src/app.stet. It uses Stet's data tables, sortable board, dialogs, menus, tabs, toasts and tooltips. It leaves out extra/panes, since the one side list needs no resizing, and widgets/shortcuts, since the board and the menus have their own keys.
 - The .tests files are the tests. `stet test --scripts` also starts the built server, and opens its page in Chromium.
 - Anyone can join, with a code that's mailed to their address, unless share/joining.stet says otherwise. Invitations and forgotten passwords go by mail too, so nobody learns another's password. `stet run` prints the mail.
