@@ -14,7 +14,7 @@ NOTES.md has the rules. The proofs cover the server's calls that return. They ta
 
 **Proved for every mutation,** including any that's added later, and also checked at each save:
 - Only its speaker can add, change, share, withdraw or delete a word. Only a current speaker can share one, for a meaning on their list.
-- Only a list's linguist can change the list, remove its speakers, or put a word in a group. Only she can take a shared word out of one, unless its speaker respells it.
+- Only a list's linguist can change the list, remove its speakers, or put a word in a group. Only she can take a shared word out of one, unless its speaker respells or withdraws it.
 - A respelled word is in no group. Nor is a newly shared one, unless its meaning is added in the same change, as the example's are.
 - No list, meaning or speaker's place in a language is deleted or moved to another list, and nor is a language that someone has joined.
 
@@ -24,8 +24,8 @@ These are about changes, and don't test rows that were saved some other way.
 - **Scores.** The table has every pair of the list's languages. A pair's score counts, once each, just the meanings that aren't set aside and for which current speakers of both have a shared, grouped word, and those of them where two such words are in one group. A pair's screen has that score, the right verdict on each line, and no word that isn't being shared. That it leaves out no line or word is only tested.
 - **Forms.** A current speaker's form has each meaning that's asked and that they have no word for, once, with how many comparisons it would add, most first. The order of ties and the names of the other languages are only tested.
 - **Who may read.** A list's results and summary go only to its linguist and current speakers. Its lists of meanings and languages, and the grouping screens, go only to its linguist. An invitation adds only its holder to only its language, and never undoes a removal.
-- **Sharing.** Sharing a saved word shares just that word, with the spelling and note that its speaker saw. Withdrawing one word is never refused. After that, or after withdrawing all, they're gone from the shared words and their speaker still has them.
-- **Unshared words.** No query that's given the app's tables has a reply or a refusal that depends on someone else's unshared words (src/privacy.stet). Adding, editing or deleting one changes no other table of the app. In the whole program, one function can read them, and it opens only those of the user that it's given.
+- **Sharing.** Sharing a saved word shares just that word, with the spelling and note that its speaker saw. The app never refuses a speaker who withdraws one of their words. After that, or after withdrawing all, they're gone from the shared words and their speaker still has them.
+- **Unshared words.** No query has a reply or a refusal that depends on someone else's unshared words (src/privacy.stet). That leaves out the three about accounts that take no `db`, which are only tested. Adding, editing or deleting an unshared word changes no other table of the app. In the whole program, one function can read them, and it opens only those of the user that it's given.
 
 **Only tested:**
 - That no mutation's reply reveals an unshared word, that a speaker can't tell who gave a shared one, and that removed speakers, admins and strangers learn nothing of the work on a list. src/privacy.tests plays each scene with and without its secret, and compares the replies. It leaves out how long they take, and reset/set_password, which reads no words.

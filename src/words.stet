@@ -28,6 +28,8 @@ export mutation add(
   details: WordDetails,
   is_shared: Bool,
 ) -> After<NewWord, ()> {
+  claim if succeeds { result.value.is_shared == is_shared }
+
   After(NewWord { id: codec.hex(Random.bytes(16)), question, details: tidied(details), is_shared })
 }
 
