@@ -1,0 +1,145 @@
+#!/usr/bin/env python3
+"""Fills the built server to the app's limits, and checks that its calls still work, and quickly."""
+import contextlib
+import http.client
+import json
+import os
+import re
+import subprocess
+import tempfile
+import threading
+import time
+import uuid
+from concurrent.futures import ThreadPoolExecutor
+
+PORT = int(os.environ["PORT"])
+MEANINGS, LANGUAGES, SYNONYMS = 1000, 60, 8
+WIDE = "𝒶"  # Limits count characters, and this one takes four bytes.
+
+# Every other save waits for a mutation. This is the server's CPU time, which a busy machine hardly
+# changes.
+MAX_SECONDS = 2
+
+
+class Server:
+    def __init__(self, folder):
+        self.log = os.path.join(folder, "log")
+        settings = {**os.environ, "DATA": os.path.join(folder, "data"), "SMTP": "log"}
+        with open(self.log, "w") as log:
+            self.process = subprocess.Popen(
+                [os.environ["PROGRAM"]], env=settings, stdout=log, stderr=log
+            )
+
+    def wait_for_line(self, pattern):
+        for _ in range(600):
+            with open(self.log) as log:
+                if found := re.search(pattern, log.read()):
+                    return found
+            time.sleep(0.05)
+        raise AssertionError(f"the server never logged {pattern}")
+
+    def cpu_seconds(self):
+        with open(f"/proc/{self.process.pid}/stat") as stat:
+            fields = stat.read().rpartition(")")[2].split()
+        return (int(fields[11]) + int(fields[12])) / os.sysconf("SC_CLK_TCK")
+
+
+@contextlib.contextmanager
+def new_server():
+    with tempfile.TemporaryDirectory() as folder:
+        server = Server(folder)
+        try:
+            server.wait_for_line("audit: begins")
+            yield server
+        finally:
+            server.process.terminate()
+            server.process.wait()
+
+
+class User:
+    def __init__(self, server, name):
+        self.server, self.cookie, self.thread = server, "", threading.local()
+        account = {"name": name, "email": f"{name}@example.com", "password": "a-password"}
+        self.call("account/join", **account, code=None)
+        mail = server.wait_for_line(rf'to "{name}@example.com".*\n.*mail: +(\S+)\n')
+        self.call("account/join", **account, code=mail[1])
+
+    def call(self, export, **arguments):
+        if not hasattr(self.thread, "connection"):
+            self.thread.connection = http.client.HTTPConnection("127.0.0.1", PORT, timeout=60)
+        headers = {
+            "content-type": "application/json",
+            "cookie": self.cookie,
+            "idempotency-key": str(uuid.uuid4()),
+            "origin": f"http://127.0.0.1:{PORT}",
+        }
+        self.thread.connection.request("POST", f"/_calls/{export}", json.dumps(arguments), headers)
+        reply = self.thread.connection.getresponse()
+        body = reply.read()
+        assert reply.status == 200, f"{export} got {reply.status}: {body.decode()}"
+        self.cookie = reply.getheader("set-cookie", self.cookie).split(";")[0]
+        return json.loads(body)
+
+    def quickly(self, export, **arguments):
+        start = self.server.cpu_seconds()
+        result = self.call(export, **arguments)
+        seconds = self.server.cpu_seconds() - start
+        print(f"{export} took {seconds:.2f} s")
+        assert seconds <= MAX_SECONDS, f"{export} took {seconds:.2f} s"
+        return result
+
+
+def for_each(items, call):
+    with ThreadPoolExecutor(8) as pool:
+        return list(pool.map(call, items))
+
+
+def longest(number, size):
+    return str(number).ljust(size, WIDE)
+
+
+def start_largest_list(user):
+    """Returns the list's id, its meanings and its languages, all of which the user speaks."""
+    list_id = user.call("lists/start", details={"title": "Largest", "introduction": ""})
+    lines = "\n".join(longest(number, 60) for number in range(MEANINGS))
+    user.call("meanings/add", list_id=list_id, lines=lines)
+    for number in range(LANGUAGES):
+        details = {"name": longest(number, 40), "place": ""}
+        user.call("languages/add", list_id=list_id, details=details)
+    languages = user.call("languages/all", list_id=list_id)
+    for_each(languages, lambda it: user.call("invitations/accept", code=it["invitation"]))
+    return list_id, user.call("meanings/all", list_id=list_id), languages
+
+
+def new_word(language, meaning, number):
+    return {
+        "question": {
+            "language_id": language["id"],
+            "meaning_id": meaning["id"],
+            "gloss": meaning["gloss"],
+        },
+        "details": {"spelling": longest(number, 80), "note": WIDE * 300},
+    }
+
+
+def a_speaker_with_the_most_words(server):
+    ana = User(server, "ana")
+    list_id, meanings, (language, *_) = start_largest_list(ana)
+    words = [new_word(language, it, number) for it in meanings for number in range(SYNONYMS)]
+    for_each(words, lambda word: ana.call("words/add", **word, is_shared=True))
+    language_id = language["id"]
+
+    ana.quickly("words/withdraw_all", language_id=language_id)
+    assert ana.quickly("results/overview", list_id=list_id)["words"] == 0
+    answers = ana.quickly("forms/own_words", language_id=language_id)["answers"]
+    assert [it["word"]["is_shared"] for it in answers] == [False] * len(words)
+
+
+if not os.path.exists("/proc/self/stat"):
+    with open(os.environ["SKIP_FILE"], "w") as reason:
+        reason.write("it reads the server's CPU time from /proc")
+    raise SystemExit
+
+for scene in [a_speaker_with_the_most_words]:
+    with new_server() as running:
+        scene(running)
