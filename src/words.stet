@@ -108,16 +108,25 @@ export mutation withdraw(user: User, edit db: State, language_id: Text, word_id:
     succeeds and is_withdrawn(db, language_id, user.id, word_id, word)
   }
 
+  claim db.shared_words.differs_only_at((old db).shared_words, word_id)
+  claim only_withdraws(old db, db, language_id, user.id)
+
   _ = access.own_word(db, user, language_id, word_id)
   unshare(edit db, user, language_id, word_id)
 }
 
 export mutation withdraw_all(user: User, edit db: State, language_id: Text) {
+  claim succeeds == (old db.speakers.has((language_id, user.id)) and db.languages.has(language_id))
   claim every id: Text {
     if succeeds and terms.own_shared_word(old db, language_id, user.id, id) is some(word) {
       is_withdrawn(db, language_id, user.id, id, word)
     }
   }
+
+  claim only_withdraws(old db, db, language_id, user.id)
+
+  // A notebook is copied whole, so opening it for each word would take too long.
+  claim access.notebook.calls.size <= 1
 
   _ = access.own_language(db, user, language_id)
   ids = access.own_shared_words(db, user, language_id).keys()
@@ -137,6 +146,18 @@ export mutation withdraw_all(user: User, edit db: State, language_id: Text) {
 // It's no longer among the shared words, and its speaker still has it.
 spec fn is_withdrawn(db: State, language_id: Str, user_id: Str, id: Str, word: Word) -> Bool {
   not db.shared_words.has(id) and terms.own_unshared_word(db, language_id, user_id, id) == word
+}
+
+// Nothing is shared, only this speaker's words in this language leave the shared ones, and none of
+// their unshared words is lost.
+spec fn only_withdraws(before: State, after: State, language_id: Str, user_id: Str) -> Bool {
+  every id: Text {
+    if terms.own_shared_word(before, language_id, user_id, id) is none {
+      after.shared_words.row(id) == before.shared_words.row(id)
+        and terms.own_unshared_word(after, language_id, user_id, id)
+          == terms.own_unshared_word(before, language_id, user_id, id)
+    }
+  }
 }
 
 export mutation delete(user: User, edit db: State, language_id: Text, seen: Seen<OwnWord>) {

@@ -3,6 +3,7 @@
 import contextlib
 import http.client
 import json
+import math
 import os
 import re
 import subprocess
@@ -134,12 +135,42 @@ def a_speaker_with_the_most_words(server):
     answers = ana.quickly("forms/own_words", language_id=language_id)["answers"]
     assert [it["word"]["is_shared"] for it in answers] == [False] * len(words)
 
+    # Each of these rewrites the largest notebook.
+    word, own = answers[0]["word"], {"language_id": language_id}
+    ana.quickly("words/share", **own, seen=word)
+    ana.quickly("words/withdraw", **own, word_id=word["id"])
+    ana.quickly("words/delete", **own, seen=word)
+    ana.quickly("words/add", **words[0] | {"details": word["details"]}, is_shared=False)
+    assert ana.quickly("forms/blanks_left", **own) == []
+
+
+def a_list_with_a_word_in_nearly_every_place(server):
+    lena = User(server, "lena")
+    list_id, meanings, (empty, *languages) = start_largest_list(lena)
+
+    def fill(meaning):
+        for language in languages:
+            word = new_word(language, meaning, 0) | {"details": {"spelling": "vai", "note": ""}}
+            lena.call("words/add", **word, is_shared=True)
+        board = lena.call("groups/board", meaning_id=meaning["id"])["words"]
+        judged = [{field: it[field] for field in ("id", "spelling")} for it in board]
+        lena.call("groups/gather", words=judged)
+
+    for_each(meanings, fill)
+    pairs = lena.quickly("results/overview", list_id=list_id)["pairs"]
+    assert sum(it["score"]["related"] == MEANINGS for it in pairs) == math.comb(len(languages), 2)
+    ids = {"first_id": languages[0]["id"], "second_id": languages[1]["id"]}
+    assert len(lena.quickly("results/pair", list_id=list_id, **ids)["lines"]) == MEANINGS
+    assert lena.quickly("results/widest_gaps", list_id=list_id)[0]["gain"] == len(languages)
+    assert len(lena.quickly("forms/blanks_left", language_id=empty["id"])) == MEANINGS
+    assert len(lena.quickly("groups/progress", list_id=list_id)) == MEANINGS
+
 
 if not os.path.exists("/proc/self/stat"):
     with open(os.environ["SKIP_FILE"], "w") as reason:
         reason.write("it reads the server's CPU time from /proc")
     raise SystemExit
 
-for scene in [a_speaker_with_the_most_words]:
+for scene in [a_speaker_with_the_most_words, a_list_with_a_word_in_nearly_every_place]:
     with new_server() as running:
         scene(running)
