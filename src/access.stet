@@ -178,6 +178,15 @@ pub fn own_words(db: State, user: User, language_id: Str) -> List<GivenWord> {
   given_words(own_shared_words(db, user, language_id), notebook(db, user, language_id))
 }
 
+// Just those for one meaning, which is far quicker for a speaker who has given many.
+pub fn own_words_for(db: State, user: User, language_id: Str, meaning_id: Str) -> List<GivenWord> {
+  var shared = db.shared_words.all_with_key(it => it.meaning, meaning_id).to_map()
+  shared.retain((_, it) => it.speaker_id == user.id and it.language_id == language_id)
+  var unshared = notebook(db, user, language_id)
+  unshared.words.retain((_, word) => word.meaning_id == meaning_id)
+  given_words(shared, unshared)
+}
+
 fn given_words(shared: Map<Text, SharedWord>, unshared: Notebook) -> List<GivenWord> {
   shared.map((id, it) => GivenWord { id, word: it.word, is_shared: true })
     + unshared.words.map((id, word) => GivenWord { id, word, is_shared: false })

@@ -6,7 +6,7 @@ import unicode
 import server/backend { After, Tx, User }
 import server/private_rows { Private }
 import ./access
-import ./state { Gloss, Note, SharedWord, Spelling, State, Word }
+import ./state { Gloss, Note, Notebook, SharedWord, Spelling, State, Word }
 import ./terms
 
 const max_synonyms = 8
@@ -112,7 +112,9 @@ export mutation withdraw(user: User, edit db: State, language_id: Text, word_id:
   claim only_withdraws(old db, db, language_id, user.id)
 
   _ = access.own_word(db, user, language_id, word_id)
-  unshare(edit db, user, language_id, word_id)
+  shared = access.own_shared_word(db, user, language_id, word_id) else return
+  db.shared_words.remove(word_id)
+  put_in_notebook(edit db, user, language_id, word_id, shared.word)
 }
 
 export mutation withdraw_all(user: User, edit db: State, language_id: Text) {
@@ -129,18 +131,25 @@ export mutation withdraw_all(user: User, edit db: State, language_id: Text) {
   claim access.notebook.calls.size <= 1
 
   _ = access.own_language(db, user, language_id)
-  ids = access.own_shared_words(db, user, language_id).keys()
-  for done, id in ids {
+  var notebook = access.notebook(db, user, language_id)
+  withdrawn = access.own_shared_words(db, user, language_id)
+  for id, shared in withdrawn {
     invariant every other: Text {
-      if terms.own_shared_word(old db, language_id, user.id, other) is some(word) {
-        is_withdrawn(db, language_id, user.id, other, word)
-          or (ids[done..].has(other)
-            and terms.own_shared_word(db, language_id, user.id, other) == word)
+      if terms.own_shared_word(old db, language_id, user.id, other) is some(word)
+          and not _rest.has(other) {
+        not db.shared_words.has(other) and notebook.words.get(other) == word
+      } else {
+        db.shared_words.row(other) == (old db).shared_words.row(other)
+          and notebook.words.get(other)
+            == terms.own_unshared_word(old db, language_id, user.id, other)
       }
     }
 
-    unshare(edit db, user, language_id, id)
+    db.shared_words.remove(id)
+    notebook.words[id] = shared.word
   }
+
+  save_notebook(edit db, user, language_id, notebook)
 }
 
 // It's no longer among the shared words, and its speaker still has it.
@@ -179,28 +188,25 @@ export mutation delete(user: User, edit db: State, language_id: Text, seen: Seen
   }
 }
 
-fn unshare(edit db: State, user: User, language_id: Str, id: Str) {
-  shared = access.own_shared_word(db, user, language_id, id) else return
-  db.shared_words.remove(id)
-  put_in_notebook(edit db, user, language_id, id, shared.word)
-}
-
 fn put_in_notebook(edit db: State, user: User, language_id: Str, id: Str, word: Word) {
   var notebook = access.notebook(db, user, language_id)
   notebook.words[id] = word
-  db.notebooks.put((language_id, user.id), Private(user.id, notebook))
+  save_notebook(edit db, user, language_id, notebook)
 }
 
 fn remove_from_notebook(edit db: State, user: User, language_id: Str, id: Str) {
   var notebook = access.notebook(db, user, language_id)
   _ = notebook.words.swap_remove(id)
+  save_notebook(edit db, user, language_id, notebook)
+}
+
+fn save_notebook(edit db: State, user: User, language_id: Str, take notebook: Notebook) {
   db.notebooks.put((language_id, user.id), Private(user.id, notebook))
 }
 
 // This looks only at the user's own words, so a refusal says nothing about anyone else's.
 fn check_synonyms(db: State, user: User, language_id: Str, id: Str, word: Word) {
-  others = access.own_words(db, user, language_id)
-    .filter(it => it.id != id and it.word.meaning_id == word.meaning_id)
+  others = access.own_words_for(db, user, language_id, word.meaning_id).filter(it => it.id != id)
   if others.any(other => other.word.spelling == word.spelling) {
     fail calls.invalid("You've already given that word for this meaning.", field: "spelling")
   }

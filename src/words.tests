@@ -1,10 +1,11 @@
 // These call the server directly, as anyone could. forms.tests uses the page.
 import server/scenarios { kill, start }
 import ./account { joined, signed_in }
+import ./invitations
 import ./lists { ListDetails }
 import ./main { play }
 import ./meanings
-import ./scenes { start_survey }
+import ./scenes { Islander, start_survey }
 
 with scenarios
 
@@ -122,6 +123,19 @@ test "a speaker gives up to eight different words for a meaning, however a macro
     expect ana.give("fire", "afi") fails e and e.message.starts_with("You can give up to 8")
     ana.respell("word 8", "afi")
     ana.give("hand", "lā")
+  })
+}
+
+test "a word isn't a repeat of a fellow speaker's, or of one's own in another language" {
+  play(() => {
+    survey = start_survey()
+    (ana, samoan) = (survey.invite("ana", "Tongan"), survey.add_language("Samoan"))
+    _ = ana.client.send(Server.invitations.accept(samoan.invitation))
+    ana.give("water", "vai")
+    for speaker in [survey.invite("bo", "Tongan"), Islander { ..ana, language_id: samoan.id }] {
+      speaker.give("water", "vai")
+      expect speaker.give("water", "vai") fails e and e.message.starts_with("You've already given")
+    }
   })
 }
 
