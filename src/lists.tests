@@ -1,6 +1,8 @@
 import test_tabs { css, open_tab }
 import server/scenarios
 import ./account { join_by_form, joined }
+import ./example
+import ./invitations
 import ./main { play }
 import ./scenes { start_survey }
 
@@ -55,5 +57,23 @@ test "a list that's put away leaves only the linguist's first screen" with scena
     expect ana.client.open_tab("/").count(css(".list-card")) == 1
     tab.click("Bring it back")
     expect survey.lena.open_tab("/").count(css(".list-card")) == 1
+  })
+}
+
+test "a linguist has up to 100 lists, counting examples, and can still join another's"
+    with scenarios {
+  play(() => {
+    ana = joined("ana")
+    _ = ana.send(Server.example.load())
+    for number in 2..=100 {
+      _ = ana.send(Server.lists.start(ListDetails { title: "{number}" }))
+    }
+
+    for call in [Server.lists.start(ListDetails { title: "101" }), Server.example.load()] {
+      expect ana.send(call) fails e and e.message == "You can start up to 100 word lists."
+    }
+
+    _ = ana.send(Server.invitations.accept(start_survey().add_language("Tongan").invitation))
+    expect ana.send(Server.lists.mine()).size == 101
   })
 }
