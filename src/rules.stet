@@ -1,6 +1,6 @@
 // How saved rows may change. `State.rules` holds every change to these. Each is given the State as
 // it was before and after the change, and the user who made it.
-import ./state { SharedWord, State }
+import ./state { max_lists, SharedWord, State }
 
 fn is_linguist(db: State, user_id: Str, list_id: Str) -> Bool {
   db.lists.get(list_id)?.linguist_id == user_id
@@ -13,6 +13,15 @@ fn is_linguist_of_meaning(db: State, user_id: Str, meaning_id: Str) -> Bool {
 pub fn linguist_owns_list(before: State, after: State, user_id: Str) -> Bool {
   after.lists.all_old_rows(before.lists, list => list.linguist_id == user_id)
     and after.lists.all_new_values(before.lists, list => list.linguist_id, id => id == user_id)
+}
+
+// Someone who had more before there was a limit can still change those.
+pub fn lists_stay_within_limit(before: State, after: State) -> Bool {
+  after.lists.all_new_values(
+    before.lists,
+    list => list.linguist_id,
+    id => after.lists.count_by(it => it.linguist, id) <= max_lists,
+  )
 }
 
 pub fn linguist_writes_meanings(before: State, after: State, user_id: Str) -> Bool {

@@ -33,6 +33,9 @@ pub type Spelling = Text
 
 pub type Note = Text where it.char_count() <= 300, "Keep the note to 300 characters."
 
+// For each linguist. A list is never deleted, so without this one account could fill the server.
+pub const max_lists = 100
+
 pub data WordList {
   linguist_id: Text,
   title: Title,
@@ -165,6 +168,12 @@ pub State is saved_state.Stored {
       rules.linguist_owns_list(before, after, tx.user_id),
     )
     proved require kept_own_lists
+
+    kept_list_limit = tx.keeps_rule(
+      "nobody starts more lists than the limit",
+      rules.lists_stay_within_limit(before, after),
+    )
+    proved require kept_list_limit
 
     kept_meanings = tx.keeps_rule(
       "only a list's linguist writes its meanings",

@@ -58,6 +58,15 @@ test "only its linguist can start or change a list" {
   expect not is_allowed("mal", Role.admin.rank(), db => db.lists.put("list", list_of("mal")))
 }
 
+test "nobody starts more lists than the limit" {
+  count = each(100, 101)
+  is_saved = is_allowed("mal", db => {
+    for number in 0..count { db.lists.insert("{number}", list_of("mal")) }
+  })
+
+  expect is_saved == (count == 100)
+}
+
 test "only a list's linguist writes its meanings" {
   fire = Meaning { list_id: "list", gloss: "fire", hint: "" }
   expect is_allowed("lena", db => db.meanings.put("fire", fire))
