@@ -29,6 +29,7 @@
 - A speaker's form puts first the blanks that would add the most comparisons, if a word for them were shared and grouped.
 
 ## Other rules
+- A person can start up to 100 lists, counting examples and those that are put away, and can join any number.
 - A list has up to 1,000 meanings. Two that differ only in case are the same, and a repeated line is skipped.
 - A meaning is set aside, and not deleted. It's then neither asked for nor compared, and its words and groups return if it's brought back.
 - A list has up to 60 languages, with different names. A language may have several speakers, and a person, even the linguist, may speak several languages.

@@ -3,7 +3,7 @@
 import calls
 import server/backend { User }
 import server/private_rows
-import ./state { Language, Meaning, Notebook, SharedWord, Speaker, State, Word, WordList }
+import ./state { Language, max_lists, Meaning, Notebook, SharedWord, Speaker, State, Word, WordList }
 import ./terms
 
 // ## Lists
@@ -42,6 +42,12 @@ pub fn linguist(db: State, user: User, list_id: Str) -> Member {
   }
 
   found
+}
+
+pub fn check_may_start_list(db: State, user: User) {
+  if db.lists.count_by(it => it.linguist, user.id) >= max_lists {
+    fail calls.invalid("You can start up to {max_lists} word lists.")
+  }
 }
 
 // Every list that the user takes part in, newest first.

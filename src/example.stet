@@ -1,6 +1,7 @@
 // A list to practice on. Nobody may give a word in another's name, so whoever loads it is its
 // linguist and the speaker of all its languages.
 import server/backend { Tx, User }
+import ./access
 import ./state {
   Gloss, Language, LanguageName, Meaning, Place, SharedWord, Speaker, Spelling, State, Word,
   WordList,
@@ -32,6 +33,7 @@ const word_table = """
   """
 
 export mutation load(user: User, edit db: State, edit tx: Tx) -> Text {
+  access.check_may_start_list(db, user)
   list_id = tx.new_id()
   db.lists.insert(list_id, WordList {
     linguist_id: user.id,

@@ -61,6 +61,7 @@ export query summary(user: User, db: State, list_id: Text) -> ListSummary {
 }
 
 export mutation start(user: User, edit db: State, edit tx: Tx, details: ListDetails) -> Text {
+  access.check_may_start_list(db, user)
   id = tx.new_id()
   ListDetails { title, introduction } = details
   db.lists.insert(id, WordList { linguist_id: user.id, title, introduction })
