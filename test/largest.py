@@ -14,7 +14,7 @@ import uuid
 from concurrent.futures import ThreadPoolExecutor
 
 PORT = int(os.environ["PORT"])
-MEANINGS, LANGUAGES, SYNONYMS = 1000, 60, 8
+LISTS, MEANINGS, LANGUAGES, SYNONYMS = 100, 1000, 60, 8
 WIDE = "𝒶"  # Limits count characters, and this one takes four bytes.
 
 # Every other save waits for a mutation. This is the server's CPU time, which a busy machine hardly
@@ -166,11 +166,31 @@ def a_list_with_a_word_in_nearly_every_place(server):
     assert len(lena.quickly("groups/progress", list_id=list_id)) == MEANINGS
 
 
+def a_speaker_on_many_lists(server):
+    ana = User(server, "ana")
+    linguists = [User(server, f"linguist{number}") for number in range(15)]
+
+    def invite_ana(linguist):
+        for _ in range(LISTS):
+            for language in linguist.call("languages/all", list_id=linguist.call("example/load")):
+                ana.call("invitations/accept", code=language["invitation"])
+
+    for_each(linguists, invite_ana)
+    lists = ana.quickly("lists/mine")
+    assert [len(it["own_languages"]) for it in lists] == [6] * len(linguists) * LISTS
+    assert ana.quickly("lists/summary", list_id=lists[0]["id"]) == lists[0]
+    assert ana.quickly("lists/former_languages") == []
+
+
 if not os.path.exists("/proc/self/stat"):
     with open(os.environ["SKIP_FILE"], "w") as reason:
         reason.write("it reads the server's CPU time from /proc")
     raise SystemExit
 
-for scene in [a_speaker_with_the_most_words, a_list_with_a_word_in_nearly_every_place]:
+for scene in [
+    a_speaker_on_many_lists,
+    a_speaker_with_the_most_words,
+    a_list_with_a_word_in_nearly_every_place,
+]:
     with new_server() as running:
         scene(running)
