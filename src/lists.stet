@@ -44,6 +44,9 @@ export query mine(user: User, db: State) -> List<ListSummary> {
     every list in result { terms.takes_part(db, list.id, user.id) }
   }
 
+  // That reads every list's languages, so calling it for each list would take too long.
+  claim access.own_languages.calls.size <= 1
+
   access.memberships(db, user).map(member => ListSummary(db, user, member))
 }
 
