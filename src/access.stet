@@ -52,12 +52,10 @@ pub fn check_may_start_list(db: State, user: User) {
 
 // Every list that the user takes part in, newest first.
 pub fn memberships(db: State, user: User) -> List<Member> {
-  var ids = db.lists.all_with_key(it => it.linguist, user.id).keys()
-  for speaker in db.speakers.all_with_key(it => it.user, user.id).values() {
-    if not speaker.is_removed and not ids.has(speaker.list_id) { ids.push(speaker.list_id) }
-  }
-
-  ids.sorted().reversed().map(id => member(db, user, id))
+  started = db.lists.all_with_key(it => it.linguist, user.id).keys()
+  joined = db.speakers.all_with_key(it => it.user, user.id).values().filter(it => not it.is_removed)
+  ids = Set.of(started + joined.map(speaker => speaker.list_id))
+  ids.keys().sorted().reversed().map(id => member(db, user, id))
 }
 
 // ## Meanings

@@ -3,7 +3,7 @@ import calls { Edit }
 import server/backend { Tx, User }
 import ./access { Member }
 import ./account
-import ./state { Introduction, State, Title, WordList }
+import ./state { Introduction, Language, Speaker, State, Title, WordList }
 import ./terms
 
 pub data ListDetails { title: Title, introduction: Introduction = "" }
@@ -24,17 +24,27 @@ fn ListDetails.new(list: WordList) -> ListDetails {
   ListDetails { title: list.title, introduction: list.introduction }
 }
 
-fn ListSummary.new(db: State, user: User, member: Member) -> ListSummary {
+// The languages that someone is a current speaker of, by their list's id.
+type Spoken = Map<Text, List<OwnLanguage>>
+
+fn spoken_among(joined: [(Text, Language, Speaker)]) -> Spoken {
+  var spoken = Spoken()
+  for (id, language, speaker) in joined {
+    if speaker.is_removed { continue }
+    spoken.get_or_insert(speaker.list_id, []).push(OwnLanguage { id, name: language.name })
+  }
+
+  spoken
+}
+
+fn ListSummary.new(db: State, member: Member, spoken: Spoken) -> ListSummary {
   ListSummary {
     id: member.list_id,
     details: ListDetails(member.list),
     linguist: account.name_of(db, member.list.linguist_id),
     is_linguist: member.is_linguist,
     is_put_away: member.is_linguist and member.list.is_put_away,
-    own_languages: access.own_languages(db, user).filter_map(((id, language, speaker)) => {
-      if speaker.is_removed or speaker.list_id != member.list_id { return none }
-      some(OwnLanguage { id, name: language.name })
-    }),
+    own_languages: spoken.get(member.list_id) else [],
   }
 }
 
@@ -47,7 +57,8 @@ export query mine(user: User, db: State) -> List<ListSummary> {
   // That reads every list's languages, so calling it for each list would take too long.
   claim access.own_languages.calls.size <= 1
 
-  access.memberships(db, user).map(member => ListSummary(db, user, member))
+  spoken = spoken_among(access.own_languages(db, user))
+  access.memberships(db, user).map(member => ListSummary(db, member, spoken))
 }
 
 // The languages that the user has been removed from, in which they may still have words.
@@ -60,7 +71,7 @@ export query former_languages(user: User, db: State) -> List<OwnLanguage> {
 export query summary(user: User, db: State, list_id: Text) -> ListSummary {
   claim if succeeds { terms.takes_part(db, list_id, user.id) }
 
-  ListSummary(db, user, access.member(db, user, list_id))
+  ListSummary(db, access.member(db, user, list_id), spoken_among(access.own_languages(db, user)))
 }
 
 export mutation start(user: User, edit db: State, edit tx: Tx, details: ListDetails) -> Text {
