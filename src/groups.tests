@@ -1,7 +1,7 @@
 import calls { Seen }
 import tasks
 import test_tabs { BrowserTab, css }
-import server/scenarios { becomes_true }
+import server/scenarios { becomes_true, wait }
 import ./main { play }
 import ./scenes { Islander, Survey, start_survey }
 import ./words
@@ -79,6 +79,39 @@ test "a judgment is refused if either word has changed since the linguist saw it
     judgment = Server.groups.place(judged(ana, "vai"), :beside(judged(hemi, "wai")))
     if each(true, false) { ana.respell("vai", "tahi") } else { hemi.respell("wai", "tai") }
     expect survey.lena.send(judgment) fails e and e.message.contains("just respelled")
+  })
+}
+
+test "on a slow line, a word doesn't follow another that has just left its group" with test_tabs {
+  play(() => {
+    (survey, ana, _) = two_waters()
+    ana.give("water", "suāvai")
+    survey.group("water", ["vai", "wai"])
+    tab = survey.open("groups/{survey.meaning_id("water")}")
+    tab.set_network(:late_request(3s))
+    tab.click("Move Māori wai")
+    tab.click("To New group")
+    tab.click("Move Tongan suāvai")
+    tab.click("To Group 1")
+    wait(20s)
+    expect tray(tab, "Group 2") == ["wai"] and tray(tab, "Not grouped") == ["suāvai"]
+    expect tab.has_text(css("body"), "One of those words has just been moved.")
+  })
+}
+
+test "on a slow line, grouping the rest doesn't take back a word that was just placed"
+    with test_tabs {
+  play(() => {
+    (survey, ana, _) = two_waters()
+    ana.give("water", "suāvai")
+    survey.group("water", ["wai"])
+    tab = survey.open("groups/{survey.meaning_id("water")}")
+    tab.set_network(:late_request(3s))
+    tab.click("Move Tongan vai")
+    tab.click("To Group 1")
+    tab.click("Make these one group")
+    wait(20s)
+    expect tray(tab, "Group 1") == ["wai", "vai"]
   })
 }
 
