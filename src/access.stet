@@ -3,7 +3,9 @@
 import calls
 import server/backend { User }
 import server/private_rows
-import ./state { Language, max_lists, Meaning, Notebook, SharedWord, Speaker, State, Word, WordList }
+import ./state {
+  Language, max_lists, Meaning, Notebook, SharedWord, Speaker, State, Word, WordList,
+}
 import ./terms
 
 // ## Lists

@@ -120,8 +120,9 @@ fn give_words(user: TestClient, name: Str, question: Question) {
   )
   user.send(Server.words.delete(language_id, Seen.of(given[2])))
 
-  judged = Judged { id: given[0].id, spelling: given[0].details.spelling }
+  judged = Judged { id: given[0].id, spelling: given[0].details.spelling, group: none }
+  grouped = Judged { ..judged, group: 1 }
   user.send(Server.groups.place(judged, :alone))
-  user.send(Server.groups.place(judged, :beside(judged)))
-  user.send(Server.groups.gather([judged]))
+  user.send(Server.groups.place(grouped, :beside(grouped)))
+  user.send(Server.groups.gather([grouped]))
 }

@@ -9,8 +9,8 @@ import ./terms
 
 pub data Progress { key id: Text, gloss: Text, words: Int, ungrouped: Int }
 
-// What a judgment of a word rests on.
-pub data Judged { id: Text, spelling: Text }
+// A word as the linguist saw it when she made a judgment.
+pub data Judged { id: Text, spelling: Text, group: Int? }
 
 pub data BoardWord {
   key id: Text,
@@ -62,17 +62,58 @@ export query board(user: User, db: State, meaning_id: Text) -> Board {
 }
 
 export mutation place(user: User, edit db: State, word: Judged, placement: Placement) {
+  claim db.shared_words.differs_only_at((old db).shared_words, word.id)
+  claim if succeeds {
+    is_as_judged(old db, word) and match placement {
+      :ungrouped => group_of(db, word.id) is none
+      :alone => is_in_new_group(old db, db, word.id)
+      :beside(relative) => is_as_judged(old db, relative)
+        and relative.group is not none
+        and group_of(db, word.id) == relative.group
+        and meaning_of(db, word.id) == meaning_of(db, relative.id)
+    }
+  }
+
   place_word(edit db, user, word, placement)
 }
 
 // Makes a new group of these words, which saves time when a whole family has the same word.
 export mutation gather(user: User, edit db: State, words: List<Judged>) {
+  claim if succeeds {
+    every word in words {
+      is_as_judged(old db, word)
+        and is_in_new_group(old db, db, word.id)
+        and group_of(db, word.id) == group_of(db, words[0].id)
+        and meaning_of(db, word.id) == meaning_of(db, words[0].id)
+    }
+  }
+
+  claim every id: Text {
+    words.any(word => word.id == id) or db.shared_words.row(id) == (old db).shared_words.row(id)
+  }
+
   first = words.first() else return
   place_word(edit db, user, first, :alone)
   for word in words[1..] {
     invariant differs_only_in_groups(old db, db, user.id)
 
     place_word(edit db, user, word, :beside(first))
+  }
+}
+
+spec fn group_of(db: State, id: Str) -> Int? { db.shared_words.row(id)?.group }
+spec fn meaning_of(db: State, id: Str) -> Text? { db.shared_words.row(id)?.word.meaning_id }
+
+spec fn is_as_judged(db: State, word: Judged) -> Bool {
+  db.shared_words.row(word.id) is some(it)
+    and it.word.spelling == word.spelling
+    and it.group == word.group
+}
+
+// The word is now in a group that no word for its meaning was in.
+spec fn is_in_new_group(before: State, after: State, id: Str) -> Bool {
+  group_of(after, id) is some(group) and every other: Text {
+    if meaning_of(before, other) == meaning_of(before, id) { group_of(before, other) != group }
   }
 }
 

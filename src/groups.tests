@@ -17,8 +17,8 @@ fn two_waters() -> (Survey, Islander, Islander) {
   (survey, ana, hemi)
 }
 
-fn judged(speaker: Islander, spelling: Str) -> Judged {
-  Judged { id: speaker.word(spelling).id, spelling }
+fn judged(speaker: Islander, spelling: Str, gloss: Str = "water") -> Judged {
+  speaker.survey.judged(gloss, speaker.word(spelling).id, spelling)
 }
 
 fn tray(tab: BrowserTab, label: Str) -> List<Text> {
@@ -120,7 +120,7 @@ test "a speaker can't group words, and nobody can group them across meanings" {
     (survey, ana, _) = two_waters()
     ana.give("fire", "afi")
     survey.group("fire", ["afi"])
-    (vai, afi) = (judged(ana, "vai"), judged(ana, "afi"))
+    (vai, afi) = (judged(ana, "vai"), judged(ana, "afi", gloss: "fire"))
     for call in [Server.groups.place(vai, :beside(afi)), Server.groups.gather([vai, afi])] {
       expect ana.client.send(call) fails e and e.message.starts_with("That word isn't yours")
       expect survey.lena.send(call) fails e and e.message.starts_with("Only words for the same")

@@ -165,7 +165,7 @@ fn Real.own(self, word: Word) -> OwnWord {
 }
 
 fn Real.judged(self, word: Word) -> Judged {
-  Judged { id: @own(word).id, spelling: word.spelling.name }
+  @survey.judged(word.meaning.name, @own(word).id, word.spelling.name)
 }
 
 // `words` is the model's, from before the step.

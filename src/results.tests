@@ -8,7 +8,7 @@
 import calls { Seen }
 import test_tabs { BrowserTab, css }
 import server/scenarios { becomes_true, kill, start }
-import ./groups { Judged }
+import ./groups
 import ./main { play }
 import ./meanings
 import ./scenes { Islander, Survey, start_survey }
@@ -34,7 +34,7 @@ fn three_languages() -> (Survey, Islander) {
   survey.group("hand", ["ʻaʻao"])
   survey.group("moon", ["māhina", "māsina"])
   survey.group("moon", ["marama"])
-  survey.lena.send(Server.groups.place(Judged { id: ana.word("afi").id, spelling: "afi" }, :alone))
+  survey.lena.send(Server.groups.place(survey.judged("fire", ana.word("afi").id, "afi"), :alone))
   (survey, hemi)
 }
 

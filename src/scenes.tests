@@ -99,5 +99,14 @@ pub fn Survey.board(self, gloss: Str) -> List<BoardWord> {
 // Makes a group of a meaning's words that have these spellings.
 pub fn Survey.group(self, gloss: Str, spellings: [Str]) {
   chosen = @board(gloss).filter(word => spellings.has(word.spelling))
-  @lena.send(Server.groups.gather(chosen.map(it => Judged { id: it.id, spelling: it.spelling })))
+  @lena.send(Server.groups.gather(chosen.map(it => Judged {
+    id: it.id,
+    spelling: it.spelling,
+    group: it.group,
+  })))
+}
+
+// A word as Lena sees it now. One that she can't see is in no group.
+pub fn Survey.judged(self, gloss: Str, id: Str, spelling: Str) -> Judged {
+  Judged { id, spelling, group: @board(gloss).first_where(word => word.id == id)?.group }
 }

@@ -7,7 +7,9 @@ import ../../src/groups { Board, BoardWord, Judged, Placement }
 // `placement` is what to send for a word that's put here.
 data Tray { label: Text, placement: Placement, words: List<BoardWord> }
 
-fn judged(word: BoardWord) -> Judged { Judged { id: word.id, spelling: word.spelling } }
+fn judged(word: BoardWord) -> Judged {
+  Judged { id: word.id, spelling: word.spelling, group: word.group }
+}
 
 // The first tray has the words that aren't grouped, and the last starts a new group.
 fn trays_of(words: [BoardWord]) -> List<Tray> {
