@@ -38,6 +38,7 @@
 - A removed speaker can still edit their words, and sees their language's name as it is now.
 - A speaker gives up to eight different words for a meaning. A word's note is shared and withdrawn with it.
 - A withdrawn word stays with its speaker, unshared. It loses its group, so it has to be judged again if it's shared again.
+- A move on the grouping board is refused if a word that it names has been respelled, withdrawn or moved since the linguist saw it.
 - If a meaning is reworded, its words stay, and their speakers and the linguist see the wording that they were given for.
 - A blank is a meaning for which this speaker has no word, shared or not. It adds one comparison for each other language that has a grouped word for it, or none if the speaker's own language has one.
 - Among blanks that add equally many, those that no fellow speaker has shared a word for come first, then those that more languages have shared words for, and then the list's order.

@@ -74,7 +74,14 @@ export mutation place(user: User, edit db: State, word: Judged, placement: Place
     }
   }
 
-  place_word(edit db, user, word, placement)
+  shared = word_as_judged(db, user, word)
+  group = match placement {
+    :ungrouped => none
+    :alone => some(unused_group(db, shared.word.meaning_id))
+    :beside(relative) => some(group_to_join(word_as_judged(db, user, relative), shared))
+  }
+
+  db.shared_words.put(word.id, SharedWord { ..shared, group })
 }
 
 // Makes a new group of these words, which saves time when a whole family has the same word.
@@ -92,12 +99,16 @@ export mutation gather(user: User, edit db: State, words: List<Judged>) {
     words.any(word => word.id == id) or db.shared_words.row(id) == (old db).shared_words.row(id)
   }
 
-  first = words.first() else return
-  place_word(edit db, user, first, :alone)
-  for word in words[1..] {
+  chosen = words.map(word => word_as_judged(db, user, word))
+  first = chosen.first() else return
+  meaning_id = first.word.meaning_id
+  if chosen.any(shared => shared.word.meaning_id != meaning_id) { fail different_meanings() }
+  group = unused_group(db, meaning_id)
+  for i, shared in chosen {
     invariant differs_only_in_groups(old db, db, user.id)
+    invariant every done in 0..i { group_of(db, words[done].id) == group }
 
-    place_word(edit db, user, word, :beside(first))
+    db.shared_words.put(words[i].id, SharedWord { ..shared, group })
   }
 }
 
@@ -129,21 +140,14 @@ spec fn differs_only_in_groups(before: State, after: State, linguist_id: Str) ->
   }
 }
 
-fn place_word(edit db: State, user: User, word: Judged, placement: Placement) {
-  shared = word_as_judged(db, user, word)
-  group = match placement {
-    :ungrouped => none
-    :alone => some(unused_group(db, shared.word.meaning_id))
-    :beside(relative) => some(group_to_join(word_as_judged(db, user, relative), shared))
-  }
-
-  db.shared_words.put(word.id, SharedWord { ..shared, group })
-}
-
 fn word_as_judged(db: State, user: User, judged: Judged) -> SharedWord {
   shared = access.word_to_group(db, user, judged.id)
   if shared.word.spelling != judged.spelling {
     fail calls.invalid("A speaker has just respelled one of those words. Take another look.")
+  }
+
+  if shared.group != judged.group {
+    fail calls.invalid("One of those words has just been moved. Take another look.")
   }
 
   shared
@@ -151,7 +155,7 @@ fn word_as_judged(db: State, user: User, judged: Judged) -> SharedWord {
 
 fn group_to_join(relative: SharedWord, joining: SharedWord) -> Int {
   if relative.word.meaning_id != joining.word.meaning_id { fail different_meanings() }
-  relative.group else fail calls.invalid("That group has just changed. Take another look.")
+  relative.group else fail calls.invalid("That word isn't in a group.")
 }
 
 fn different_meanings() -> calls.CallError {
@@ -160,6 +164,10 @@ fn different_meanings() -> calls.CallError {
 
 // This counts a removed speaker's words too, or they'd join a stranger's group on their return.
 fn unused_group(db: State, meaning_id: Str) -> Int {
+  claim every id: Text {
+    if meaning_of(db, id) == meaning_id { group_of(db, id) != result }
+  }
+
   words = db.shared_words.all_with_key(it => it.meaning, meaning_id).values()
   (words.filter_map(shared => shared.group).max() else 0) + 1
 }
