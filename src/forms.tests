@@ -37,6 +37,21 @@ test "the letter buttons type what a keyboard lacks" with test_tabs {
   })
 }
 
+test "a blank that's being filled in stays when someone else's word outranks it" with test_tabs {
+  play(() => {
+    survey = start_survey(List.filled_by(12, i => "meaning {i + 1}").join("\n"))
+    (ana, hemi) = (survey.invite("ana", "Tongan"), survey.invite("hemi", "Māori"))
+    tab = ana.open_form()
+    tab.type("Your word for meaning 10", "vai")
+    hemi.give("meaning 12", "ahi")
+    wait(3s)
+    expect tab.texts(css(".blank h2"))[0] == "meaning 12"
+    expect tab.is_visible("Share: meaning 10") and tab.is_focused("Your word for meaning 10")
+    tab.click("Share: meaning 10")
+    expect ana.word("vai").is_shared
+  })
+}
+
 test "a word is saved once, whatever the network does" with test_tabs {
   play(() => {
     ana = start_survey().invite("ana", "Tongan")
