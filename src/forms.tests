@@ -4,6 +4,7 @@ import server/scenarios { wait }
 import ./main { play }
 import ./meanings { MeaningDetails }
 import ./scenes { start_survey }
+import ./words
 
 with scenarios
 
@@ -49,6 +50,51 @@ test "a blank that's being filled in stays when someone else's word outranks it"
     expect tab.is_visible("Share: meaning 10") and tab.is_focused("Your word for meaning 10")
     tab.click("Share: meaning 10")
     expect ana.word("vai").is_shared
+  })
+}
+
+type Position = Int where 0 <= it < 20
+
+// Whatever can happen to a form while the speaker stays on it, and its blanks are still asked.
+type Event =
+  | type_word(Position)
+  | type_note(Position)
+  | another_shares(Position)
+  | another_withdraws_all
+  | look_at_given
+
+type Events = List<Event> where it.size <= 8
+
+test "what's typed on a form stays in its fields" (events: Events) with test_tabs {
+  set_time_limit(2m)
+  play(() => {
+    survey = start_survey(List.filled_by(20, i => "meaning {i}").join("\n"))
+    (ana, hemi) = (survey.invite("ana", "Tongan"), survey.invite("hemi", "Māori"))
+    tab = ana.open_form()
+    var typed = Map<Text, Text>()
+
+    // It starts in the last blank that's shown, which is the likeliest to be pushed out.
+    for step, event in [Event.type_note(9)] + events {
+      match event {
+        :type_word(at) | :type_note(at) => {
+          shown = tab.texts(css(".blank h2"))
+          label = if event is :type_word(_) { "Your word for" } else { "Note on" }
+          field = "{label} {shown[at % shown.size]}"
+          typed[field] = "typed at step {step}"
+          tab.type(field, "typed at step {step}")
+        }
+        :another_shares(at) => hemi.give("meaning {at}", "word {step}")
+        :another_withdraws_all => hemi.client.send(Server.words.withdraw_all(hemi.language_id))
+        :look_at_given => {
+          tab.click("Given (0)")
+          expect not tab.is_visible(css(".blank"))
+          tab.click("To fill in (20)")
+        }
+      }
+
+      wait(2s)
+      for field, text in typed { expect tab.is_visible(field) and tab.value(field) == text }
+    }
   })
 }
 
