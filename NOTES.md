@@ -42,6 +42,7 @@
 - If a meaning is reworded, its words stay, and their speakers and the linguist see the wording that they were given for.
 - A blank is a meaning for which this speaker has no word, shared or not. It adds one comparison for each other language that has a grouped word for it, or none if the speaker's own language has one.
 - Among blanks that add equally many, those that no fellow speaker has shared a word for come first, then those that more languages have shared words for, and then the list's order.
+- A form shows ten blanks at a time, and reorders them as others work. A blank that the speaker has been in stays on it, with what they typed.
 - Pressing Enter on the form saves a word unshared. Sharing takes its own button.
 - Anyone may load an example list, of which they're the linguist and every speaker. Most of its words come already grouped.
 - A language can be deleted only until someone joins it.

@@ -49,7 +49,7 @@ test "a blank that's being filled in stays when someone else's word outranks it"
     expect tab.texts(css(".blank h2"))[0] == "meaning 12"
     expect tab.is_visible("Share: meaning 10") and tab.is_focused("Your word for meaning 10")
     tab.click("Share: meaning 10")
-    expect ana.word("vai").is_shared
+    expect ana.word("vai").is_shared and tab.is_focused("Your word for meaning 9")
   })
 }
 

@@ -57,15 +57,17 @@ view FormScreen(
     }
   </tabs.Tabs>
   <tabs.Panel id="form">
-    match @show {
-      :blanks => <Blanks language_id={language_id} left={@left}/>
-      :given => <OwnWordsTable language_id={language_id} own={@own}/>
-    }
+    // The blanks are only hidden, so that they keep what's typed in them.
+    <div hidden={@show is not :blanks}><Blanks language_id={language_id} left={@left}/></div>
+    if @show is :given { <OwnWordsTable language_id={language_id} own={@own}/> }
   </tabs.Panel>
 }
 
 view Blanks(language_id: Text, left: List<Blank>) {
   var limit = blanks_per_batch
+
+  // Other people's work reorders the blanks. One that the speaker has been in stays on the form.
+  var visited = Set<Text>()
 
   if left.is_empty() {
     <p class="empty">"There's nothing left to fill in."</p>
@@ -75,9 +77,10 @@ view Blanks(language_id: Text, left: List<Blank>) {
     <p class="muted">
       "Those that would add the most comparisons come first. Skip any that you like."
     </p>
-    for position, blank in left if position < @limit {
-      next_id = left.get(position + 1)?.meaning_id
-      <article class="card blank">
+    for position, blank in left if position < @limit or @visited.has(blank.meaning_id) {
+      // A blank that's past the limit has no next one on the screen, so it uses the last that is.
+      next_id = left.get(if position < @limit { position + 1 } else { @limit - 1 })?.meaning_id
+      <article class="card blank" on.focusin={_ = @visited.add(blank.meaning_id)}>
         <Prompt blank={blank}/>
         <WordForm
           question={Question { language_id, meaning_id: blank.meaning_id, gloss: blank.gloss }}
