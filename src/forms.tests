@@ -38,6 +38,21 @@ test "the letter buttons type what a keyboard lacks" with test_tabs {
   })
 }
 
+test "the letter buttons can be used with just a keyboard" with test_tabs {
+  play(() => {
+    tab = start_survey().invite("ana", "Tongan").open_form()
+    tab.type("Your word for fire", "la")
+    for key in ["tab", "tab"] { tab.press(key) }
+    expect tab.is_focused("Type ā for fire")
+    for key in ["end", "left", "enter"] { tab.press(key) }
+    expect tab.value("Your word for fire") == "laʻ" and tab.is_focused("Your word for fire")
+
+    // They're one stop for the Tab key, so that Share is never far.
+    for key in ["tab", "tab", "tab"] { tab.press(key) }
+    expect tab.is_focused("Keep private: fire")
+  })
+}
+
 test "a blank that's being filled in stays when someone else's word outranks it" with test_tabs {
   play(() => {
     survey = start_survey(List.filled_by(12, i => "meaning {i + 1}").join("\n"))
