@@ -1,7 +1,9 @@
 import test_tabs { css }
 import server/scenarios
 import ./account { joined }
+import ./languages
 import ./main { play }
+import ./meanings
 
 test "the example opens on its results" with scenarios, test_tabs {
   play(() => {
@@ -12,5 +14,25 @@ test "the example opens on its results" with scenarios, test_tabs {
     // Fijian's row, counted by hand from the table.
     expect tab.texts(css(".tile strong"))[..5]
       == ["6 of 11", "5 of 10", "4 of 8", "4 of 9", "3 of 8"]
+  })
+}
+
+test "on every screen of a list, each control is reached by Tab or by a widget's arrow keys"
+    with scenarios, test_tabs {
+  play(() => {
+    lena = joined("lena")
+    id = lena.send(Server.example.load())
+    ids = lena.send(Server.languages.all(id)).map(language => language.id)
+    water = copy lena.send(Server.meanings.all(id))[0]
+    tab = lena.open_tab("/")
+    for screen in [
+      "form/{ids[0]}", "form/{ids[0]}?show=given", "results", "results/{ids[0]}/{ids[1]}",
+      "groups/{water.id}", "meanings", "languages", "settings",
+    ] {
+      tab.visit("/lists/{id}/{screen}")
+      widget = ":is([role=tablist], [role=toolbar])"
+      expect tab.count(css(":is(a, button, input)[tabindex='-1']:not({widget} *)")) == 0
+      expect tab.count(css("{widget} [tabindex='0']")) == tab.count(css(widget))
+    }
   })
 }
