@@ -1,6 +1,7 @@
 // The form in which a speaker gives a word.
 import browser
 import icons { Icon }
+import widgets/list_keys
 import widgets/toasts
 import ../../src/words { Question, WordDetails }
 
@@ -62,19 +63,7 @@ pub view WordForm(question: Question, on.save) {
         spellcheck="false"
       />
     </div>
-    <div class="letters" role="group" aria-label="Special letters">
-      for letter in special_letters {
-        <button
-          type="button"
-          class="ghost small"
-          tabindex="-1"
-          aria-label="Type {letter} for {question.gloss}"
-          on.click={insert(letter)}
-        >
-          {letter}
-        </button>
-      }
-    </div>
+    <Letters question={question} on.choose={insert(value)}/>
     // Enter presses the first button, so a word is never shared by a slip of the keyboard.
     <div class="choices">
       <button name="choice" value="keep" aria-label="Keep private: {question.gloss}">
@@ -85,4 +74,40 @@ pub view WordForm(question: Question, on.save) {
       </button>
     </div>
   </form>
+}
+
+// The Tab key stops at just one of these, and the arrow keys move among them.
+view Letters(question: Question, on.choose: Text) {
+  var current: Size = 0
+
+  fn move_focus(move: list_keys.Move) {
+    @current = list_keys.item_after(move, @current, special_letters.size, :wrap, _ => true)
+      else panic("there are letters, and none is disabled")
+    Window.focus("letter-{question.meaning_id}-{@current}")
+  }
+
+  <div
+    class="letters"
+    role="toolbar"
+    aria-label="Special letters"
+    on.keydown={
+      move = list_keys.move_for(event.key, :row) else return
+      event.prevent_default()
+      move_focus(move)
+    }
+  >
+    for position, letter in special_letters key position {
+      <button
+        id="letter-{question.meaning_id}-{position}"
+        type="button"
+        class="ghost small"
+        tabindex={if position == @current { 0 } else { -1 }}
+        aria-label="Type {letter} for {question.gloss}"
+        on.focus={@current = position}
+        on.click={on.choose(letter)}
+      >
+        {letter}
+      </button>
+    }
+  </div>
 }
