@@ -90,6 +90,21 @@ test "a removed speaker can withdraw their words, but can't share or add any" {
   })
 }
 
+test "a removed speaker can't put new text among the shared words by editing one" {
+  play(() => {
+    survey = start_survey()
+    ana = survey.invite("ana", "Tongan")
+    ana.give("water", "vai")
+    survey.group("water", ["vai"])
+    survey.set_removed("ana", "Tongan", true)
+    expect ana.respell("vai", each("vai", "tahi"), note: "An insult") fails e
+      and e.kind is :forbidden
+
+    ana.withdraw("vai")
+    ana.respell("vai", "tahi")
+  })
+}
+
 test "a word is refused for another language, another list or a meaning that's set aside" {
   play(() => {
     survey = start_survey()
