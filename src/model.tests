@@ -83,6 +83,7 @@ fn Model.change(edit self, at: Int, change: Change) -> Bool {
     }
     :withdraw => @words[at] = Word { ..word, is_shared: false, group: none }
     :delete => _ = @words.remove(at)
+    :respell(_) if word.is_shared and @removed.has(word.person) => return false
     :respell(spelling) => if spelling != word.spelling {
       if @has_given(Word { ..word, spelling }) { return false }
       @words[at] = Word { ..word, spelling, group: none }

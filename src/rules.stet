@@ -74,14 +74,15 @@ pub fn speaker_owns_shared_words(before: State, after: State, user_id: Str) -> B
   })
 }
 
+// A new spelling or note is shared too, so this tests an edited word as it does a new one.
 pub fn only_current_speakers_share(before: State, after: State) -> Bool {
   after.shared_words.all_new_values(
     before.shared_words,
-    it => (it.language_id, it.speaker_id, it.word.meaning_id),
-    ((language_id, speaker_id, meaning_id)) => {
+    it => (it.language_id, it.speaker_id, it.word),
+    ((language_id, speaker_id, word)) => {
       after.speakers.get((language_id, speaker_id))?.is_removed == false
         and after.languages.get(language_id) is some(language)
-        and after.meanings.get(meaning_id)?.list_id == language.list_id
+        and after.meanings.get(word.meaning_id)?.list_id == language.list_id
     },
   )
 }

@@ -2,7 +2,8 @@
 // would notice if a rule were weakened or removed.
 
 // Lena is the linguist of two lists, and the second is empty. She and Ana speak Tongan, and so did
-// Rex until he was removed. Nobody has joined Niuean. Ana has shared one word, which is grouped.
+// Rex until he was removed. Nobody has joined Niuean. Ana has shared one word, which is grouped,
+// and Rex has left one shared.
 fn sample_state() -> State {
   var db = State {}
   db.lists.insert("list", list_of("lena"))
@@ -15,6 +16,7 @@ fn sample_state() -> State {
   db.speakers.insert(("tongan", "lena"), Speaker { list_id: "list" })
   db.speakers.insert(("tongan", "rex"), Speaker { list_id: "list", is_removed: true })
   db.shared_words.insert("vai", shared_by("ana", group: 1))
+  db.shared_words.insert("rex's", shared_by("rex"))
   db.notebooks.insert(("tongan", "ana"), Private("ana", Notebook {}))
   db
 }
@@ -115,6 +117,12 @@ test "a word is shared by a current speaker, for a meaning on their list" {
   expect not is_allowed(outsider, db => db.shared_words.put("new", shared_by(outsider)))
 }
 
+test "a removed speaker can withdraw a shared word, but not edit it" {
+  expect is_allowed("rex", db => db.shared_words.remove("rex's"))
+  edited = each(shared_by("rex", spelling: "wai"), shared_by("rex", note: "Fresh water"))
+  expect not is_allowed("rex", db => db.shared_words.put("rex's", edited))
+}
+
 test "only the linguist groups a word, and a respelled one is ungrouped" {
   expect is_allowed("lena", db => db.shared_words.put("vai", shared_by("ana", group: 2)))
   expect not is_allowed(
@@ -152,11 +160,11 @@ test "even the linguist's own word is shared outside any group, unless its meani
   })
 }
 
-// No shared word is for "hand" or by Rex, but an unshared one might be.
+// No shared word is for "hand" or by Lena, but an unshared one might be.
 test "the linguist can't delete anything that a word might depend on" {
   expect not is_allowed("lena", db => db.lists.remove("list"))
   expect not is_allowed("lena", db => db.meanings.remove(each("water", "hand")))
-  expect not is_allowed("lena", db => db.speakers.remove(("tongan", each("ana", "rex"))))
+  expect not is_allowed("lena", db => db.speakers.remove(("tongan", each("ana", "rex", "lena"))))
   expect not is_allowed("lena", db => db.languages.remove("tongan"))
   expect is_allowed("lena", db => db.languages.remove("niuean"))
 }
