@@ -12,13 +12,13 @@
 - **A visitor or a stranger** sees nothing of a list. Whoever holds an invitation sees the list's title, its introduction, its linguist's name and the invitation's language.
 - **A list's linguist** writes its meanings, adds its languages, invites and removes its speakers, and groups its shared words. She sees who gave each shared word.
 - **A speaker** gives words in the languages that they were invited for, and may edit, share, withdraw or delete their own at any time. They see the results and the shared words behind them, but not who gave those.
-- **A removed speaker** sees only their own words, and may still withdraw or delete them.
+- **A removed speaker** sees only their own words, and may still withdraw or delete them, or edit those that aren't shared.
 - **Staff and admins** look after accounts. That gives them no view of any list or word.
 
 ### Words
 - An unshared word is seen only by its speaker. Nobody else can tell that it exists.
 - Only its speaker can add, change, share, withdraw or delete a word.
-- A word can be shared only by a current speaker of its language, for a meaning on the same list.
+- A word can be shared, or edited while it's shared, only by a current speaker of its language, for a meaning on the same list.
 - A withdrawn word is gone from every result at once.
 - Only the list's linguist puts a word in a group or takes it out, except that a word that its speaker has just shared or respelled is in no group.
 - Nothing that the linguist does destroys another person's words.
@@ -35,7 +35,7 @@
 - A list has up to 60 languages, with different names. A language may have several speakers, and a person, even the linguist, may speak several languages.
 - Each language has one link, which the linguist sends herself. It works for anyone until she replaces it or removes one of that language's speakers.
 - Removal is from one language. The speaker can't rejoin it by a link, and their shared words are out of every result until they're let back in.
-- A removed speaker can still edit their words, and sees their language's name as it is now.
+- A removed speaker sees their language's name as it is now.
 - A speaker gives up to eight different words for a meaning. A word's note is shared and withdrawn with it.
 - A withdrawn word stays with its speaker, unshared. It loses its group, so it has to be judged again if it's shared again.
 - A move on the grouping board is refused if a word that it names has been respelled, withdrawn or moved since the linguist saw it.

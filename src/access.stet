@@ -126,15 +126,20 @@ pub fn own_language(db: State, user: User, language_id: Str) -> (Language, Speak
   (language, speaker)
 }
 
-pub fn check_may_answer(db: State, user: User, language_id: Str, meaning_id: Str) {
+// Only a current speaker may give a word, share it, or edit it while it's shared.
+pub fn meaning_to_answer(db: State, user: User, language_id: Str, meaning_id: Str) -> Meaning {
   (language, speaker) = own_language(db, user, language_id)
   if speaker.is_removed {
-    fail calls.forbidden("You've been removed from this language, so you can't add or share words.")
+    fail calls.forbidden("You've been removed from this language, so you can't add or share words, or edit a shared one.")
   }
 
   meaning = db.meanings.get(meaning_id) else fail no_such_thing()
   if meaning.list_id != language.list_id { fail no_such_thing() }
-  if meaning.is_set_aside {
+  meaning
+}
+
+pub fn check_may_answer(db: State, user: User, language_id: Str, meaning_id: Str) {
+  if meaning_to_answer(db, user, language_id, meaning_id).is_set_aside {
     fail calls.invalid("The linguist has set that meaning aside.")
   }
 }

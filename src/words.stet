@@ -75,6 +75,7 @@ export mutation update(
   word = Word { ..saved, spelling: details.spelling, note: details.note }
   check_synonyms(db, user, language_id, word_id, word)
   if access.own_shared_word(db, user, language_id, word_id) is some(shared) {
+    _ = access.meaning_to_answer(db, user, language_id, word.meaning_id)
     group = if word.spelling == shared.word.spelling { shared.group } else { none }
     db.shared_words.put(word_id, SharedWord { ..shared, word, group })
   } else {
