@@ -1,6 +1,8 @@
-// Proves that no query's reply or refusal depends on someone else's unshared words. Nothing calls
-// this code. privacy.tests tries the same on the whole server, with its mutations.
-import server/backend { User }
+// Proves that no query's reply or refusal depends on someone else's unshared words, and nor does
+// that of a mutation that opens a notebook. Nothing calls this code. privacy.tests tries the same
+// on the whole server.
+import calls { Edit, Seen }
+import server/backend { Tx, User }
 import server/private_rows { Private }
 import ./account
 import ./forms
@@ -11,6 +13,7 @@ import ./lists
 import ./meanings
 import ./results
 import ./state { Notebook, SpeakerKey, State }
+import ./words { NewWord, OwnWord, WordDetails }
 
 // A user, and a notebook that's about to be started, changed or removed.
 pub data Trial { db: State, user: User, key: SpeakerKey, notebook: Private<Notebook>? }
@@ -27,6 +30,18 @@ inline fn Trial.has_same_answer<T: Owned, E: Owned>(
   proof_only(identical(before, after))
 }
 
+// Each call is made on its own copy of the State.
+inline fn Trial.has_same_reply<T: Owned, E: Owned>(
+  edit self,
+  call: fn(User, edit State) -> T fails E,
+) -> ProofOnly<Bool> {
+  @has_same_answer((user, db) => on_copy(copy db, changed => call(user, edit changed)))
+}
+
+inline fn on_copy<S, T, E>(take value: S, call: fn(edit S) -> T fails E) -> T fails E {
+  call(edit value)
+}
+
 type Outcome<T, E> = replied(T) | refused(E)
 
 fn outcome<T, E>(ask: fn() -> T fails E) -> Outcome<T, E> {
@@ -34,7 +49,7 @@ fn outcome<T, E>(ask: fn() -> T fails E) -> Outcome<T, E> {
 }
 
 // ## Each query that's given the State
-// Add a function here for each new one.
+// Add a function here for each new one, named by its file and its name.
 
 pub fn account_my_name(edit trial: Trial) -> ProofOnly<Bool> fails nothing {
   claim result
@@ -119,4 +134,53 @@ pub fn results_widest_gaps(edit trial: Trial, id: Text) -> ProofOnly<Bool> fails
   claim result
 
   trial.has_same_answer((user, db) => results.widest_gaps(user, db, id))
+}
+
+// ## Each mutation that opens a notebook
+
+pub fn words_add(edit trial: Trial, word: NewWord, tx: Tx) -> ProofOnly<Bool> fails nothing {
+  claim result
+
+  trial.has_same_reply(
+    (user, db) => on_copy(copy tx, changed => word.save(user, edit db, edit changed))
+  )
+}
+
+pub fn words_update(
+  edit trial: Trial,
+  language_id: Text,
+  id: Text,
+  seen: Seen<Bool>,
+  change: Edit<WordDetails>,
+) -> ProofOnly<Bool> fails nothing {
+  claim result
+
+  trial.has_same_reply((user, db) => words.update(user, edit db, language_id, id, seen, change))
+}
+
+pub fn words_share(edit trial: Trial, language_id: Text, seen: Seen<OwnWord>) -> ProofOnly<Bool>
+    fails nothing {
+  claim result
+
+  trial.has_same_reply((user, db) => words.share(user, edit db, language_id, seen))
+}
+
+pub fn words_withdraw(edit trial: Trial, language_id: Text, id: Text) -> ProofOnly<Bool>
+    fails nothing {
+  claim result
+
+  trial.has_same_reply((user, db) => words.withdraw(user, edit db, language_id, id))
+}
+
+pub fn words_withdraw_all(edit trial: Trial, language_id: Text) -> ProofOnly<Bool> fails nothing {
+  claim result
+
+  trial.has_same_reply((user, db) => words.withdraw_all(user, edit db, language_id))
+}
+
+pub fn words_delete(edit trial: Trial, language_id: Text, seen: Seen<OwnWord>) -> ProofOnly<Bool>
+    fails nothing {
+  claim result
+
+  trial.has_same_reply((user, db) => words.delete(user, edit db, language_id, seen))
 }

@@ -1,6 +1,6 @@
 // What people may not learn about each other's words and lists.
 import calls { Edit, Seen }
-import server/scenarios { Reply, TestClient, anonymous }
+import server/scenarios { Reply, TestClient, anonymous, served_routes }
 import server/two_worlds
 import ./account { joined, signed_in }
 import ./forms
@@ -14,6 +14,28 @@ import ./scenes { Islander, Survey, start_survey }
 import ./words { OwnWord, Question, WordDetails }
 
 with scenarios
+
+const proofs: Str = embed "privacy.stet"
+
+// None of these opens a notebook, and none is a query that takes `db`. The tests below cover them.
+const only_tested = """
+  account/change_password account/is_admin account/is_staff account/join account/sign_in
+  example/load groups/gather groups/place invitations/accept languages/add languages/delete
+  languages/replace_invitation languages/set_removed languages/update lists/put_away lists/start
+  lists/update meanings/add meanings/set_aside meanings/update people/invite people/list
+  people/set_disabled people/set_role people/withdraw reset/send_link reset/set_password
+  """
+
+test "each export has a proof in privacy.stet, or is listed as only tested" {
+  play(() => {
+    unproved = served_routes().filter_map(((_, path)) => {
+      (file, name) = (try path.strip_prefix("/_calls/")).cut('/')
+      if proofs.contains("pub fn {file}_{try name}(") { none } else { some("{file}/{try name}") }
+    })
+
+    expect unproved.sorted().join(" ") == only_tested.replace("\n", " ")
+  })
+}
 
 // Ana and Bo speak Tongan, and so did Rex until he was removed. Sina speaks Samoan, and her word
 // for water is grouped. The bystanders are Rex, Sina, an admin and a visitor.

@@ -33,9 +33,9 @@ export mutation add(
   After(NewWord { id: codec.hex(Random.bytes(16)), question, details: tidied(details), is_shared })
 }
 
-data NewWord { id: Text, question: Question, details: WordDetails, is_shared: Bool }
+pub data NewWord { id: Text, question: Question, details: WordDetails, is_shared: Bool }
 
-NewWord is backend.Change {
+pub NewWord is backend.Change {
   fn save(self, user: User, edit db: State, edit _tx: Tx) {
     claim if not @is_shared { terms.differs_only_in_notebooks(old db, db) }
 
