@@ -104,7 +104,7 @@ pub fn speakers(db: State, user: User, language_id: Str) -> Map<Text, Speaker> {
 pub fn invitation(db: State, code: Str) -> (Text, Language, WordList) {
   (id, language) = db.languages.find(it => it.invitation, code)
     else fail calls.not_found("This link doesn't work any more. Ask the linguist for a new one.")
-  list = db.lists.get(language.list_id) else fail no_such_thing()
+  list = db.lists.get(language.list_id) else panic("a list is never deleted")
   (id, language, list)
 }
 
@@ -122,7 +122,7 @@ pub fn own_languages(db: State, user: User) -> List<(Text, Language, Speaker)> {
 pub fn own_language(db: State, user: User, language_id: Str) -> (Language, Speaker) {
   speaker = db.speakers.get((language_id, user.id))
     else fail calls.not_found("You haven't joined that language as a speaker.")
-  language = db.languages.get(language_id) else fail no_such_thing()
+  language = db.languages.get(language_id) else panic("a joined language is never deleted")
   (language, speaker)
 }
 
@@ -130,7 +130,9 @@ pub fn own_language(db: State, user: User, language_id: Str) -> (Language, Speak
 pub fn meaning_to_answer(db: State, user: User, language_id: Str, meaning_id: Str) -> Meaning {
   (language, speaker) = own_language(db, user, language_id)
   if speaker.is_removed {
-    fail calls.forbidden("You've been removed from this language, so you can't add or share words, or edit a shared one.")
+    fail calls.forbidden(
+      "You've been removed from this language, so you can't add or share words, or edit a shared one."
+    )
   }
 
   meaning = db.meanings.get(meaning_id) else fail no_such_thing()
@@ -149,7 +151,7 @@ pub fn notebook(db: State, user: User, language_id: Str) -> Notebook {
   claim result.words.size == 0 or db.notebooks.get((language_id, user.id))?.owner == user.id
 
   stored = db.notebooks.get((language_id, user.id)) else return Notebook {}
-  stored.read(private_rows.read_as(user.id)) else Notebook {}
+  stored.read(private_rows.read_as(user.id)) else panic("a notebook is its speaker's")
 }
 
 pub fn own_shared_word(db: State, user: User, language_id: Str, id: Str) -> SharedWord? {
@@ -221,7 +223,8 @@ pub fn Member.shared_words(self, db: State, meaning_id: Str) -> List<(Text, Shar
   claim result.all_distinct(found => found.0)
 
   db.shared_words.all_with_key(it => it.meaning, meaning_id).to_list().filter(((_, shared)) => {
-    speaker = db.speakers.get((shared.language_id, shared.speaker_id)) else return false
+    speaker = db.speakers.get((shared.language_id, shared.speaker_id))
+      else panic("a speaker's row is never deleted")
     speaker.list_id == @list_id and not speaker.is_removed
   })
 }

@@ -119,7 +119,7 @@ export mutation withdraw(user: User, edit db: State, language_id: Text, word_id:
 }
 
 export mutation withdraw_all(user: User, edit db: State, language_id: Text) {
-  claim succeeds == (old db.speakers.has((language_id, user.id)) and db.languages.has(language_id))
+  claim succeeds == old db.speakers.has((language_id, user.id))
   claim every id: Text {
     if succeeds and terms.own_shared_word(old db, language_id, user.id, id) is some(word) {
       is_withdrawn(db, language_id, user.id, id, word)
