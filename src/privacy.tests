@@ -9,6 +9,7 @@ import ./languages { LanguageDetails }
 import ./lists { ListDetails }
 import ./main { play }
 import ./meanings { MeaningDetails }
+import ./people { invited }
 import ./results
 import ./scenes { Islander, Survey, start_survey }
 import ./words { OwnWord, Question, WordDetails }
@@ -80,7 +81,12 @@ fn Village.look_for(self, word: OwnWord) {
     _ = outsider.post_call(Server.words.delete(tongan, Seen.of(word)))
     _ = outsider.post_call(Server.words.add(water, word.details, false))
   }
+
+  use_a_mailed_link()
 }
+
+// two_worlds can't make up a link's code, so this has a visitor choose a password by a real one.
+fn use_a_mailed_link() { _ = invited("newcomer") }
 
 test "nobody else can tell that an unshared word exists" {
   set_time_limit(10m)
@@ -158,6 +164,8 @@ test "a speaker can't tell who gave a shared word" {
       _ = outsider.post_call(Server.results.pair(survey.id, ana.language_id, samoan_id))
       _ = outsider.post_call(Server.words.add(water, WordDetails { spelling: "vai" }, true))
     }
+
+    use_a_mailed_link()
   })
 }
 
@@ -197,6 +205,8 @@ test "a removed speaker, an admin and a stranger learn nothing of the work on a 
     for outsider in outsiders {
       _ = outsider.post_call(Server.results.pair(survey.id, ana.language_id, samoan.id))
     }
+
+    use_a_mailed_link()
   })
 }
 
