@@ -3,6 +3,7 @@ import tasks
 import test_tabs { BrowserTab, css }
 import server/scenarios { becomes_true, wait }
 import ./main { play }
+import ./results
 import ./scenes { Islander, Survey, start_survey }
 import ./words
 
@@ -139,6 +140,22 @@ test "a removed speaker's word comes back to its own group, and not to a newer o
     survey.group("water", ["wai"])
     survey.set_removed("ana", "Tongan", false)
     expect survey.board("water").map(word => word.group) == [2, 1]
+  })
+}
+
+test "a returning speaker's word gets no verdict that the linguist didn't give" {
+  play(() => {
+    (survey, _, _) = two_waters()
+    survey.group("water", ["vai", "wai"])
+    survey.set_removed("ana", "Tongan", true)
+    survey.invite("sina", "Samoan").give("water", "suāvai")
+    survey.group("water", ["suāvai", "wai"])
+    survey.set_removed("ana", "Tongan", false)
+
+    // She never parted "vai" from "wai", or saw it beside "suāvai". Tongan's pairs come first.
+    pairs = survey.lena.send(Server.results.overview(survey.id)).pairs
+    expect pairs.map(it => "{it.score.related} of {it.score.compared}")
+      == ["0 of 0", "0 of 0", "1 of 1"]
   })
 }
 
