@@ -62,7 +62,10 @@ export query board(user: User, db: State, meaning_id: Text) -> Board {
 }
 
 export mutation place(user: User, edit db: State, word: Judged, placement: Placement) {
-  claim db.shared_words.differs_only_at((old db).shared_words, word.id)
+  claim if succeeds {
+    every id: Text { id == word.id or is_left_as_judged(old db, db, word.id, id) }
+  }
+
   claim if succeeds {
     is_as_judged(old db, word) and match placement {
       :ungrouped => group_of(db, word.id) is none
@@ -95,8 +98,10 @@ export mutation gather(user: User, edit db: State, words: List<Judged>) {
     }
   }
 
-  claim every id: Text {
-    words.any(word => word.id == id) or db.shared_words.row(id) == (old db).shared_words.row(id)
+  claim if succeeds and not words.is_empty() {
+    every id: Text {
+      words.any(word => word.id == id) or is_left_as_judged(old db, db, words[0].id, id)
+    }
   }
 
   chosen = words.map(word => word_as_judged(db, user, word))
@@ -125,6 +130,18 @@ spec fn is_as_judged(db: State, word: Judged) -> Bool {
 spec fn is_in_new_group(before: State, after: State, id: Str) -> Bool {
   group_of(after, id) is some(group) and every other: Text {
     if meaning_of(before, other) == meaning_of(before, id) { group_of(before, other) != group }
+  }
+}
+
+// What a judgment of one word does to another. That stays as it was, unless it's for the same
+// meaning and the linguist can't see it. Its group would then say what she hasn't judged.
+spec fn is_left_as_judged(before: State, after: State, judged_id: Str, id: Str) -> Bool {
+  if before.shared_words.row(id) is some(was)
+      and was.word.meaning_id == meaning_of(before, judged_id)
+      and before.speakers.row((was.language_id, was.speaker_id))?.is_removed == true {
+    after.shared_words.row(id) == (SharedWord { ..was, group: none })
+  } else {
+    after.shared_words.row(id) == before.shared_words.row(id)
   }
 }
 

@@ -104,6 +104,12 @@ fn Model.change(edit self, at: Int, change: Change) -> Bool {
     }
   }
 
+  if change is :ungroup | :put_alone | :put_beside(_) {
+    for edit other in @words {
+      if other.meaning == word.meaning and @removed.has(other.person) { other.group = none }
+    }
+  }
+
   true
 }
 
