@@ -34,7 +34,7 @@
 - A meaning is set aside, and not deleted. It's then neither asked for nor compared, and its words and groups return if it's brought back.
 - A list has up to 60 languages, with different names. A language may have several speakers, and a person, even the linguist, may speak several languages.
 - Each language has one link, which the linguist sends herself. It works for anyone until she replaces it or removes one of that language's speakers.
-- Removal is from one language. The speaker can't rejoin it by a link, and their shared words are out of every result until they're let back in.
+- Removal is from one language. The speaker can't rejoin it by a link, and their shared words are out of every result until they're let back in. Those words then have their groups again, except for any meaning that the linguist has regrouped meanwhile.
 - A removed speaker sees their language's name as it is now.
 - A speaker gives up to eight different words for a meaning. A word's note is shared and withdrawn with it.
 - A withdrawn word stays with its speaker, unshared. It loses its group, so it has to be judged again if it's shared again.

@@ -63,7 +63,9 @@ export query board(user: User, db: State, meaning_id: Text) -> Board {
 
 export mutation place(user: User, edit db: State, word: Judged, placement: Placement) {
   claim if succeeds {
-    every id: Text { id == word.id or is_left_as_judged(old db, db, word.id, id) }
+    every id: Text {
+      id == word.id or is_left_as_judged(old db, db, meaning_of(old db, word.id), id)
+    }
   }
 
   claim if succeeds {
@@ -84,6 +86,7 @@ export mutation place(user: User, edit db: State, word: Judged, placement: Place
     :beside(relative) => some(group_to_join(word_as_judged(db, user, relative), shared))
   }
 
+  ungroup_hidden_words(edit db, shared.word.meaning_id)
   db.shared_words.put(word.id, SharedWord { ..shared, group })
 }
 
@@ -100,7 +103,8 @@ export mutation gather(user: User, edit db: State, words: List<Judged>) {
 
   claim if succeeds and not words.is_empty() {
     every id: Text {
-      words.any(word => word.id == id) or is_left_as_judged(old db, db, words[0].id, id)
+      words.any(word => word.id == id)
+        or is_left_as_judged(old db, db, meaning_of(old db, words[0].id), id)
     }
   }
 
@@ -109,9 +113,13 @@ export mutation gather(user: User, edit db: State, words: List<Judged>) {
   meaning_id = first.word.meaning_id
   if chosen.any(shared => shared.word.meaning_id != meaning_id) { fail different_meanings() }
   group = unused_group(db, meaning_id)
+  ungroup_hidden_words(edit db, meaning_id)
   for i, shared in chosen {
     invariant differs_only_in_groups(old db, db, user.id)
     invariant every done in 0..i { group_of(db, words[done].id) == group }
+    invariant every id: Text {
+      words.any(word => word.id == id) or is_left_as_judged(old db, db, meaning_id, id)
+    }
 
     db.shared_words.put(words[i].id, SharedWord { ..shared, group })
   }
@@ -133,11 +141,11 @@ spec fn is_in_new_group(before: State, after: State, id: Str) -> Bool {
   }
 }
 
-// What a judgment of one word does to another. That stays as it was, unless it's for the same
-// meaning and the linguist can't see it. Its group would then say what she hasn't judged.
-spec fn is_left_as_judged(before: State, after: State, judged_id: Str, id: Str) -> Bool {
+// What a judgment does to a word that it doesn't name. That stays as it was, unless it's for the
+// same meaning and the linguist can't see it. Its group would then say what she hasn't judged.
+spec fn is_left_as_judged(before: State, after: State, meaning_id: Text?, id: Str) -> Bool {
   if before.shared_words.row(id) is some(was)
-      and was.word.meaning_id == meaning_of(before, judged_id)
+      and was.word.meaning_id == meaning_id
       and before.speakers.row((was.language_id, was.speaker_id))?.is_removed == true {
     after.shared_words.row(id) == (SharedWord { ..was, group: none })
   } else {
@@ -154,6 +162,27 @@ spec fn differs_only_in_groups(before: State, after: State, linguist_id: Str) ->
         and now == (SharedWord { ..was, group: now.group })
         and before.meanings.row(was.word.meaning_id) is some(meaning)
         and before.lists.row(meaning.list_id)?.linguist_id == linguist_id)
+  }
+}
+
+// The linguist can't see a removed speaker's words. Once she regroups their meaning without them,
+// they have to be judged again.
+fn ungroup_hidden_words(edit db: State, meaning_id: Str) {
+  claim every id: Text { is_left_as_judged(old db, db, meaning_id, id) }
+
+  words = db.shared_words.all_with_key(it => it.meaning, meaning_id).to_map()
+  for id, shared in words {
+    invariant every other: Text {
+      if _rest.has(other) {
+        db.shared_words.row(other) == (old db).shared_words.row(other)
+      } else {
+        is_left_as_judged(old db, db, meaning_id, other)
+      }
+    }
+
+    if db.speakers.get((shared.language_id, shared.speaker_id))?.is_removed == true {
+      db.shared_words.put(id, SharedWord { ..shared, group: none })
+    }
   }
 }
 
@@ -179,7 +208,6 @@ fn different_meanings() -> calls.CallError {
   calls.invalid("Only words for the same meaning can be grouped.")
 }
 
-// This counts a removed speaker's words too, or they'd join a stranger's group on their return.
 fn unused_group(db: State, meaning_id: Str) -> Int {
   claim every id: Text {
     if meaning_of(db, id) == meaning_id { group_of(db, id) != result }

@@ -131,15 +131,18 @@ test "a speaker can't group words, and nobody can group them across meanings" {
   })
 }
 
-test "a removed speaker's word comes back to its own group, and not to a newer one" {
+test "a removed speaker's word comes back to its group, unless its meaning has been regrouped" {
   play(() => {
-    (survey, _, _) = two_waters()
+    (survey, ana, hemi) = two_waters()
+    ana.give("fire", "afi")
     survey.group("water", ["vai"])
+    survey.group("fire", ["afi"])
     survey.set_removed("ana", "Tongan", true)
     expect survey.board("water").size == 1
-    survey.group("water", ["wai"])
+    survey.lena.send(Server.groups.place(judged(hemi, "wai"), :alone))
     survey.set_removed("ana", "Tongan", false)
-    expect survey.board("water").map(word => word.group) == [2, 1]
+    expect survey.board("water").map(word => word.group) == [2, none]
+    expect survey.board("fire").map(word => word.group) == [1]
   })
 }
 
