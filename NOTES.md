@@ -5,6 +5,9 @@
 - **Is a word with no relatives "grouped"?** It is once the linguist puts it in a group of its own. Until then it counts in no comparison, so work that she hasn't done never makes two languages look unrelated.
 - **Who may read a shared word?** The list's linguist and its speakers, so that those who give words can check the results. Nothing is public.
 - **May the linguist download the words?** There's no export, since a speaker couldn't withdraw a word from a file. Nothing stops a reader from copying what's on the screen, and the form says so.
+- **Should a disabled account's words stay in use?** They do, and their speaker can't sign in to withdraw them. Only the linguist can take them out, by removing the speaker, and she isn't told. The alternative is that disabling an account hides its words, which lets staff change a list's results.
+- **Who answers for the server's room?** Anyone may join. One account can start only 100 lists, a limit that the brief doesn't give, but it can fill those, and nobody can delete what it stores. On a public server, the alternatives are accounts by invitation (share/joining.stet), or a way for an admin to erase an account's lists.
+- **May a removed speaker see their language's new name?** They do, since it's the heading over their own words. The alternative is to save the name as it was when they were removed.
 
 ## Rules that must always hold
 
@@ -12,7 +15,7 @@
 - **A visitor or a stranger** sees nothing of a list. Whoever holds an invitation sees the list's title, its introduction, its linguist's name and the invitation's language.
 - **A list's linguist** writes its meanings, adds its languages, invites and removes its speakers, and groups its shared words. She sees who gave each shared word.
 - **A speaker** gives words in the languages that they were invited for, and may edit, share, withdraw or delete their own at any time. They see the results and the shared words behind them, but not who gave those.
-- **A removed speaker** sees only their own words, and may still withdraw or delete them, or edit those that aren't shared.
+- **A removed speaker** sees only their own words and their language's name, and may still withdraw or delete them, or edit those that aren't shared.
 - **Staff and admins** look after accounts. That gives them no view of any list or word.
 
 ### Words
@@ -25,6 +28,7 @@
 
 ### Results
 - Two languages are compared only on meanings for which both have a shared, grouped word.
+- A word is never left in a group while the linguist regroups its meaning without seeing it.
 - A meaning counts once for a pair, however many synonyms it has. It's related if any word of one language is in a group with any word of the other.
 - A speaker's form puts first the blanks that would add the most comparisons, if a word for them were shared and grouped.
 
@@ -35,7 +39,6 @@
 - A list has up to 60 languages, with different names. A language may have several speakers, and a person, even the linguist, may speak several languages.
 - Each language has one link, which the linguist sends herself. It works for anyone until she replaces it or removes one of that language's speakers.
 - Removal is from one language. The speaker can't rejoin it by a link, and their shared words are out of every result until they're let back in. Those words then have their groups again, except for any meaning that the linguist has regrouped meanwhile.
-- A removed speaker sees their language's name as it is now.
 - A speaker gives up to eight different words for a meaning. A word's note is shared and withdrawn with it.
 - A withdrawn word stays with its speaker, unshared. It loses its group, so it has to be judged again if it's shared again.
 - A move on the grouping board is refused if a word that it names has been respelled, withdrawn or moved since the linguist saw it.

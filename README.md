@@ -2,7 +2,7 @@
 
 A word list for speakers of related Pacific languages. A linguist writes a list of meanings, and sends a link to each language's speakers. They give their words, and choose whether to share each one. She groups those that share an ancestor. The app shows how many meanings each pair of languages has related words for, and puts first on each speaker's form the blanks that would add the most comparisons.
 
-It's written in Stet, and starts with no settings. Create an account, with the code that the server prints, and press "Try an example". The tests and `stet run --watch` need Node 22.15 or later.
+It's written in Stet, and starts with no settings. Create an account, with the code that the server prints, and press "Try an example". The tests and `stet run --watch` need Node 22.15 or later, and test/largest.py needs Python 3.9.
 
     stet run --watch    # serves it at http://127.0.0.1:8081, and shows each change that you save
     stet test           # checks the code and runs its tests
@@ -13,9 +13,10 @@ It's written in Stet, and starts with no settings. Create an account, with the c
 NOTES.md has the rules. The proofs cover the server's calls that return. They take the store's word for its tables, and trust sign-in to say who is calling.
 
 **Proved for every mutation,** including any that's added later, and also checked at each save:
-- Only its speaker can add, change, share, withdraw or delete a word. Only a current speaker can share one, for a meaning on their list.
+- Only its speaker can add, change, share, withdraw or delete a word. Only a current speaker can share one, for a meaning on their list, or edit it while it's shared.
 - Only a list's linguist can change the list, remove its speakers, or put a word in a group. Only she can take a shared word out of one, unless its speaker respells or withdraws it.
 - A respelled word is in no group. Nor is a newly shared one, unless its meaning is added in the same change, as the example's are.
+- Nobody starts more than 100 lists.
 - No list, meaning or speaker's place in a language is deleted or moved to another list, and nor is a language that someone has joined.
 
 These are about changes, and don't test rows that were saved some other way.
@@ -23,21 +24,23 @@ These are about changes, and don't test rows that were saved some other way.
 **Proved for today's queries and mutations.** A new one needs claims of its own.
 - **Scores.** The table has every pair of the list's languages. A pair's score counts, once each, just the meanings that aren't set aside and for which current speakers of both have a shared, grouped word, and those of them where two such words are in one group. A pair's screen has that score, the right verdict on each line, and no word that isn't being shared. That it leaves out no line or word is only tested.
 - **Forms.** A current speaker's form has each meaning that's asked and that they have no word for, once, with how many comparisons it would add, most first. The order of ties and the names of the other languages are only tested.
+- **Grouping.** A move or a new group is saved only if its words have the spellings and groups that the linguist saw. They then go just where she put them, and a new group has no other word. No other word changes, except that removed speakers' words for that meaning leave their groups. That the page sends what she saw is only tested.
 - **Who may read.** A list's results and summary go only to its linguist and current speakers. Its lists of meanings and languages, and the grouping screens, go only to its linguist. An invitation adds only its holder to only its language, and never undoes a removal.
-- **Sharing.** Sharing a saved word shares just that word, with the spelling and note that its speaker saw. The app never refuses a speaker who withdraws one of their words. After that, or after withdrawing all, they're gone from the shared words and their speaker still has them.
-- **Unshared words.** No query has a reply or a refusal that depends on someone else's unshared words (src/privacy.stet). That leaves out the three about accounts that take no `db`, which are only tested. Adding, editing or deleting an unshared word changes no other table of the app. In the whole program, one function can read them, and it opens only those of the user that it's given.
+- **Sharing.** Sharing a saved word shares just that word, with the spelling and note that its speaker saw. The app's code never refuses a speaker who withdraws one of their words, or all. They're then gone from the shared words, their speaker still has them, and no other word has been shared or withdrawn. That this is done within the server's limits on time and memory is only tested.
+- **Unshared words.** No query, and no mutation that adds, edits, shares, withdraws or deletes a word, has a reply or a refusal that depends on someone else's unshared words (src/privacy.stet). That leaves out the three queries about accounts that take no `db`, and the other mutations, which are only tested. Adding, editing or deleting an unshared word changes no other table of the app. In the whole program, one function can read them, and it opens only those of the user that it's given.
 
 **Only tested:**
-- That no mutation's reply reveals an unshared word, that a speaker can't tell who gave a shared one, and that removed speakers, admins and strangers learn nothing of the work on a list. src/privacy.tests plays each scene with and without its secret, and compares the replies. It leaves out how long they take, and reset/set_password, which reads no words.
-- What the grouping board shows, which group a word goes into, the totals above the table, the widest gaps, the screen of a speaker's own words, and that valid changes are accepted. src/model.tests compares these with a plain list of words, over generated steps.
-- Everything else, such as the limits, accounts, crashes, races and all of the page.
+- That no other mutation's reply reveals an unshared word, that a speaker can't tell who gave a shared one, and that removed speakers, admins and strangers learn nothing of the work on a list, apart from the name of a removed speaker's own language. src/privacy.tests plays each scene with and without its secret, and compares the replies. It leaves out how long they take.
+- What the grouping board shows, the totals above the table, the widest gaps, the screen of a speaker's own words, and that valid changes are accepted. src/model.tests compares these with a plain list of words, over generated steps.
+- Speed. test/largest.py fills the built server with the most words that a speaker can give in a language, the most meanings and languages, and 1,500 lists for one speaker, and holds the costliest calls to 2 seconds of CPU. It doesn't try many speakers or open tabs at once. A speaker's unshared words in a language are one row, which is saved whole at each change, and can reach about 14 MB.
+- Everything else, such as the other limits, accounts, crashes, races and all of the page.
 
 Whoever runs the server can read every word from its disk and its backups.
 
 ## Where things are
 - src/ is the server. Start with state.stet and rules.stet for the data, access.stet for who may see what, and comparison.stet for the arithmetic. terms.stet defines the terms that the claims use, and src/proofs/ has their lemmas.
 - site/ is the page, which starts in site/src/app.stet. It uses Stet's data tables, sortable board, dialogs, menus, tabs, toasts and tooltips. It leaves out extra/panes, since the one side list needs no resizing, and widgets/shortcuts, since the board and the menus have their own keys.
-- The .tests files are the tests. `stet test --scripts` also starts the built server, and opens its page in Chromium.
+- The .tests files are the tests. `stet test --scripts` also starts the built server, opens its page in Chromium, and runs test/largest.py.
 - Anyone can join, with a code that's mailed to their address, unless share/joining.stet says otherwise. Invitations and forgotten passwords go by mail too, so nobody learns another's password. `stet run` prints the mail.
 - Admins give roles, and can demote or disable each other. Staff can invite members and disable them.
 - package.stet limits what the server and the page can access.
