@@ -153,7 +153,7 @@ def a_list_with_a_word_in_nearly_every_place(server):
             word = new_word(language, meaning, 0) | {"details": {"spelling": "vai", "note": ""}}
             lena.call("words/add", **word, is_shared=True)
         board = lena.call("groups/board", meaning_id=meaning["id"])["words"]
-        judged = [{field: it[field] for field in ("id", "spelling", "group")} for it in board]
+        judged = [{field: it.get(field) for field in ("id", "spelling", "group")} for it in board]
         lena.call("groups/gather", words=judged)
 
     for_each(meanings, fill)
