@@ -2,7 +2,10 @@ import calls { Seen }
 import tasks
 import test_tabs { BrowserTab, css }
 import server/scenarios { becomes_true, wait }
+import ./account { joined }
+import ./example
 import ./main { play }
+import ./meanings
 import ./results
 import ./scenes { Islander, Survey, start_survey }
 import ./words
@@ -128,6 +131,25 @@ test "a speaker can't group words, and nobody can group them across meanings" {
     }
 
     expect survey.board("water").all(word => word.group is none)
+  })
+}
+
+// The access test can't make up a judgment for each kind of move, so this tries them.
+test "another list's linguist can't move a word here, or put one of hers beside it" {
+  play(() => {
+    (survey, ana, _) = two_waters()
+    survey.group("water", ["vai"])
+    (vai, mal) = (judged(ana, "vai"), joined("mal"))
+    meaning = copy mal.send(Server.meanings.all(mal.send(Server.example.load())))[0]
+    own = copy mal.send(Server.groups.board(meaning.id)).words[0]
+    hers = Judged { id: own.id, spelling: own.spelling, group: own.group }
+    for call in [
+      Server.groups.place(vai, :ungrouped), Server.groups.place(vai, :alone),
+      Server.groups.place(vai, :beside(hers)), Server.groups.place(hers, :beside(vai)),
+      Server.groups.gather([hers, vai]),
+    ] {
+      expect mal.send(call) fails e and e.message.starts_with("That word isn't yours")
+    }
   })
 }
 
