@@ -32,7 +32,7 @@ These are about changes, and don't test rows that were saved some other way.
 **Only tested:**
 - That no other mutation's reply reveals an unshared word, that a speaker can't tell who gave a shared one, and that removed speakers, admins and strangers learn nothing of the work on a list, apart from the name of a removed speaker's own language. src/privacy.tests plays each scene with and without its secret, and compares the replies. It leaves out how long they take.
 - What the grouping board shows, the totals above the table, the widest gaps, the screen of a speaker's own words, and that valid changes are accepted. src/model.tests compares these with a plain list of words, over generated steps.
-- Speed. test/largest.py fills the built server with the most words that a speaker can give in a language, the most meanings and languages, and 1,500 lists for one speaker, and holds the costliest calls to 2 seconds of CPU. It doesn't try many speakers or open tabs at once. A speaker's unshared words in a language are one row, which is saved whole at each change, and can reach about 14 MB.
+- Speed. test/largest.py fills the built server with the most words that a speaker can give in a language, and 1,500 lists for one speaker, and holds the costliest calls to 2 seconds of CPU. slow/full_list.sh, which is run by hand, does that for the results of 60 languages and 1,000 meanings. Neither tries many speakers or open tabs at once. A speaker's unshared words in a language are one row, which is saved whole at each change, and can reach about 14 MB.
 - Everything else, such as the other limits, accounts, crashes, races and all of the page.
 
 Whoever runs the server can read every word from its disk and its backups.

@@ -7,6 +7,7 @@ import math
 import os
 import re
 import subprocess
+import sys
 import tempfile
 import threading
 import time
@@ -187,10 +188,12 @@ if not os.path.exists("/proc/self/stat"):
         reason.write("it reads the server's CPU time from /proc")
     raise SystemExit
 
-for scene in [
-    a_speaker_on_many_lists,
-    a_speaker_with_the_most_words,
-    a_list_with_a_word_in_nearly_every_place,
-]:
+# The full list takes 59,000 calls to fill, so it's left to slow/full_list.sh.
+if "--full-list" in sys.argv:
+    scenes = [a_list_with_a_word_in_nearly_every_place]
+else:
+    scenes = [a_speaker_on_many_lists, a_speaker_with_the_most_words]
+
+for scene in scenes:
     with new_server() as running:
         scene(running)
