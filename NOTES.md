@@ -1,19 +1,13 @@
 # Notes
 
 ## Open questions
-- **Who is a linguist?** The brief doesn't say who appoints her. Anyone with an account may start a list, and is the linguist of that list alone.
-- **Is a word with no relatives "grouped"?** It is once the linguist puts it in a group of its own. Until then it counts in no comparison, so work that she hasn't done never makes two languages look unrelated.
-- **Who may read a shared word?** The list's linguist and its speakers, so that those who give words can check the results. Nothing is public.
-- **May the linguist download the words?** There's no export, since a speaker couldn't withdraw a word from a file. Nothing stops a reader from copying what's on the screen, and the form says so.
-- **Should a disabled account's words stay in use?** They do, and their speaker can't sign in to withdraw them. Only the linguist can take them out, by removing the speaker, and she isn't told. The alternative is that disabling an account hides its words, which lets staff change a list's results.
-- **Who answers for the server's room?** Anyone may join. One account can start only 100 lists, a limit that the brief doesn't give, but it can fill those, and nobody can delete what it stores. On a public server, the alternatives are accounts by invitation (share/joining.stet), or a way for an admin to erase an account's lists.
-- **May a removed speaker see their language's new name?** They do, since it's the heading over their own words. The alternative is to save the name as it was when they were removed.
+- **Does a word that has changed and changed back stop a move?** It doesn't, for one word or many. A move is refused unless each word that it names is shared, spelled and placed as she saw it. The alternative is to save a count of each word's changes, and refuse a move whose words look the same as before.
 
 ## Rules that must always hold
 
 ### Who may see and do what
 - **A visitor or a stranger** sees nothing of a list. Whoever holds an invitation sees the list's title, its introduction, its linguist's name and the invitation's language.
-- **A list's linguist** writes its meanings, adds its languages, invites and removes its speakers, and groups its shared words. She sees who gave each shared word.
+- **A list's linguist** writes its meanings, adds its languages, invites and removes its speakers, and groups its shared words. She sees who gave each shared word. Only she reads or changes its sound matches, or sees its suggestions.
 - **A speaker** gives words in the languages that they were invited for, and may edit, share, withdraw or delete their own at any time. They see the results and the shared words behind them, but not who gave those.
 - **A removed speaker** sees only their own words and their language's name, and may still withdraw or delete them, or edit those that aren't shared.
 - **Staff and admins** look after accounts. That gives them no view of any list or word.
@@ -23,30 +17,54 @@
 - Only its speaker can add, change, share, withdraw or delete a word.
 - A word can be shared, or edited while it's shared, only by a current speaker of its language, for a meaning on the same list.
 - A withdrawn word is gone from every result at once.
-- Only the list's linguist puts a word in a group or takes it out, except that a word that its speaker has just shared or respelled is in no group.
+- A shared word is in one group, or is borrowed, or else waits. Only the list's linguist changes which, except that a word that its speaker has just shared or respelled waits.
 - Nothing that the linguist does destroys another person's words.
+
+### Grouping
+- A step puts all its words just where the linguist saw them going, or changes nothing.
+- Sound matches, and suggestions that she hasn't accepted, never change a group or a score.
+- No suggestion depends on a word that she can't see.
 
 ### Results
 - Two languages are compared only on meanings for which both have a shared, grouped word.
+- A borrowed word never counts in any comparison.
 - A word is never left in a group while the linguist regroups its meaning without seeing it.
 - A meaning counts once for a pair, however many synonyms it has. It's related if any word of one language is in a group with any word of the other.
 - A speaker's form puts first the blanks that would add the most comparisons, if a word for them were shared and grouped.
 
 ## Other rules
+- Anyone with an account may start a list, and is the linguist of that list alone.
 - A person can start up to 100 lists, counting examples and those that are put away, and can join any number.
 - A list has up to 1,000 meanings. Two that differ only in case are the same, and a repeated line is skipped.
 - A meaning is set aside, and not deleted. It's then neither asked for nor compared, and its words and groups return if it's brought back.
 - A list has up to 60 languages, with different names. A language may have several speakers, and a person, even the linguist, may speak several languages.
 - Each language has one link, which the linguist sends herself. It works for anyone until she replaces it or removes one of that language's speakers.
 - Removal is from one language. The speaker can't rejoin it by a link, and their shared words are out of every result until they're let back in. Those words then have their groups again, except for any meaning that the linguist has regrouped meanwhile.
+- A disabled account's shared words stay in use, until the linguist removes that speaker. She isn't told.
+- A removed speaker sees their language's name as it is now.
+- Nothing is public, and there's no export, since a speaker couldn't withdraw a word from a file.
 - A speaker gives up to eight different words for a meaning. A word's note is shared and withdrawn with it.
-- A withdrawn word stays with its speaker, unshared. It loses its group, so it has to be judged again if it's shared again.
-- A move on the grouping board is refused if a word that it names has been respelled, withdrawn or moved since the linguist saw it.
+- A withdrawn word stays with its speaker, unshared. It loses its group or its mark as borrowed, so it has to be judged again if it's shared again.
 - If a meaning is reworded, its words stay, and their speakers and the linguist see the wording that they were given for.
 - A blank is a meaning for which this speaker has no word, shared or not. It adds one comparison for each other language that has a grouped word for it, or none if the speaker's own language has one.
 - Among blanks that add equally many, those that no fellow speaker has shared a word for come first, then those that more languages have shared words for, and then the list's order.
 - A form shows ten blanks at a time, and reorders them as others work. A blank that the speaker has been in stays on it, with what they typed.
 - Pressing Enter on the form saves a word unshared. Sharing takes its own button.
-- Anyone may load an example list, of which they're the linguist and every speaker. Most of its words come already grouped.
+- Anyone may load an example list, of which they're the linguist and every speaker. Most of its words come already grouped, and its sound matches are "f wh h", "l r", "t k ʻ" and "v w". Any other list begins with none.
 - A language can be deleted only until someone joins it.
 - A list is never deleted. Its linguist can put it away, which changes only her first screen.
+
+### The grouping board
+- A word with no relatives counts in no comparison until the linguist puts it in a group of its own.
+- In one step she can move any of a board's words, or a whole tray, to a group, a new group, "Not grouped" or "Borrowed". Or she can accept one suggestion, or all that she's shown, where each new group is separate.
+- A step is refused whole if a word that it names has been respelled, withdrawn, hidden or moved since she saw it, including into or out of "Borrowed". It names the words that it moves, and one word of each group that they join. She saw a ticked word when she ticked it.
+- Every step regroups its meaning, even one that only fills "Borrowed".
+- A borrowed word counts as shared, but nowhere as waiting. The results count these words, and a pair's screen labels them. Forms and "What to ask next" treat them as they do words that wait.
+- A new note leaves a word borrowed. So does removing its speaker, even if its meaning is then regrouped.
+
+### Sound matches and suggestions
+- A list has up to 40 lines of sound matches, each with 2 to 10 sounds of 1 to 4 characters, separated by spaces. Blank lines are skipped. Anything else, or a sound that's given twice, is refused with the reason and the line's number as it was typed, and nothing is saved.
+- In spellings and sounds, case and macrons are ignored, and ', ‘ and ’ are read as the ʻokina. Other accents count. A letter such as ā or é is one character however it was typed, and a macron alone isn't a sound.
+- A spelling is read from the left, each time taking the longest listed sound, or else one character. Two words are alike if they have equally many pieces, and the pieces at each place are equal or on one line.
+- Each set of alike waiting words on a board gets at most one suggestion. It gets none if they're alike to a borrowed word, or to words in several groups. Otherwise it's to join the one group that has an alike word, and the first such word on the board is shown as the reason. Otherwise it's to form a new group, if they're two or more.
+- The side list of meanings shows which have suggestions.

@@ -55,3 +55,7 @@ For a hosting service, run `stet release --verify --target x86_64-linux-gnu` and
 - DATA is the folder that it saves in, which has to be on a disk that lasts. After the first start, set DATA_THERE=1, so that it won't start empty if that disk is missing. Back it up with `out/backup --from FOLDER --to NEW_FOLDER`, and never with cp.
 - ADMIN_EMAIL and ADMIN_PASSWORD add an admin. Use an address that's yours, since its mail can reset the password. If no admin can sign in, a new address adds another.
 - SMTP is the mail relay's HOST:PORT, and SMTP_LOGIN is user:password@HOST if it needs a login. MAIL_FROM is the sender's address, and SITE_URL is where a mail's links lead.
+
+Two things to know before people join:
+- **A public server should take accounts by invitation.** Set `anyone_may_join` to false in share/joining.stet before you build it. One account can fill 100 lists, and nobody can delete what it stores.
+- **Disabling an account leaves its words in use,** and its owner can no longer sign in to withdraw them. Only a list's linguist can take them out, by removing that speaker, and the app doesn't tell her.
