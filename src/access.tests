@@ -11,6 +11,7 @@ import ./lists { ListDetails }
 import ./main { play }
 import ./meanings { MeaningDetails }
 import ./people { invited }
+import ./scenes { moving }
 import ./words { Question, WordDetails }
 import ./results
 import ./example
@@ -122,7 +123,6 @@ fn give_words(user: TestClient, name: Str, question: Question) {
 
   judged = Judged { id: given[0].id, spelling: given[0].details.spelling, group: none }
   grouped = Judged { ..judged, group: 1 }
-  user.send(Server.groups.place(judged, :alone))
-  user.send(Server.groups.place(grouped, :beside(grouped)))
-  user.send(Server.groups.gather([grouped]))
+  user.send(Server.groups.place(moving([judged], :new_group)))
+  user.send(Server.groups.place(moving([grouped], :beside(grouped))))
 }

@@ -26,7 +26,10 @@ pub data Board { gloss: Text, hint: Text, words: List<BoardWord> }
 
 // A group is named by a word that's in it. Its number may be given to another group once its words
 // have been withdrawn.
-pub type Placement = ungrouped | alone | beside(Judged)
+pub type Placement = ungrouped | new_group | beside(Judged)
+
+// Words that go to one place.
+pub data Move { words: List<Judged>, placement: Placement }
 
 export query progress(user: User, db: State, list_id: Text) -> List<Progress> {
   claim succeeds == terms.is_linguist(db, list_id, user.id)
@@ -61,67 +64,106 @@ export query board(user: User, db: State, meaning_id: Text) -> Board {
   Board { gloss: meaning.gloss, hint: meaning.hint, words }
 }
 
-export mutation place(user: User, edit db: State, word: Judged, placement: Placement) {
+// One step on a meaning's board. Every move is made, or none is.
+export mutation place(user: User, edit db: State, moves: List<Move>) {
   claim if succeeds {
-    every id: Text {
-      id == word.id or is_left_as_judged(old db, db, meaning_of(old db, word.id), id)
+    every move in moves { move.is_made(old db, db) }
+  }
+
+  // Each new group is separate.
+  claim if succeeds {
+    every i, move in moves {
+      every j, other in moves {
+        if i != j and move.placement is :new_group {
+          every a in move.words {
+            every b in other.words { group_of(db, a.id) != group_of(db, b.id) }
+          }
+        }
+      }
     }
   }
 
+  // The step is about one meaning, and leaves the words that it doesn't move as they were judged.
   claim if succeeds {
-    is_as_judged(old db, word) and match placement {
-      :ungrouped => group_of(db, word.id) is none
-      :alone => is_in_new_group(old db, db, word.id)
-      :beside(relative) => is_as_judged(old db, relative)
-        and relative.group is not none
-        and group_of(db, word.id) == relative.group
-        and meaning_of(db, word.id) == meaning_of(db, relative.id)
+    every move in moves {
+      every word in move.words {
+        every id: Text {
+          if is_moved(moves, id) {
+            meaning_of(old db, id) == meaning_of(old db, word.id)
+          } else {
+            is_left_as_judged(old db, db, meaning_of(old db, word.id), id)
+          }
+        }
+      }
     }
   }
 
-  shared = word_as_judged(db, user, word)
-  group = match placement {
-    :ungrouped => none
-    :alone => some(unused_group(db, shared.word.meaning_id))
-    :beside(relative) => some(group_to_join(word_as_judged(db, user, relative), shared))
-  }
+  first = moves.first_where(move => not move.words.is_empty()) else return
+  meaning_id = word_as_judged(db, user, first.words[0]).word.meaning_id
+  placed = placed_words(db, user, meaning_id, moves)
+  ungroup_hidden_words(edit db, meaning_id)
+  for id, shared in placed {
+    invariant differs_only_in_groups(old db, db, user.id)
 
-  ungroup_hidden_words(edit db, shared.word.meaning_id)
-  db.shared_words.put(word.id, SharedWord { ..shared, group })
+    db.shared_words.put(id, shared)
+  }
 }
 
-// Makes a new group of these words, which saves time when a whole family has the same word.
-export mutation gather(user: User, edit db: State, words: List<Judged>) {
-  claim if succeeds {
-    every word in words {
-      is_as_judged(old db, word)
-        and is_in_new_group(old db, db, word.id)
-        and group_of(db, word.id) == group_of(db, words[0].id)
-        and meaning_of(db, word.id) == meaning_of(db, words[0].id)
+// The words that a step moves, by id, as they'll be after it.
+fn placed_words(db: State, user: User, meaning_id: Str, moves: [Move]) -> Map<Text, SharedWord> {
+  groups = destinations(db, user, meaning_id, moves)
+  var placed = Map<Text, SharedWord>()
+  for i, move in moves {
+    for word in move.words {
+      shared = word_on_board(db, user, meaning_id, word)
+      if placed.has(word.id) { fail calls.invalid("A word can only go to one place.") }
+      placed[word.id] = SharedWord { ..shared, group: groups[i] }
     }
   }
 
-  claim if succeeds and not words.is_empty() {
-    every id: Text {
-      words.any(word => word.id == id)
-        or is_left_as_judged(old db, db, meaning_of(old db, words[0].id), id)
+  placed
+}
+
+// The group that each move's words go to.
+fn destinations(db: State, user: User, meaning_id: Str, moves: [Move]) -> List<Int?> {
+  var groups = List<Int?>(), unused = first_unused_group(db, meaning_id)
+  for move in moves {
+    match move.placement {
+      :ungrouped => groups.push(none)
+      :new_group => {
+        groups.push(unused)
+        unused += 1
+      }
+      :beside(relative) => {
+        group = word_on_board(db, user, meaning_id, relative).group
+        if group is none { fail calls.invalid("That word isn't in a group.") }
+        groups.push(group)
+      }
     }
   }
 
-  chosen = words.map(word => word_as_judged(db, user, word))
-  first = chosen.first() else return
-  meaning_id = first.word.meaning_id
-  if chosen.any(shared => shared.word.meaning_id != meaning_id) { fail different_meanings() }
-  group = unused_group(db, meaning_id)
-  ungroup_hidden_words(edit db, meaning_id)
-  for i, shared in chosen {
-    invariant differs_only_in_groups(old db, db, user.id)
-    invariant every done in 0..i { group_of(db, words[done].id) == group }
-    invariant every id: Text {
-      words.any(word => word.id == id) or is_left_as_judged(old db, db, meaning_id, id)
-    }
+  groups
+}
 
-    db.shared_words.put(words[i].id, SharedWord { ..shared, group })
+// Its words were as the linguist saw them, and are now together, just where she put them.
+spec fn Move.is_made(self, before: State, after: State) -> Bool {
+  every word in @words {
+    is_as_judged(before, word)
+      and group_of(after, word.id) == group_of(after, @words[0].id)
+      and match @placement {
+        :ungrouped => group_of(after, word.id) is none
+        :new_group => is_in_new_group(before, after, word.id)
+        :beside(relative) => is_as_judged(before, relative)
+          and relative.group is not none
+          and group_of(after, word.id) == relative.group
+          and meaning_of(after, word.id) == meaning_of(after, relative.id)
+      }
+  }
+}
+
+spec fn is_moved(moves: [Move], id: Str) -> Bool {
+  any move in moves {
+    any word in move.words { word.id == id }
   }
 }
 
@@ -199,18 +241,19 @@ fn word_as_judged(db: State, user: User, judged: Judged) -> SharedWord {
   shared
 }
 
-fn group_to_join(relative: SharedWord, joining: SharedWord) -> Int {
-  if relative.word.meaning_id != joining.word.meaning_id { fail different_meanings() }
-  relative.group else fail calls.invalid("That word isn't in a group.")
+fn word_on_board(db: State, user: User, meaning_id: Str, judged: Judged) -> SharedWord {
+  shared = word_as_judged(db, user, judged)
+  if shared.word.meaning_id != meaning_id {
+    fail calls.invalid("Only words for the same meaning can be grouped.")
+  }
+
+  shared
 }
 
-fn different_meanings() -> calls.CallError {
-  calls.invalid("Only words for the same meaning can be grouped.")
-}
-
-fn unused_group(db: State, meaning_id: Str) -> Int {
+// No word for this meaning is in this group, or in a later one.
+fn first_unused_group(db: State, meaning_id: Str) -> Int {
   claim every id: Text {
-    if meaning_of(db, id) == meaning_id { group_of(db, id) != result }
+    if meaning_of(db, id) == meaning_id and group_of(db, id) is some(group) { group < result }
   }
 
   words = db.shared_words.all_with_key(it => it.meaning, meaning_id).values()

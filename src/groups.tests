@@ -7,7 +7,7 @@ import ./example
 import ./main { play }
 import ./meanings
 import ./results
-import ./scenes { Islander, Survey, start_survey }
+import ./scenes { Islander, Survey, load_example, moving, start_survey }
 import ./words
 
 with scenarios
@@ -80,7 +80,7 @@ test "a judgment is refused if either word has changed since the linguist saw it
   play(() => {
     (survey, ana, hemi) = two_waters()
     survey.group("water", ["wai"])
-    judgment = Server.groups.place(judged(ana, "vai"), :beside(judged(hemi, "wai")))
+    judgment = Server.groups.place(moving([judged(ana, "vai")], :beside(judged(hemi, "wai"))))
     if each(true, false) { ana.respell("vai", "tahi") } else { hemi.respell("wai", "tai") }
     expect survey.lena.send(judgment) fails e and e.message.contains("just respelled")
   })
@@ -125,7 +125,12 @@ test "a speaker can't group words, and nobody can group them across meanings" {
     ana.give("fire", "afi")
     survey.group("fire", ["afi"])
     (vai, afi) = (judged(ana, "vai"), judged(ana, "afi", gloss: "fire"))
-    for call in [Server.groups.place(vai, :beside(afi)), Server.groups.gather([vai, afi])] {
+    for step in [
+      moving([vai], :beside(afi)),
+      moving([vai, afi], :new_group),
+      moving([vai], :new_group) + moving([afi], :ungrouped),
+    ] {
+      call = Server.groups.place(step)
       expect ana.client.send(call) fails e and e.message.starts_with("That word isn't yours")
       expect survey.lena.send(call) fails e and e.message.starts_with("Only words for the same")
     }
@@ -143,11 +148,11 @@ test "another list's linguist can't move a word here, or put one of hers beside 
     meaning = copy mal.send(Server.meanings.all(mal.send(Server.example.load())))[0]
     own = copy mal.send(Server.groups.board(meaning.id)).words[0]
     hers = Judged { id: own.id, spelling: own.spelling, group: own.group }
-    for call in [
-      Server.groups.place(vai, :ungrouped), Server.groups.place(vai, :alone),
-      Server.groups.place(vai, :beside(hers)), Server.groups.place(hers, :beside(vai)),
-      Server.groups.gather([hers, vai]),
+    for step in [
+      moving([vai], :ungrouped), moving([vai], :new_group), moving([vai], :beside(hers)),
+      moving([hers], :beside(vai)), moving([hers, vai], :new_group),
     ] {
+      call = Server.groups.place(step)
       expect mal.send(call) fails e and e.message.starts_with("That word isn't yours")
     }
   })
@@ -161,7 +166,7 @@ test "a removed speaker's word comes back to its group, unless its meaning has b
     survey.group("fire", ["afi"])
     survey.set_removed("ana", "Tongan", true)
     expect survey.board("water").size == 1
-    survey.lena.send(Server.groups.place(judged(hemi, "wai"), :alone))
+    survey.lena.send(Server.groups.place(moving([judged(hemi, "wai")], :new_group)))
     survey.set_removed("ana", "Tongan", false)
     expect survey.board("water").map(word => word.group) == [2, none]
     expect survey.board("fire").map(word => word.group) == [1]
@@ -189,11 +194,74 @@ test "a word that's withdrawn while it's being grouped stays withdrawn" {
     (survey, ana, hemi) = two_waters()
     (vai, wai) = (judged(ana, "vai"), judged(hemi, "wai"))
     racers = [
-      (copy survey.lena, Server.groups.gather([vai, wai])),
+      (copy survey.lena, Server.groups.place(moving([vai, wai], :new_group))),
       (copy ana.client, Server.words.withdraw(ana.language_id, vai.id)),
     ]
     _ = simulate(only: [], () => tasks.map_index(2, i => racers[i].0.post_call(racers[i].1)))
     expect survey.board("water").map(word => word.spelling) == ["wai"]
     expect ana.words().map(word => word.is_shared) == [false]
+  })
+}
+
+test "a whole group is merged into another in one step" {
+  play(() => {
+    survey = load_example()
+    expect survey.score("Fijian", "Hawaiian") == "3 of 8"
+    survey.move("head", ["upoʻo", "upoko", "poʻo"], :beside(survey.seen("head", ["ulu"])[0]))
+    expect survey.groups("head").size == 1
+    expect survey.score("Fijian", "Hawaiian") == "4 of 8"
+    expect survey.score("Tahitian", "Māori") == "6 of 8"
+  })
+}
+
+type Upset = withdrawn | respelled | hidden | moved
+
+test "a step is refused whole if one of its words has changed since she saw it" {
+  play(() => {
+    survey = load_example()
+    ulu = copy survey.seen("head", ["ulu"])[0]
+    step = moving(survey.seen("head", ["upoʻo", "upoko", "poʻo"]).reversed(), :beside(ulu))
+    match each(Upset.all) {
+      :withdrawn => survey.lena_in("Hawaiian").withdraw("poʻo")
+      :respelled => survey.lena_in("Hawaiian").respell("poʻo", "poo")
+      :hidden => survey.set_removed("lena", "Hawaiian", true)
+      :moved => survey.group("head", ["poʻo"])
+    }
+
+    before = survey.board("head")
+    expect survey.lena.send(Server.groups.place(step)) fails e and e.message.contains("just")
+    expect survey.board("head") == before and survey.score("Fijian", "Māori") == "4 of 9"
+  })
+}
+
+test "each new group in a step is separate, and a word can't go to two places" {
+  play(() => {
+    survey = load_example()
+    apart = moving(survey.seen("house", ["fale"]), :new_group)
+      + moving(survey.seen("house", ["vale"]), :ungrouped)
+      + moving(survey.seen("house", ["hale", "whare"]), :new_group)
+    twice = apart + moving(survey.seen("house", ["hale"]), :ungrouped)
+    expect survey.lena.send(Server.groups.place(twice)) fails e
+      and e.message == "A word can only go to one place."
+    expect survey.groups("house") == []
+    survey.lena.send(Server.groups.place(apart))
+    expect survey.groups("house") == ["fale fale", "hale whare"]
+  })
+}
+
+test "of two screens that move some of the same words at once, just one does" {
+  play(() => {
+    survey = load_example()
+    steps = [
+      moving(survey.seen("house", ["vale", "hale"]), :new_group),
+      moving(survey.seen("house", ["hale", "whare"]), :new_group),
+    ]
+    replies = simulate(only: [], () => {
+      tasks.map_index(2, i => survey.lena.post_call(Server.groups.place(steps[i])))
+    })
+
+    expect replies.count(reply => reply.status() == 200) == 1
+    expect survey.groups("house")
+      == [if replies[0].status() == 200 { "vale hale" } else { "hale whare" }]
   })
 }

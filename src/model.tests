@@ -3,11 +3,11 @@
 import calls { Edit, Seen }
 import server/scenarios { kill, start }
 import ./forms
-import ./groups { Judged }
+import ./groups { Judged, Placement }
 import ./main { play }
 import ./meanings
 import ./results
-import ./scenes { Islander, Survey, start_survey }
+import ./scenes { Islander, Survey, moving, start_survey }
 import ./words { OwnWord, WordDetails }
 
 type Language = tongan | samoan | maori
@@ -23,16 +23,19 @@ table Person | language: Language {
 
 // Chooses among the words that there are.
 type Pick = Int where 0 <= it <= 11
+type Picks = List<Pick> where it.size <= 2
 
 type Step =
   | give(Person, Meaning, Spelling, is_shared: Bool)
   | change(Pick, Change)
+  | move(Pick, Target, others: Picks)
   | withdraw_all(Person)
   | set_removed(Person, Bool)
   | set_aside(Meaning, Bool)
   | restart
 
-type Change = share | withdraw | delete | respell(Spelling) | ungroup | put_alone | put_beside(Pick)
+type Change = share | withdraw | delete | respell(Spelling)
+type Target = ungrouped | new_group | beside(Pick)
 type Steps = List<Step> where it.size <= 12
 
 // ## The model
@@ -61,6 +64,7 @@ fn Model.step(edit self, step: Step) -> Bool {
       @words.push(word)
     }
     :change(pick, change) => return @change(pick % @words.size, change)
+    :move(pick, target, others) => return @move(positions(pick, others, @words), target)
     :withdraw_all(person) => for edit word in @words {
       if word.person == person { word = Word { ..word, is_shared: false, group: none } }
     }
@@ -88,26 +92,41 @@ fn Model.change(edit self, at: Int, change: Change) -> Bool {
       if @has_given(Word { ..word, spelling }) { return false }
       @words[at] = Word { ..word, spelling, group: none }
     }
-    :ungroup | :put_alone | :put_beside(_) if not @is_usable(word) => return false
-    :ungroup => @words[at].group = none
-    :put_alone => {
-      @groups_made += 1
-      @words[at].group = @groups_made
-    }
-    :put_beside(pick) => {
-      other = copy @words[pick % @words.size]
-      if not @is_usable(other) or other.meaning != word.meaning or other.group is none {
-        return false
-      }
+  }
 
-      @words[at].group = other.group
+  true
+}
+
+// A word's position, and those of some others for its meaning.
+fn positions(pick: Pick, others: [Pick], words: [Word]) -> List<Int> {
+  first: Int = pick % words.size
+  fellows = List
+    .filled_by(words.size, at => Int(at))
+    .filter(at => words[at].meaning == words[first].meaning)
+  Set.of([first] + others.map(other => fellows[other % fellows.size])).keys()
+}
+
+fn Model.move(edit self, chosen: [Int], target: Target) -> Bool {
+  meaning = @words[chosen[0]].meaning
+  on_board = @usable(meaning)
+  if chosen.any(at => not on_board.has(@words[at])) { return false }
+  var group: Int? = none
+  match target {
+    :ungrouped => {}
+    :new_group => {
+      @groups_made += 1
+      group = @groups_made
+    }
+    :beside(pick) => {
+      other = @words[pick % @words.size]
+      if not on_board.has(other) or other.group is none { return false }
+      group = other.group
     }
   }
 
-  if change is :ungroup | :put_alone | :put_beside(_) {
-    for edit other in @words {
-      if other.meaning == word.meaning and @removed.has(other.person) { other.group = none }
-    }
+  for at in chosen { @words[at].group = group }
+  for edit other in @words {
+    if other.meaning == meaning and @removed.has(other.person) { other.group = none }
   }
 
   true
@@ -180,7 +199,8 @@ fn Real.step(self, step: Step, words: [Word]) {
   match step {
     :give(person, meaning, spelling, is_shared) =>
       @speaker(person).give(meaning.name, spelling.name, is_shared: is_shared)
-    :change(pick, change) => @change(words[pick % words.size], change, words)
+    :change(pick, change) => @change(words[pick % words.size], change)
+    :move(pick, target, others) => @move(positions(pick, others, words), target, words)
     :withdraw_all(person) =>
       @speaker(person).client.send(Server.words.withdraw_all(@speaker(person).language_id))
     :set_removed(person, is_removed) =>
@@ -194,9 +214,9 @@ fn Real.step(self, step: Step, words: [Word]) {
   }
 }
 
-fn Real.change(self, word: Word, change: Change, words: [Word]) {
+fn Real.change(self, word: Word, change: Change) {
   Islander { client, language_id, .. } = @speaker(word.person)
-  (own, lena) = (@own(word), @survey.lena)
+  own = @own(word)
   match change {
     :share => client.send(Server.words.share(language_id, Seen.of(own)))
     :withdraw => client.send(Server.words.withdraw(language_id, own.id))
@@ -205,11 +225,17 @@ fn Real.change(self, word: Word, change: Change, words: [Word]) {
       typed = Edit.of(own.details, WordDetails { spelling: spelling.name })
       _ = client.send(Server.words.update(language_id, own.id, Seen.of(own.is_shared), typed))
     }
-    :ungroup => lena.send(Server.groups.place(@judged(word), :ungrouped))
-    :put_alone => lena.send(Server.groups.place(@judged(word), :alone))
-    :put_beside(pick) =>
-      lena.send(Server.groups.place(@judged(word), :beside(@judged(words[pick % words.size]))))
   }
+}
+
+fn Real.move(self, chosen: [Int], target: Target, words: [Word]) {
+  placement: Placement = match target {
+    :ungrouped => :ungrouped
+    :new_group => :new_group
+    :beside(pick) => :beside(@judged(words[pick % words.size]))
+  }
+
+  @survey.lena.send(Server.groups.place(moving(chosen.map(at => @judged(words[at])), placement)))
 }
 
 // ## Comparing them
@@ -312,9 +338,9 @@ fn Real.expect_gaps(self, model: Model) {
 const opening: List<Step> = [
   :give(:ana, :water, :vai, true), :give(:sina, :water, :vai, true), :give(:bo, :water, :afi, true),
   :give(:hemi, :hand, :lima, true), :give(:sina, :hand, :lima, true),
-  :give(:ana, :hand, :lima, false), :give(:hemi, :fire, :afi, true), :change(0, :put_alone),
-  :change(1, :put_beside(0)), :change(2, :put_alone), :change(3, :put_alone),
-  :change(4, :put_alone),
+  :give(:ana, :hand, :lima, false), :give(:hemi, :fire, :afi, true), :move(0, :new_group, []),
+  :move(1, :beside(0), []), :move(2, :new_group, []), :move(3, :new_group, []),
+  :move(4, :new_group, []),
 ]
 
 test "the server agrees with a plain list of words" (steps: Steps) with scenarios {
@@ -328,7 +354,7 @@ test "the server agrees with a plain list of words" (steps: Steps) with scenario
 
     var model = Model {}
     for i, step in opening + steps {
-      if step is :change(_, _) and model.words.is_empty() { continue }
+      if step is :change(_, _) | :move(_, _, _) and model.words.is_empty() { continue }
       is_accepted = not (real.step(step, model.words) fails _)
       expect is_accepted == model.step(step)
       if i < opening.size - 1 { continue }

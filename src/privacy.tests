@@ -11,7 +11,7 @@ import ./main { play }
 import ./meanings { MeaningDetails }
 import ./people { invited }
 import ./results
-import ./scenes { Islander, Survey, start_survey }
+import ./scenes { Islander, Survey, moving, start_survey }
 import ./words { OwnWord, Question, WordDetails }
 
 with scenarios
@@ -21,7 +21,7 @@ const proofs: Str = embed "privacy.stet"
 // None of these opens a notebook, and none is a query that takes `db`. The tests below cover them.
 const only_tested = """
   account/change_password account/is_admin account/is_staff account/join account/sign_in
-  example/load groups/gather groups/place invitations/accept languages/add languages/delete
+  example/load groups/place invitations/accept languages/add languages/delete
   languages/replace_invitation languages/set_removed languages/update lists/put_away lists/start
   lists/update meanings/add meanings/set_aside meanings/update people/invite people/list
   people/set_disabled people/set_role people/withdraw reset/send_link reset/set_password
@@ -74,7 +74,7 @@ fn Village.look_for(self, word: OwnWord) {
   change = Edit.of(word.details, WordDetails { spelling: "guess" })
   for outsider in @outsiders() {
     _ = outsider.post_call(Server.results.pair(@survey.id, tongan, @samoan_id))
-    _ = outsider.post_call(Server.groups.place(judged, :beside(judged)))
+    _ = outsider.post_call(Server.groups.place(moving([judged], :beside(judged))))
     _ = outsider.post_call(Server.words.update(tongan, word.id, Seen.of(false), change))
     _ = outsider.post_call(Server.words.share(tongan, Seen.of(word)))
     _ = outsider.post_call(Server.words.withdraw(tongan, word.id))

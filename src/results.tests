@@ -11,7 +11,7 @@ import server/scenarios { becomes_true, kill, start }
 import ./groups
 import ./main { play }
 import ./meanings
-import ./scenes { Islander, Survey, start_survey }
+import ./scenes { Islander, Survey, moving, start_survey }
 import ./words
 
 with scenarios
@@ -34,7 +34,8 @@ fn three_languages() -> (Survey, Islander) {
   survey.group("hand", ["ʻaʻao"])
   survey.group("moon", ["māhina", "māsina"])
   survey.group("moon", ["marama"])
-  survey.lena.send(Server.groups.place(survey.judged("fire", ana.word("afi").id, "afi"), :alone))
+  afi = survey.judged("fire", ana.word("afi").id, "afi")
+  survey.lena.send(Server.groups.place(moving([afi], :new_group)))
   (survey, hemi)
 }
 

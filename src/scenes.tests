@@ -3,12 +3,14 @@ import calls { Edit, Seen }
 import test_tabs { BrowserTab }
 import server/scenarios { TestClient }
 import ./account { joined }
+import ./example
 import ./forms
-import ./groups { BoardWord, Judged }
+import ./groups { BoardWord, Judged, Move, Placement }
 import ./invitations
 import ./languages { LanguageDetails, ListedLanguage }
 import ./lists { ListDetails }
 import ./meanings
+import ./results
 import ./words { OwnWord, Question, WordDetails }
 
 // A list, and Lena, its linguist.
@@ -18,6 +20,12 @@ pub fn start_survey(lines: Str = "water\nhand\nfire") -> Survey {
   lena = joined("lena")
   id = lena.send(Server.lists.start(ListDetails { title: "Outliers" }))
   if not lines.is_empty() { _ = lena.send(Server.meanings.add(id, lines)) }
+  Survey { lena, id }
+}
+
+pub fn load_example() -> Survey {
+  lena = joined("lena")
+  id = lena.send(Server.example.load())
   Survey { lena, id }
 }
 
@@ -41,6 +49,11 @@ pub fn Survey.add_language(self, name: Str) -> ListedLanguage {
 
 // A speaker of one of a survey's languages.
 pub data Islander { survey: Survey, client: TestClient, language_id: Text }
+
+// Lena speaks each of the example's languages.
+pub fn Survey.lena_in(self, language: Str) -> Islander {
+  Islander { survey: self, client: @lena, language_id: @language(language).id }
+}
 
 // Has someone new join a language, which is added if the list doesn't have it.
 pub fn Survey.invite(self, name: Str, language: Str) -> Islander {
@@ -96,14 +109,37 @@ pub fn Survey.board(self, gloss: Str) -> List<BoardWord> {
   @lena.send(Server.groups.board(@meaning_id(gloss))).words
 }
 
-// Makes a group of a meaning's words that have these spellings.
-pub fn Survey.group(self, gloss: Str, spellings: [Str]) {
+// A step that puts these words in one place.
+pub fn moving(words: List<Judged>, placement: Placement) -> List<Move> {
+  [Move { words, placement }]
+}
+
+// A meaning's words that have these spellings, as Lena sees them now.
+pub fn Survey.seen(self, gloss: Str, spellings: [Str]) -> List<Judged> {
   chosen = @board(gloss).filter(word => spellings.has(word.spelling))
-  @lena.send(Server.groups.gather(chosen.map(it => Judged {
-    id: it.id,
-    spelling: it.spelling,
-    group: it.group,
-  })))
+  chosen.map(it => Judged { id: it.id, spelling: it.spelling, group: it.group })
+}
+
+pub fn Survey.move(self, gloss: Str, spellings: [Str], placement: Placement) {
+  @lena.send(Server.groups.place(moving(@seen(gloss, spellings), placement)))
+}
+
+pub fn Survey.group(self, gloss: Str, spellings: [Str]) { @move(gloss, spellings, :new_group) }
+
+// The words in each of a meaning's groups, as in "vai wai".
+pub fn Survey.groups(self, gloss: Str) -> List<Text> {
+  words = @board(gloss)
+  Set.of(words.filter_map(word => word.group).sorted()).keys().map(group => {
+    words.filter(word => word.group == group).map(word => word.spelling).join(" ")
+  })
+}
+
+// A pair's score, as in "8 of 10". The languages are in the list's order.
+pub fn Survey.score(self, first: Str, second: Str) -> Text {
+  pairs = @lena.send(Server.results.overview(@id)).pairs
+  pair = pairs.first_where(it => it.first.name == first and it.second.name == second)
+    else panic("no such pair")
+  "{pair.score.related} of {pair.score.compared}"
 }
 
 // A word as Lena sees it now. One that she can't see is in no group.

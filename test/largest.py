@@ -155,7 +155,7 @@ def a_list_with_a_word_in_nearly_every_place(server):
             lena.call("words/add", **word, is_shared=True)
         board = lena.call("groups/board", meaning_id=meaning["id"])["words"]
         judged = [{field: it.get(field) for field in ("id", "spelling", "group")} for it in board]
-        lena.call("groups/gather", words=judged)
+        lena.call("groups/place", moves=[{"words": judged, "placement": "new_group"}])
 
     for_each(meanings, fill)
     pairs = lena.quickly("results/overview", list_id=list_id)["pairs"]

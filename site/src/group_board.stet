@@ -2,13 +2,17 @@
 import icons { Icon }
 import extra/sortable
 import widgets/menus
-import ../../src/groups { Board, BoardWord, Judged, Placement }
+import ../../src/groups { Board, BoardWord, Judged, Move, Placement }
 
 // `placement` is what to send for a word that's put here.
 data Tray { label: Text, placement: Placement, words: List<BoardWord> }
 
 fn judged(word: BoardWord) -> Judged {
   Judged { id: word.id, spelling: word.spelling, group: word.group }
+}
+
+fn moving(words: [BoardWord], placement: Placement) -> List<Move> {
+  [Move { words: words.map(judged), placement }]
 }
 
 // The first tray has the words that aren't grouped, and the last starts a new group.
@@ -29,7 +33,7 @@ fn trays_of(words: [BoardWord]) -> List<Tray> {
     })
   }
 
-  trays.push(Tray { label: "New group", placement: :alone, words: [] })
+  trays.push(Tray { label: "New group", placement: :new_group, words: [] })
   trays
 }
 
@@ -42,7 +46,7 @@ pub view GroupBoard(board: Board) {
   fn drop(move: sortable.Move<Text>) {
     word = board.words.first_where(it => it.id == move.id) else return
     if move.to.list != move.from.list {
-      Server.groups.place(judged(word), @trays[move.to.list].placement)
+      Server.groups.place(moving([word], @trays[move.to.list].placement))
     }
   }
 
@@ -67,12 +71,12 @@ pub view GroupBoard(board: Board) {
 }
 
 view TrayHelp(tray: Tray) {
-  if tray.placement is :alone {
+  if tray.placement is :new_group {
     <small class="muted">"Drag a word here if it's related to none of the groups."</small>
   } else if tray.placement is :ungrouped {
     <small class="muted">"A word here isn't compared yet."</small>
     if tray.words.size > 1 {
-      <button class="small" on.click={await Server.groups.gather(tray.words.map(judged))}>
+      <button class="small" on.click={await Server.groups.place(moving(tray.words, :new_group))}>
         "Make these one group"
       </button>
     }
@@ -80,7 +84,9 @@ view TrayHelp(tray: Tray) {
 }
 
 view WordCard(word: BoardWord, gloss: Str, trays: List<Tray>) {
-  live is_moving = Server.groups.place.pending.any(call => call.args.word.id == word.id)
+  live is_moving = Server.groups.place.pending.any(call => {
+    call.args.moves.any(move => move.words.any(it => it.id == word.id))
+  })
 
   <div class="word-card" class.moving={@is_moving}>
     <div>
@@ -94,7 +100,7 @@ view WordCard(word: BoardWord, gloss: Str, trays: List<Tray>) {
       for tray in trays if not tray.words.has(word) key tray.label {
         <menus.MenuItem
           aria-label="To {tray.label}"
-          on.click={await Server.groups.place(judged(word), tray.placement)}
+          on.click={await Server.groups.place(moving([word], tray.placement))}
         >
           {tray.label}
           if tray.placement is :beside(relative) {
