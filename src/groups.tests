@@ -29,6 +29,11 @@ fn tray(tab: BrowserTab, label: Str) -> List<Text> {
   tab.texts(css("[aria-label='{label}'] .word"))
 }
 
+fn move_chosen(tab: BrowserTab, label: Str) {
+  tab.click("Move to…")
+  tab.click("To {label}")
+}
+
 test "the linguist groups one meaning's words, and goes on to the next" with test_tabs {
   play(() => {
     (survey, ana, hemi) = two_waters()
@@ -38,7 +43,8 @@ test "the linguist groups one meaning's words, and goes on to the next" with tes
     tab = survey.open("groups")
     expect tab.is_visible("4 words to group")
     tab.click("Begin with “water”")
-    tab.click("Make these one group")
+    tab.click("Choose all in Not grouped")
+    move_chosen(tab, "New group")
     tab.click("Move Māori honu")
     tab.click("To New group")
     expect tray(tab, "Group 1") == ["wai", "vai"] and tray(tab, "Group 2") == ["honu"]
@@ -53,13 +59,23 @@ test "the linguist groups one meaning's words, and goes on to the next" with tes
   })
 }
 
-test "a word can be dragged into a group" with test_tabs {
+test "a word can be dragged into a group, by a mouse or a finger" with test_tabs {
   play(() => {
     (survey, _, _) = two_waters()
     survey.group("water", ["wai"])
-    tab = survey.open("groups/{survey.meaning_id("water")}")
-    tab.drag(css(".word", text: "vai"), css(".word", text: "wai"))
+    tab = survey.open_board("water")
+    (vai, wai) = (css(".word", text: "vai"), css(".word", text: "wai"))
+    if each(true, false) {
+      tab.drag(vai, wai)
+    } else {
+      tab.finger_down(vai, 5.0, 5.0)
+      wait(1s)
+      for x in [4.0, 5.0] { tab.finger_move(wai, x, 5.0) }
+      tab.finger_up()
+    }
+
     expect becomes_true(2s, () => survey.board("water").all(word => word.group == 1))
+    expect tab.count(css(":checked")) == 0
   })
 }
 
@@ -91,7 +107,7 @@ test "on a slow line, a word doesn't follow another that has just left its group
     (survey, ana, _) = two_waters()
     ana.give("water", "suāvai")
     survey.group("water", ["vai", "wai"])
-    tab = survey.open("groups/{survey.meaning_id("water")}")
+    tab = survey.open_board("water")
     tab.set_network(:late_request(3s))
     tab.click("Move Māori wai")
     tab.click("To New group")
@@ -109,11 +125,12 @@ test "on a slow line, grouping the rest doesn't take back a word that was just p
     (survey, ana, _) = two_waters()
     ana.give("water", "suāvai")
     survey.group("water", ["wai"])
-    tab = survey.open("groups/{survey.meaning_id("water")}")
+    tab = survey.open_board("water")
     tab.set_network(:late_request(3s))
     tab.click("Move Tongan vai")
     tab.click("To Group 1")
-    tab.click("Make these one group")
+    tab.click("Choose all in Not grouped")
+    move_chosen(tab, "New group")
     wait(20s)
     expect tray(tab, "Group 1") == ["wai", "vai"]
   })
@@ -263,5 +280,66 @@ test "of two screens that move some of the same words at once, just one does" {
     expect replies.count(reply => reply.status() == 200) == 1
     expect survey.groups("house")
       == [if replies[0].status() == 200 { "vale hale" } else { "hale whare" }]
+  })
+}
+
+test "on a phone, the linguist ticks two words and moves them to a group" with test_tabs {
+  play(() => {
+    survey = load_example()
+    pairs = [("Samoan", "Māori"), ("Māori", "Hawaiian"), ("Fijian", "Māori")]
+    expect pairs.map(((a, b)) => survey.score(a, b)) == ["8 of 10", "8 of 9", "4 of 9"]
+    tab = survey.open_board("star")
+    tab.resize(390, 800)
+    for name in ["Hawaiian hōkū", "Fijian kalokalo", "Māori whetū", "Fijian kalokalo"] {
+      tab.tap("Choose {name}")
+    }
+
+    expect tab.is_visible("2 words chosen") and not tab.overflows_horizontally(css("html"))
+    tab.tap("Move to…")
+    tab.tap("To Group 2")
+    expect tray(tab, "Group 2") == ["hōkū", "whetū", "fetū", "fetuʻu"]
+    expect tab.count(css(":checked")) == 0
+    expect pairs.map(((a, b)) => survey.score(a, b)) == ["9 of 11", "9 of 10", "4 of 10"]
+    expect survey.open("groups").is_visible("6 words to group")
+  })
+}
+
+test "a whole tray is moved with just a keyboard" with test_tabs {
+  play(() => {
+    tab = load_example().open_board("head")
+    tab.press_in("Choose all in Group 2", "space")
+    expect tab.is_visible("3 words chosen")
+    for key in ["enter", "down", "enter"] { tab.press(key) }
+    expect tray(tab, "Group 1").size == 6 and not tab.is_visible("Group 2")
+    expect tab.is_focused(css("#chosen"))
+
+    tab.press_in("Choose Māori upoko", "space")
+    expect tab.is_visible("1 word chosen")
+    tab.press_in("Clear", "enter")
+    expect tab.count(css(":checked")) == 0
+  })
+}
+
+test "ticked words don't move if one has changed since it was ticked" with test_tabs {
+  play(() => {
+    survey = load_example()
+    tab = survey.open_board("head")
+    tab.click("Choose all in Group 2")
+    hawaiian = survey.lena_in("Hawaiian")
+    if each(true, false) { hawaiian.withdraw("poʻo") } else { hawaiian.respell("poʻo", "poo") }
+    expect becomes_true(3s, () => tray(tab, "Group 2") == ["upoko", "upoʻo"])
+    move_chosen(tab, "Group 1")
+    expect tab.has_text(css("body"), " just ") and tray(tab, "Group 2") == ["upoko", "upoʻo"]
+  })
+}
+
+test "a ticked word that's moved by itself is no longer ticked" with test_tabs {
+  play(() => {
+    tab = load_example().open_board("head")
+    tab.click("Choose all in Group 2")
+    tab.click("Move Hawaiian poʻo")
+    tab.click("To Not grouped")
+    move_chosen(tab, "Group 1")
+    expect tray(tab, "Not grouped") == ["poʻo"] and tray(tab, "Group 1").size == 5
   })
 }

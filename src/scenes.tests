@@ -32,6 +32,8 @@ pub fn load_example() -> Survey {
 // Opens one of the list's screens as Lena.
 pub fn Survey.open(self, section: Str) -> BrowserTab { @lena.open_tab("/lists/{@id}/{section}") }
 
+pub fn Survey.open_board(self, gloss: Str) -> BrowserTab { @open("groups/{@meaning_id(gloss)}") }
+
 pub fn Survey.meaning_id(self, gloss: Str) -> Text {
   listed = @lena.send(Server.meanings.all(@id))
   listed.first_where(meaning => meaning.gloss == gloss)?.id else panic("no such meaning")

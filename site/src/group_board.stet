@@ -1,4 +1,6 @@
-// One meaning's words, in a tray for each group. They're moved by dragging, or from a menu.
+// One meaning's words, in a tray for each group. A word is moved by dragging it or from its menu,
+// and several by ticking them.
+import browser
 import icons { Icon }
 import extra/sortable
 import widgets/menus
@@ -9,10 +11,6 @@ data Tray { label: Text, placement: Placement, words: List<BoardWord> }
 
 fn judged(word: BoardWord) -> Judged {
   Judged { id: word.id, spelling: word.spelling, group: word.group }
-}
-
-fn moving(words: [BoardWord], placement: Placement) -> List<Move> {
-  [Move { words: words.map(judged), placement }]
 }
 
 // The first tray has the words that aren't grouped, and the last starts a new group.
@@ -38,22 +36,53 @@ fn trays_of(words: [BoardWord]) -> List<Tray> {
 }
 
 pub view GroupBoard(board: Board) {
+  // Each word as it was when it was ticked, so that the move is refused if it has changed since.
+  var chosen = List<Judged>()
   live trays = trays_of(board.words)
   live lists = @trays.map(tray => tray.words)
   live dragging =
     sortable.board(@lists, word => word.id, word => word.spelling, on.move: drop(value))
 
-  fn drop(move: sortable.Move<Text>) {
-    word = board.words.first_where(it => it.id == move.id) else return
-    if move.to.list != move.from.list {
-      Server.groups.place(moving([word], @trays[move.to.list].placement))
-    }
+  fn choose(words: List<BoardWord>, is_chosen: Bool) {
+    @chosen.retain(it => not words.any(word => word.id == it.id))
+    if is_chosen { @chosen += words.map(judged) }
   }
 
+  fn send(moves: List<Move>) {
+    @chosen.retain(it => not is_moved(moves, it.id))
+    Server.groups.place(moves)
+  }
+
+  fn move_word(word: BoardWord, placement: Placement) {
+    send([Move { words: [judged(word)], placement }])
+  }
+
+  fn drop(move: sortable.Move<Text>) {
+    word = board.words.first_where(it => it.id == move.id) else return
+    if move.to.list != move.from.list { move_word(word, @trays[move.to.list].placement) }
+  }
+
+  <ChosenBar
+    count={@chosen.size}
+    trays={@trays}
+    on.move={send([Move { words: @chosen, placement: value }])}
+    on.clear={@chosen = []}
+  />
   <div class="trays">
     for index, tray in @trays key tray.label {
       <section class="tray" class.grouped={tray.placement is :beside(_)} aria-label={tray.label}>
-        <h2>{tray.label}</h2>
+        <div class="tray-heading">
+          <h2>{tray.label}</h2>
+          if not tray.words.is_empty() {
+            <Tick
+              label="Choose all in {tray.label}"
+              is_chosen={tray.words.all(word => @chosen.any(it => it.id == word.id))}
+              on.choose={choose(tray.words, value)}
+            >
+              <small>"All"</small>
+            </Tick>
+          }
+        </div>
         <sortable.Column
           class="tray-words"
           board={@dragging}
@@ -61,53 +90,109 @@ pub view GroupBoard(board: Board) {
           label="Words in {tray.label}"
         >
           view row(word) {
-            <WordCard word={word} gloss={board.gloss} trays={@trays}/>
+            <WordCard
+              word={word}
+              gloss={board.gloss}
+              trays={@trays}
+              is_chosen={@chosen.any(it => it.id == word.id)}
+              on.choose={choose([word], value)}
+              on.move={move_word(word, value)}
+            />
           }
         </sortable.Column>
-        <TrayHelp tray={tray}/>
+        <TrayHelp placement={tray.placement}/>
       </section>
     }
   </div>
 }
 
-view TrayHelp(tray: Tray) {
-  if tray.placement is :new_group {
-    <small class="muted">"Drag a word here if it's related to none of the groups."</small>
-  } else if tray.placement is :ungrouped {
-    <small class="muted">"A word here isn't compared yet."</small>
-    if tray.words.size > 1 {
-      <button class="small" on.click={await Server.groups.place(moving(tray.words, :new_group))}>
-        "Make these one group"
-      </button>
+fn is_moved(moves: [Move], id: Str) -> Bool {
+  moves.any(move => move.words.any(word => word.id == id))
+}
+
+view ChosenBar(count: Int, trays: List<Tray>, on.move: Placement, on.clear) {
+  <div class="chosen-bar">
+    <p id="chosen" role="status" tabindex="-1">
+      if count == 0 {
+        <span class="muted">"Tick words to move several."</span>
+      } else {
+        <strong>"{count.with_noun("word", "words")} chosen"</strong>
+        <span class="muted wide-only">" · Press Enter on a tick to move them."</span>
+      }
+    </p>
+    if count > 0 {
+      // These buttons go once nothing is chosen, so the focus needs somewhere else to be.
+      <button class="ghost" on.click={on.clear(); Window.focus("chosen")}>"Clear"</button>
+      <menus.Menu id="move-chosen" class="primary">
+        view label() { "Move to…" }
+        <Destinations trays={trays} on.move={on.move(value); Window.focus("chosen")}/>
+      </menus.Menu>
     }
+  </div>
+}
+
+// Enter saves a keyboard the long way back to the bar's menu.
+view Tick(label: Str, is_chosen: Bool, on.choose: Bool, children: view()) {
+  <label class="tick">
+    <input
+      type="checkbox"
+      aria-label={label}
+      checked={is_chosen}
+      on.change={on.choose(checked)}
+      on.keydown.enter={event.prevent_default(); menus.open_menu("move-chosen")}
+    />
+    children()
+  </label>
+}
+
+view TrayHelp(placement: Placement) {
+  if placement is :new_group {
+    <small class="muted">"Drag a word here if it's related to none of the groups."</small>
+  } else if placement is :ungrouped {
+    <small class="muted">"A word here isn't compared yet."</small>
   }
 }
 
-view WordCard(word: BoardWord, gloss: Str, trays: List<Tray>) {
-  live is_moving = Server.groups.place.pending.any(call => {
-    call.args.moves.any(move => move.words.any(it => it.id == word.id))
-  })
+view WordCard(
+  word: BoardWord,
+  gloss: Str,
+  trays: List<Tray>,
+  is_chosen: Bool,
+  on.choose: Bool,
+  on.move: Placement,
+) {
+  live is_moving = Server.groups.place.pending.any(call => is_moved(call.args.moves, word.id))
 
   <div class="word-card" class.moving={@is_moving}>
-    <div>
-      <span class="word">{word.spelling}</span>
-      <small class="detail">"{word.language} · {word.speaker}"</small>
-      if not word.note.is_empty() { <small class="detail"><i>{word.note}</i></small> }
-      if word.asked_as != gloss { <small class="detail">"Given for “{word.asked_as}”"</small> }
-    </div>
+    <Tick
+      label="Choose {word.language} {word.spelling}"
+      is_chosen={is_chosen}
+      on.choose={on.choose(value)}
+    >
+      <span>
+        <span class="word">{word.spelling}</span>
+        <small class="detail">"{word.language} · {word.speaker}"</small>
+        if not word.note.is_empty() { <small class="detail"><i>{word.note}</i></small> }
+        if word.asked_as != gloss { <small class="detail">"Given for “{word.asked_as}”"</small> }
+      </span>
+    </Tick>
     <menus.Menu class="ghost icon small" aria-label="Move {word.language} {word.spelling}">
       view label() { <Icon name={icons.arrow_right_left}/> }
-      for tray in trays if not tray.words.has(word) key tray.label {
-        <menus.MenuItem
-          aria-label="To {tray.label}"
-          on.click={await Server.groups.place(moving([word], tray.placement))}
-        >
-          {tray.label}
-          if tray.placement is :beside(relative) {
-            <span class="muted">"with {relative.spelling}"</span>
-          }
-        </menus.MenuItem>
-      }
+      <Destinations
+        trays={trays.filter(tray => not tray.words.has(word))}
+        on.move={on.move(value)}
+      />
     </menus.Menu>
   </div>
+}
+
+view Destinations(trays: List<Tray>, on.move: Placement) {
+  for tray in trays key tray.label {
+    <menus.MenuItem aria-label="To {tray.label}" on.click={on.move(tray.placement)}>
+      {tray.label}
+      if tray.placement is :beside(relative) {
+        <span class="muted">"with {relative.spelling}"</span>
+      }
+    </menus.MenuItem>
+  }
 }
