@@ -121,8 +121,16 @@ fn give_words(user: TestClient, name: Str, question: Question) {
   )
   user.send(Server.words.delete(language_id, Seen.of(given[2])))
 
-  judged = Judged { id: given[0].id, spelling: given[0].details.spelling, group: none }
+  judged = Judged {
+    id: given[0].id,
+    spelling: given[0].details.spelling,
+    group: none,
+    is_borrowed: false,
+  }
+
   grouped = Judged { ..judged, group: 1 }
+  user.send(Server.groups.place(moving([judged], :borrowed)))
+  user.send(Server.groups.place(moving([Judged { ..judged, is_borrowed: true }], :ungrouped)))
   user.send(Server.groups.place(moving([judged], :new_group)))
   user.send(Server.groups.place(moving([grouped], :beside(grouped))))
 }

@@ -14,6 +14,8 @@ pub data NamedLanguage { key id: Text, name: Text, place: Text }
 // One meaning. `words` has its shared words with their ids, and `row` has them as they're compared.
 pub data Entry { id: Text, meaning: Meaning, words: List<(Text, SharedWord)>, row: Row }
 
+pub fn Entry.waiting_count(self) -> Int { @words.count(((_, shared)) => shared.is_waiting()) }
+
 // The entries leave out the meanings that are set aside.
 pub data Evidence { languages: List<NamedLanguage>, entries: List<Entry> }
 

@@ -9,7 +9,7 @@ test "the example opens on its results" with scenarios, test_tabs {
   play(() => {
     tab = joined("lena").open_tab("/")
     tab.click("Try an example")
-    expect tab.texts(css(".stats dd")) == ["6", "14", "70", "8"]
+    expect tab.texts(css(".stats dd")) == ["6", "14", "70", "8", "0"]
 
     // Fijian's row, counted by hand from the table.
     expect tab.texts(css(".tile strong"))[..5]

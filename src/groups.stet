@@ -7,10 +7,11 @@ import ./evidence
 import ./state { SharedWord, State }
 import ./terms
 
+// `ungrouped` leaves out the words that are borrowed.
 pub data Progress { key id: Text, gloss: Text, words: Int, ungrouped: Int }
 
 // A word as the linguist saw it when she made a judgment.
-pub data Judged { id: Text, spelling: Text, group: Int? }
+pub data Judged { id: Text, spelling: Text, group: Int?, is_borrowed: Bool }
 
 pub data BoardWord {
   key id: Text,
@@ -20,13 +21,14 @@ pub data BoardWord {
   language: Text,
   speaker: Text,
   group: Int?,
+  is_borrowed: Bool,
 }
 
 pub data Board { gloss: Text, hint: Text, words: List<BoardWord> }
 
 // A group is named by a word that's in it. Its number may be given to another group once its words
 // have been withdrawn.
-pub type Placement = ungrouped | new_group | beside(Judged)
+pub type Placement = ungrouped | borrowed | new_group | beside(Judged)
 
 // Words that go to one place.
 pub data Move { words: List<Judged>, placement: Placement }
@@ -38,7 +40,7 @@ export query progress(user: User, db: State, list_id: Text) -> List<Progress> {
     id: entry.id,
     gloss: entry.meaning.gloss,
     words: entry.row.size,
-    ungrouped: entry.row.count(item => item.group is none),
+    ungrouped: entry.waiting_count(),
   })
 }
 
@@ -58,6 +60,7 @@ export query board(user: User, db: State, meaning_id: Text) -> Board {
       else panic("a speaker's language is on their list"),
     speaker: account.name_of(db, shared.speaker_id),
     group: shared.group,
+    is_borrowed: shared.is_borrowed,
   })
 
   words.sort_by(word => (word.language[..], word.spelling[..]))
@@ -117,7 +120,11 @@ fn placed_words(db: State, user: User, meaning_id: Str, moves: [Move]) -> Map<Te
     for word in move.words {
       shared = word_on_board(db, user, meaning_id, word)
       if placed.has(word.id) { fail calls.invalid("A word can only go to one place.") }
-      placed[word.id] = SharedWord { ..shared, group: groups[i] }
+      placed[word.id] = SharedWord {
+        ..shared,
+        group: groups[i],
+        is_borrowed: move.placement is :borrowed,
+      }
     }
   }
 
@@ -129,7 +136,7 @@ fn destinations(db: State, user: User, meaning_id: Str, moves: [Move]) -> List<I
   var groups = List<Int?>(), unused = first_unused_group(db, meaning_id)
   for move in moves {
     match move.placement {
-      :ungrouped => groups.push(none)
+      :ungrouped | :borrowed => groups.push(none)
       :new_group => {
         groups.push(unused)
         unused += 1
@@ -150,8 +157,9 @@ spec fn Move.is_made(self, before: State, after: State) -> Bool {
   every word in @words {
     is_as_judged(before, word)
       and group_of(after, word.id) == group_of(after, @words[0].id)
+      and after.shared_words.row(word.id)?.is_borrowed == (@placement is :borrowed)
       and match @placement {
-        :ungrouped => group_of(after, word.id) is none
+        :ungrouped | :borrowed => group_of(after, word.id) is none
         :new_group => is_in_new_group(before, after, word.id)
         :beside(relative) => is_as_judged(before, relative)
           and relative.group is not none
@@ -174,6 +182,7 @@ spec fn is_as_judged(db: State, word: Judged) -> Bool {
   db.shared_words.row(word.id) is some(it)
     and it.word.spelling == word.spelling
     and it.group == word.group
+    and it.is_borrowed == word.is_borrowed
 }
 
 // The word is now in a group that no word for its meaning was in.
@@ -195,20 +204,20 @@ spec fn is_left_as_judged(before: State, after: State, meaning_id: Text?, id: St
   }
 }
 
-// Every word is as it was, apart from the groups of those on this linguist's lists.
+// Every word is as it was, apart from the groups and marks of those on this linguist's lists.
 spec fn differs_only_in_groups(before: State, after: State, linguist_id: Str) -> Bool {
   every id: Text {
     after.shared_words.row(id) == before.shared_words.row(id)
       or (before.shared_words.row(id) is some(was)
         and after.shared_words.row(id) is some(now)
-        and now == (SharedWord { ..was, group: now.group })
+        and now == (SharedWord { ..was, group: now.group, is_borrowed: now.is_borrowed })
         and before.meanings.row(was.word.meaning_id) is some(meaning)
         and before.lists.row(meaning.list_id)?.linguist_id == linguist_id)
   }
 }
 
 // The linguist can't see a removed speaker's words. Once she regroups their meaning without them,
-// they have to be judged again.
+// they have to be judged again. One that's borrowed stays so, since that says nothing of the rest.
 fn ungroup_hidden_words(edit db: State, meaning_id: Str) {
   claim every id: Text { is_left_as_judged(old db, db, meaning_id, id) }
 
@@ -234,7 +243,7 @@ fn word_as_judged(db: State, user: User, judged: Judged) -> SharedWord {
     fail calls.invalid("A speaker has just respelled one of those words. Take another look.")
   }
 
-  if shared.group != judged.group {
+  if shared.group != judged.group or shared.is_borrowed != judged.is_borrowed {
     fail calls.invalid("One of those words has just been moved. Take another look.")
   }
 

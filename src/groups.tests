@@ -164,10 +164,10 @@ test "another list's linguist can't move a word here, or put one of hers beside 
     (vai, mal) = (judged(ana, "vai"), joined("mal"))
     meaning = copy mal.send(Server.meanings.all(mal.send(Server.example.load())))[0]
     own = copy mal.send(Server.groups.board(meaning.id)).words[0]
-    hers = Judged { id: own.id, spelling: own.spelling, group: own.group }
+    hers = Judged { id: own.id, spelling: own.spelling, group: own.group, is_borrowed: false }
     for step in [
       moving([vai], :ungrouped), moving([vai], :new_group), moving([vai], :beside(hers)),
-      moving([hers], :beside(vai)), moving([hers, vai], :new_group),
+      moving([hers], :beside(vai)), moving([hers, vai], :new_group), moving([vai], :borrowed),
     ] {
       call = Server.groups.place(step)
       expect mal.send(call) fails e and e.message.starts_with("That word isn't yours")
@@ -231,7 +231,7 @@ test "a whole group is merged into another in one step" {
   })
 }
 
-type Upset = withdrawn | respelled | hidden | moved
+type Upset = withdrawn | respelled | hidden | moved | borrowed
 
 test "a step is refused whole if one of its words has changed since she saw it" {
   play(() => {
@@ -243,6 +243,7 @@ test "a step is refused whole if one of its words has changed since she saw it" 
       :respelled => survey.lena_in("Hawaiian").respell("poʻo", "poo")
       :hidden => survey.set_removed("lena", "Hawaiian", true)
       :moved => survey.group("head", ["poʻo"])
+      :borrowed => survey.move("head", ["poʻo"], :borrowed)
     }
 
     before = survey.board("head")

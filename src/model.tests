@@ -35,7 +35,7 @@ type Step =
   | restart
 
 type Change = share | withdraw | delete | respell(Spelling)
-type Target = ungrouped | new_group | beside(Pick)
+type Target = ungrouped | borrowed | new_group | beside(Pick)
 type Steps = List<Step> where it.size <= 12
 
 // ## The model
@@ -46,7 +46,10 @@ data Word {
   spelling: Spelling,
   is_shared: Bool,
   group: Int? = none,
+  is_borrowed: Bool = false,
 }
+
+fn Word.waits(self) -> Bool { @group is none and not @is_borrowed }
 
 data Model {
   words: List<Word> = [],
@@ -66,7 +69,9 @@ fn Model.step(edit self, step: Step) -> Bool {
     :change(pick, change) => return @change(pick % @words.size, change)
     :move(pick, target, others) => return @move(positions(pick, others, @words), target)
     :withdraw_all(person) => for edit word in @words {
-      if word.person == person { word = Word { ..word, is_shared: false, group: none } }
+      if word.person == person {
+        word = Word { ..word, is_shared: false, group: none, is_borrowed: false }
+      }
     }
     :set_removed(person, true) => _ = @removed.add(person)
     :set_removed(person, false) => _ = @removed.swap_remove(person)
@@ -85,12 +90,12 @@ fn Model.change(edit self, at: Int, change: Change) -> Bool {
       if not word.is_shared and not @may_share(word) { return false }
       @words[at].is_shared = true
     }
-    :withdraw => @words[at] = Word { ..word, is_shared: false, group: none }
+    :withdraw => @words[at] = Word { ..word, is_shared: false, group: none, is_borrowed: false }
     :delete => _ = @words.remove(at)
     :respell(_) if word.is_shared and @removed.has(word.person) => return false
     :respell(spelling) => if spelling != word.spelling {
       if @has_given(Word { ..word, spelling }) { return false }
-      @words[at] = Word { ..word, spelling, group: none }
+      @words[at] = Word { ..word, spelling, group: none, is_borrowed: false }
     }
   }
 
@@ -112,7 +117,7 @@ fn Model.move(edit self, chosen: [Int], target: Target) -> Bool {
   if chosen.any(at => not on_board.has(@words[at])) { return false }
   var group: Int? = none
   match target {
-    :ungrouped => {}
+    :ungrouped | :borrowed => {}
     :new_group => {
       @groups_made += 1
       group = @groups_made
@@ -124,7 +129,10 @@ fn Model.move(edit self, chosen: [Int], target: Target) -> Bool {
     }
   }
 
-  for at in chosen { @words[at].group = group }
+  for at in chosen {
+    @words[at] = Word { ..@words[at], group, is_borrowed: target is :borrowed }
+  }
+
   for edit other in @words {
     if other.meaning == meaning and @removed.has(other.person) { other.group = none }
   }
@@ -231,6 +239,7 @@ fn Real.change(self, word: Word, change: Change) {
 fn Real.move(self, chosen: [Int], target: Target, words: [Word]) {
   placement: Placement = match target {
     :ungrouped => :ungrouped
+    :borrowed => :borrowed
     :new_group => :new_group
     :beside(pick) => :beside(@judged(words[pick % words.size]))
   }
@@ -264,15 +273,17 @@ fn Real.expect_forms(self, model: Model) {
 // The groups' numbers are the server's to choose, so this compares which words are together.
 fn Real.expect_boards(self, model: Model) {
   for meaning in Meaning.all {
-    shown = @survey.board(meaning.name).map(it => ("{it.speaker} {it.spelling}", it.group))
-    usable = model.usable(meaning).map(it => ("{it.person.name} {it.spelling.name}", it.group))
+    shown = @survey.board(meaning.name)
+      .map(it => ("{it.speaker} {it.spelling} {it.is_borrowed}", it.group))
+    usable = model.usable(meaning)
+      .map(it => ("{it.person.name} {it.spelling.name} {it.is_borrowed}", it.group))
     expect with_relatives(shown) == with_relatives(usable)
   }
 
   expect @survey.lena.send(Server.groups.progress(@survey.id))
       .map(it => "{it.gloss} {it.words} {it.ungrouped}")
     == model.asked().map(it => {
-      "{it.name} {model.usable(it).size} {model.usable(it).count(word => word.group is none)}"
+      "{it.name} {model.usable(it).size} {model.usable(it).count(word => word.waits())}"
     })
 }
 
@@ -289,7 +300,8 @@ fn Real.expect_scores(self, model: Model) {
   overview = @survey.lena.send(Server.results.overview(@survey.id))
   counted = model.asked().flat_map(meaning => model.usable(meaning))
   expect (overview.meanings, overview.words) == (model.asked().size, counted.size)
-  expect overview.ungrouped == counted.count(word => word.group is none)
+  expect overview.ungrouped == counted.count(word => word.waits())
+  expect overview.borrowed == counted.count(word => word.is_borrowed)
 
   pairs: [(Language, Language)] = [(:tongan, :samoan), (:tongan, :maori), (:samoan, :maori)]
   expect overview.pairs.size == pairs.size
@@ -304,8 +316,8 @@ fn Real.expect_scores(self, model: Model) {
     expect lines.map(
       it => (
         it.gloss,
-        Set.of(it.first.map(word => word.spelling)),
-        Set.of(it.second.map(word => word.spelling)),
+        Set.of(it.first.map(word => "{word.spelling} {word.is_borrowed}")),
+        Set.of(it.second.map(word => "{word.spelling} {word.is_borrowed}")),
       )
     )
       == model.asked()
@@ -315,7 +327,7 @@ fn Real.expect_scores(self, model: Model) {
 }
 
 fn Model.spellings(self, meaning: Meaning, language: Language) -> Set<Text> {
-  Set.of(@usable_in(meaning, language).map(word => Text(word.spelling.name)))
+  Set.of(@usable_in(meaning, language).map(word => "{word.spelling.name} {word.is_borrowed}"))
 }
 
 fn Real.expect_gaps(self, model: Model) {
@@ -334,13 +346,13 @@ fn Real.expect_gaps(self, model: Model) {
   expect shown == shown.sorted_by(gap => -gap.gain)
 }
 
-// So that even a few generated steps have synonyms, groups and unshared words to disturb.
+// So that even a few generated steps have synonyms, groups, loans and unshared words to disturb.
 const opening: List<Step> = [
   :give(:ana, :water, :vai, true), :give(:sina, :water, :vai, true), :give(:bo, :water, :afi, true),
   :give(:hemi, :hand, :lima, true), :give(:sina, :hand, :lima, true),
   :give(:ana, :hand, :lima, false), :give(:hemi, :fire, :afi, true), :move(0, :new_group, []),
   :move(1, :beside(0), []), :move(2, :new_group, []), :move(3, :new_group, []),
-  :move(4, :new_group, []),
+  :move(4, :new_group, []), :give(:hemi, :water, :lima, true), :move(7, :borrowed, []),
 ]
 
 test "the server agrees with a plain list of words" (steps: Steps) with scenarios {

@@ -70,7 +70,7 @@ fn Village.outsiders(self) -> List<TestClient> { [@survey.lena, @bo.client] + @b
 // Has each outsider make the calls whose arguments have to agree, which two_worlds can't make up.
 fn Village.look_for(self, word: OwnWord) {
   (tongan, water) = (@ana.language_id, @ana.question("water"))
-  judged = Judged { id: word.id, spelling: word.details.spelling, group: none }
+  judged = Judged { id: word.id, spelling: word.details.spelling, group: none, is_borrowed: false }
   change = Edit.of(word.details, WordDetails { spelling: "guess" })
   for outsider in @outsiders() {
     _ = outsider.post_call(Server.results.pair(@survey.id, tongan, @samoan_id))

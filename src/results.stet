@@ -36,7 +36,8 @@ pub data Overview {
   pairs: List<Pair>,
   meanings: Int,
   words: Int,
-  ungrouped: Int,
+  ungrouped: Int,  // This leaves out those that are borrowed.
+  borrowed: Int,
 }
 
 export query overview(user: User, db: State, list_id: Text) -> Overview {
@@ -70,11 +71,12 @@ export query overview(user: User, db: State, list_id: Text) -> Overview {
     pairs,
     meanings: rows.size,
     words: rows.sum(row => row.size),
-    ungrouped: rows.sum(row => row.count(item => item.group is none)),
+    ungrouped: found.entries.sum(entry => entry.waiting_count()),
+    borrowed: found.entries.sum(entry => entry.words.count(((_, shared)) => shared.is_borrowed)),
   }
 }
 
-pub data ShownWord { spelling: Text, note: Text, group: Int? }
+pub data ShownWord { spelling: Text, note: Text, group: Int?, is_borrowed: Bool }
 
 pub data Line {
   id: Text,
@@ -168,7 +170,10 @@ spec fn are_usable(
 }
 
 spec fn ShownWord.shows(self, shared: SharedWord) -> Bool {
-  @spelling == shared.word.spelling and @note == shared.word.note and @group == shared.group
+  @spelling == shared.word.spelling
+    and @note == shared.word.note
+    and @group == shared.group
+    and @is_borrowed == shared.is_borrowed
 }
 
 // A word that several speakers have given alike is shown once.
@@ -177,7 +182,13 @@ fn words_in(entry: Entry, language_id: Str) -> List<ShownWord> {
 
   var words = List<ShownWord>()
   for (_, shared) in entry.words {
-    word = ShownWord { spelling: shared.word.spelling, note: shared.word.note, group: shared.group }
+    word = ShownWord {
+      spelling: shared.word.spelling,
+      note: shared.word.note,
+      group: shared.group,
+      is_borrowed: shared.is_borrowed,
+    }
+
     if shared.language_id == language_id and not words.has(word) { words.push(word) }
   }
 
@@ -189,8 +200,8 @@ pub data Gap { language: Text, gloss: Text, gain: Int }
 
 const gaps_shown = 6
 
-// Where a new word would add the most, over all the languages. A word that's waiting to be grouped
-// isn't missing.
+// Where a new word would add the most, over all the languages. A word that's borrowed, or waiting
+// to be grouped, isn't missing.
 export query widest_gaps(user: User, db: State, list_id: Text) -> List<Gap> {
   claim succeeds == terms.takes_part(db, list_id, user.id)
 

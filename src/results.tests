@@ -52,7 +52,7 @@ test "the linguist and the speakers see each pair's score" with test_tabs {
     for tab in [survey.open("results"), hemi.client.open_tab("/lists/{survey.id}/results")] {
       expect shows(tab, "3 of 3", "2 of 3", "2 of 3")
       expect tab.texts(css(".tile small"))[..3] == ["100%", "67%", "Not compared"]
-      expect tab.texts(css(".stats dd")) == ["4", "4", "13", "1"]
+      expect tab.texts(css(".stats dd")) == ["4", "4", "13", "1", "0"]
     }
   })
 }

@@ -60,12 +60,12 @@ pub fn speaker_owns_notebook(before: State, after: State, user_id: Str) -> Bool 
   })
 }
 
-// A word's group is the linguist's, and the rest of it is its speaker's.
+// A word's group and its mark as borrowed are the linguist's, and the rest of it is its speaker's.
 pub fn speaker_owns_shared_words(before: State, after: State, user_id: Str) -> Bool {
   after.shared_words.all_changes(before.shared_words, (_, old_row, new_row) => {
     if old_row is some(was)
         and new_row is some(now)
-        and now == (SharedWord { ..was, group: now.group }) {
+        and now == (SharedWord { ..was, group: now.group, is_borrowed: now.is_borrowed }) {
       return is_linguist_of_meaning(after, user_id, now.word.meaning_id)
     }
 
@@ -90,8 +90,10 @@ pub fn only_current_speakers_share(before: State, after: State) -> Bool {
 pub fn linguist_groups_words(before: State, after: State, user_id: Str) -> Bool {
   after.shared_words.all_new_values(
     before.shared_words,
-    it => (it.group, it.word.meaning_id),
-    ((group, meaning_id)) => group is none or is_linguist_of_meaning(after, user_id, meaning_id),
+    it => (it.group, it.is_borrowed, it.word.meaning_id),
+    ((group, is_borrowed, meaning_id)) => {
+      (group is none and not is_borrowed) or is_linguist_of_meaning(after, user_id, meaning_id)
+    },
   )
 }
 
@@ -99,7 +101,7 @@ pub fn linguist_groups_words(before: State, after: State, user_id: Str) -> Bool 
 pub fn linguist_ungroups_words(before: State, after: State, user_id: Str) -> Bool {
   after.shared_words.all_changes(before.shared_words, (_, old_row, new_row) => {
     (some(was), some(now)) = (old_row, new_row) else return true
-    now.group == was.group
+    (now.group == was.group and now.is_borrowed == was.is_borrowed)
       or now.word.spelling != was.word.spelling
       or is_linguist_of_meaning(after, user_id, was.word.meaning_id)
   })
@@ -108,7 +110,7 @@ pub fn linguist_ungroups_words(before: State, after: State, user_id: Str) -> Boo
 pub fn respelled_words_are_ungrouped(before: State, after: State) -> Bool {
   after.shared_words.all_changes(before.shared_words, (_, old_row, new_row) => {
     (some(was), some(now)) = (old_row, new_row) else return true
-    now.word.spelling == was.word.spelling or now.group is none
+    now.word.spelling == was.word.spelling or (now.group is none and not now.is_borrowed)
   })
 }
 
@@ -116,7 +118,7 @@ pub fn respelled_words_are_ungrouped(before: State, after: State) -> Bool {
 pub fn newly_shared_words_are_ungrouped(before: State, after: State) -> Bool {
   after.shared_words.all_changes(before.shared_words, (_, old_row, new_row) => {
     (none, some(now)) = (old_row, new_row) else return true
-    now.group is none or not before.meanings.has(now.word.meaning_id)
+    not now.is_borrowed and (now.group is none or not before.meanings.has(now.word.meaning_id))
   })
 }
 

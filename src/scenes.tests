@@ -119,7 +119,12 @@ pub fn moving(words: List<Judged>, placement: Placement) -> List<Move> {
 // A meaning's words that have these spellings, as Lena sees them now.
 pub fn Survey.seen(self, gloss: Str, spellings: [Str]) -> List<Judged> {
   chosen = @board(gloss).filter(word => spellings.has(word.spelling))
-  chosen.map(it => Judged { id: it.id, spelling: it.spelling, group: it.group })
+  chosen.map(it => Judged {
+    id: it.id,
+    spelling: it.spelling,
+    group: it.group,
+    is_borrowed: it.is_borrowed,
+  })
 }
 
 pub fn Survey.move(self, gloss: Str, spellings: [Str], placement: Placement) {
@@ -144,7 +149,8 @@ pub fn Survey.score(self, first: Str, second: Str) -> Text {
   "{pair.score.related} of {pair.score.compared}"
 }
 
-// A word as Lena sees it now. One that she can't see is in no group.
+// A word as Lena sees it now. One that she can't see is taken to be waiting.
 pub fn Survey.judged(self, gloss: Str, id: Str, spelling: Str) -> Judged {
-  Judged { id, spelling, group: @board(gloss).first_where(word => word.id == id)?.group }
+  word = @board(gloss).first_where(it => it.id == id)
+  Judged { id, spelling, group: word?.group, is_borrowed: word?.is_borrowed == true }
 }

@@ -100,7 +100,15 @@ pub data Word { meaning_id: Text, asked_as: Gloss, spelling: Spelling, note: Not
 pub data Notebook { words: Map<Text, Word> = Map() }
 
 // A meaning's words that have the same `group` are judged to share an ancestor.
-pub data SharedWord { language_id: Text, speaker_id: Text, word: Word, group: Int? = none }
+pub data SharedWord {
+  language_id: Text,
+  speaker_id: Text,
+  word: Word,
+  group: Int? = none,
+  is_borrowed: Bool = false,
+} where not is_borrowed or group is none
+
+pub fn SharedWord.is_waiting(self) -> Bool { @group is none and not @is_borrowed }
 
 pub data WordIndexes { meaning: store.Index<Text>, speaker: store.Index<SpeakerKey> }
 
@@ -212,25 +220,25 @@ pub State is saved_state.Stored {
     proved require kept_sharers
 
     kept_groups = tx.keeps_rule(
-      "only the linguist groups a word",
+      "only the linguist groups a word, or marks it as borrowed",
       rules.linguist_groups_words(before, after, tx.user_id),
     )
     proved require kept_groups
 
     kept_in_groups = tx.keeps_rule(
-      "only the linguist takes a word out of its group, unless it's respelled",
+      "only the linguist takes a word out of its group or unmarks it, unless it's respelled",
       rules.linguist_ungroups_words(before, after, tx.user_id),
     )
     proved require kept_in_groups
 
     kept_respelled = tx.keeps_rule(
-      "a respelled word is in no group",
+      "a respelled word is neither grouped nor borrowed",
       rules.respelled_words_are_ungrouped(before, after),
     )
     proved require kept_respelled
 
     kept_newly_shared = tx.keeps_rule(
-      "a word that has just been shared is in no group",
+      "a word that has just been shared is neither grouped nor borrowed",
       rules.newly_shared_words_are_ungrouped(before, after),
     )
     proved require kept_newly_shared

@@ -2,8 +2,8 @@
 // would notice if a rule were weakened or removed.
 
 // Lena is the linguist of two lists, and the second is empty. She and Ana speak Tongan, and so did
-// Rex until he was removed. Nobody has joined Niuean. Ana has shared one word, which is grouped,
-// and Rex has left one shared.
+// Rex until he was removed. Nobody has joined Niuean. Ana has shared a word that's grouped, one
+// that's borrowed and one that waits, and Rex has left one shared.
 fn sample_state() -> State {
   var db = State {}
   db.lists.insert("list", list_of("lena"))
@@ -16,6 +16,8 @@ fn sample_state() -> State {
   db.speakers.insert(("tongan", "lena"), Speaker { list_id: "list" })
   db.speakers.insert(("tongan", "rex"), Speaker { list_id: "list", is_removed: true })
   db.shared_words.insert("vai", shared_by("ana", group: 1))
+  db.shared_words.insert("loan", shared_by("ana", is_borrowed: true))
+  db.shared_words.insert("waiting", shared_by("ana"))
   db.shared_words.insert("rex's", shared_by("rex"))
   db.notebooks.insert(("tongan", "ana"), Private("ana", Notebook {}))
   db
@@ -27,9 +29,10 @@ fn shared_by(
   meaning_id: Str = "water",
   note: Str = "",
   group: Int? = none,
+  is_borrowed: Bool = false,
 ) -> SharedWord {
   word = Word { meaning_id, asked_as: "water", spelling, note }
-  SharedWord { language_id: "tongan", speaker_id, word, group }
+  SharedWord { language_id: "tongan", speaker_id, word, group, is_borrowed }
 }
 
 fn language_named(name: Str) -> Language {
@@ -187,4 +190,28 @@ test "the linguist can't move a meaning, a speaker or a joined language to anoth
 test "a speaker can't take a group along to another meaning" {
   moved = shared_by("ana", meaning_id: "hand", group: 1)
   expect not is_allowed("ana", db => db.shared_words.put("vai", moved))
+}
+
+test "only the linguist marks a word as borrowed, or takes the mark off" {
+  user_id = each("lena", "ana")
+  (marked, plain) = (shared_by("ana", is_borrowed: true), shared_by("ana"))
+  expect is_allowed(user_id, db => db.shared_words.put("waiting", marked)) == (user_id == "lena")
+  expect is_allowed(user_id, db => db.shared_words.put("loan", plain)) == (user_id == "lena")
+}
+
+test "a speaker's new note can neither add nor clear the mark, and a new spelling has to clear it" {
+  for is_borrowed in [true, false] {
+    noted = shared_by("ana", note: "From English", is_borrowed: is_borrowed)
+    expect is_allowed("ana", db => db.shared_words.put("loan", noted)) == is_borrowed
+    expect is_allowed("ana", db => db.shared_words.put("waiting", noted)) != is_borrowed
+    respelled = shared_by("ana", spelling: "wai", is_borrowed: is_borrowed)
+    expect is_allowed("ana", db => db.shared_words.put("loan", respelled)) != is_borrowed
+  }
+}
+
+test "even the linguist's own word isn't borrowed when it's shared" {
+  expect not is_allowed(
+    "lena",
+    db => db.shared_words.put("new", shared_by("lena", is_borrowed: true)),
+  )
 }

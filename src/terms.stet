@@ -57,9 +57,21 @@ pub spec fn usable_word(
   }
 }
 
+// The group by which a word counts in comparisons. A borrowed word never counts.
+pub spec fn counted_group(
+  db: State,
+  list_id: Str,
+  meaning_id: Str,
+  language_id: Str,
+  id: Str,
+) -> Int? {
+  shared = try usable_word(db, list_id, meaning_id, language_id, id)
+  if shared.is_borrowed { none } else { shared.group }
+}
+
 pub spec fn has_grouped_word(db: State, list_id: Str, meaning_id: Str, language_id: Str) -> Bool {
   any id: Text {
-    usable_word(db, list_id, meaning_id, language_id, id)?.group is not none
+    counted_group(db, list_id, meaning_id, language_id, id) is not none
   }
 }
 
@@ -71,8 +83,8 @@ pub spec fn is_compared(db: State, list_id: Str, meaning_id: Str, first: Str, se
 pub spec fn is_related(db: State, list_id: Str, meaning_id: Str, first: Str, second: Str) -> Bool {
   any a: Text {
     any b: Text {
-      usable_word(db, list_id, meaning_id, first, a)?.group is some(group)
-        and usable_word(db, list_id, meaning_id, second, b)?.group == group
+      counted_group(db, list_id, meaning_id, first, a) is some(group)
+        and counted_group(db, list_id, meaning_id, second, b) == group
     }
   }
 }

@@ -51,7 +51,7 @@ pub NewWord is backend.Change {
   }
 }
 
-// The linguist judged a word by its spelling, so a new spelling takes it out of its group.
+// The linguist judged a word by its spelling, so with a new spelling it waits again.
 export mutation update(
   user: User,
   edit db: State,
@@ -76,8 +76,13 @@ export mutation update(
   check_synonyms(db, user, language_id, word_id, word)
   if access.own_shared_word(db, user, language_id, word_id) is some(shared) {
     _ = access.meaning_to_answer(db, user, language_id, word.meaning_id)
-    group = if word.spelling == shared.word.spelling { shared.group } else { none }
-    db.shared_words.put(word_id, SharedWord { ..shared, word, group })
+    edited = if word.spelling == shared.word.spelling {
+      SharedWord { ..shared, word }
+    } else {
+      SharedWord { ..shared, word, group: none, is_borrowed: false }
+    }
+
+    db.shared_words.put(word_id, edited)
   } else {
     put_in_notebook(edit db, user, language_id, word_id, word)
   }

@@ -124,6 +124,10 @@ def new_word(language, meaning, number):
     }
 
 
+def as_judged(word):
+    return {field: word.get(field) for field in ("id", "spelling", "group", "is_borrowed")}
+
+
 def a_speaker_with_the_most_words(server):
     ana = User(server, "ana")
     list_id, meanings, (language, *_) = start_largest_list(ana)
@@ -154,7 +158,7 @@ def a_list_with_a_word_in_nearly_every_place(server):
             word = new_word(language, meaning, 0) | {"details": {"spelling": "vai", "note": ""}}
             lena.call("words/add", **word, is_shared=True)
         board = lena.call("groups/board", meaning_id=meaning["id"])["words"]
-        judged = [{field: it.get(field) for field in ("id", "spelling", "group")} for it in board]
+        judged = [as_judged(it) for it in board]
         lena.call("groups/place", moves=[{"words": judged, "placement": "new_group"}])
 
     for_each(meanings, fill)

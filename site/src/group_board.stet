@@ -10,16 +10,16 @@ import ../../src/groups { Board, BoardWord, Judged, Move, Placement }
 data Tray { label: Text, placement: Placement, words: List<BoardWord> }
 
 fn judged(word: BoardWord) -> Judged {
-  Judged { id: word.id, spelling: word.spelling, group: word.group }
+  Judged { id: word.id, spelling: word.spelling, group: word.group, is_borrowed: word.is_borrowed }
 }
 
-// The first tray has the words that aren't grouped, and the last starts a new group.
+// The groups come after the words that wait, and before the trays for a new group and for loans.
 fn trays_of(words: [BoardWord]) -> List<Tray> {
   var trays: List<Tray> = [
     Tray {
       label: "Not grouped",
       placement: :ungrouped,
-      words: words.filter(word => word.group is none),
+      words: words.filter(word => word.group is none and not word.is_borrowed),
     },
   ]
   for group in Set.of(words.filter_map(word => word.group).sorted()) {
@@ -32,6 +32,12 @@ fn trays_of(words: [BoardWord]) -> List<Tray> {
   }
 
   trays.push(Tray { label: "New group", placement: :new_group, words: [] })
+  trays.push(Tray {
+    label: "Borrowed",
+    placement: :borrowed,
+    words: words.filter(word => word.is_borrowed),
+  })
+
   trays
 }
 
@@ -122,10 +128,24 @@ view ChosenBar(count: Int, trays: List<Tray>, on.move: Placement, on.clear) {
     </p>
     if count > 0 {
       // These buttons go once nothing is chosen, so the focus needs somewhere else to be.
-      <button class="ghost" on.click={on.clear(); Window.focus("chosen")}>"Clear"</button>
+      <button
+        class="ghost"
+        on.click={
+          on.clear()
+          Window.focus("chosen")
+        }
+      >
+        "Clear"
+      </button>
       <menus.Menu id="move-chosen" class="primary">
         view label() { "Move to…" }
-        <Destinations trays={trays} on.move={on.move(value); Window.focus("chosen")}/>
+        <Destinations
+          trays={trays}
+          on.move={
+            on.move(value)
+            Window.focus("chosen")
+          }
+        />
       </menus.Menu>
     }
   </div>
@@ -139,7 +159,10 @@ view Tick(label: Str, is_chosen: Bool, on.choose: Bool, children: view()) {
       aria-label={label}
       checked={is_chosen}
       on.change={on.choose(checked)}
-      on.keydown.enter={event.prevent_default(); menus.open_menu("move-chosen")}
+      on.keydown.enter={
+        event.prevent_default()
+        menus.open_menu("move-chosen")
+      }
     />
     children()
   </label>
@@ -150,6 +173,8 @@ view TrayHelp(placement: Placement) {
     <small class="muted">"Drag a word here if it's related to none of the groups."</small>
   } else if placement is :ungrouped {
     <small class="muted">"A word here isn't compared yet."</small>
+  } else if placement is :borrowed {
+    <small class="muted">"A word that came from another language is never compared."</small>
   }
 }
 

@@ -44,7 +44,7 @@ view GroupsScreen(list_id: Text) at "/lists/{list_id}/groups" in GroupsLayout {
       }
     </h1>
     <p>
-      "Words arrive here as speakers share them. Put together those that share an ancestor, and give one with no relatives a group of its own."
+      "Words arrive here as speakers share them. Put together those that share an ancestor, give one with no relatives a group of its own, and put a loanword in “Borrowed”."
     </p>
     if @progress.first_where(meaning => meaning.ungrouped > 0) is some(first) {
       <a class="button primary" href="/lists/{list_id}/groups/{first.id}">

@@ -66,6 +66,8 @@ view Words(words: List<ShownWord>) {
         <span class="word">{word.spelling}</span>
         if word.group is some(group) {
           <sup class="muted">" {group}"</sup>
+        } else if word.is_borrowed {
+          <small class="muted">" borrowed"</small>
         } else {
           <small class="muted">" not grouped"</small>
         }

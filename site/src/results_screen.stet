@@ -39,6 +39,7 @@ view Totals(overview: Overview) {
     <div><dt>"Meanings"</dt><dd>{overview.meanings.with_commas()}</dd></div>
     <div><dt>"Shared words"</dt><dd>{overview.words.with_commas()}</dd></div>
     <div><dt>"Not grouped yet"</dt><dd>{overview.ungrouped.with_commas()}</dd></div>
+    <div><dt>"Borrowed"</dt><dd>{overview.borrowed.with_commas()}</dd></div>
   </dl>
 }
 

@@ -1,0 +1,113 @@
+// Words that the linguist has put in "Borrowed".
+import calls { Seen }
+import test_tabs { css }
+import server/scenarios { kill, start }
+import ./forms
+import ./groups
+import ./main { play }
+import ./results
+import ./scenes { Survey, load_example, moving }
+import ./words
+
+with scenarios
+
+// Both of Tahitian's words for water are borrowed.
+fn borrowed_water() -> Survey {
+  survey = load_example()
+  ids = survey.board("water").filter(word => word.language == "Tahitian").map(word => word.id)
+  loans = survey.seen("water", ["vai", "pape"]).filter(word => ids.has(word.id))
+  survey.lena.send(Server.groups.place(moving(loans, :borrowed)))
+  survey
+}
+
+fn totals(survey: Survey) -> Text {
+  overview = survey.lena.send(Server.results.overview(survey.id))
+  "{overview.words} shared, {overview.ungrouped} not grouped, {overview.borrowed} borrowed"
+}
+
+test "a borrowed word is shown and counted, but not compared" with test_tabs {
+  play(() => {
+    survey = load_example()
+    tab = survey.open_board("water")
+    expect survey.score("Tongan", "Tahitian") == "5 of 8"
+    tab.click("Move Tahitian vai")
+    tab.click("To Borrowed")
+    expect survey.score("Tongan", "Tahitian") == "4 of 8"
+    tab.click("Choose Tahitian pape")
+    tab.click("Move to…")
+    tab.click("To Borrowed")
+    expect survey.score("Tongan", "Tahitian") == "4 of 7"
+    expect tab.texts(css("[aria-label='Borrowed'] .word")) == ["pape", "vai"]
+    expect tab.count(css("[aria-label='Not grouped'] .word")) == 0
+    expect tab.count(css("nav a[aria-current]", text: "water")) == 1
+    expect tab.count(css("nav a[aria-current] .badge")) == 0
+
+    tab.click("Results")
+    expect tab.texts(css(".stats dd"))[2..] == ["70", "8", "2"]
+    (tongan, tahitian) = (survey.language("Tongan"), survey.language("Tahitian"))
+    tab.visit("/lists/{survey.id}/results/{tongan.id}/{tahitian.id}")
+    expect tab.texts(css("tbody tr:first-child small")) == ["borrowed", "borrowed"]
+    expect tab.texts(css("td .badge"))[0] == "Not compared"
+  })
+}
+
+test "a borrowed word isn't asked for again, but a fellow speaker's word would add comparisons" {
+  play(() => {
+    survey = borrowed_water()
+    expect survey.lena.send(Server.results.widest_gaps(survey.id)).all(gap => gap.gloss != "water")
+    teva = survey.invite("teva", "Tahitian")
+    blanks = teva.client.send(Server.forms.blanks_left(teva.language_id))
+    expect blanks.first_where(it => it.gloss == "water") is some(blank)
+      and blank.partners.size == 5
+      and blank.is_given
+  })
+}
+
+test "the mark lasts through a new note and a restart, but not a new spelling or a withdrawal" {
+  play(() => {
+    survey = borrowed_water()
+    tahitian = survey.lena_in("Tahitian")
+    tahitian.respell("pape", "pape", note: "Once a taboo's stand-in")
+    kill()
+    start([])
+    expect totals(survey) == "70 shared, 8 not grouped, 2 borrowed"
+    tahitian.respell("pape", "papē")
+    tahitian.withdraw("vai")
+    survey.lena.send(Server.words.share(tahitian.language_id, Seen.of(tahitian.word("vai"))))
+    expect totals(survey) == "70 shared, 10 not grouped, 0 borrowed"
+  })
+}
+
+test "a removed speaker's word keeps the mark, even if its meaning is regrouped" {
+  play(() => {
+    survey = borrowed_water()
+    survey.set_removed("lena", "Tahitian", true)
+    expect totals(survey).ends_with(" 0 borrowed")
+    survey.group("water", ["wai"])
+    survey.set_removed("lena", "Tahitian", false)
+    expect totals(survey) == "70 shared, 8 not grouped, 2 borrowed"
+  })
+}
+
+test "a move is refused if a word has gone into or out of Borrowed since she saw it" {
+  play(() => {
+    survey = load_example()
+    was_borrowed = each(true, false)
+    if was_borrowed { survey.move("house", ["vale"], :borrowed) }
+    step = moving(survey.seen("house", ["hale"]) + survey.seen("house", ["vale"]), :new_group)
+    survey.move("house", ["vale"], if was_borrowed { :ungrouped } else { :borrowed })
+    expect survey.lena.send(Server.groups.place(step)) fails e and e.message.contains("been moved")
+    expect survey.groups("house") == []
+  })
+}
+
+test "a speaker can't mark even their own word as borrowed" {
+  play(() => {
+    survey = load_example()
+    teva = survey.invite("teva", "Tahitian")
+    teva.give("canoe", "poti")
+    step = moving(survey.seen("canoe", ["poti"]), :borrowed)
+    expect teva.client.send(Server.groups.place(step)) fails e and e.kind is :not_found
+    expect totals(survey) == "71 shared, 9 not grouped, 0 borrowed"
+  })
+}
