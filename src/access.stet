@@ -4,7 +4,7 @@ import calls
 import server/backend { User }
 import server/private_rows
 import ./state {
-  Language, max_lists, Meaning, Notebook, SharedWord, Speaker, State, Word, WordList,
+  Language, max_lists, Meaning, Notebook, SharedWord, SoundMatches, Speaker, State, Word, WordList,
 }
 import ./terms
 
@@ -58,6 +58,11 @@ pub fn memberships(db: State, user: User) -> List<Member> {
   joined = db.speakers.all_with_key(it => it.user, user.id).values().filter(it => not it.is_removed)
   ids = Set.of(started + joined.map(speaker => speaker.list_id))
   ids.keys().sorted().reversed().map(id => member(db, user, id))
+}
+
+pub fn sound_matches(db: State, user: User, list_id: Str) -> SoundMatches {
+  _ = linguist(db, user, list_id)
+  db.sound_matches.get(list_id) else SoundMatches {}
 }
 
 // ## Meanings

@@ -9,6 +9,7 @@ import ./invitations
 import ./languages { LanguageDetails }
 import ./lists { ListDetails }
 import ./main { play }
+import ./matches { MatchDetails }
 import ./meanings { MeaningDetails }
 import ./people { invited }
 import ./scenes { moving }
@@ -83,6 +84,8 @@ fn fill_list(user: TestClient, name: Str) {
   meaning = copy user.send(Server.meanings.all(list_id))[0]
   details = MeaningDetails { gloss: meaning.gloss }
   _ = user.send(Server.meanings.update(meaning.id, Edit.of(details, details)))
+  sounds = Edit.of(MatchDetails { lines: "" }, MatchDetails { lines: "{name.first_chars(4)} ŋ" })
+  _ = user.send(Server.matches.update(list_id, sounds))
 
   _ = user.send(Server.languages.add(list_id, LanguageDetails { name: "{name}'s language" }))
   language = copy user.send(Server.languages.all(list_id))[0]

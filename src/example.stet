@@ -3,8 +3,8 @@
 import server/backend { Tx, User }
 import ./access
 import ./state {
-  Gloss, Language, LanguageName, Meaning, Place, SharedWord, Speaker, Spelling, State, Word,
-  WordList,
+  Gloss, Language, LanguageName, Meaning, Place, SharedWord, SoundLine, SoundMatches, Speaker,
+  Spelling, State, Word, WordList,
 }
 
 const introduction = "Dictionary words to practice on. You're the linguist, and every speaker too."
@@ -13,6 +13,8 @@ const languages: List<(LanguageName, Place)> = [
   ("Fijian", "Viti Levu"), ("Tongan", "Tongatapu"), ("Samoan", "Upolu"), ("Tahitian", "Tahiti"),
   ("Māori", "Aotearoa"), ("Hawaiian", "Hawaiʻi"),
 ]
+
+const sound_lines: List<SoundLine> = [["f", "wh", "h"], ["l", "r"], ["t", "k", "ʻ"], ["v", "w"]]
 
 // Each line has a meaning, and then each language's words. A word's group follows a colon.
 const word_table = """
@@ -41,6 +43,7 @@ export mutation load(user: User, edit db: State, edit tx: Tx) -> Text {
     introduction,
   })
 
+  db.sound_matches.insert(list_id, SoundMatches { lines: sound_lines })
   var language_ids = List<Text>()
   for (name, place) in languages {
     id = tx.new_id()

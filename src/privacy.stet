@@ -10,6 +10,7 @@ import ./groups
 import ./invitations
 import ./languages
 import ./lists
+import ./matches
 import ./meanings
 import ./results
 import ./state { Notebook, SpeakerKey, State }
@@ -85,6 +86,12 @@ pub fn meanings_all(edit trial: Trial, id: Text) -> ProofOnly<Bool> fails nothin
   claim result
 
   trial.has_same_answer((user, db) => meanings.all(user, db, id))
+}
+
+pub fn matches_all(edit trial: Trial, id: Text) -> ProofOnly<Bool> fails nothing {
+  claim result
+
+  trial.has_same_answer((user, db) => matches.all(user, db, id))
 }
 
 pub fn languages_all(edit trial: Trial, id: Text) -> ProofOnly<Bool> fails nothing {

@@ -8,6 +8,7 @@ import ./groups { Judged }
 import ./languages { LanguageDetails }
 import ./lists { ListDetails }
 import ./main { play }
+import ./matches { MatchDetails }
 import ./meanings { MeaningDetails }
 import ./people { invited }
 import ./results
@@ -23,8 +24,8 @@ const only_tested = """
   account/change_password account/is_admin account/is_staff account/join account/sign_in
   example/load groups/place invitations/accept languages/add languages/delete
   languages/replace_invitation languages/set_removed languages/update lists/put_away lists/start
-  lists/update meanings/add meanings/set_aside meanings/update people/invite people/list
-  people/set_disabled people/set_role people/withdraw reset/send_link reset/set_password
+  lists/update matches/update meanings/add meanings/set_aside meanings/update people/invite
+  people/list people/set_disabled people/set_role people/withdraw reset/send_link reset/set_password
   """
 
 test "each export has a proof in privacy.stet, or is listed as only tested" {
@@ -195,6 +196,7 @@ test "a removed speaker, an admin and a stranger learn nothing of the work on a 
     _ = worlds.secretly(survey.lena, outsiders, () => {
       ana.give("water", "vai")
       survey.group("water", ["vai"])
+      survey.set_matches("v w")
       _ = survey.lena.send(Server.meanings.update(water, Edit.of(wording, MeaningDetails {
         gloss: "rain",
       })))
@@ -261,6 +263,7 @@ test "only the linguist may use her screens, and only members may read the resul
 fn statuses_as_linguist(survey: Survey, client: TestClient) -> List<Int> {
   (tongan, water) = (survey.language("Tongan"), survey.meaning_id("water"))
   (title, gloss) = (ListDetails { title: "Outliers" }, MeaningDetails { gloss: "water" })
+  sounds = Edit.of(MatchDetails { lines: "" }, MatchDetails { lines: "l r" })
   [
     client.post_call(Server.lists.update(survey.id, Edit.of(title, title))),
     client.post_call(Server.lists.put_away(survey.id, true)),
@@ -274,6 +277,8 @@ fn statuses_as_linguist(survey: Survey, client: TestClient) -> List<Int> {
     client.post_call(Server.languages.delete(tongan.id)),
     client.post_call(Server.languages.replace_invitation(tongan.id)),
     client.post_call(Server.languages.set_removed(tongan.id, tongan.speakers[0].id, true)),
+    client.post_call(Server.matches.all(survey.id)),
+    client.post_call(Server.matches.update(survey.id, sounds)),
     client.post_call(Server.groups.progress(survey.id)),
     client.post_call(Server.groups.board(water)),
   ].map(reply => Int(reply.status()))

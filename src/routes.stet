@@ -9,6 +9,7 @@ import ./groups
 import ./invitations
 import ./languages
 import ./lists
+import ./matches
 import ./meanings
 import ./people
 import ./reset
@@ -32,6 +33,7 @@ pub fn add(edit router: backend.Router) {
   invitations.add_routes(edit router)
   languages.add_routes(edit router)
   lists.add_routes(edit router)
+  matches.add_routes(edit router)
   meanings.add_routes(edit router)
   people.add_routes(edit router)
   reset.add_routes(edit router)

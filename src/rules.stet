@@ -33,6 +33,12 @@ pub fn linguist_writes_meanings(before: State, after: State, user_id: Str) -> Bo
     )
 }
 
+pub fn linguist_writes_matches(before: State, after: State, user_id: Str) -> Bool {
+  after.sound_matches.all_changes(before.sound_matches, (list_id, _, _) => {
+    is_linguist(after, user_id, list_id)
+  })
+}
+
 pub fn linguist_chooses_languages(before: State, after: State, user_id: Str) -> Bool {
   after.languages.all_old_rows(before.languages, it => is_linguist(before, user_id, it.list_id))
     and after.languages.all_new_values(

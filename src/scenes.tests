@@ -9,6 +9,7 @@ import ./groups { BoardWord, Judged, Move, Placement }
 import ./invitations
 import ./languages { LanguageDetails, ListedLanguage }
 import ./lists { ListDetails }
+import ./matches { MatchDetails }
 import ./meanings
 import ./results
 import ./words { OwnWord, Question, WordDetails }
@@ -37,6 +38,13 @@ pub fn Survey.open_board(self, gloss: Str) -> BrowserTab { @open("groups/{@meani
 pub fn Survey.meaning_id(self, gloss: Str) -> Text {
   listed = @lena.send(Server.meanings.all(@id))
   listed.first_where(meaning => meaning.gloss == gloss)?.id else panic("no such meaning")
+}
+
+pub fn Survey.matches(self) -> Text { @lena.send(Server.matches.all(@id)).lines }
+
+pub fn Survey.set_matches(self, lines: Str) {
+  change = Edit.of(MatchDetails { lines: @matches() }, MatchDetails { lines })
+  _ = @lena.send(Server.matches.update(@id, change))
 }
 
 pub fn Survey.language(self, name: Str) -> ListedLanguage {

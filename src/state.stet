@@ -119,6 +119,15 @@ pub WordIndexes is store.Indexes<Text, SharedWord> {
   }
 }
 
+pub const max_sound_lines = 40
+
+pub type Sound = Text where 1 <= it.char_count() <= 4
+
+// Sounds that correspond between languages, as the linguist spelled them.
+pub type SoundLine = List<Sound> where 2 <= it.size <= 10
+
+pub data SoundMatches { lines: List<SoundLine> = [] } where lines.size <= max_sound_lines
+
 // A key that's a Text is the row's id, unless a comment says otherwise.
 pub type State {
   // By user id. Show these to others, and not email addresses.
@@ -129,6 +138,7 @@ pub type State {
   pub speakers: store.Table<SpeakerKey, Speaker, store.InMemory, SpeakerIndexes> = store.Table(),
   pub shared_words: store.Table<Text, SharedWord, store.InMemory, WordIndexes> = store.Table(),
   pub notebooks: store.Table<SpeakerKey, Private<Notebook>> = store.Table(),
+  pub sound_matches: store.Table<Text, SoundMatches> = store.Table(),  // by list id
 }
 
 pub State is store.Tables
@@ -163,6 +173,7 @@ pub State is saved_state.Stored {
       speakers: _,
       shared_words: _,
       notebooks: _,
+      sound_matches: _,
     } = after
 
     only_own_name = names.all_changes(before.names, (member_id, _, _) => member_id == tx.user_id)
@@ -188,6 +199,12 @@ pub State is saved_state.Stored {
       rules.linguist_writes_meanings(before, after, tx.user_id),
     )
     proved require kept_meanings
+
+    kept_matches = tx.keeps_rule(
+      "only a list's linguist writes its sound matches",
+      rules.linguist_writes_matches(before, after, tx.user_id),
+    )
+    proved require kept_matches
 
     kept_languages = tx.keeps_rule(
       "only a list's linguist chooses its languages",

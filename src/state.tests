@@ -78,6 +78,12 @@ test "only a list's linguist writes its meanings" {
   expect not is_allowed("ana", db => db.meanings.put(each("fire", "water"), fire))
 }
 
+test "only a list's linguist writes its sound matches" {
+  matches = SoundMatches { lines: [["l", "r"]] }
+  expect is_allowed("lena", db => db.sound_matches.put("list", matches))
+  expect not is_allowed("ana", Role.admin.rank(), db => db.sound_matches.put("list", matches))
+}
+
 test "only a list's linguist chooses its languages" {
   samoan = language_named("Samoan")
   expect is_allowed("lena", db => db.languages.put("samoan", samoan))

@@ -2,31 +2,43 @@
 import icons { Icon }
 import router
 import ../../src/groups { Progress }
+import ../../src/matches
 import ./group_board { GroupBoard }
 import ./list_layout { ListLayout }
+import ./matches_dialog { MatchesDialog }
 
 view GroupsLayout(list_id: Text, children: view()) at "/lists/{list_id}/groups" in ListLayout {
   live progress = await Server.groups.progress(list_id)
   live with_words = @progress.filter(meaning => meaning.words > 0)
+  live sounds = await Server.matches.all(list_id)
+  var is_editing_sounds = false
 
   <div class="workbench" class.has-meanings={not @with_words.is_empty()}>
-    <nav aria-label="Meanings that have shared words">
-      for meaning in @with_words {
-        <a
-          href="/lists/{list_id}/groups/{meaning.id}"
-          aria-current={if router.segments().last() == meaning.id { "page" }}
-        >
-          <span>{meaning.gloss}</span>
-          if meaning.ungrouped > 0 {
-            <span class="badge warning">"{meaning.ungrouped} to group"</span>
-          } else {
-            <Icon name={icons.check}/>
-          }
-        </a>
-      }
-    </nav>
+    <div class="side-list">
+      <button on.click={@is_editing_sounds = true}>
+        <Icon name={icons.audio_lines}/>"Sound matches"
+      </button>
+      <nav aria-label="Meanings that have shared words">
+        for meaning in @with_words {
+          <a
+            href="/lists/{list_id}/groups/{meaning.id}"
+            aria-current={if router.segments().last() == meaning.id { "page" }}
+          >
+            <span>{meaning.gloss}</span>
+            if meaning.ungrouped > 0 {
+              <span class="badge warning">"{meaning.ungrouped} to group"</span>
+            } else {
+              <Icon name={icons.check}/>
+            }
+          </a>
+        }
+      </nav>
+    </div>
     <div class="stack">children()</div>
   </div>
+  if @is_editing_sounds {
+    <MatchesDialog list_id={list_id} saved={@sounds} on.close={@is_editing_sounds = false}/>
+  }
 }
 
 view GroupsScreen(list_id: Text) at "/lists/{list_id}/groups" in GroupsLayout {
