@@ -4,14 +4,20 @@ import server/backend { User }
 import ./access
 import ./account
 import ./evidence
+import ./sounds { Alphabet }
 import ./state { SharedWord, State }
+import ./suggestions
 import ./terms
 
 // `ungrouped` leaves out the words that are borrowed.
-pub data Progress { key id: Text, gloss: Text, words: Int, ungrouped: Int }
+pub data Progress { key id: Text, gloss: Text, words: Int, ungrouped: Int, suggestions: Int }
 
 // A word as the linguist saw it when she made a judgment.
 pub data Judged { id: Text, spelling: Text, group: Int?, is_borrowed: Bool }
+
+fn Judged.new(id: Str, shared: SharedWord) -> Judged {
+  Judged { id, spelling: shared.word.spelling, group: shared.group, is_borrowed: shared.is_borrowed }
+}
 
 pub data BoardWord {
   key id: Text,
@@ -24,7 +30,11 @@ pub data BoardWord {
   is_borrowed: Bool,
 }
 
-pub data Board { gloss: Text, hint: Text, words: List<BoardWord> }
+pub fn BoardWord.judged(self) -> Judged {
+  Judged { id: @id, spelling: @spelling, group: @group, is_borrowed: @is_borrowed }
+}
+
+pub data Board { gloss: Text, hint: Text, words: List<BoardWord>, suggestions: List<Move> }
 
 // A group is named by a word that's in it. Its number may be given to another group once its words
 // have been withdrawn.
@@ -36,11 +46,13 @@ pub data Move { words: List<Judged>, placement: Placement }
 export query progress(user: User, db: State, list_id: Text) -> List<Progress> {
   claim succeeds == terms.is_linguist(db, list_id, user.id)
 
+  alphabet = Alphabet(access.sound_matches(db, user, list_id))
   evidence.gather(db, access.linguist(db, user, list_id)).entries.map(entry => Progress {
     id: entry.id,
     gloss: entry.meaning.gloss,
     words: entry.row.size,
     ungrouped: entry.waiting_count(),
+    suggestions: suggestions.for_board(entry.words.map(((id, it)) => Judged(id, it)), alphabet).size,
   })
 }
 
@@ -64,7 +76,9 @@ export query board(user: User, db: State, meaning_id: Text) -> Board {
   })
 
   words.sort_by(word => (word.language[..], word.spelling[..]))
-  Board { gloss: meaning.gloss, hint: meaning.hint, words }
+  alphabet = Alphabet(access.sound_matches(db, user, meaning.list_id))
+  suggested = suggestions.for_board(words.map(word => word.judged()), alphabet)
+  Board { gloss: meaning.gloss, hint: meaning.hint, words, suggestions: suggested }
 }
 
 // One step on a meaning's board. Every move is made, or none is.

@@ -12,7 +12,7 @@ import ./words { OwnWord, WordDetails }
 
 type Language = tongan | samoan | maori
 type Meaning = water | hand | fire
-type Spelling = vai | lima | afi
+type Spelling = vai | wai | lima | afi
 
 table Person | language: Language {
   ana        | :tongan
@@ -22,13 +22,15 @@ table Person | language: Language {
 }
 
 // Chooses among the words that there are.
-type Pick = Int where 0 <= it <= 11
+type Pick = Int where 0 <= it <= 23
 type Picks = List<Pick> where it.size <= 2
 
 type Step =
   | give(Person, Meaning, Spelling, is_shared: Bool)
   | change(Pick, Change)
   | move(Pick, Target, others: Picks)
+  | accept_all(Meaning)
+  | match_v_and_w(Bool)
   | withdraw_all(Person)
   | set_removed(Person, Bool)
   | set_aside(Meaning, Bool)
@@ -56,6 +58,7 @@ data Model {
   removed: Set<Person> = Set(),
   set_aside: Set<Meaning> = Set(),
   groups_made: Int = 0,
+  v_matches_w: Bool = false,
 }
 
 // Returns whether the step is allowed.
@@ -68,6 +71,10 @@ fn Model.step(edit self, step: Step) -> Bool {
     }
     :change(pick, change) => return @change(pick % @words.size, change)
     :move(pick, target, others) => return @move(positions(pick, others, @words), target)
+    :accept_all(meaning) => for (chosen, target) in @suggestions(meaning) {
+      if not @move(chosen, target) { return false }
+    }
+    :match_v_and_w(is_on) => @v_matches_w = is_on
     :withdraw_all(person) => for edit word in @words {
       if word.person == person {
         word = Word { ..word, is_shared: false, group: none, is_borrowed: false }
@@ -140,6 +147,29 @@ fn Model.move(edit self, chosen: [Int], target: Target) -> Bool {
   true
 }
 
+fn Model.are_alike(self, a: Word, b: Word) -> Bool {
+  a.spelling == b.spelling
+    or (@v_matches_w and a.spelling is :vai | :wai and b.spelling is :vai | :wai)
+}
+
+// The positions of the words in each suggestion, and where they'd go.
+fn Model.suggestions(self, meaning: Meaning) -> List<(List<Int>, Target)> {
+  on_board =
+    List.filled_by(@words.size, at => Int(at)).filter(at => @usable(meaning).has(@words[at]))
+  on_board.filter_map(first => {
+    alike = on_board.filter(at => @are_alike(@words[first], @words[at]))
+    waiting = alike.filter(at => @words[at].waits())
+    grouped = alike.filter(at => @words[at].group is not none)
+    group_count = Set.of(grouped.map(at => @words[at].group)).size
+    if waiting.first() != first or alike.any(at => @words[at].is_borrowed) or group_count > 1 {
+      return none
+    }
+
+    if group_count == 1 { return some((waiting, Target.beside(grouped[0]))) }
+    if waiting.size >= 2 { some((waiting, Target.new_group)) } else { none }
+  })
+}
+
 fn Model.may_share(self, word: Word) -> Bool {
   not @removed.has(word.person) and not @set_aside.has(word.meaning)
 }
@@ -209,6 +239,9 @@ fn Real.step(self, step: Step, words: [Word]) {
       @speaker(person).give(meaning.name, spelling.name, is_shared: is_shared)
     :change(pick, change) => @change(words[pick % words.size], change)
     :move(pick, target, others) => @move(positions(pick, others, words), target, words)
+    :accept_all(meaning) =>
+      @survey.lena.send(Server.groups.place(@survey.suggestions(meaning.name)))
+    :match_v_and_w(is_on) => @survey.set_matches(if is_on { "v w" } else { "" })
     :withdraw_all(person) =>
       @speaker(person).client.send(Server.words.withdraw_all(@speaker(person).language_id))
     :set_removed(person, is_removed) =>
@@ -287,6 +320,25 @@ fn Real.expect_boards(self, model: Model) {
     })
 }
 
+fn Real.expect_suggestions(self, model: Model) {
+  for meaning in Meaning.all {
+    expected = model.suggestions(meaning).map(((chosen, target)) => {
+      group = if target is :beside(at) { @judged(model.words[at]).group } else { none }
+      (chosen.map(at => @own(model.words[at]).id).sorted(), group else 0)
+    })
+
+    shown = @survey.suggestions(meaning.name).map(move => {
+      group = if move.placement is :beside(reason) { reason.group } else { none }
+      (move.words.map(word => word.id).sorted(), group else 0)
+    })
+
+    expect shown.sorted() == expected.sorted()
+  }
+
+  expect @survey.lena.send(Server.groups.progress(@survey.id)).map(it => it.suggestions)
+    == model.asked().map(it => Int(model.suggestions(it).size))
+}
+
 fn with_relatives(words: [(Text, Int?)]) -> List<Text> {
   words
     .map(((name, group)) => {
@@ -346,13 +398,15 @@ fn Real.expect_gaps(self, model: Model) {
   expect shown == shown.sorted_by(gap => -gap.gain)
 }
 
-// So that even a few generated steps have synonyms, groups, loans and unshared words to disturb.
+// So that even a few generated steps have synonyms, groups, loans, suggestions and unshared words
+// to disturb.
 const opening: List<Step> = [
   :give(:ana, :water, :vai, true), :give(:sina, :water, :vai, true), :give(:bo, :water, :afi, true),
   :give(:hemi, :hand, :lima, true), :give(:sina, :hand, :lima, true),
   :give(:ana, :hand, :lima, false), :give(:hemi, :fire, :afi, true), :move(0, :new_group, []),
   :move(1, :beside(0), []), :move(2, :new_group, []), :move(3, :new_group, []),
   :move(4, :new_group, []), :give(:hemi, :water, :lima, true), :move(7, :borrowed, []),
+  :give(:hemi, :water, :wai, true), :give(:bo, :fire, :afi, true), :match_v_and_w(true),
 ]
 
 test "the server agrees with a plain list of words" (steps: Steps) with scenarios {
@@ -372,6 +426,7 @@ test "the server agrees with a plain list of words" (steps: Steps) with scenario
       if i < opening.size - 1 { continue }
       real.expect_forms(model)
       real.expect_boards(model)
+      real.expect_suggestions(model)
       real.expect_scores(model)
       real.expect_gaps(model)
     }

@@ -119,6 +119,10 @@ pub fn Survey.board(self, gloss: Str) -> List<BoardWord> {
   @lena.send(Server.groups.board(@meaning_id(gloss))).words
 }
 
+pub fn Survey.suggestions(self, gloss: Str) -> List<Move> {
+  @lena.send(Server.groups.board(@meaning_id(gloss))).suggestions
+}
+
 // A step that puts these words in one place.
 pub fn moving(words: List<Judged>, placement: Placement) -> List<Move> {
   [Move { words, placement }]
@@ -126,13 +130,7 @@ pub fn moving(words: List<Judged>, placement: Placement) -> List<Move> {
 
 // A meaning's words that have these spellings, as Lena sees them now.
 pub fn Survey.seen(self, gloss: Str, spellings: [Str]) -> List<Judged> {
-  chosen = @board(gloss).filter(word => spellings.has(word.spelling))
-  chosen.map(it => Judged {
-    id: it.id,
-    spelling: it.spelling,
-    group: it.group,
-    is_borrowed: it.is_borrowed,
-  })
+  @board(gloss).filter(word => spellings.has(word.spelling)).map(word => word.judged())
 }
 
 pub fn Survey.move(self, gloss: Str, spellings: [Str], placement: Placement) {

@@ -1,0 +1,121 @@
+import calls { Seen }
+import server/scenarios
+import ./groups
+import ./main { play }
+import ./scenes { Survey, load_example, moving }
+import ./words
+
+with scenarios
+
+// Each of a meaning's suggestions, as in "whetū joins fetū".
+fn suggested(survey: Survey, gloss: Str) -> List<Text> {
+  survey.suggestions(gloss).map(move => {
+    spellings = move.words.map(word => word.spelling).join(" ")
+    if move.placement is :beside(it) { "{spellings} joins {it.spelling}" } else { spellings }
+  })
+}
+
+// The meanings that have suggestions, and how many.
+fn flagged(survey: Survey) -> List<Text> {
+  progress = survey.lena.send(Server.groups.progress(survey.id))
+  progress.filter(it => it.suggestions > 0).map(it => "{it.gloss} {it.suggestions}")
+}
+
+fn accept_all(survey: Survey, gloss: Str) {
+  survey.lena.send(Server.groups.place(survey.suggestions(gloss)))
+}
+
+test "the example has two suggestions, which count once they're accepted" {
+  play(() => {
+    survey = load_example()
+    expect flagged(survey) == ["house 1", "star 1"]
+    expect suggested(survey, "house") == ["hale whare fale fare fale"]
+    expect suggested(survey, "star") == ["whetū joins fetū"]
+    expect survey.score("Samoan", "Māori") == "8 of 10"
+    for gloss in ["house", "star"] { accept_all(survey, gloss) }
+    expect survey.score("Samoan", "Māori") == "10 of 12" and flagged(survey) == []
+    expect survey.score("Fijian", "Samoan") == "5 of 10"
+  })
+}
+
+test "with no sound matches, only words that are spelled the same are suggested" {
+  play(() => {
+    survey = load_example()
+    survey.set_matches("")
+    expect flagged(survey) == ["house 1"] and suggested(survey, "house") == ["fale fale"]
+  })
+}
+
+test "a word that was borrowed is suggested again once it has been withdrawn and shared" {
+  play(() => {
+    survey = load_example()
+    tahitian = survey.lena_in("Tahitian")
+    loans = ["vai", "pape"].map(it => survey.judged("water", tahitian.word(it).id, it))
+    survey.lena.send(Server.groups.place(moving(loans, :borrowed)))
+    expect suggested(survey, "water") == []
+    tahitian.respell("pape", "papē")
+    tahitian.withdraw("vai")
+    survey.lena.send(Server.words.share(tahitian.language_id, Seen.of(tahitian.word("vai"))))
+    expect suggested(survey, "water") == ["vai joins wai"]
+  })
+}
+
+test "a word gets no suggestion if it's alike to a loan that she can see, or to two groups" {
+  play(() => {
+    survey = load_example()
+    survey.invite("teva", "Tahitian").give("star", "fetu")
+    expect suggested(survey, "star") == ["whetū fetu joins fetū"]
+    survey.group("star", ["fetu"])
+    expect suggested(survey, "star") == []
+    survey.move("star", ["fetu"], :borrowed)
+    expect suggested(survey, "star") == [] and flagged(survey) == ["house 1"]
+
+    survey.set_removed("teva", "Tahitian", true)
+    expect suggested(survey, "star") == ["whetū joins fetū"]
+    expect flagged(survey) == ["house 1", "star 1"]
+    accept_all(survey, "star")
+    survey.set_removed("teva", "Tahitian", false)
+    expect survey.seen("star", ["fetu"])[0].is_borrowed
+  })
+}
+
+test "neither an unshared word nor a removed speaker's leads to a suggestion" {
+  play(() => {
+    survey = load_example()
+    teva = survey.invite("teva", "Tahitian")
+    teva.give("star", "hoku")
+    survey.group("star", ["hoku"])
+    teva.give("house", "vare")
+    survey.set_removed("teva", "Tahitian", true)
+    survey.lena_in("Tahitian").give("star", "fotu", is_shared: false)
+    expect suggested(survey, "star") == ["whetū joins fetū"]
+    expect flagged(survey) == ["house 1", "star 1"]
+  })
+}
+
+test "accepting is refused if the word that was shown as the reason has changed" {
+  play(() => {
+    survey = load_example()
+    shown = survey.suggestions("star")
+    if each(true, false) {
+      survey.move("star", ["fetū"], :borrowed)
+    } else {
+      survey.lena_in("Samoan").withdraw("fetū")
+    }
+
+    expect survey.lena.send(Server.groups.place(shown)) fails e and e.message.contains("just")
+    expect survey.groups("star") == ["kalokalo", "fetuʻu"]
+  })
+}
+
+test "a speaker can't see or accept a suggestion" {
+  play(() => {
+    survey = load_example()
+    teva = survey.invite("teva", "Tahitian").client
+    expect teva.send(Server.groups.board(survey.meaning_id("star"))) fails e
+      and e.kind is :forbidden
+    expect teva.send(Server.groups.place(survey.suggestions("star"))) fails e
+      and e.kind is :not_found
+    expect flagged(survey) == ["house 1", "star 1"]
+  })
+}
