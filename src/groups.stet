@@ -16,7 +16,12 @@ pub data Progress { key id: Text, gloss: Text, words: Int, ungrouped: Int, sugge
 pub data Judged { id: Text, spelling: Text, group: Int?, is_borrowed: Bool }
 
 fn Judged.new(id: Str, shared: SharedWord) -> Judged {
-  Judged { id, spelling: shared.word.spelling, group: shared.group, is_borrowed: shared.is_borrowed }
+  Judged {
+    id,
+    spelling: shared.word.spelling,
+    group: shared.group,
+    is_borrowed: shared.is_borrowed,
+  }
 }
 
 pub data BoardWord {
@@ -52,7 +57,10 @@ export query progress(user: User, db: State, list_id: Text) -> List<Progress> {
     gloss: entry.meaning.gloss,
     words: entry.row.size,
     ungrouped: entry.waiting_count(),
-    suggestions: suggestions.for_board(entry.words.map(((id, it)) => Judged(id, it)), alphabet).size,
+    suggestions: suggestions.for_board(
+      entry.words.map(((id, it)) => Judged(id, it)),
+      alphabet,
+    ).size,
   })
 }
 

@@ -1,5 +1,6 @@
 import calls { Seen }
-import server/scenarios
+import test_tabs { BrowserTab, css }
+import server/scenarios { becomes_true, wait }
 import ./groups
 import ./main { play }
 import ./scenes { Survey, load_example, moving }
@@ -117,5 +118,61 @@ test "a speaker can't see or accept a suggestion" {
     expect teva.send(Server.groups.place(survey.suggestions("star"))) fails e
       and e.kind is :not_found
     expect flagged(survey) == ["house 1", "star 1"]
+  })
+}
+
+fn shows(tab: BrowserTab, suggestions: List<Text>) -> Bool {
+  becomes_true(3s, () => tab.texts(css(".suggestion p")) == suggestions)
+}
+
+fn marked_meanings(tab: BrowserTab) -> List<Text> { tab.texts(css("a:has(.suggested) .gloss")) }
+
+test "the board and the side list keep up as words and sound matches change" with test_tabs {
+  play(() => {
+    survey = load_example()
+    tab = survey.open_board("star")
+    expect marked_meanings(tab) == ["house", "star"]
+    expect shows(tab, ["whetū (Māori) → Group 2, like fetū (Samoan)"])
+    tab.click("Sound matches")
+    tab.type("Sounds that correspond", "f h\ne o\nt k")
+    tab.click("Save")
+    expect shows(tab, ["hōkū (Hawaiian) → Group 2, like fetū (Samoan)"])
+    survey.lena_in("Tahitian").give("star", "whetu")
+    expect shows(tab, [
+      "hōkū (Hawaiian) → Group 2, like fetū (Samoan)",
+      "whetū (Māori), whetu (Tahitian) → a new group",
+    ])
+
+    tab.press_in("Accept for whetū", "enter")
+    expect survey.groups("star") == ["kalokalo", "fetū fetuʻu", "whetū whetu"]
+    tab.click("Accept for hōkū")
+    expect shows(tab, []) and marked_meanings(tab) == ["house"]
+  })
+}
+
+test "accepting all makes separate groups, of just the words that she was shown" with test_tabs {
+  play(() => {
+    survey = load_example()
+    for (language, spelling) in [
+      ("Tongan", "vaka"), ("Samoan", "va'a"), ("Māori", "Waka"), ("Tahitian", "pahī"),
+      ("Māori", "pahi"),
+    ] {
+      survey.lena_in(language).give("canoe", spelling)
+    }
+
+    tab = survey.open_board("canoe")
+    expect shows(tab, [
+      "Waka (Māori), va'a (Samoan), vaka (Tongan) → a new group",
+      "pahi (Māori), pahī (Tahitian) → a new group",
+    ])
+    tab.set_network(:late_request(3s))
+    tab.click("Accept all")
+    survey.lena_in("Hawaiian").give("canoe", "waʻa")
+    expect survey.groups("canoe") == []
+    wait(20s)
+    expect survey.groups("canoe") == ["Waka va'a vaka", "pahi pahī"]
+    expect shows(tab, ["waʻa (Hawaiian) → Group 1, like Waka (Māori)"])
+    expect survey.score("Tongan", "Tahitian") == "5 of 9"
+    expect survey.score("Tahitian", "Māori") == "7 of 9"
   })
 }

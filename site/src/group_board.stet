@@ -5,6 +5,7 @@ import icons { Icon }
 import extra/sortable
 import widgets/menus
 import ../../src/groups { Board, BoardWord, Judged, Move, Placement }
+import ./suggestion_list { SuggestionList }
 
 // `placement` is what to send for a word that's put here.
 data Tray { label: Text, placement: Placement, words: List<BoardWord> }
@@ -68,6 +69,9 @@ pub view GroupBoard(board: Board) {
     if move.to.list != move.from.list { move_word(word, @trays[move.to.list].placement) }
   }
 
+  if not board.suggestions.is_empty() {
+    <SuggestionList board={board} on.accept={send(value); Window.focus("chosen")}/>
+  }
   <ChosenBar
     count={@chosen.size}
     trays={@trays}

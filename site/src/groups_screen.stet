@@ -24,7 +24,13 @@ view GroupsLayout(list_id: Text, children: view()) at "/lists/{list_id}/groups" 
             href="/lists/{list_id}/groups/{meaning.id}"
             aria-current={if router.segments().last() == meaning.id { "page" }}
           >
-            <span>{meaning.gloss}</span>
+            <span class="gloss">{meaning.gloss}</span>
+            if meaning.suggestions > 0 {
+              label = meaning.suggestions.with_noun("suggestion", "suggestions")
+              <span class="suggested" role="img" aria-label={label} data-tip={label}>
+                <Icon name={icons.lightbulb}/>
+              </span>
+            }
             if meaning.ungrouped > 0 {
               <span class="badge warning">"{meaning.ungrouped} to group"</span>
             } else {

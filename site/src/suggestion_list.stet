@@ -1,0 +1,50 @@
+// A board's suggestions. Accepting sends back just the moves that are shown.
+import icons { Icon }
+import ../../src/groups { Board, BoardWord, Judged, Move }
+
+pub view SuggestionList(board: Board, on.accept: List<Move>) {
+  // Until a step has been answered, these may be about words that it's moving.
+  live is_stale = not Server.groups.place.pending.is_empty()
+
+  <section class="card suggestions" aria-label="Suggestions">
+    <div class="row">
+      <h2><Icon name={icons.lightbulb}/>"Alike by your sound matches"</h2>
+      if board.suggestions.size > 1 {
+        <button class="small end" disabled={@is_stale} on.click={on.accept(board.suggestions)}>
+          "Accept all"
+        </button>
+      }
+    </div>
+    for move in board.suggestions key move.words[0].id {
+      <div class="suggestion">
+        <p>
+          for i, word in move.words key word.id {
+            if i > 0 { ", " }
+            <Named word={word} words={board.words}/>
+          }
+          if move.placement is :beside(reason) and reason.group is some(group) {
+            " → Group {group}, like " <Named word={reason} words={board.words}/>
+          } else {
+            " → a new group"
+          }
+        </p>
+        <button
+          class="small"
+          aria-label="Accept for {move.words[0].spelling}"
+          disabled={@is_stale}
+          on.click={on.accept([move])}
+        >
+          "Accept"
+        </button>
+      </div>
+    }
+  </section>
+}
+
+view Named(word: Judged, words: List<BoardWord>) {
+  language = words.first_where(it => it.id == word.id)?.language
+    else panic("a suggestion names only words on its board")
+
+  <span class="word">{word.spelling}</span>
+  <small class="muted">" ({language})"</small>
+}
