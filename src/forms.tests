@@ -53,6 +53,21 @@ test "the letter buttons can be used with just a keyboard" with test_tabs {
   })
 }
 
+test "the dialog for editing a word has the letter buttons too" with test_tabs {
+  play(() => {
+    ana = start_survey().invite("ana", "Tongan")
+    ana.give("fire", "lā")
+    tab = ana.open_form()
+    for label in ["Given (1)", "More for lā", "Edit"] { tab.click(label) }
+    tab.press_in("Spelling", "end")
+    tab.click("Type ā for fire")
+    for key in ["left", "tab", "end", "left", "enter"] { tab.press(key) }
+    expect tab.value("Spelling") == "lāʻā" and tab.is_focused("Spelling")
+    tab.click("Save")
+    expect ana.words().map(word => word.details.spelling) == ["lāʻā"]
+  })
+}
+
 test "a blank that's being filled in stays when someone else's word outranks it" with test_tabs {
   play(() => {
     survey = start_survey(List.filled_by(12, i => "meaning {i + 1}").join("\n"))

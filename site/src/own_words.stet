@@ -9,7 +9,7 @@ import widgets/toasts
 import ../../src/forms { Answer, OwnWords }
 import ../../src/words { OwnWord, Question }
 import ./layout { Field, FormButtons, FormDialog, HomeLayout }
-import ./word_form { WordForm }
+import ./word_form { Letters, WordForm }
 
 // A removed speaker can't open the list any more, so they find their words here.
 view KeptWordsScreen(language_id: Text) at "/words/{language_id}" in HomeLayout {
@@ -76,6 +76,7 @@ pub view OwnWordsTable(language_id: Text, own: OwnWords) {
       match wanted {
         :rewrite => <EditDialog
           language_id={language_id}
+          gloss={answer.gloss}
           word={answer.word}
           on.close={@opened = none}
         />
@@ -150,7 +151,7 @@ view WordButtons(language_id: Text, answer: Answer, on.open: Task) {
   </div>
 }
 
-view EditDialog(language_id: Text, word: OwnWord, on.close) {
+view EditDialog(language_id: Text, gloss: Text, word: OwnWord, on.close) {
   var draft = Draft.of(word.details)
   live sharing = calls.deciding_on(word.is_shared)
 
@@ -164,6 +165,7 @@ view EditDialog(language_id: Text, word: OwnWord, on.close) {
       }
     >
       <Field
+        id="edited-spelling"
         label="Spelling"
         value={edit @draft.spelling}
         required
@@ -171,6 +173,11 @@ view EditDialog(language_id: Text, word: OwnWord, on.close) {
         autocomplete="off"
         autocapitalize="none"
         spellcheck="false"
+      />
+      <Letters
+        input_id="edited-spelling"
+        gloss={gloss}
+        on.insert={editing.enter(edit @draft.spelling, value)}
       />
       <Field label="Note" value={edit @draft.note} autocomplete="off" spellcheck="false"/>
       if word.is_shared {

@@ -25,20 +25,6 @@ pub view WordForm(question: Question, on.save) {
     await on.save()
   }
 
-  fn insert(letter: Str) {
-    if document.get_element_by_id(field_id(question.meaning_id))?.as<HTMLInputElement>()
-        is some(field) {
-      field.focus()
-      field.set_range_text(
-        letter,
-        field.selection_start else 0,
-        field.selection_end else 0,
-        selection_mode: :end,
-      )
-      @spelling = field.value
-    }
-  }
-
   <form class="word-form" data-never-store="" on.submit={await save(form)}>
     <div>
       <input
@@ -63,7 +49,11 @@ pub view WordForm(question: Question, on.save) {
         spellcheck="false"
       />
     </div>
-    <Letters question={question} on.choose={insert(value)}/>
+    <Letters
+      input_id={field_id(question.meaning_id)}
+      gloss={question.gloss}
+      on.insert={@spelling = value}
+    />
     // Enter presses the first button, so a word is never shared by a slip of the keyboard.
     <div class="choices">
       <button name="choice" value="keep" aria-label="Keep private: {question.gloss}">
@@ -76,14 +66,28 @@ pub view WordForm(question: Question, on.save) {
   </form>
 }
 
-// The Tab key stops at just one of these, and the arrow keys move among them.
-view Letters(question: Question, on.choose: Text) {
+// These type into the input that has this id, and `on.insert` is given all that it then holds. The
+// Tab key stops at just one of them, and the arrow keys move among them.
+pub view Letters(input_id: Text, gloss: Text, on.insert: Text) {
   var current: Size = 0
+
+  fn insert(letter: Str) {
+    if document.get_element_by_id(input_id)?.as<HTMLInputElement>() is some(field) {
+      field.focus()
+      field.set_range_text(
+        letter,
+        field.selection_start else 0,
+        field.selection_end else 0,
+        selection_mode: :end,
+      )
+      on.insert(field.value)
+    }
+  }
 
   fn move_focus(move: list_keys.Move) {
     @current = list_keys.item_after(move, @current, special_letters.size, :wrap, _ => true)
       else panic("there are letters, and none is disabled")
-    Window.focus("letter-{question.meaning_id}-{@current}")
+    Window.focus("letter-{input_id}-{@current}")
   }
 
   <div
@@ -98,13 +102,13 @@ view Letters(question: Question, on.choose: Text) {
   >
     for position, letter in special_letters key position {
       <button
-        id="letter-{question.meaning_id}-{position}"
+        id="letter-{input_id}-{position}"
         type="button"
         class="ghost small"
         tabindex={if position == @current { 0 } else { -1 }}
-        aria-label="Type {letter} for {question.gloss}"
+        aria-label="Type {letter} for {gloss}"
         on.focus={@current = position}
-        on.click={on.choose(letter)}
+        on.click={insert(letter)}
       >
         {letter}
       </button>
