@@ -16,6 +16,7 @@ from concurrent.futures import ThreadPoolExecutor
 
 PORT = int(os.environ["PORT"])
 LISTS, MEANINGS, LANGUAGES, SYNONYMS = 100, 1000, 60, 8
+SOUND_LINES, SOUNDS = 40, 10
 WIDE = "𝒶"  # Limits count characters, and this one takes four bytes.
 
 # Every other save waits for a mutation. This is the server's CPU time, which a busy machine hardly
@@ -171,6 +172,57 @@ def a_list_with_a_word_in_nearly_every_place(server):
     assert len(lena.quickly("groups/progress", list_id=list_id)) == MEANINGS
 
 
+def write_most_matches(linguist, list_id):
+    """Every sound begins as the longest spellings go on, so each has to be tried at each place."""
+    lines = "\n".join(
+        " ".join(WIDE * 3 + chr(0x20000 + line * SOUNDS + at) for at in range(SOUNDS))
+        for line in range(SOUND_LINES)
+    )
+    change = {"was": {"lines": ""}, "now": {"lines": lines}}
+    assert linguist.quickly("matches/update", list_id=list_id, change=change)["lines"] == lines
+
+
+def a_board_with_the_most_words(server):
+    lena = User(server, "lena")
+    list_id, (meaning, *_), languages = start_largest_list(lena)
+    write_most_matches(lena, list_id)
+
+    # Each word is alike to just one other, which makes the most suggestions.
+    words = [
+        new_word(language, meaning, at // 2 * SYNONYMS + number)
+        for at, language in enumerate(languages)
+        for number in range(SYNONYMS)
+    ]
+    for_each(words, lambda word: lena.call("words/add", **word, is_shared=True))
+    suggestions = lena.quickly("groups/board", meaning_id=meaning["id"])["suggestions"]
+    lena.quickly("groups/place", moves=suggestions)
+    board = lena.quickly("groups/board", meaning_id=meaning["id"])["words"]
+    assert len({it["group"] for it in board}) == len(words) // 2
+
+    everything = {"words": [as_judged(it) for it in board], "placement": "borrowed"}
+    lena.quickly("groups/place", moves=[everything])
+    assert lena.quickly("results/overview", list_id=list_id)["borrowed"] == len(words)
+
+
+def a_list_where_every_word_waits(server):
+    lena = User(server, "lena")
+    list_id, meanings, languages = start_largest_list(lena)
+    write_most_matches(lena, list_id)
+
+    def fill(numbered):
+        row, meaning = numbered
+        for at, language in enumerate(languages):
+            word = new_word(language, meaning, 0)
+            word["details"] = {"spelling": longest(f"Ā'{row}-{at // 2}", 80), "note": ""}
+            lena.call("words/add", **word, is_shared=True)
+
+    for_each(enumerate(meanings), fill)
+    progress = lena.quickly("groups/progress", list_id=list_id)
+    assert [it["suggestions"] for it in progress] == [LANGUAGES // 2] * MEANINGS
+    board = lena.quickly("groups/board", meaning_id=meanings[0]["id"])
+    lena.quickly("groups/place", moves=board["suggestions"])
+
+
 def a_speaker_on_many_lists(server):
     ana = User(server, "ana")
     linguists = [User(server, f"linguist{number}") for number in range(15)]
@@ -192,11 +244,11 @@ if not os.path.exists("/proc/self/stat"):
         reason.write("it reads the server's CPU time from /proc")
     raise SystemExit
 
-# The full list takes 59,000 calls to fill, so it's left to slow/full_list.sh.
+# A full list takes 60,000 calls to fill, so those are left to slow/full_list.sh.
 if "--full-list" in sys.argv:
-    scenes = [a_list_with_a_word_in_nearly_every_place]
+    scenes = [a_list_with_a_word_in_nearly_every_place, a_list_where_every_word_waits]
 else:
-    scenes = [a_speaker_on_many_lists, a_speaker_with_the_most_words]
+    scenes = [a_speaker_on_many_lists, a_speaker_with_the_most_words, a_board_with_the_most_words]
 
 for scene in scenes:
     with new_server() as running:
