@@ -1,4 +1,6 @@
 // The linguist's judgments of which words share an ancestor.
+part proofs/groups
+
 import calls
 import server/backend { User }
 import ./access
@@ -123,40 +125,41 @@ export mutation place(user: User, edit db: State, moves: List<Move>) {
     }
   }
 
+  claim if moves.all(move => move.words.is_empty()) { identical(db, old db) }
+
   first = moves.first_where(move => not move.words.is_empty()) else return
   meaning_id = word_as_judged(db, user, first.words[0]).word.meaning_id
-  placed = placed_words(db, user, meaning_id, moves)
+  groups = destinations(db, user, meaning_id, moves)
+  placed = placed_words(db, user, meaning_id, moves, groups)
   ungroup_hidden_words(edit db, meaning_id)
   for id, shared in placed {
     invariant differs_only_in_groups(old db, db, user.id)
+    invariant every other: Text {
+      if placed.has(other) and not _rest.has(other) {
+        db.shared_words.row(other) == placed.get(other)
+      } else {
+        is_left_as_judged(old db, db, meaning_id, other)
+      }
+    }
 
     db.shared_words.put(id, shared)
   }
 }
 
-// The words that a step moves, by id, as they'll be after it.
-fn placed_words(db: State, user: User, meaning_id: Str, moves: [Move]) -> Map<Text, SharedWord> {
-  groups = destinations(db, user, meaning_id, moves)
-  var placed = Map<Text, SharedWord>()
-  for i, move in moves {
-    for word in move.words {
-      shared = word_on_board(db, user, meaning_id, word)
-      if placed.has(word.id) { fail calls.invalid("A word can only go to one place.") }
-      placed[word.id] = SharedWord {
-        ..shared,
-        group: groups[i],
-        is_borrowed: move.placement is :borrowed,
-      }
-    }
-  }
-
-  placed
-}
-
 // The group that each move's words go to.
 fn destinations(db: State, user: User, meaning_id: Str, moves: [Move]) -> List<Int?> {
+  claim if succeeds {
+    result.size == moves.size and are_destinations(result, db, meaning_id, moves)
+  }
+
   var groups = List<Int?>(), unused = first_unused_group(db, meaning_id)
-  for move in moves {
+  for i, move in moves {
+    invariant groups.size == i and are_destinations(groups, db, meaning_id, moves)
+    invariant are_unused_from(db, meaning_id, unused)
+    invariant every group in groups {
+      if group is some(number) { number < unused }
+    }
+
     match move.placement {
       :ungrouped | :borrowed => groups.push(none)
       :new_group => {
@@ -172,6 +175,51 @@ fn destinations(db: State, user: User, meaning_id: Str, moves: [Move]) -> List<I
   }
 
   groups
+}
+
+// The words that a step moves, by id, as they'll be after it.
+fn placed_words(
+  db: State,
+  user: User,
+  meaning_id: Str,
+  moves: [Move],
+  groups: [Int?],
+) -> Map<Text, SharedWord> {
+  require groups.size == moves.size
+  claim if succeeds {
+    every i, move in moves {
+      every word in move.words { is_placed(result, db, word, groups[i], move.placement) }
+    }
+  }
+
+  claim if succeeds { are_moved_words(result, db, user.id, meaning_id, moves) }
+
+  var placed = Map<Text, SharedWord>()
+  for i, move in moves {
+    invariant are_moved_words(placed, db, user.id, meaning_id, moves)
+    invariant every j in 0..i {
+      every it in moves[j].words { is_placed(placed, db, it, groups[j], moves[j].placement) }
+    }
+
+    for k, word in move.words {
+      invariant are_moved_words(placed, db, user.id, meaning_id, moves)
+      invariant every j in 0..i {
+        every it in moves[j].words { is_placed(placed, db, it, groups[j], moves[j].placement) }
+      }
+
+      invariant every it in move.words[..k] { is_placed(placed, db, it, groups[i], move.placement) }
+
+      shared = word_on_board(db, user, meaning_id, word)
+      if placed.has(word.id) { fail calls.invalid("A word can only go to one place.") }
+      placed[word.id] = SharedWord {
+        ..shared,
+        group: groups[i],
+        is_borrowed: move.placement is :borrowed,
+      }
+    }
+  }
+
+  placed
 }
 
 // Its words were as the linguist saw them, and are now together, just where she put them.
@@ -281,11 +329,8 @@ fn word_on_board(db: State, user: User, meaning_id: Str, judged: Judged) -> Shar
   shared
 }
 
-// No word for this meaning is in this group, or in a later one.
 fn first_unused_group(db: State, meaning_id: Str) -> Int {
-  claim every id: Text {
-    if meaning_of(db, id) == meaning_id and group_of(db, id) is some(group) { group < result }
-  }
+  claim are_unused_from(db, meaning_id, result)
 
   words = db.shared_words.all_with_key(it => it.meaning, meaning_id).values()
   (words.filter_map(shared => shared.group).max() else 0) + 1

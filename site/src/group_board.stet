@@ -70,7 +70,13 @@ pub view GroupBoard(board: Board) {
   }
 
   if not board.suggestions.is_empty() {
-    <SuggestionList board={board} on.accept={send(value); Window.focus("chosen")}/>
+    <SuggestionList
+      board={board}
+      on.accept={
+        send(value)
+        Window.focus("chosen")
+      }
+    />
   }
   <ChosenBar
     count={@chosen.size}
