@@ -5,9 +5,9 @@ import calls
 import server/backend { User }
 import ./access
 import ./account
-import ./evidence
+import ./evidence { Entry }
 import ./sounds { Alphabet }
-import ./state { SharedWord, State }
+import ./state { SharedWord, SoundMatches, State }
 import ./suggestions
 import ./terms
 
@@ -59,16 +59,42 @@ export query progress(user: User, db: State, list_id: Text) -> List<Progress> {
     gloss: entry.meaning.gloss,
     words: entry.row.size,
     ungrouped: entry.waiting_count(),
-    suggestions: suggestions.for_board(
-      entry.words.map(((id, it)) => Judged(id, it)),
-      alphabet,
-    ).size,
+    suggestions: count_suggestions(entry, alphabet),
   })
+}
+
+fn count_suggestions(entry: Entry, alphabet: Alphabet) -> Int {
+  if entry.waiting_count() == 0 { return 0 }  // This saves reading a finished meaning's spellings.
+  words = entry.words.map(((id, shared)) => Judged(id, shared))
+  suggestions.among(suggestions.candidates(words, alphabet)).size
 }
 
 export query board(user: User, db: State, meaning_id: Text) -> Board {
   claim succeeds
     == (db.meanings.row(meaning_id) is some(it) and terms.is_linguist(db, it.list_id, user.id))
+
+  // The suggestions follow from the words that she's shown, which are just those that she may see.
+  claim if succeeds and db.meanings.row(meaning_id) is some(it) {
+    suggestions.are_right(
+      result.suggestions,
+      suggestions.candidates(
+        result.words.map(word => word.judged()),
+        Alphabet(db.sound_matches.row(it.list_id) else SoundMatches {}),
+      ),
+    )
+  }
+
+  claim if succeeds {
+    every word in result.words { is_as_judged(db, word.judged()) }
+  }
+
+  claim if succeeds and db.meanings.row(meaning_id) is some(it) {
+    every id: Text {
+      (any word in result.words { word.id == id })
+        == (db.shared_words.row(id) is some(shared)
+          and terms.is_usable(db, it.list_id, meaning_id, shared))
+    }
+  }
 
   meaning = access.meaning_to_change(db, user, meaning_id)
   linguist = access.linguist(db, user, meaning.list_id)
@@ -87,7 +113,7 @@ export query board(user: User, db: State, meaning_id: Text) -> Board {
 
   words.sort_by(word => (word.language[..], word.spelling[..]))
   alphabet = Alphabet(access.sound_matches(db, user, meaning.list_id))
-  suggested = suggestions.for_board(words.map(word => word.judged()), alphabet)
+  suggested = suggestions.among(suggestions.candidates(words.map(word => word.judged()), alphabet))
   Board { gloss: meaning.gloss, hint: meaning.hint, words, suggestions: suggested }
 }
 
