@@ -40,6 +40,14 @@ test "only staff can tell what a member's email address is" with scenarios {
       () => admin.post_call(Server.people.invite("Ann", "ann@example.com", :member)),
       () => admin.post_call(Server.people.invite("Ann", "amy@example.com", :member)),
     )
+
+    // two_worlds can't make up a pair of languages, or a word as it's seen on a board.
+    list_id = bo.send(Server.example.load())
+    ids = bo.send(Server.languages.all(list_id)).map(language => language.id)
+    _ = bo.send(Server.results.pair(list_id, ids[0], ids[1]))
+    meaning = copy bo.send(Server.meanings.all(list_id))[0]
+    word = bo.send(Server.groups.board(meaning.id)).words[0].judged()
+    bo.send(Server.groups.place(moving([word], :new_group)))
   })
 }
 
