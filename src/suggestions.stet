@@ -7,6 +7,8 @@ import ./sounds { Alphabet, Pattern }
 pub data Candidate { word: Judged, pattern: Pattern }
 
 pub fn candidates(words: [Judged], alphabet: Alphabet) -> List<Candidate> {
+  claim result.map(it => it.word) == words
+
   words.map(word => Candidate { word, pattern: alphabet.pattern(word.spelling) })
 }
 
