@@ -1,13 +1,13 @@
 # Notes
 
 ## Open questions
-- **Does a word that has changed and changed back stop a move?** It doesn't, for one word or many. A move is refused unless each word that it names is shared, spelled and placed as she saw it. The alternative is to save a count of each word's changes, and refuse a move whose words look the same as before.
+- **Should an unshared word count toward a speaker's progress?** It doesn't. The ticket says that a meaning is answered once the speaker "has given a word for it", but a count that rose, or a meaning that left their list, would tell the linguist that an unshared word exists. So a speaker who shares nothing is "Not started", even if their form has nothing left to fill in, and the Languages screen says that only shared words count. The linguist's own progress is counted in the same way. The alternative is to let each speaker agree to having their unshared words counted.
 
 ## Rules that must always hold
 
 ### Who may see and do what
 - **A visitor or a stranger** sees nothing of a list. Whoever holds an invitation sees the list's title, its introduction, its linguist's name and the invitation's language.
-- **A list's linguist** writes its meanings, adds its languages, invites and removes its speakers, and groups its shared words. She sees who gave each shared word. Only she reads or changes its sound matches, or sees its suggestions.
+- **A list's linguist** writes its meanings, adds its languages, invites and removes its speakers, and groups its shared words. She sees who gave each shared word. Only she reads or changes its sound matches, or sees its suggestions or its speakers' progress.
 - **A speaker** gives words in the languages that they were invited for, and may edit, share, withdraw or delete their own at any time. They see the results and the shared words behind them, but not who gave those.
 - **A removed speaker** sees only their own words and their language's name, and may still withdraw or delete them, or edit those that aren't shared.
 - **Staff and admins** look after accounts. That gives them no view of any list or word.
@@ -32,6 +32,10 @@
 - A meaning counts once for a pair, however many synonyms it has. It's related if any word of one language is in a group with any word of the other.
 - A speaker's form puts first the blanks that would add the most comparisons, if a word for them were shared and grouped.
 
+### Progress
+- A meaning counts once for a speaker, however many words they give for it.
+- The meanings that a speaker has answered and those that they still have to answer add up to the meanings that are asked.
+
 ## Other rules
 - Anyone with an account may start a list, and is the linguist of that list alone.
 - A person can start up to 100 lists, counting examples and those that are put away, and can join any number.
@@ -54,11 +58,18 @@
 - A language can be deleted only until someone joins it.
 - A list is never deleted. Its linguist can put it away, which changes only her first screen.
 
+### Each speaker's progress
+- Under each speaker's name, the Languages screen shows how many of the meanings that are asked they've answered in that language, as in "9 of 14 meanings", with a bar. It adds "Not started" for none, and "Finished" for all.
+- A meaning is answered while that speaker has a shared word for it in that language, whether it's grouped, borrowed or waiting, and even if the meaning has since been reworded. A fellow speaker's word doesn't answer it, and a withdrawn word no longer does.
+- Unless they've finished, the linguist can open the meanings that they still have to answer, in the list's order and as they're worded now.
+- None of this is shown for a removed speaker, or while the list asks for no meanings.
+
 ### The grouping board
 - A word with no relatives counts in no comparison until the linguist puts it in a group of its own.
 - In one step she can move any of a board's words, or a whole tray, to a group, a new group, "Not grouped" or "Borrowed". Or she can accept one suggestion, or all that she's shown, where each new group is separate.
-- A step is refused whole if a word that it names has been respelled, withdrawn, hidden or moved since she saw it, including into or out of "Borrowed". It names the words that it moves, and one word of each group that they join.
+- A step is refused whole if a word that it names has been respelled, withdrawn, hidden or moved since she saw it, including into or out of "Borrowed". It names the words that it moves, and one word of each group that they join. A word that has changed and changed back doesn't stop it.
 - A ticked word is judged as it was when she ticked it. Sending a step unticks its words, even if it's then refused.
+- The list of meanings beside a board, which is a strip above it on a phone, scrolls to the meaning that she opens.
 - Every step regroups its meaning, even one that only fills "Borrowed".
 - A borrowed word counts as shared, but nowhere as waiting. The results count these words, and a pair's screen labels them. Forms and "What to ask next" treat them as they do words that wait.
 - A new note leaves a word borrowed. So does removing its speaker, even if its meaning is then regrouped.
