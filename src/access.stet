@@ -105,6 +105,15 @@ pub fn speakers(db: State, user: User, language_id: Str) -> Map<Text, Speaker> {
   Map.of(db.speakers.all().under(language_id).to_list(), ((key, speaker)) => (key.1, speaker))
 }
 
+// The ids of the meanings that someone has shared a word for in a language, or none unless they're
+// a current speaker of it. Only the linguist may know.
+pub fn meanings_shared_by(db: State, user: User, language_id: Str, speaker_id: Str) -> Set<Text>? {
+  _ = language_to_change(db, user, language_id)
+  if db.speakers.get((language_id, speaker_id))?.is_removed != false { return none }
+  words = db.shared_words.all_with_key(it => it.speaker, (language_id, speaker_id))
+  Set.of(words.map(row => row.read(shared => copy shared.word.meaning_id)))
+}
+
 // Returns the id of the language that a code is for, that language, and its list.
 pub fn invitation(db: State, code: Str) -> (Text, Language, WordList) {
   (id, language) = db.languages.find(it => it.invitation, code)

@@ -4,6 +4,7 @@ import unicode
 import server/backend { Tx, User }
 import ./access
 import ./account
+import ./progress { SpeakerProgress }
 import ./state { Language, LanguageName, Place, Speaker, State }
 import ./terms
 
@@ -11,7 +12,9 @@ import ./terms
 const max_languages = 60
 
 pub data LanguageDetails { name: LanguageName, place: Place = "" }
-pub data ListedSpeaker { key id: Text, name: Text, is_removed: Bool }
+
+// There's no progress for a removed speaker, or while the list asks for no meanings.
+pub data ListedSpeaker { key id: Text, name: Text, is_removed: Bool, progress: SpeakerProgress? }
 
 pub data ListedLanguage {
   key id: Text,
@@ -27,7 +30,9 @@ pub fn LanguageDetails.new(language: Language) -> LanguageDetails {
 export query all(user: User, db: State, list_id: Text) -> List<ListedLanguage> {
   claim succeeds == terms.is_linguist(db, list_id, user.id)
 
-  access.linguist(db, user, list_id).languages(db).map((id, language) => ListedLanguage {
+  linguist = access.linguist(db, user, list_id)
+  asked = progress.asked_meanings(db, linguist)
+  linguist.languages(db).map((id, language) => ListedLanguage {
     id,
     details: LanguageDetails(language),
     invitation: language.invitation,
@@ -35,6 +40,7 @@ export query all(user: User, db: State, list_id: Text) -> List<ListedLanguage> {
       id: speaker_id,
       name: account.name_of(db, speaker_id),
       is_removed: speaker.is_removed,
+      progress: progress.of_speaker(db, user, id, speaker_id, asked),
     }),
   })
 }

@@ -6,6 +6,7 @@ import widgets/dialog
 import widgets/menus
 import widgets/toasts
 import ../../src/languages { ListedLanguage, ListedSpeaker }
+import ./speaker_progress { ProgressBar }
 
 pub view LanguageCard(language: ListedLanguage, on.open) {
   live name = language.details.name
@@ -94,7 +95,7 @@ view SpeakerRow(language_id: Text, speaker: ListedSpeaker) {
     }
   }
 
-  <li>
+  <li class="speaker">
     <Avatar name={speaker.name}/>
     <div>
       {speaker.name}
@@ -112,6 +113,9 @@ view SpeakerRow(language_id: Text, speaker: ListedSpeaker) {
       <button class="ghost small" aria-label="Remove {speaker.name}" on.click={await remove()}>
         "Remove"
       </button>
+    }
+    if speaker.progress is some(progress) {
+      <div class="under-name"><ProgressBar name={speaker.name} progress={progress}/></div>
     }
   </li>
 }

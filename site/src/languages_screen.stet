@@ -16,7 +16,7 @@ view LanguagesScreen(list_id: Text) at "/lists/{list_id}/languages" in ListLayou
     <hgroup>
       <h1>"Languages"</h1>
       <p>
-        "Send each language's link to its speakers. Anyone who has it can join, and then read the shared words."
+        "Send each language's link to its speakers. Anyone who has it can join, and then read the shared words. A speaker's progress counts only the words that they've shared."
       </p>
     </hgroup>
     <button class="primary" on.click={@is_adding = true}>
