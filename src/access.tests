@@ -12,6 +12,7 @@ import ./main { play }
 import ./matches { MatchDetails }
 import ./meanings { MeaningDetails }
 import ./people { invited }
+import ./progress
 import ./scenes { moving }
 import ./words { Question, WordDetails }
 import ./results
@@ -33,18 +34,22 @@ test "each route keeps users apart" with scenarios {
 test "only staff can tell what a member's email address is" with scenarios {
   set_time_limit(5m)
   two_worlds.run(play, worlds => {
-    (admin, (bo, _)) = (signed_in("admin"), invited("bo"))
+    (admin, (bo, bo_id), visitor) = (signed_in("admin"), invited("bo"), anonymous())
     _ = worlds.secretly_either(
       owner: admin,
-      outsiders: [bo, anonymous()],
+      outsiders: [bo, visitor],
       () => admin.post_call(Server.people.invite("Ann", "ann@example.com", :member)),
       () => admin.post_call(Server.people.invite("Ann", "amy@example.com", :member)),
     )
 
-    // two_worlds can't make up a pair of languages, or a word as it's seen on a board.
+    // two_worlds can't make up a pair of languages, a speaker of one, or a word as it's seen on a
+    // board.
     list_id = bo.send(Server.example.load())
     ids = bo.send(Server.languages.all(list_id)).map(language => language.id)
     _ = bo.send(Server.results.pair(list_id, ids[0], ids[1]))
+    _ = bo.send(Server.progress.still_to_answer(ids[0], bo_id))
+    _ = visitor.post_call(Server.results.pair(list_id, ids[0], ids[1]))
+    _ = visitor.post_call(Server.progress.still_to_answer(ids[0], bo_id))
     meaning = copy bo.send(Server.meanings.all(list_id))[0]
     word = bo.send(Server.groups.board(meaning.id)).words[0].judged()
     bo.send(Server.groups.place(moving([word], :new_group)))

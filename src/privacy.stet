@@ -12,6 +12,7 @@ import ./languages
 import ./lists
 import ./matches
 import ./meanings
+import ./progress
 import ./results
 import ./state { Notebook, SpeakerKey, State }
 import ./words { NewWord, OwnWord, WordDetails }
@@ -98,6 +99,16 @@ pub fn languages_all(edit trial: Trial, id: Text) -> ProofOnly<Bool> fails nothi
   claim result
 
   trial.has_same_answer((user, db) => languages.all(user, db, id))
+}
+
+pub fn progress_still_to_answer(
+  edit trial: Trial,
+  language_id: Text,
+  speaker_id: Text,
+) -> ProofOnly<Bool> fails nothing {
+  claim result
+
+  trial.has_same_answer((user, db) => progress.still_to_answer(user, db, language_id, speaker_id))
 }
 
 pub fn forms_own_words(edit trial: Trial, id: Text) -> ProofOnly<Bool> fails nothing {

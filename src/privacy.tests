@@ -11,6 +11,7 @@ import ./main { play }
 import ./matches { MatchDetails }
 import ./meanings { MeaningDetails }
 import ./people { invited }
+import ./progress
 import ./results
 import ./scenes { Islander, Survey, moving, start_survey }
 import ./words { OwnWord, Question, WordDetails }
@@ -73,7 +74,9 @@ fn Village.look_for(self, word: OwnWord) {
   (tongan, water) = (@ana.language_id, @ana.question("water"))
   judged = Judged { id: word.id, spelling: word.details.spelling, group: none, is_borrowed: false }
   change = Edit.of(word.details, WordDetails { spelling: "guess" })
+  ana_id = copy @survey.language("Tongan").speakers[0].id
   for outsider in @outsiders() {
+    _ = outsider.post_call(Server.progress.still_to_answer(tongan, ana_id))
     _ = outsider.post_call(Server.results.pair(@survey.id, tongan, @samoan_id))
     _ = outsider.post_call(Server.groups.place(moving([judged], :beside(judged))))
     _ = outsider.post_call(Server.words.update(tongan, word.id, Seen.of(false), change))
@@ -161,7 +164,12 @@ test "a speaker can't tell who gave a shared word" {
       () => share_three_words(water, bo, ana, cy),
     )
     survey.group("water", ["suāvai", "vai"])
+    speaker_ids = survey.language("Tongan").speakers.map(speaker => speaker.id)
     for outsider in outsiders {
+      for id in speaker_ids {
+        _ = outsider.post_call(Server.progress.still_to_answer(ana.language_id, id))
+      }
+
       _ = outsider.post_call(Server.results.pair(survey.id, ana.language_id, samoan_id))
       _ = outsider.post_call(Server.words.add(water, WordDetails { spelling: "vai" }, true))
     }
@@ -231,11 +239,14 @@ test "a withdrawn word leaves the results just as they were before it was given"
 }
 
 fn all_results(survey: Survey, ana: Islander, hemi: Islander) -> List<Text> {
+  ana_id = copy survey.language("Tongan").speakers[0].id
   [
     survey.lena.post_call(Server.results.overview(survey.id)),
     survey.lena.post_call(Server.results.pair(survey.id, ana.language_id, hemi.language_id)),
     survey.lena.post_call(Server.results.widest_gaps(survey.id)),
     survey.lena.post_call(Server.groups.progress(survey.id)),
+    survey.lena.post_call(Server.languages.all(survey.id)),
+    survey.lena.post_call(Server.progress.still_to_answer(ana.language_id, ana_id)),
     survey.lena.post_call(Server.groups.board(survey.meaning_id("water"))),
     hemi.client.post_call(Server.forms.blanks_left(hemi.language_id)),
   ].map(reply => Text(reply.body))
@@ -277,6 +288,7 @@ fn statuses_as_linguist(survey: Survey, client: TestClient) -> List<Int> {
     client.post_call(Server.languages.delete(tongan.id)),
     client.post_call(Server.languages.replace_invitation(tongan.id)),
     client.post_call(Server.languages.set_removed(tongan.id, tongan.speakers[0].id, true)),
+    client.post_call(Server.progress.still_to_answer(tongan.id, tongan.speakers[0].id)),
     client.post_call(Server.matches.all(survey.id)),
     client.post_call(Server.matches.update(survey.id, sounds)),
     client.post_call(Server.groups.progress(survey.id)),

@@ -25,3 +25,15 @@ pub fn of_speaker(
   shared = try access.meanings_shared_by(db, user, language_id, speaker_id)
   SpeakerProgress { answered: asked.count(meaning => shared.has(meaning.id)), asked: asked.size }
 }
+
+// In the list's order. A removed speaker has none.
+export query still_to_answer(
+  user: User,
+  db: State,
+  language_id: Text,
+  speaker_id: Text,
+) -> List<AskedMeaning> {
+  list_id = access.language_to_change(db, user, language_id).list_id
+  shared = access.meanings_shared_by(db, user, language_id, speaker_id) else return []
+  asked_meanings(db, access.linguist(db, user, list_id)).filter(it => not shared.has(it.id))
+}

@@ -1,11 +1,12 @@
 // Each figure here was counted by hand, from the table in example.stet.
-import calls { Seen }
+import calls { Edit, Seen }
 import test_tabs { BrowserTab, css }
 import server/scenarios { becomes_true }
 import ./groups
 import ./invitations
 import ./main { play }
-import ./meanings
+import ./meanings { MeaningDetails }
+import ./progress
 import ./scenes { Islander, Survey, load_example, moving, start_survey }
 import ./words
 
@@ -17,6 +18,15 @@ fn in_card(language: Str, selector: Str) -> Text { css("[aria-label='{language}'
 // in the order that they got their accounts.
 fn shows(tab: BrowserTab, language: Str, expected: List<Text>) -> Bool {
   becomes_true(2s, () => tab.texts(in_card(language, ".tally > *")) == expected)
+}
+
+fn open_left(tab: BrowserTab, language: Str, name: Str) {
+  tab.click(in_card(language, "summary[aria-label='Still to answer for {name}']"))
+}
+
+fn has_left(tab: BrowserTab, language: Str, name: Str, expected: Str) -> Bool {
+  items = in_card(language, "[aria-label='Meanings that {name} has left'] li")
+  becomes_true(2s, () => tab.texts(items).join(" ") == expected)
 }
 
 fn set_aside(survey: Survey, gloss: Str, is_set_aside: Bool) {
@@ -34,6 +44,9 @@ test "the linguist sees how many meanings each speaker has answered" {
       == ["Fijian", "Tongan", "Samoan", "Tahitian", "Māori", "Hawaiian"]
     expect tab.texts(css(".tally")) == [12, 13, 12, 9, 12, 11].map(it => "{it} of 14 meanings")
     expect tab.is_visible(in_card("Tahitian", "progress[value='9'][max='14']"))
+    expect not tab.is_visible("fire")
+    open_left(tab, "Tahitian", "lena")
+    expect has_left(tab, "Tahitian", "lena", "fire sky star rain canoe")
   })
 }
 
@@ -43,8 +56,14 @@ test "a meaning counts once, for just the speaker who answered it, on a screen t
     tab = survey.open("languages")
     hina = survey.invite("hina", "Tahitian")
     expect shows(tab, "Tahitian", ["9 of 14 meanings", "0 of 14 meanings", "Not started"])
+    for name in ["lena", "hina"] { open_left(tab, "Tahitian", name) }
+    after_fire = "moon sun fish head tooth sky house star rain canoe"
+    expect has_left(tab, "Tahitian", "hina", "water hand eye fire {after_fire}")
+
     hina.give("fire", "auahi")
     expect shows(tab, "Tahitian", ["9 of 14 meanings", "1 of 14 meanings"])
+    expect has_left(tab, "Tahitian", "hina", "water hand eye {after_fire}")
+    expect has_left(tab, "Tahitian", "lena", "fire sky star rain canoe")
     hina.give("fire", "ahi")
     expect shows(survey.open("languages"), "Tahitian", ["9 of 14 meanings", "1 of 14 meanings"])
 
@@ -60,12 +79,15 @@ test "a meaning that's set aside counts in neither number" {
     tab = survey.open("languages")
     set_aside(survey, "canoe", true)
     expect shows(tab, "Tongan", ["13 of 13 meanings", "Finished"])
+    expect tab.count(in_card("Tongan", "details")) == 0
     expect shows(tab, "Tahitian", ["9 of 13 meanings"])
     set_aside(survey, "water", true)
     expect shows(tab, "Tongan", ["12 of 12 meanings", "Finished"])
     expect shows(tab, "Tahitian", ["8 of 12 meanings"])
     _ = survey.lena.send(Server.meanings.add(survey.id, "bird"))
     expect shows(tab, "Tongan", ["12 of 13 meanings"])
+    open_left(tab, "Tongan", "lena")
+    expect has_left(tab, "Tongan", "lena", "bird")
     set_aside(survey, "water", false)
     expect shows(tab, "Tongan", ["13 of 14 meanings"])
   })
@@ -94,9 +116,13 @@ test "a removed speaker has no progress in that language, until they're let back
     expect shows(tab, "Tahitian", ["9 of 14 meanings", "2 of 14 meanings"])
     expect shows(tab, "Hawaiian", ["11 of 14 meanings", "1 of 14 meanings"])
 
+    open_left(tab, "Tahitian", "hina")
     survey.set_removed("hina", "Tahitian", true)
     expect shows(tab, "Tahitian", ["9 of 14 meanings"])
     expect tab.is_visible("Removed") and tab.count(in_card("Tahitian", "progress")) == 1
+    expect tab.count(in_card("Tahitian", "details")) == 1
+    hina_id = copy survey.language("Tahitian").speakers[1].id
+    expect survey.lena.send(Server.progress.still_to_answer(hina.language_id, hina_id)) == []
     expect shows(tab, "Hawaiian", ["11 of 14 meanings", "1 of 14 meanings"])
     tab.click("Let hina back in")
     expect shows(tab, "Tahitian", ["9 of 14 meanings", "2 of 14 meanings"])
@@ -128,5 +154,43 @@ test "a word counts only while it's shared, even if it's the linguist's own" {
     expect shows(tab, "Tahitian", ["9 of 14 meanings", "1 of 14 meanings"])
     hina.withdraw("auahi")
     expect shows(tab, "Tahitian", ["9 of 14 meanings", "0 of 14 meanings", "Not started"])
+  })
+}
+
+test "a reworded meaning keeps its answers and its place, and is named as it's now worded" {
+  play(() => {
+    survey = load_example()
+    for (was, now) in [("water", "fresh water"), ("sky", "heavens")] {
+      change = Edit.of(MeaningDetails { gloss: was }, MeaningDetails { gloss: now })
+      _ = survey.lena.send(Server.meanings.update(survey.meaning_id(was), change))
+    }
+
+    tab = survey.open("languages")
+    open_left(tab, "Tahitian", "lena")
+    expect shows(tab, "Tahitian", ["9 of 14 meanings"])
+    expect has_left(tab, "Tahitian", "lena", "fire heavens star rain canoe")
+  })
+}
+
+test "on a phone's screen, 1,000 meanings are opened and scrolled with just a keyboard" {
+  play(() => {
+    glosses = List.filled_by(1_000, number => "{number}".pad_end(60, 'w'))
+    survey = start_survey(glosses.join("\n"))
+    _ = survey.invite("hina", "Tahitian")
+    tab = survey.open("languages")
+    tab.resize(320, 700)
+    expect shows(tab, "Tahitian", ["0 of 1,000 meanings", "Not started"])
+    tab.press_in("Remove hina", "tab")
+    tab.press("enter")
+    expect has_left(tab, "Tahitian", "hina", glosses.join(" "))
+    expect not tab.overflows_horizontally(css("html, .meanings-left"))
+
+    tab.press("tab")
+    expect tab.is_focused(css(".meanings-left"))
+    tab.press("end")
+    expect becomes_true(2s, () => {
+      tab.bounding_box(css(".meanings-left li:last-child"))
+        .overlaps(tab.bounding_box(css(".meanings-left")))
+    })
   })
 }

@@ -12,6 +12,7 @@ import ./lists
 import ./matches
 import ./meanings
 import ./people
+import ./progress
 import ./reset
 import ./results
 import ./state { database }
@@ -36,6 +37,7 @@ pub fn add(edit router: backend.Router) {
   matches.add_routes(edit router)
   meanings.add_routes(edit router)
   people.add_routes(edit router)
+  progress.add_routes(edit router)
   reset.add_routes(edit router)
   results.add_routes(edit router)
   words.add_routes(edit router)

@@ -6,7 +6,7 @@ import widgets/dialog
 import widgets/menus
 import widgets/toasts
 import ../../src/languages { ListedLanguage, ListedSpeaker }
-import ./speaker_progress { ProgressBar }
+import ./speaker_progress { ProgressBar, StillToAnswer }
 
 pub view LanguageCard(language: ListedLanguage, on.open) {
   live name = language.details.name
@@ -115,7 +115,12 @@ view SpeakerRow(language_id: Text, speaker: ListedSpeaker) {
       </button>
     }
     if speaker.progress is some(progress) {
-      <div class="under-name"><ProgressBar name={speaker.name} progress={progress}/></div>
+      <div class="under-name">
+        <ProgressBar name={speaker.name} progress={progress}/>
+        if progress.answered < progress.asked {
+          <StillToAnswer language_id={language_id} speaker={speaker}/>
+        }
+      </div>
     }
   </li>
 }
