@@ -4,8 +4,10 @@ import calls { Edit, Seen }
 import server/scenarios { kill, start }
 import ./forms
 import ./groups { Judged, Placement }
+import ./languages
 import ./main { play }
 import ./meanings
+import ./progress { SpeakerProgress }
 import ./results
 import ./scenes { Islander, Survey, moving, start_survey }
 import ./words { OwnWord, WordDetails }
@@ -398,6 +400,21 @@ fn Real.expect_gaps(self, model: Model) {
   expect shown == shown.sorted_by(gap => -gap.gain)
 }
 
+fn Real.expect_progress(self, model: Model) {
+  listed = @survey.lena.send(Server.languages.all(@survey.id)).flat_map(it => copy it.speakers)
+  expect listed.map(it => it.name) == Person.all.map(it => Text(it.name))
+  for person in Person.all {
+    speaker = listed[Int(person)]
+    asked = if model.removed.has(person) { [] } else { model.asked() }
+    left = asked.filter(meaning => not model.usable(meaning).any(word => word.person == person))
+    counts = SpeakerProgress { answered: asked.size - left.size, asked: asked.size }
+    expect speaker.progress == if asked.is_empty() { none } else { some(counts) }
+
+    asking = Server.progress.still_to_answer(@speaker(person).language_id, speaker.id)
+    expect @survey.lena.send(asking).map(it => it.gloss) == left.map(it => Text(it.name))
+  }
+}
+
 // So that even a few generated steps have synonyms, groups, loans, suggestions and unshared words
 // to disturb.
 const opening: List<Step> = [
@@ -429,6 +446,7 @@ test "the server agrees with a plain list of words" (steps: Steps) with scenario
       real.expect_suggestions(model)
       real.expect_scores(model)
       real.expect_gaps(model)
+      real.expect_progress(model)
     }
   })
 }
