@@ -129,12 +129,23 @@ def as_judged(word):
     return {field: word.get(field) for field in ("id", "spelling", "group", "is_borrowed")}
 
 
+def check_progress(linguist, list_id, answered):
+    """`answered` has a count for each language's one speaker."""
+    languages = linguist.quickly("languages/all", list_id=list_id)
+    expected = [{"answered": count, "asked": MEANINGS} for count in answered]
+    assert [it["speakers"][0]["progress"] for it in languages] == expected
+    for language, count in zip(languages[:2], answered):
+        ids = {"language_id": language["id"], "speaker_id": language["speakers"][0]["id"]}
+        assert len(linguist.quickly("progress/still_to_answer", **ids)) == MEANINGS - count
+
+
 def a_speaker_with_the_most_words(server):
     ana = User(server, "ana")
     list_id, meanings, (language, *_) = start_largest_list(ana)
     words = [new_word(language, it, number) for it in meanings for number in range(SYNONYMS)]
     for_each(words, lambda word: ana.call("words/add", **word, is_shared=True))
     language_id = language["id"]
+    check_progress(ana, list_id, [MEANINGS] + [0] * (LANGUAGES - 1))
 
     ana.quickly("words/withdraw_all", language_id=language_id)
     assert ana.quickly("results/overview", list_id=list_id)["words"] == 0
@@ -170,6 +181,7 @@ def a_list_with_a_word_in_nearly_every_place(server):
     assert lena.quickly("results/widest_gaps", list_id=list_id)[0]["gain"] == len(languages)
     assert len(lena.quickly("forms/blanks_left", language_id=empty["id"])) == MEANINGS
     assert len(lena.quickly("groups/progress", list_id=list_id)) == MEANINGS
+    check_progress(lena, list_id, [0] + [MEANINGS] * len(languages))
 
 
 def write_most_matches(linguist, list_id):
@@ -217,6 +229,7 @@ def a_list_where_every_word_waits(server):
             lena.call("words/add", **word, is_shared=True)
 
     for_each(enumerate(meanings), fill)
+    check_progress(lena, list_id, [MEANINGS] * LANGUAGES)
     progress = lena.quickly("groups/progress", list_id=list_id)
     assert [it["suggestions"] for it in progress] == [LANGUAGES // 2] * MEANINGS
     board = lena.quickly("groups/board", meaning_id=meanings[0]["id"])
