@@ -19,8 +19,23 @@
 .breadcrumb { color: var(--muted-foreground); overflow-wrap: anywhere }
 .breadcrumb + * { margin-top: 0.5rem }
 textarea.lines { min-height: 9rem; max-height: 40dvh }
-.account-links { flex-wrap: nowrap; justify-content: space-between }
-.account-links a { display: flex; align-items: center; gap: 0.5rem; color: inherit; text-decoration: none }
+
+/* The top bar is one row, with room for two lines of its title. A long name is cut short before the title wraps. */
+
+.shell > header .brand { line-height: 1.15; text-wrap: balance }
+.account-links { flex-wrap: nowrap; justify-content: end }
+.account-links a { display: flex; align-items: center; gap: 0.5rem; min-width: 0; color: inherit; text-decoration: none }
+.account-links .wide-only { overflow: hidden; text-overflow: ellipsis; white-space: nowrap }
+
+@media (width > 48rem) {
+  .shell > header nav, .account-links button { flex: none }
+  .account-links { flex: 1 0 7rem; min-width: 0 }
+}
+
+/* Six links don't fit here with their icons beside them, so the icons go on top, as on a phone. */
+@media (48rem < width < 72rem) {
+  .shell > header nav a { flex-direction: column; gap: 0; height: auto; padding: 0.25rem 0.375rem; font-size: 0.75rem }
+}
 
 /* The table of pairs. Its cells are drawn by extra/data_table, so a sheet beside matrix.stet wouldn't reach them. */
 

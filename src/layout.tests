@@ -1,0 +1,37 @@
+// Where things are on the page, as Chromium lays it out.
+import test_tabs { BoundingBox, css }
+import server/scenarios
+import ./account { joined }
+import ./example
+import ./main { play }
+
+with scenarios, test_tabs
+
+fn is_inside(inner: BoundingBox, outer: BoundingBox) -> Bool {
+  outer.x <= inner.x
+    and inner.x + inner.width <= outer.x + outer.width
+    and outer.y <= inner.y
+    and inner.y + inner.height <= outer.y + outer.height
+}
+
+test "the top bar fits at every width, even with the most links and a long name" {
+  set_time_limit(2m)
+  play(() => {
+    linguist = joined("w".repeat(60))
+    list_id = linguist.send(Server.example.load())
+    for address in ["/lists/{list_id}/languages", "/"] {
+      tab = linguist.open_tab(address)
+      for width in [320, 390, 768, 769, 800, 900, 1024, 1151, 1152, 1280, 1920] {
+        tab.resize(width, 700)
+        bar = tab.bounding_box(css(".shell > header"))
+        expect bar.width <= F64(width) and not tab.overflows_horizontally(css("html"))
+
+        // On a phone, the links are at the bottom.
+        links = if width > 768 { ", .shell > header nav a" } else { "" }
+        parts = tab.bounding_boxes(css(".brand, .account-links > * {links}"))
+        expect parts.size >= 3 and parts.all(part => is_inside(part, bar))
+        for i in 1..parts.size { expect not parts[i - 1].overlaps(parts[i]) }
+      }
+    }
+  })
+}
