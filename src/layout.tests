@@ -4,6 +4,7 @@ import server/scenarios
 import ./account { joined }
 import ./example
 import ./main { play }
+import ./scenes { load_example }
 
 with scenarios, test_tabs
 
@@ -33,5 +34,12 @@ test "the top bar fits at every width, even with the most links and a long name"
         for i in 1..parts.size { expect not parts[i - 1].overlaps(parts[i]) }
       }
     }
+  })
+}
+
+test "the cards of what to ask next are equally tall" {
+  play(() => {
+    cards = load_example().open("results").bounding_boxes(css(".gap"))
+    expect cards.size == 6 and cards.all(card => card.height == cards[0].height)
   })
 }

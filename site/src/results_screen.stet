@@ -51,12 +51,12 @@ view Gaps(gaps: List<Gap>) {
     </hgroup>
     <div class="cards">
       for gap in gaps key (gap.language, gap.gloss) {
-        <p class="card row gap">
+        <div class="card row gap">
           <span><strong>{gap.gloss}</strong>" in {gap.language}"</span>
           <span class="badge primary end">
             "+{gap.gain.with_noun("comparison", "comparisons")}"
           </span>
-        </p>
+        </div>
       }
     </div>
   </section>
