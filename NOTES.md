@@ -69,7 +69,7 @@
 - In one step she can move any of a board's words, or a whole tray, to a group, a new group, "Not grouped" or "Borrowed". Or she can accept one suggestion, or all that she's shown, where each new group is separate.
 - A step is refused whole if a word that it names has been respelled, withdrawn, hidden or moved since she saw it, including into or out of "Borrowed". It names the words that it moves, and one word of each group that they join. A word that has changed and changed back doesn't stop it.
 - A ticked word is judged as it was when she ticked it. Sending a step unticks its words, even if it's then refused.
-- The list of meanings beside a board, which is a strip above it on a phone, scrolls to the meaning that she opens.
+- On a phone, the strip of meanings above a board scrolls to the one that she opens.
 - Every step regroups its meaning, even one that only fills "Borrowed".
 - A borrowed word counts as shared, but nowhere as waiting. The results count these words, and a pair's screen labels them. Forms and "What to ask next" treat them as they do words that wait.
 - A new note leaves a word borrowed. So does removing its speaker, even if its meaning is then regrouped.

@@ -1,6 +1,6 @@
 // Where things are on the page, as Chromium lays it out.
-import test_tabs { BoundingBox, css }
-import server/scenarios
+import test_tabs { BoundingBox, BrowserTab, css }
+import server/scenarios { becomes_true }
 import ./account { joined }
 import ./example
 import ./main { play }
@@ -8,9 +8,10 @@ import ./scenes { load_example }
 
 with scenarios, test_tabs
 
+// Across, this is to the nearest pixel, since the browser scrolls by whole ones.
 fn is_inside(inner: BoundingBox, outer: BoundingBox) -> Bool {
-  outer.x <= inner.x
-    and inner.x + inner.width <= outer.x + outer.width
+  outer.x.round() <= inner.x.round()
+    and (inner.x + inner.width).round() <= (outer.x + outer.width).round()
     and outer.y <= inner.y
     and inner.y + inner.height <= outer.y + outer.height
 }
@@ -41,5 +42,36 @@ test "the cards of what to ask next are equally tall" {
   play(() => {
     cards = load_example().open("results").bounding_boxes(css(".gap"))
     expect cards.size == 6 and cards.all(card => card.height == cards[0].height)
+  })
+}
+
+fn strip_shows(tab: BrowserTab, gloss: Str) -> Bool {
+  link = css(".side-list [aria-current]")
+  becomes_true(2s, () => {
+    tab.has_text(link, gloss)
+      and is_inside(tab.bounding_box(link), tab.bounding_box(css(".side-list nav")))
+  })
+}
+
+test "on a phone, the strip of meanings shows the one that's open" {
+  play(() => {
+    survey = load_example()
+    tab = survey.open_board("water")
+    tab.resize(390, 800)
+    tab.tap("Next: house")
+    expect strip_shows(tab, "house") and not tab.overflows_horizontally(css("html"))
+    tab.back()
+    expect strip_shows(tab, "water")
+    tab.visit("/lists/{survey.id}/groups/{survey.meaning_id("star")}")
+    expect strip_shows(tab, "star")
+
+    tab.resize(844, 390)
+    tab.resize(390, 844)
+    expect strip_shows(tab, "star")
+
+    // A meaning joins the strip with its first shared word.
+    tab.visit("/lists/{survey.id}/groups/{survey.meaning_id("canoe")}")
+    survey.lena_in("Tongan").give("canoe", "vaka")
+    expect strip_shows(tab, "canoe")
   })
 }

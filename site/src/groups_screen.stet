@@ -1,4 +1,5 @@
 // Where the linguist goes through the meanings, and groups the words for each.
+import browser
 import icons { Icon }
 import router
 import ../../src/groups { Progress }
@@ -11,7 +12,19 @@ view GroupsLayout(list_id: Text, children: view()) at "/lists/{list_id}/groups" 
   live progress = await Server.groups.progress(list_id)
   live with_words = @progress.filter(meaning => meaning.words > 0)
   live sounds = await Server.matches.all(list_id)
+  live open_id = @with_words.first_where(meaning => meaning.id == router.segments().last())?.id
   var is_editing_sounds = false
+
+  // On a phone, the list is a strip that scrolls sideways. The observer is called at once, and
+  // again when the phone is turned.
+  task show_open_meaning {
+    restart on @open_id
+
+    await next_draw()
+    link = document.query_selector(".side-list [aria-current]") else return
+    strip = link.parent_element else panic("a meaning's link is in the list")
+    ResizeObserver(_ => center_in(strip, link)).observe(strip)
+  }
 
   <div class="workbench" class.has-meanings={not @with_words.is_empty()}>
     <div class="side-list">
@@ -22,7 +35,7 @@ view GroupsLayout(list_id: Text, children: view()) at "/lists/{list_id}/groups" 
         for meaning in @with_words {
           <a
             href="/lists/{list_id}/groups/{meaning.id}"
-            aria-current={if router.segments().last() == meaning.id { "page" }}
+            aria-current={if @open_id == meaning.id { "page" }}
           >
             <span class="gloss">{meaning.gloss}</span>
             if meaning.suggestions > 0 {
@@ -45,6 +58,13 @@ view GroupsLayout(list_id: Text, children: view()) at "/lists/{list_id}/groups" 
   if @is_editing_sounds {
     <MatchesDialog list_id={list_id} saved={@sounds} on.close={@is_editing_sounds = false}/>
   }
+}
+
+// Unlike `scroll_into_view`, this never scrolls the page. A link that's too wide shows its start.
+fn center_in(strip: Element, link: Element) {
+  (outer, inner) = (strip.get_bounding_client_rect(), link.get_bounding_client_rect())
+  spare = max(outer.width - inner.width, 0.0)
+  strip.scroll_left += inner.x - outer.x - spare / 2.0
 }
 
 view GroupsScreen(list_id: Text) at "/lists/{list_id}/groups" in GroupsLayout {
