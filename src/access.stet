@@ -101,6 +101,10 @@ pub fn language_to_change(db: State, user: User, id: Str) -> Language {
 
 // Who has joined a language, by user id. Only the linguist may know.
 pub fn speakers(db: State, user: User, language_id: Str) -> Map<Text, Speaker> {
+  claim every id: Text {
+    if succeeds and db.speakers.has((language_id, id)) { result.has(id) }
+  }
+
   _ = language_to_change(db, user, language_id)
   Map.of(db.speakers.all().under(language_id).to_list(), ((key, speaker)) => (key.1, speaker))
 }
@@ -108,10 +112,22 @@ pub fn speakers(db: State, user: User, language_id: Str) -> Map<Text, Speaker> {
 // The ids of the meanings that someone has shared a word for in a language, or none unless they're
 // a current speaker of it. Only the linguist may know.
 pub fn meanings_shared_by(db: State, user: User, language_id: Str, speaker_id: Str) -> Set<Text>? {
+  claim succeeds
+    == (db.languages.row(language_id) is some(it) and terms.is_linguist(db, it.list_id, user.id))
+  claim if succeeds {
+    (result is not none) == (db.speakers.row((language_id, speaker_id))?.is_removed == false)
+  }
+
+  claim if succeeds and result is some(ids) {
+    every id: Text {
+      ids.has(id) == terms.has_shared_word(db, language_id, speaker_id, id)
+    }
+  }
+
   _ = language_to_change(db, user, language_id)
   if db.speakers.get((language_id, speaker_id))?.is_removed != false { return none }
-  words = db.shared_words.all_with_key(it => it.speaker, (language_id, speaker_id))
-  Set.of(words.map(row => row.read(shared => copy shared.word.meaning_id)))
+  words = db.shared_words.all_with_key(it => it.speaker, (language_id, speaker_id)).to_list()
+  Set.of(words.map(((_, shared)) => shared.word.meaning_id))
 }
 
 // Returns the id of the language that a code is for, that language, and its list.

@@ -4,7 +4,7 @@ import unicode
 import server/backend { Tx, User }
 import ./access
 import ./account
-import ./progress { SpeakerProgress }
+import ./progress { AskedMeaning, SpeakerProgress }
 import ./state { Language, LanguageName, Place, Speaker, State }
 import ./terms
 
@@ -29,20 +29,73 @@ pub fn LanguageDetails.new(language: Language) -> LanguageDetails {
 
 export query all(user: User, db: State, list_id: Text) -> List<ListedLanguage> {
   claim succeeds == terms.is_linguist(db, list_id, user.id)
+  claim if succeeds {
+    every id: Text {
+      (any it in result { it.id == id }) == (db.languages.row(id)?.list_id == list_id)
+    }
+  }
+
+  claim if succeeds {
+    every language in result { are_speakers_of(language.speakers, db, list_id, language.id) }
+  }
 
   linguist = access.linguist(db, user, list_id)
   asked = progress.asked_meanings(db, linguist)
-  linguist.languages(db).map((id, language) => ListedLanguage {
+  languages = linguist.languages(db)
+  var listed = List<ListedLanguage>()
+  for id, language in languages {
+    invariant every it in listed { are_speakers_of(it.speakers, db, list_id, it.id) }
+    invariant every other: Text {
+      (any it in listed { it.id == other })
+        == (db.languages.row(other)?.list_id == list_id and not _rest.has(other))
+    }
+
+    listed.push(ListedLanguage {
+      id,
+      details: LanguageDetails(language),
+      invitation: language.invitation,
+      speakers: listed_speakers(db, user, id, asked),
+    })
+  }
+
+  listed
+}
+
+fn listed_speakers(
+  db: State,
+  user: User,
+  language_id: Str,
+  asked: [AskedMeaning],
+) -> List<ListedSpeaker> {
+  claim if db.languages.row(language_id) is some(language)
+      and terms.is_linguist(db, language.list_id, user.id)
+      and is_permutation(asked.map(it => it.id), terms.asked_meanings(db, language.list_id)) {
+    succeeds and are_speakers_of(result, db, language.list_id, language_id)
+  }
+
+  access.speakers(db, user, language_id).map((id, speaker) => ListedSpeaker {
     id,
-    details: LanguageDetails(language),
-    invitation: language.invitation,
-    speakers: access.speakers(db, user, id).map((speaker_id, speaker) => ListedSpeaker {
-      id: speaker_id,
-      name: account.name_of(db, speaker_id),
-      is_removed: speaker.is_removed,
-      progress: progress.of_speaker(db, user, id, speaker_id, asked),
-    }),
+    name: account.name_of(db, id),
+    is_removed: speaker.is_removed,
+    progress: progress.of_speaker(db, user, language_id, id, asked),
   })
+}
+
+// Nobody who has joined is left out, and each has the right progress.
+spec fn are_speakers_of(
+  listed: [ListedSpeaker],
+  db: State,
+  list_id: Str,
+  language_id: Str,
+) -> Bool {
+  (every id: Text {
+    if db.speakers.has((language_id, id)) {
+      any it in listed { it.id == id }
+    }
+  })
+    and every it in listed {
+      progress.is_right(it.progress, db, list_id, language_id, it.id)
+    }
 }
 
 export mutation add(

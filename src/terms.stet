@@ -145,6 +145,21 @@ pub spec fn unanswered_meanings(
   asked_meanings(db, list_id).filter(id => not has_answered(db, language_id, user_id, id))
 }
 
+pub spec fn has_shared_word(db: State, language_id: Str, user_id: Str, meaning_id: Str) -> Bool {
+  any id: Text {
+    own_shared_word(db, language_id, user_id, id)?.meaning_id == meaning_id
+  }
+}
+
+// A speaker's progress counts meanings, so synonyms can't add to it.
+pub spec fn meanings_shared(db: State, list_id: Str, language_id: Str, user_id: Str) -> Int {
+  asked_meanings(db, list_id).count(id => has_shared_word(db, language_id, user_id, id))
+}
+
+pub spec fn meanings_left(db: State, list_id: Str, language_id: Str, user_id: Str) -> List<Text> {
+  asked_meanings(db, list_id).filter(id => not has_shared_word(db, language_id, user_id, id))
+}
+
 pub spec fn differs_only_in_notebooks(before: State, after: State) -> Bool {
   identical(after, State { ..before, notebooks: after.notebooks })
 }

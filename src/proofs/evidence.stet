@@ -1,7 +1,7 @@
 // Lemmas that carry what comparison.stet proves about rows over to the saved words.
 part of evidence
 
-proof fn same_ids_are_permutation(a: [Text], b: [Text]) {
+pub proof fn same_ids_are_permutation(a: [Text], b: [Text]) {
   require a.all_distinct(id => id), b.all_distinct(id => id)
   require every id in a { b.has(id) }
   require every id in b { a.has(id) }
