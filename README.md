@@ -1,6 +1,6 @@
 # Words From Each Island
 
-A word list for speakers of related Pacific languages. A linguist writes a list of meanings, and sends a link to each language's speakers. They give their words, and choose whether to share each one. She groups those that share an ancestor, many at a time, with suggestions from the sounds that she says correspond, and sets loanwords apart. The app shows how many meanings each pair of languages has related words for, and puts first on each speaker's form the blanks that would add the most comparisons.
+A word list for speakers of related Pacific languages. A linguist writes a list of meanings, and sends a link to each language's speakers. They give their words, and choose whether to share each one. She sees how many meanings each speaker has shared a word for, and which are left. She groups those that share an ancestor, many at a time, with suggestions from the sounds that she says correspond, and sets loanwords apart. The app shows how many meanings each pair of languages has related words for, and puts first on each speaker's form the blanks that would add the most comparisons.
 
 It's written in Stet, and starts with no settings. Create an account, with the code that the server prints, and press "Try an example". The tests and `stet run --watch` need Node 22.15 or later, and test/largest.py needs Python 3.9.
 
@@ -26,7 +26,8 @@ These are about changes, and don't test rows that were saved some other way.
 - **Forms.** A current speaker's form has each meaning that's asked and that they have no word for, once, with how many comparisons it would add, most first. The order of ties and the names of the other languages are only tested.
 - **Grouping.** A step is saved only if each word that it names is spelled and placed as the linguist saw it. Its words then all go just where she put them, and each new group has no other word. No other word changes, except that removed speakers' words for that meaning leave their groups. That the page sends what she saw is only tested.
 - **Suggestions.** A board has just the shared words of current speakers, and its suggestions follow from those words and the list's sound matches alone. Each is what NOTES.md says for one set of alike words, and no set that's due one is left out. None moves a word that's grouped or borrowed. Saving sound matches changes no other table, so no group or score. Which words are alike, that no suggestion comes twice, and the marks in the side list are only tested.
-- **Who may read.** A list's results and summary go only to its linguist and current speakers. Its lists of meanings and languages, its sound matches and the grouping screens go only to its linguist. An invitation adds only its holder to only its language, and never undoes a removal.
+- **Progress.** The linguist is sent every speaker of each language. Each that isn't removed has a count, unless the list asks for no meanings. It counts, once each, just the meanings that aren't set aside and that this speaker has shared a word for in that language, out of all that aren't set aside. Those still to answer are just the rest, each once and as it's worded now, so the two add up. A removed speaker has no count and none to answer. That they come in the list's order, and the labels and the bar, are only tested.
+- **Who may read.** A list's results and summary go only to its linguist and current speakers. Its lists of meanings and languages, its sound matches, its speakers' progress and the grouping screens go only to its linguist. An invitation adds only its holder to only its language, and never undoes a removal.
 - **Sharing.** Sharing a saved word shares just that word, with the spelling and note that its speaker saw. The app's code never refuses a speaker who withdraws one of their words, or all. They're then gone from the shared words, their speaker still has them, and no other word has been shared or withdrawn. That this is done within the server's limits on time and memory is only tested.
 - **Unshared words.** No query, and no mutation that adds, edits, shares, withdraws or deletes a word, has a reply or a refusal that depends on someone else's unshared words (src/privacy.stet). That leaves out the three queries about accounts that take no `db`, and the other mutations, which are only tested. Adding, editing or deleting an unshared word changes no other table of the app. In the whole program, one function can read them, and it opens only those of the user that it's given.
 
@@ -34,14 +35,14 @@ These are about changes, and don't test rows that were saved some other way.
 - That no other mutation's reply reveals an unshared word, that a speaker can't tell who gave a shared one, and that removed speakers, admins and strangers learn nothing of the work on a list, apart from the name of a removed speaker's own language. src/privacy.tests plays each scene with and without its secret, and compares the replies. It leaves out how long they take.
 - The names and notes on the grouping board, the totals above the table, the widest gaps, the screen of a speaker's own words, and that valid changes are accepted. src/model.tests compares these with a plain list of words, over generated steps.
 - Which words are alike. src/sounds.tests compares that with reading two words piece by piece.
-- Speed. test/largest.py fills the built server with the most words that a speaker can give in a language, 1,500 lists for one speaker, and a board of 480 words, and holds the costliest calls to 2 seconds of CPU. slow/full_list.sh, which is run by hand, does that for the results and the grouping screens of 60 languages, 1,000 meanings and 40 lines of sound matches. Suggestions aren't saved, so the side list reads every unfinished meaning's words each time, which takes 0.1 seconds for 60,000 short words, and 0.4 for the longest. Neither tries many speakers or open tabs at once. A speaker's unshared words in a language are one row, which is saved whole at each change, and can reach about 14 MB.
+- Speed. test/largest.py fills the built server with the most words that a speaker can give in a language, 1,500 lists for one speaker, and a board of 480 words, and holds the costliest calls to 2 seconds of CPU. slow/full_list.sh, which is run by hand, does that for the results, the speakers' progress and the grouping screens of 60 languages, 1,000 meanings and 40 lines of sound matches. Suggestions aren't saved, so the side list reads every unfinished meaning's words each time, which takes 0.1 seconds for 60,000 short words, and 0.4 for the longest. Progress isn't saved either, and counting it for 60,000 words takes under 0.1 seconds. Neither tries many speakers or open tabs at once. A speaker's unshared words in a language are one row, which is saved whole at each change, and can reach about 14 MB.
 - Everything else, such as the other limits, accounts, crashes, races and all of the page.
 
 Whoever runs the server can read every word from its disk and its backups.
 
 ## Where things are
-- src/ is the server. Start with state.stet and rules.stet for the data, access.stet for who may see what, and comparison.stet for the arithmetic. groups.stet has the linguist's steps, sounds.stet says which words are alike, and suggestions.stet what follows from that. terms.stet defines the terms that the claims use, and src/proofs/ has their lemmas.
-- site/ is the page, which starts in site/src/app.stet. It uses Stet's data tables, sortable board, dialogs, menus, tabs, toasts and tooltips. It leaves out extra/panes, since the one side list needs no resizing, and widgets/shortcuts, since the board and the menus have their own keys. Words are chosen with plain checkboxes, since the sortable board moves one at a time.
+- src/ is the server. Start with state.stet and rules.stet for the data, access.stet for who may see what, and comparison.stet for the arithmetic. groups.stet has the linguist's steps, sounds.stet says which words are alike, and suggestions.stet what follows from that. progress.stet says how far each speaker has got. terms.stet defines the terms that the claims use, and src/proofs/ has their lemmas.
+- site/ is the page, which starts in site/src/app.stet. It uses Stet's data tables, sortable board, dialogs, menus, tabs, toasts and tooltips. It leaves out extra/panes, since the one side list needs no resizing, and widgets/shortcuts, since the board and the menus have their own keys. Words are chosen with plain checkboxes, since the sortable board moves one at a time. A speaker's progress uses the browser's own `<progress>` and `<details>`.
 - The .tests files are the tests. `stet test --scripts` also starts the built server, opens its page in Chromium, and runs test/largest.py.
 - Anyone can join, with a code that's mailed to their address, unless share/joining.stet says otherwise. Invitations and forgotten passwords go by mail too, so nobody learns another's password. `stet run` prints the mail.
 - Admins give roles, and can demote or disable each other. Staff can invite members and disable them.
