@@ -35,7 +35,7 @@ These are about changes, and don't test rows that were saved some other way.
 - That no other mutation's reply reveals an unshared word, that a speaker can't tell who gave a shared one, and that removed speakers, admins and strangers learn nothing of the work on a list, apart from the name of a removed speaker's own language. src/privacy.tests plays each scene with and without its secret, and compares the replies. It leaves out how long they take.
 - The names and notes on the grouping board, the totals above the table, the widest gaps, the screen of a speaker's own words, and that valid changes are accepted. src/model.tests compares these with a plain list of words, over generated steps.
 - Which words are alike. src/sounds.tests compares that with reading two words piece by piece.
-- Speed. test/largest.py fills the built server with the most words that a speaker can give in a language, 1,500 lists for one speaker, and a board of 480 words, and holds the costliest calls to 2 seconds of CPU. slow/full_list.sh, which is run by hand, does that for the results, the speakers' progress and the grouping screens of 60 languages, 1,000 meanings and 40 lines of sound matches. Suggestions aren't saved, so the side list reads every unfinished meaning's words each time, which takes 0.1 seconds for 60,000 short words, and 0.4 for the longest. Progress isn't saved either, and counting it for 60,000 words takes under 0.1 seconds. Neither tries many speakers or open tabs at once. A speaker's unshared words in a language are one row, which is saved whole at each change, and can reach about 14 MB.
+- Speed. test/largest.py fills the built server with the most words that a speaker can give in a language, 1,500 lists for one speaker, and a board of 480 words, and holds the costliest calls to 2 seconds of CPU. slow/full_list.sh, which is run by hand, does that for the results, the speakers' progress and the grouping screens of 60 languages, 1,000 meanings and 40 lines of sound matches. Suggestions aren't saved, so the side list reads every unfinished meaning's words each time, which takes 0.1 seconds for 60,000 short words, and 0.4 for the longest. Progress isn't saved either, and counting it for 60,000 words takes under 0.1 seconds, or 0.3 for 120,000 of the longest. Neither script tries many speakers or open tabs at once. With eight of the longest words and notes in every place, which is 480,000 words, the results are refused, since they need more than a request's 256 MB. A speaker's unshared words in a language are one row, which is saved whole at each change, and can reach about 14 MB.
 - Everything else, such as the other limits, accounts, crashes, races and all of the page.
 
 Whoever runs the server can read every word from its disk and its backups.
