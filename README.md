@@ -10,32 +10,32 @@ It's written in Stet, and starts with no settings. Create an account, with the c
     stet release        # writes a release of the server, with the page in it, to out/
 
 ## What's proved, and what's tested
-NOTES.md has the rules. The proofs cover the server's calls that return. They take the store's word for its tables, and trust sign-in to say who is calling.
+NOTES.md has the rules, and REVIEWS.md has the known bugs. The proofs are about the server, and trust its store and its sign-in. Three things are only tested for all of them: that the page shows and sends the right things, that a call finishes within the server's limits on time and memory, and, unless it's said below, that a valid change is accepted.
 
-**Proved for every mutation,** including any that's added later, and also checked at each save:
+**Proved for every change that the app saves,** even by code that's added later, and also checked at each save:
 - Only its speaker can add, change, share, withdraw or delete a word. Only a current speaker can share one, for a meaning on their list, or edit it while it's shared.
-- Only a list's linguist can change the list or its sound matches, remove its speakers, or put a word in a group or in "Borrowed". Only she can take a shared word out of either, unless its speaker respells or withdraws it.
-- A respelled word is neither grouped nor borrowed. Nor is a newly shared one, except that it may be grouped if its meaning is added in the same change, as the example's are.
+- Only a list's linguist can change the list or its sound matches, remove its speakers, or put a word in a group or in "Borrowed". Only she can take a shared word out of either, unless its speaker respells, withdraws or deletes it.
+- A word that has just been respelled or shared is neither grouped nor borrowed. The exception is a word that's added along with its meaning, as the example's are, which may come grouped.
 - Nobody starts more than 100 lists.
 - No list, meaning or speaker's place in a language is deleted or moved to another list, and nor is a language that someone has joined.
 
-These are about changes, and don't test rows that were saved some other way.
+Data that was saved some other way, as by an older release, isn't checked against these.
 
-**Proved for today's queries and mutations.** A new one needs claims of its own.
-- **Scores.** The table has every pair of the list's languages. A pair's score counts, once each, just the meanings that aren't set aside and for which current speakers of both have a shared, grouped word, and those of them where two such words are in one group. A borrowed word never counts. A pair's screen has that score, the right verdict on each line, and no word that isn't being shared. That it leaves out no line or word is only tested.
+**Proved for the server's calls as they are today.** A new call needs claims of its own.
+- **Scores.** The table has every pair of the list's languages. A pair is compared on just the meanings that aren't set aside and for which current speakers of both have a shared, grouped word. Such a meaning is related if two of those words, one from each language, are in one group. Each meaning counts once, and a borrowed word never counts. A pair's screen has that score, the right verdict on each line, and no word that isn't being shared. That it leaves out no line or word is only tested.
 - **Forms.** A current speaker's form has each meaning that's asked and that they have no word for, once, with how many comparisons it would add, most first. The order of ties and the names of the other languages are only tested.
-- **Grouping.** A step is saved only if each word that it names is spelled and placed as the linguist saw it. Its words then all go just where she put them, and each new group has no other word. No other word changes, except that removed speakers' words for that meaning leave their groups. That the page sends what she saw is only tested.
-- **Suggestions.** A board has just the shared words of current speakers, and its suggestions follow from those words and the list's sound matches alone. Each is what NOTES.md says for one set of alike words, and no set that's due one is left out. None moves a word that's grouped or borrowed. Saving sound matches changes no other table, so no group or score. Which words are alike, that no suggestion comes twice, and the marks in the side list are only tested.
-- **Progress.** The linguist is sent every speaker of each language. Each that isn't removed has a count, unless the list asks for no meanings. It counts, once each, just the meanings that aren't set aside and that this speaker has shared a word for in that language, out of all that aren't set aside. Those still to answer are just the rest, each once and as it's worded now, so the two add up. A removed speaker has no count and none to answer. That they come in the list's order, and the labels and the bar, are only tested.
-- **Who may read.** A list's results and summary go only to its linguist and current speakers. Its lists of meanings and languages, its sound matches, its speakers' progress and the grouping screens go only to its linguist. An invitation adds only its holder to only its language, and never undoes a removal.
-- **Sharing.** Sharing a saved word shares just that word, with the spelling and note that its speaker saw. The app's code never refuses a speaker who withdraws one of their words, or all. They're then gone from the shared words, their speaker still has them, and no other word has been shared or withdrawn. That this is done within the server's limits on time and memory is only tested.
-- **Unshared words.** No query, and no mutation that adds, edits, shares, withdraws or deletes a word, has a reply or a refusal that depends on someone else's unshared words (src/privacy.stet). That leaves out the three queries about accounts that take no `db`, and the other mutations, which are only tested. Adding, editing or deleting an unshared word changes no other table of the app. In the whole program, one function can read them, and it opens only those of the user that it's given.
+- **Grouping.** A step, which is one move or several on a board, names some words and where they're to go. It's saved only if each of them is still spelled and placed as the page says the linguist saw it. They then all go just where the step says, and each new group has no other word. No other word changes, except that removed speakers' words for that meaning leave their groups. It isn't proved that the step says what she meant, or that she saw the meaning's other words, and REVIEWS.md has a bug in each.
+- **Suggestions.** A board has just the shared words of current speakers, and its suggestions follow from those words and the list's sound matches alone. Each moves one set of alike words to where NOTES.md says, and no set that should get one is left out. None moves a word that's grouped or borrowed. Saving sound matches changes no group or score. Which words are alike, which of a group's alike words is shown as the reason, that no suggestion comes twice, and the marks in the side list are only tested.
+- **Progress.** The linguist is sent every speaker of each language. Each that isn't removed has a count, unless the list asks for no meanings. It's the number of meanings that this speaker has shared a word for in that language, out of all that are asked. Each counts once, and those that are set aside count in neither number. Those still to answer are just the rest, each once and as it's worded now, so the two add up. A removed speaker has no count and none to answer. The speakers' names, and that the meanings come in the list's order, are only tested.
+- **Who may read.** A list's results and summary go only to its linguist and current speakers. Only its linguist can open the Meanings, Languages and Groups screens, which have the invitation links, the speakers' names and progress, and the sound matches. Accepting an invitation adds only that person to only that language, and never undoes a removal. It isn't proved that there's no other way to join a language.
+- **Sharing.** Sharing a saved word shares just that word, with the spelling and note that its speaker saw. A speaker's call to withdraw one of their words, or all in a language, is always accepted. Those words are then no longer shared, their speaker still has them, and no other word has been shared or withdrawn.
+- **Unshared words.** Someone else's unshared words make no difference to the reply, or the refusal, when you read anything about a list, or add, edit, share, withdraw or delete a word (src/privacy.stet). For other changes, and the calls about accounts, that's only tested. Adding, editing or deleting an unshared word changes none of the app's other data. Just one function in the program can read unshared words, and it opens only those of the user that it's given.
 
 **Only tested:**
-- That no other mutation's reply reveals an unshared word, that a speaker can't tell who gave a shared one, and that removed speakers, admins and strangers learn nothing of the work on a list, apart from the name of a removed speaker's own language. src/privacy.tests plays each scene with and without its secret, and compares the replies. It leaves out how long they take.
+- That no other call's reply reveals an unshared word, that a speaker can't tell who gave a shared one, and that removed speakers, admins and strangers learn nothing of the work on a list, apart from the name of a removed speaker's own language. src/privacy.tests plays each scene with and without its secret, and compares the replies. It leaves out how long they take.
 - The names and notes on the grouping board, the totals above the table, the widest gaps, the screen of a speaker's own words, and that valid changes are accepted. src/model.tests compares these with a plain list of words, over generated steps.
 - Which words are alike. src/sounds.tests compares that with reading two words piece by piece.
-- Speed. test/largest.py fills the built server with the most words that a speaker can give in a language, 1,500 lists for one speaker, and a board of 480 words, and holds the costliest calls to 2 seconds of CPU. slow/full_list.sh, which is run by hand, does that for the results, the speakers' progress and the grouping screens of 60 languages, 1,000 meanings and 40 lines of sound matches. Suggestions aren't saved, so the side list reads every unfinished meaning's words each time, which takes 0.1 seconds for 60,000 short words, and 0.4 for the longest. Progress isn't saved either, and counting it for 60,000 words takes under 0.1 seconds, or 0.3 for 120,000 of the longest. Neither script tries many speakers or open tabs at once. With eight of the longest words and notes in every place, which is 480,000 words, the results are refused, since they need more than a request's 256 MB. A speaker's unshared words in a language are one row, which is saved whole at each change, and can reach about 14 MB.
+- Speed. test/largest.py fills the built server with the most words that a speaker can give in a language, 1,500 lists for one speaker, and a board of 480 words, and holds the costliest calls to 2 seconds of CPU. slow/full_list.sh, which is run by hand, does that for the results, the speakers' progress and the grouping screens of 60 languages, 1,000 meanings and 40 lines of sound matches. Suggestions aren't saved, so the side list reads every unfinished meaning's words each time, which takes 0.1 seconds for 60,000 short words, and 0.4 for the longest. Progress isn't saved either, and counting it for 60,000 words takes under 0.1 seconds, or 0.3 for 120,000 of the longest. Neither script tries many speakers or open tabs at once. A list works with 480,000 short words. But with 60,000 short words and 120,000 of the longest words and notes, its results are refused, since they need more than a request's 256 MB. With 60,000 more of the longest, so are the grouping screens and the forms, where speakers withdraw their words. A speaker's unshared words in a language are one row, which is saved whole at each change, and can reach about 14 MB.
 - Everything else, such as the other limits, accounts, crashes, races and all of the page.
 
 Whoever runs the server can read every word from its disk and its backups.
