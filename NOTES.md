@@ -53,6 +53,7 @@
 - A blank is a meaning for which this speaker has no word, shared or not. It adds one comparison for each other language that has a grouped word for it, or none if the speaker's own language has one.
 - Among blanks that add equally many, those that no fellow speaker has shared a word for come first, then those that more languages have shared words for, and then the list's order.
 - A form shows ten blanks at a time, and reorders them as others work. A blank that the speaker has been in stays on it, with what they typed.
+- A letter button types where the cursor was, in the word or its note, and typing carries on there. Reached by Tab, it types in the field that was last typed in, or else the one where the cursor was last placed by a click or a key other than Tab. Otherwise it types in the word.
 - Pressing Enter on the form saves a word unshared. Sharing takes its own button.
 - Anyone may load an example list, of which they're the linguist and every speaker. Most of its words come already grouped, and its sound matches are "f wh h", "l r", "t k ʻ" and "v w". Any other list begins with none.
 - A language can be deleted only until someone joins it.

@@ -1,4 +1,5 @@
 // Where the buttons for letters such as ʻ and ā type.
+import random
 import test_tabs { BrowserTab }
 import server/scenarios
 import ./main { play }
@@ -56,5 +57,96 @@ test "a letter in an edited or an added word's note leaves its spelling and its 
     noted = (survey.board("hand") + survey.board("eye")).filter(it => it.note == "from Raʻiatea")
     expect noted.map(word => word.spelling) == ["rima", "nohi"]
     expect noted.map(word => word.group) == [1, none]
+  })
+}
+
+// ## Any way of filling in a word and its note
+
+type Form = blank | synonym | rewrite
+type Part = word | note
+
+type Action = click_in(Part) | tab_into(Part) | type_a | click_letter | tap_letter | tab_to_letter
+
+const actions: List<Action> = [
+  :click_in(:word), :click_in(:note), :tab_into(:word), :tab_into(:note), :type_a, :click_letter,
+  :tap_letter, :tab_to_letter,
+]
+
+// Chromium gets few runs, and the first lists that are generated only repeat one action.
+fn drawn_actions(seed: u8) -> List<Action> {
+  var drawn = actions + actions + actions, rng = random.new(seed)
+  rng.shuffle(edit drawn)
+  drawn
+}
+
+// The labels of a form's word, its note and its button for ā.
+data Labels { word: Text, note: Text, letter: Text }
+
+fn Labels.of(self, part: Part) -> Text {
+  if part is :word { @word } else { @note }
+}
+
+fn open(tab: BrowserTab, form: Form) -> Labels {
+  gloss = if form is :blank { "fire" } else { "hand" }
+  letter = "Type ā for {gloss}"
+  if form is not :blank {
+    item = if form is :rewrite { "Edit" } else { "Add another word" }
+    for label in ["Given (10)", "More for rima", item] { tab.click(label) }
+  }
+
+  if form is :rewrite { return Labels { word: "Spelling", note: "Note", letter } }
+  Labels { word: "Your word for {gloss}", note: "Note on {gloss}", letter }
+}
+
+// Presses Tab or Shift+Tab, whichever leads there.
+fn tab_to(tab: BrowserTab, form: Form, labels: Labels, wanted: Text) {
+  order = if form is :rewrite {
+    [labels.word, labels.letter, labels.note]
+  } else {
+    [labels.word, labels.note, labels.letter]
+  }
+
+  from = order.find_where(label => tab.is_focused(label)) else panic("the form has the focus")
+  to = order.find(wanted) else panic("it's part of the form")
+  for _ in 0..(to - from).abs() {
+    tab.press(if from < to { "tab" } else { "shift+tab" })
+  }
+}
+
+test "a letter goes where NOTES.md says, and typing carries on there" (seed: u8) {
+  set_time_limit(2m)
+  play(() => {
+    tab = load_example().lena_in("Tahitian").open_form()
+    form = each(Form.all)
+    labels = open(tab, form)
+    var texts = Map.of(Part.all, part => (part, tab.value(labels.of(part))))
+    var cursor = Part.word, typed_in: Part? = none
+
+    // She starts in the word, and always moves to the end of a field that she enters.
+    for action in [Action.click_in(:word)] + drawn_actions(seed) {
+      match action {
+        :click_in(part) => tab.click(labels.of(part))
+        :tab_into(part) => tab_to(tab, form, labels, labels.of(part))
+        :type_a => tab.press("a")
+        :click_letter => tab.click(labels.letter)
+        :tap_letter => tab.tap(labels.letter)
+        :tab_to_letter => {
+          tab_to(tab, form, labels, labels.letter)
+          tab.press("enter")
+          cursor = typed_in else cursor
+        }
+      }
+
+      if action is :click_in(part) | :tab_into(part) {
+        tab.press("end")
+        cursor = part
+      } else {
+        texts.get_or_insert(cursor, "").add(if action is :type_a { "a" } else { "ā" })
+        typed_in = cursor
+      }
+
+      for part, text in texts { expect tab.value(labels.of(part)) == text }
+      expect tab.is_focused(labels.of(cursor))
+    }
   })
 }
