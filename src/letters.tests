@@ -60,6 +60,46 @@ test "a letter in an edited or an added word's note leaves its spelling and its 
   })
 }
 
+test "a letter goes to the word if she has been in neither field, or only tabbed through" {
+  play(() => {
+    tab = load_example().lena_in("Tahitian").open_form()
+    tab.click("Note on fire")
+    tab.click("Type ʻ for sky")
+    expect tab.value("Your word for sky") == "ʻ" and tab.value("Note on fire") == ""
+
+    tab.focus("Your word for rain")
+    for key in ["tab", "tab", "enter"] { tab.press(key) }
+    expect tab.value("Your word for rain") == "ā" and tab.value("Note on rain") == ""
+  })
+}
+
+test "a letter goes into the middle of a saved note, where she has put the cursor" {
+  play(() => {
+    tahitian = load_example().lena_in("Tahitian")
+    tahitian.respell("rima", "rima", note: "Tahaa")
+    tab = tahitian.open_form()
+    for label in ["Given (10)", "More for rima", "Edit"] { tab.click(label) }
+    for key in ["tab", "tab", "end", "left"] { tab.press(key) }
+    if each(true, false) {
+      tab.click("Type ʻ for hand")
+    } else {
+      for key in ["shift+tab", "end", "left", "enter"] { tab.press(key) }
+    }
+
+    tab.click("Save")
+    expect tahitian.word("rima").details.note == "Tahaʻa"
+  })
+}
+
+test "tabbing back through the note doesn't let a letter replace it" {
+  play(() => {
+    tab = load_example().lena_in("Tahitian").open_form()
+    tab.type("Note on fire", "Porapor")
+    for key in ["shift+tab", "tab", "tab", "enter"] { tab.press(key) }
+    expect tab.value("Note on fire") == "Poraporā"
+  })
+}
+
 // ## Any way of filling in a word and its note
 
 type Form = blank | synonym | rewrite

@@ -175,11 +175,13 @@ view EditDialog(language_id: Text, gloss: Text, word: OwnWord, on.close) {
         spellcheck="false"
       />
       <Letters
-        input_id="edited-spelling"
+        word_id="edited-spelling"
+        note_id="edited-note"
         gloss={gloss}
-        on.insert={editing.enter(edit @draft.spelling, value)}
+        on.word={editing.enter(edit @draft.spelling, value)}
+        on.note={editing.enter(edit @draft.note, value)}
       />
-      <Field label="Note" value={edit @draft.note} autocomplete="off" spellcheck="false"/>
+      <Field id="edited-note" label="Note" value={edit @draft.note} autocomplete="off" spellcheck="false"/>
       if word.is_shared {
         <p class="muted">"This word is shared, and so is its note."</p>
       }
