@@ -1,8 +1,10 @@
 // A word that the linguist is holding while its board changes.
-import test_tabs { BrowserTab, css }
+import random
+import test_tabs { BoundingBox, BrowserTab, css }
 import server/scenarios { wait }
 import ./main { play }
-import ./scenes { load_example }
+import ./groups { BoardWord }
+import ./scenes { Survey, load_example }
 
 with scenarios, test_tabs
 
@@ -80,5 +82,89 @@ test "on a slow line, a held word lands in its tray, though her last step has ad
     let_go(tab, means)
     expect survey.groups("house") == ["vale"] and survey.seen("house", ["whare"])[0].is_borrowed
     expect tray(tab, "Group 1") == ["vale"] and tray(tab, "Borrowed") == ["whare"]
+  })
+}
+
+// ## Any change during any drag
+
+type Upset = withdrawn | respelled | shared | regrouped | merged | borrowed
+
+// Does something elsewhere to the board for "star". `fresh` is a spelling that it hasn't had.
+fn upset(survey: Survey, kind: Upset, word: BoardWord, fresh: Text) {
+  speaker = survey.lena_in(word.language)
+  match kind {
+    :withdrawn => speaker.withdraw(word.spelling)
+    :respelled => speaker.respell(word.spelling, fresh)
+    :shared => speaker.give("star", fresh)
+    :regrouped => survey.group("star", [word.spelling])
+    :merged => if survey.board("star").first_where(it => it.group is not none) is some(other) {
+      survey.move("star", [word.spelling], :beside(other.judged()))
+    }
+    :borrowed => survey.move("star", [word.spelling], :borrowed)
+  }
+}
+
+fn label_of(word: BoardWord) -> Text {
+  if word.group is some(group) { return "Group {group}" }
+  if word.is_borrowed { "Borrowed" } else { "Not grouped" }
+}
+
+// Whether a word is in the tray that had this label and these words when she took it there.
+fn has_landed(id: Str, label: Str, fellows: [BoardWord], board: [BoardWord]) -> Bool {
+  word = board.first_where(it => it.id == id) else return false
+  together = board.filter(it => it.id != id and label_of(it) == label_of(word))
+  if label == "New group" { return word.group is not none and together.is_empty() }
+  label_of(word) == label and (word.group is none or together.any(it => fellows.has(it)))
+}
+
+// A hand is never quite still. The top bar is at the window's corner.
+fn tremble(tab: BrowserTab, means: Means, at: BoundingBox) {
+  (bar, x, y) = (css(".shell > header"), at.x + 42.0, at.y + 20.0)
+  match means {
+    :mouse => tab.point_at(bar, x, y)
+    :finger => tab.finger_move(bar, x, y)
+    :keyboard => {}
+  }
+}
+
+test "a held word lands in its tray, or else nothing changes and she's told" (seed: u8) {
+  set_time_limit(2m)
+  play(() => {
+    (survey, means) = (load_example(), each(Means.all))
+    var rng = random.new(seed)
+    tab = survey.open_board("star")
+    tab.resize(1280, 1600)
+    for round in 0..5 {
+      survey.lena_in("Tahitian").give("star", "fetiʻa{round}")
+      wait(2s)
+      seen = survey.board("star")
+      word = seen[rng.below(seen.size)]
+      labels = tab.texts(css(".tray h2")).filter(it => it != label_of(word))
+      label = labels[rng.below(labels.size)]
+      fellows = seen.filter(it => label_of(it) == label)
+      hold(tab, means, word.spelling, label)
+      held_at = tab.bounding_box(css("[aria-label='Words in {label}']"))
+
+      for number in 0..2 {
+        words = survey.board("star")
+        kind = Upset.all[rng.below(Upset.all.size)]
+        upset(survey, kind, words[rng.below(words.size)], "new{round}{number}")
+      }
+
+      wait(2s)
+      before = survey.board("star")
+      tremble(tab, means, held_at)
+      let_go(tab, means)
+      after = survey.board("star")
+      is_undisturbed = before.has(word) and fellows.all(it => it.group is none or before.has(it))
+      if tab.has_text(css("body"), " just ") {
+        expect after == before and not is_undisturbed
+      } else {
+        expect has_landed(word.id, label, fellows, after)
+        expect after.filter(it => it.id != word.id) == before.filter(it => it.id != word.id)
+      }
+
+      tab.reload()
+    }
   })
 }
