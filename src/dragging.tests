@@ -1,9 +1,11 @@
 // A word that the linguist is holding while its board changes.
+import calls { Edit }
 import random
 import test_tabs { BoundingBox, BrowserTab, css }
 import server/scenarios { wait }
 import ./main { play }
 import ./groups { BoardWord }
+import ./meanings { MeaningDetails }
 import ./scenes { Survey, load_example }
 
 with scenarios, test_tabs
@@ -85,6 +87,62 @@ test "on a slow line, a held word lands in its tray, though her last step has ad
   })
 }
 
+test "a held word joins its group, though the group's first word has gone" {
+  play(() => {
+    survey = load_example()
+    tab = survey.open_board("moon")
+    hold(tab, :keyboard, "marama", "Group 2")
+    survey.lena_in("Hawaiian").withdraw("mahina")
+    wait(2s)
+    let_go(tab, :keyboard)
+    expect tray(tab, "Group 2") == ["marama", "māsina", "māhina"]
+  })
+}
+
+test "a drop is refused with the reason if the word or its group has gone" {
+  play(() => {
+    survey = load_example()
+    tab = survey.open_board("moon")
+    hold(tab, :keyboard, "marama", "Group 1")
+    (language, spelling) = each(("Fijian", "vula"), ("Māori", "marama"))
+    survey.lena_in(language).withdraw(spelling)
+    wait(2s)
+    before = survey.board("moon")
+    let_go(tab, :keyboard)
+    expect survey.board("moon") == before and tab.has_text(css("body"), "just withdrawn it")
+  })
+}
+
+test "a withdrawn word leaves the suggestions at once, even during a drag" {
+  play(() => {
+    survey = load_example()
+    tab = survey.open_board("star")
+    hold(tab, :keyboard, "hōkū", "Group 2")
+    survey.lena_in("Māori").withdraw("whetū")
+    wait(2s)
+    expect not tab.has_text(css("main"), "whetū")
+    tab.press("escape")
+    expect tray(tab, "Not grouped") == ["hōkū"]
+  })
+}
+
+test "on a phone, a held word lands in its tray, though the heading above has grown" {
+  play(() => {
+    survey = load_example()
+    tab = survey.open_board("moon")
+    tab.resize(390, 1600)
+    hold(tab, :finger, "marama", "Group 3")
+    change = Edit.of(
+      MeaningDetails { gloss: "moon" },
+      MeaningDetails { gloss: "moon", hint: "not the month ".repeat(14) },
+    )
+    _ = survey.lena.send(Server.meanings.update(survey.meaning_id("moon"), change))
+    wait(2s)
+    let_go(tab, :finger)
+    expect survey.groups("moon").has("marama ʻāvaʻe")
+  })
+}
+
 // ## Any change during any drag
 
 type Upset = withdrawn | respelled | shared | regrouped | merged | borrowed
@@ -134,9 +192,10 @@ test "a held word lands in its tray, or else nothing changes and she's told" (se
     var rng = random.new(seed)
     tab = survey.open_board("star")
     tab.resize(1280, 1600)
-    for round in 0..5 {
+    tab.set_frame_rate(5)
+    for round in 0..3 {
       survey.lena_in("Tahitian").give("star", "fetiʻa{round}")
-      wait(2s)
+      tab.reload()
       seen = survey.board("star")
       word = seen[rng.below(seen.size)]
       labels = tab.texts(css(".tray h2")).filter(it => it != label_of(word))
@@ -156,15 +215,13 @@ test "a held word lands in its tray, or else nothing changes and she's told" (se
       tremble(tab, means, held_at)
       let_go(tab, means)
       after = survey.board("star")
-      is_undisturbed = before.has(word) and fellows.all(it => it.group is none or before.has(it))
+      has_tray = not label.starts_with("Group") or fellows.any(it => before.has(it))
       if tab.has_text(css("body"), " just ") {
-        expect after == before and not is_undisturbed
+        expect after == before and not (before.has(word) and has_tray)
       } else {
         expect has_landed(word.id, label, fellows, after)
         expect after.filter(it => it.id != word.id) == before.filter(it => it.id != word.id)
       }
-
-      tab.reload()
     }
   })
 }

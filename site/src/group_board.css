@@ -6,6 +6,7 @@
 .tray-words { box-sizing: border-box; min-height: 3rem }
 .word-card { display: flex; flex: 1; align-items: center; justify-content: space-between; min-width: 0; overflow-wrap: anywhere }
 .moving { opacity: 0.4 }
+.gone { visibility: hidden } /* It keeps its room, so that no tray moves during a drag. */
 .tick { display: flex; align-items: center; gap: 0.5rem; min-width: 0; margin: 0; font-weight: normal }
 .tick input { scroll-margin-top: 4rem }
 .word-card .tick { flex: 1 }

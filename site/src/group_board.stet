@@ -42,13 +42,23 @@ fn trays_of(words: [BoardWord]) -> List<Tray> {
   trays
 }
 
-pub view GroupBoard(board: Board) {
+// `board` has to stay the same from `on.hold(true)` to `on.hold(false)`, while she holds a word,
+// since a drag knows a tray only by its position. What `latest` no longer has is drawn blank.
+pub view GroupBoard(board: Board, latest: Board, on.hold: Bool) {
   // Each word as it was when it was ticked, so that the move is refused if it has changed since.
   var chosen = List<Judged>()
   live trays = trays_of(board.words)
   live lists = @trays.map(tray => tray.words)
   live dragging =
     sortable.board(@lists, word => word.id, word => word.spelling, on.move: drop(value))
+  live is_holding = @dragging.holding is not none
+  live still_shared = Set.of(latest.words.map(word => word.id))
+
+  task report_holding {
+    restart on @is_holding
+
+    on.hold(@is_holding)
+  }
 
   fn choose(words: List<BoardWord>, is_chosen: Bool) {
     @chosen.retain(it => not words.any(word => word.id == it.id))
@@ -66,17 +76,24 @@ pub view GroupBoard(board: Board) {
 
   fn drop(move: sortable.Move<Text>) {
     word = board.words.first_where(it => it.id == move.id) else return
-    if move.to.list != move.from.list { move_word(word, @trays[move.to.list].placement) }
+    if move.to.list == move.from.list { return }
+
+    // The word that names a group may have left it during the drag, and any that stayed will do.
+    tray = @trays[move.to.list]
+    stayed = tray.words.first_where(it => it.group is not none and latest.words.has(it))
+    move_word(word, if stayed is some(relative) { :beside(judged(relative)) } else { tray.placement })
   }
 
   if not board.suggestions.is_empty() {
-    <SuggestionList
-      board={board}
-      on.accept={
-        send(value)
-        Window.focus("chosen")
-      }
-    />
+    <div class.gone={board.suggestions != latest.suggestions}>
+      <SuggestionList
+        board={board}
+        on.accept={
+          send(value)
+          Window.focus("chosen")
+        }
+      />
+    </div>
   }
   <ChosenBar
     count={@chosen.size}
@@ -110,6 +127,7 @@ pub view GroupBoard(board: Board) {
               word={word}
               gloss={board.gloss}
               trays={@trays}
+              is_gone={not @still_shared.has(word.id)}
               is_chosen={@chosen.any(it => it.id == word.id)}
               on.choose={choose([word], value)}
               on.move={move_word(word, value)}
@@ -192,13 +210,14 @@ view WordCard(
   word: BoardWord,
   gloss: Str,
   trays: List<Tray>,
+  is_gone: Bool,
   is_chosen: Bool,
   on.choose: Bool,
   on.move: Placement,
 ) {
   live is_moving = Server.groups.place.pending.any(call => is_moved(call.args.moves, word.id))
 
-  <div class="word-card" class.moving={@is_moving}>
+  <div class="word-card" class.moving={@is_moving} class.gone={is_gone}>
     <Tick
       label="Choose {word.language} {word.spelling}"
       is_chosen={is_chosen}

@@ -2,7 +2,7 @@
 import browser
 import icons { Icon }
 import router
-import ../../src/groups { Progress }
+import ../../src/groups { Board, Progress }
 import ../../src/matches
 import ./group_board { GroupBoard }
 import ./list_layout { ListLayout }
@@ -92,26 +92,39 @@ view GroupsScreen(list_id: Text) at "/lists/{list_id}/groups" in GroupsLayout {
   </div>
 }
 
+// All of a meaning's screen that could move its trays.
+data Contents { board: Board, next: Progress? }
+
 view MeaningScreen(
   list_id: Text,
   meaning_id: Text,
 ) at "/lists/{list_id}/groups/{meaning_id}" in GroupsLayout {
   live progress = await Server.groups.progress(list_id)
   live board = await Server.groups.board(meaning_id)
+  live latest = Contents { board: @board, next: next_to_group(@progress, meaning_id) }
+
+  // While she holds a word, the screen stays as it was when she lifted it, so that no tray moves
+  // under her hand. The server refuses the drop if the word or its new group has changed since.
+  var at_lift: Contents? = none
+  live shown = @at_lift else @latest
 
   <title>"Words for “{@board.gloss}”"</title>
   <div class="row">
-    <hgroup><h1>"Words for “{@board.gloss}”"</h1><p>{@board.hint}</p></hgroup>
-    if next_to_group(@progress, meaning_id) is some(next) {
+    <hgroup><h1>"Words for “{@shown.board.gloss}”"</h1><p>{@shown.board.hint}</p></hgroup>
+    if @shown.next is some(next) {
       <a class="button end" href="/lists/{list_id}/groups/{next.id}">
         "Next: {next.gloss}"<Icon name={icons.arrow_right}/>
       </a>
     }
   </div>
-  if @board.words.is_empty() {
+  if @shown.board.words.is_empty() {
     <p class="empty">"No words are shared for this meaning."</p>
   } else {
-    <GroupBoard board={@board}/>
+    <GroupBoard
+      board={@shown.board}
+      latest={@board}
+      on.hold={@at_lift = if value { @latest } else { none }}
+    />
   }
 }
 
