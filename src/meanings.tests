@@ -1,7 +1,7 @@
 import test_tabs { css }
 import server/scenarios
 import ./main { play }
-import ./scenes { start_survey }
+import ./scenes { Survey, load_example, start_survey }
 
 expect parse_lines(" water ; to drink; not salt \r\n\nhand\tarm; too") == [
   MeaningDetails { gloss: "water", hint: "to drink; not salt" },
@@ -49,5 +49,63 @@ test "lines that would take a list over its limit add nothing" with scenarios {
     expect survey.lena.send(Server.meanings.add(survey.id, "sun\nmoon")) fails e
       and e.message == "A list can have up to 1,000 meanings."
     expect survey.lena.send(Server.meanings.add(survey.id, "sun")) == 1
+  })
+}
+
+fn listed(survey: Survey) -> List<ListedMeaning> {
+  survey.lena.send(Server.meanings.all(survey.id))
+}
+
+fn add_lines(survey: Survey, lines: Str) -> Int {
+  survey.lena.send(Server.meanings.add(survey.id, lines))
+}
+
+test "lines that differ only in their hints are refused, and stay as they were typed"
+    with scenarios, test_tabs {
+  play(() => {
+    survey = load_example()
+    tab = survey.open("meanings")
+    lines = "bird\n\nwe; including you\nWe; not including you"
+    tab.click("Add meanings")
+    tab.type("One on each line", lines)
+    tab.click("Add")
+    expect listed(survey).size == 14 and tab.value("One on each line") == lines
+    expect tab.is_visible(
+      "Line 4 repeats “We” with a different hint. The difference belongs in the wording."
+    )
+
+    tab.type("One on each line", "bird\n\nwe (including you)\nwe (not including you)")
+    tab.click("Add")
+    expect tab.is_visible("Added 3 meanings")
+  })
+}
+
+test "a repeated line is skipped only if it has no hint, or the same one" with scenarios {
+  play(() => {
+    survey = load_example()
+    expect add_lines(survey, "water; fresh\ndog") fails e
+      and e.message.starts_with("Line 1 repeats “water”")
+    expect add_lines(survey, "Water\nbark; of a tree\nbark; of a tree\nbark") == 1
+    expect listed(survey)[14..].map(it => "{it.gloss}; {it.hint}") == ["bark; of a tree"]
+    expect add_lines(survey, "\ndog\nbark\tOf a tree") fails e
+      and e.message.starts_with("Line 3 repeats “bark”")
+  })
+}
+
+test "a line for a meaning that's set aside is refused" with scenarios {
+  play(() => {
+    survey = load_example()
+    survey.lena.send(Server.meanings.set_aside(survey.meaning_id("sky"), true))
+    expect add_lines(survey, "dog\nsky") fails e
+      and e.message == "Line 2 has “sky”, which is set aside. You can bring it back from the list."
+    expect listed(survey).size == 14
+  })
+}
+
+test "Swadesh's list adds 89 meanings to the example" with scenarios, test_tabs {
+  play(() => {
+    tab = load_example().open("meanings")
+    for label in ["Add meanings", "Insert Swadesh's 100 basic meanings", "Add"] { tab.click(label) }
+    expect tab.is_visible("Added 89 meanings")
   })
 }
