@@ -12,6 +12,9 @@
 - **A removed speaker** sees only their own words and their language's name, and may still withdraw or delete them, or edit those that aren't shared.
 - **Staff and admins** look after accounts. That gives them no view of any list or word.
 
+### Meanings
+- Adding meanings never loses a wording or a hint without saying so.
+
 ### Words
 - An unshared word is seen only by its speaker. Nobody else can tell that it exists.
 - Only its speaker can add, change, share, withdraw or delete a word.
@@ -39,7 +42,8 @@
 ## Other rules
 - Anyone with an account may start a list, and is the linguist of that list alone.
 - A person can start up to 100 lists, counting examples and those that are put away, and can join any number.
-- A list has up to 1,000 meanings. Two that differ only in case are the same, and a repeated line is skipped.
+- A list has up to 1,000 meanings, whose wordings must differ, ignoring case.
+- In "Add meanings", a line that has the wording of an earlier line, or of a meaning on the list, is refused if that meaning is set aside. Otherwise it's skipped if it has no hint or exactly the same one, and else refused, since the difference belongs in the wording. A refusal adds nothing, keeps what she typed, and names the first such line by its wording and its number as typed.
 - A meaning is set aside, and not deleted. It's then neither asked for nor compared, and its words and groups return if it's brought back.
 - A list has up to 60 languages, with different names. A language may have several speakers, and a person, even the linguist, may speak several languages.
 - Each language has one link, which the linguist sends herself. It works for anyone until she replaces it or removes one of that language's speakers.

@@ -25,6 +25,13 @@ export query all(user: User, db: State, list_id: Text) -> List<ListedMeaning> {
 
 // Adds a meaning for each line, unless the list has it already, and returns how many were new.
 export mutation add(user: User, edit db: State, edit tx: Tx, list_id: Text, lines: Text) -> Int {
+  // No wording or hint is lost, whether it's in a line or was on the list already.
+  claim if succeeds {
+    every line in lines.lines() { unicode.trim(line).is_empty() or asks_for(db, list_id, line) }
+  }
+
+  claim keeps_meanings(old db, db)
+
   old_count = access.linguist(db, user, list_id).meanings(db).size
   var added = 0
   for MeaningDetails { gloss, hint } in parse_lines(lines) {
@@ -42,6 +49,22 @@ export mutation add(user: User, edit db: State, edit tx: Tx, list_id: Text, line
   }
 
   added
+}
+
+// Speakers are asked for a meaning that has this line's wording, and its hint if it gives one.
+spec fn asks_for(db: State, list_id: Str, line: Str) -> Bool {
+  parse_line(line) is some(typed) and any id: Text {
+    terms.is_asked(db, list_id, id)
+      and db.meanings.row(id) is some(meaning)
+      and unicode.name_key(meaning.gloss) == unicode.name_key(typed.gloss)
+      and (typed.hint == "" or meaning.hint == typed.hint)
+  }
+}
+
+spec fn keeps_meanings(before: State, after: State) -> Bool {
+  every id: Text {
+    if before.meanings.row(id) is some(meaning) { after.meanings.row(id) == meaning }
+  }
 }
 
 export mutation update(

@@ -109,3 +109,56 @@ test "Swadesh's list adds 89 meanings to the example" with scenarios, test_tabs 
     expect tab.is_visible("Added 89 meanings")
   })
 }
+
+// The list begins with "water; fresh" and "hand", and with "sky" set aside.
+table Wording  | typed: Str {
+  water        | "water"
+  hand         | "HAND"
+  sky          | "Sky"
+  bark         | "bark"
+  capital_bark | "Bark"
+}
+
+table Remark    | hint: Str {
+  nothing       | ""
+  fresh         | "fresh"
+  capital_fresh | "Fresh"
+}
+
+// A line that's none is blank.
+type Lines = List<(Wording, Remark)?> where it.size <= 5
+
+// The list after these lines, or else how their refusal begins. This is written from NOTES.md.
+fn expected_after(lines: Lines) -> (List<(Text, Text)>, Text?) {
+  before: List<(Text, Text)> = [("water", "fresh"), ("hand", ""), ("sky", "")]
+  var after = copy before
+  for index, line in lines {
+    (wording, remark) = line else continue
+    same = after.first_where(it => it.0.equals_no_case_ascii(wording.typed))
+    if same is none {
+      after.push((wording.typed, remark.hint))
+    } else if wording is :sky {
+      return (before, "Line {index + 1} has “Sky”, which is set aside.")
+    } else if remark is not :nothing and same?.1 != remark.hint {
+      return (before, "Line {index + 1} repeats “{wording.typed}”")
+    }
+  }
+
+  (after, if after == before { "Enter a meaning that isn't on the list" } else { none })
+}
+
+test "each line is added, skipped or refused as NOTES.md says" (lines: Lines) with scenarios {
+  play(() => {
+    survey = start_survey("water; fresh\nhand\nsky")
+    survey.lena.send(Server.meanings.set_aside(survey.meaning_id("sky"), true))
+    typed = lines.map(line => line.map(it => "{it.0.typed}; {it.1.hint}") else "").join("\n")
+    (meanings, refusal) = expected_after(lines)
+    if refusal is some(start) {
+      expect add_lines(survey, typed) fails e and e.message.starts_with(start)
+    } else {
+      expect add_lines(survey, typed) == meanings.size - 3
+    }
+
+    expect listed(survey).map(it => (Text(it.gloss), Text(it.hint))) == meanings
+  })
+}
