@@ -23,7 +23,7 @@ export query all(user: User, db: State, list_id: Text) -> List<ListedMeaning> {
   })
 }
 
-// Adds a meaning for each line, unless the list has it already, and returns how many were new.
+// Adds a meaning for each line, unless the line says nothing new, and returns how many it added.
 export mutation add(user: User, edit db: State, edit tx: Tx, list_id: Text, lines: Text) -> Int {
   // No wording or hint is lost, whether it's in a line or was on the list already.
   claim if succeeds {
@@ -34,8 +34,34 @@ export mutation add(user: User, edit db: State, edit tx: Tx, list_id: Text, line
 
   old_count = access.linguist(db, user, list_id).meanings(db).size
   var added = 0
-  for MeaningDetails { gloss, hint } in parse_lines(lines) {
-    if find(db, list_id, gloss) is not none { continue }
+  for index, line in lines.lines() {
+    invariant keeps_meanings(old db, db)
+    invariant every it in lines.lines()[..index] {
+      unicode.trim(it).is_empty() or asks_for(db, list_id, it)
+    }
+
+    if unicode.trim(line).is_empty() { continue }
+    MeaningDetails { gloss, hint } = parse_line(line) else fail refusal(
+      index,
+      "needs a meaning of up to 60 characters, and a hint of no more than 200.",
+    )
+
+    // An earlier line's meaning is on the list by now, so this finds that too.
+    if find(db, list_id, gloss) is some((_, listed)) {
+      if listed.is_set_aside {
+        fail refusal(
+          index,
+          "has “{gloss}”, which is set aside. You can bring it back from the list.",
+        )
+      }
+
+      if hint.is_empty() or hint == listed.hint { continue }
+      fail refusal(
+        index,
+        "repeats “{gloss}” with a different hint. The difference belongs in the wording.",
+      )
+    }
+
     if old_count + added >= max_meanings {
       fail calls.invalid("A list can have up to 1,000 meanings.", field: "lines")
     }
@@ -49,6 +75,10 @@ export mutation add(user: User, edit db: State, edit tx: Tx, list_id: Text, line
   }
 
   added
+}
+
+fn refusal(line_index: Size, reason: Str) -> calls.CallError {
+  calls.invalid("Line {line_index + 1} {reason}", field: "lines")
 }
 
 // Speakers are asked for a meaning that has this line's wording, and its hint if it gives one.
@@ -75,7 +105,7 @@ export mutation update(
 ) -> MeaningDetails {
   saved = access.meaning_to_change(db, user, id)
   details = change.over(MeaningDetails { gloss: saved.gloss, hint: saved.hint })
-  if find(db, saved.list_id, details.gloss) is some(other_id) and other_id != id {
+  if find(db, saved.list_id, details.gloss) is some((other_id, _)) and other_id != id {
     fail calls.invalid("The list already has that meaning.", field: "gloss")
   }
 
@@ -89,27 +119,12 @@ export mutation set_aside(user: User, edit db: State, id: Text, is_set_aside: Bo
   db.meanings.put(id, Meaning { ..saved, is_set_aside })
 }
 
-fn find(db: State, list_id: Str, gloss: Str) -> Text? {
-  db.meanings.find(it => it.gloss, (list_id, unicode.name_key(gloss)))?.0
+fn find(db: State, list_id: Str, gloss: Str) -> (Text, Meaning)? {
+  db.meanings.find(it => it.gloss, (list_id, unicode.name_key(gloss)))
 }
 
-// Reads lines such as "hand" and "water; the kind that you drink".
-fn parse_lines(lines: Str) -> List<MeaningDetails> {
-  var parsed = List<MeaningDetails>()
-  for index, line in lines.lines() {
-    if unicode.trim(line).is_empty() { continue }
-    parsed.push(
-      parse_line(line) else fail calls.invalid(
-        "Line {index + 1} needs a meaning of up to 60 characters, and a hint of no more than 200.",
-        field: "lines",
-      )
-    )
-  }
-
-  parsed
-}
-
-// A tab also starts the hint, so that two columns can be pasted from a spreadsheet.
+// Reads a line such as "hand" or "water; the kind that you drink". A tab also starts the hint, so
+// that two columns can be pasted from a spreadsheet.
 fn parse_line(line: Str) -> MeaningDetails? {
   (gloss, hint) = line.cut(if line.has('\t') { '\t' } else { ';' })
   MeaningDetails {

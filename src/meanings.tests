@@ -3,13 +3,6 @@ import server/scenarios
 import ./main { play }
 import ./scenes { Survey, load_example, start_survey }
 
-expect parse_lines(" water ; to drink; not salt \r\n\nhand\tarm; too") == [
-  MeaningDetails { gloss: "water", hint: "to drink; not salt" },
-  MeaningDetails { gloss: "hand", hint: "arm; too" },
-]
-
-expect parse_lines("water\n\n; only a hint") fails e and e.message.starts_with("Line 3 needs")
-
 test "the linguist adds meanings, edits one and sets one aside" with scenarios, test_tabs {
   play(() => {
     tab = start_survey("").open("meanings")
@@ -58,6 +51,19 @@ fn listed(survey: Survey) -> List<ListedMeaning> {
 
 fn add_lines(survey: Survey, lines: Str) -> Int {
   survey.lena.send(Server.meanings.add(survey.id, lines))
+}
+
+test "a hint follows a semicolon or a tab, and needs a wording before it" with scenarios {
+  play(() => {
+    survey = start_survey(" water ; to drink; not salt \r\n\nhand\tarm; too")
+    expect listed(survey).map(it => MeaningDetails { gloss: it.gloss, hint: it.hint }) == [
+      MeaningDetails { gloss: "water", hint: "to drink; not salt" },
+      MeaningDetails { gloss: "hand", hint: "arm; too" },
+    ]
+
+    expect add_lines(survey, "water\n\n; only a hint") fails e
+      and e.message.starts_with("Line 3 needs")
+  })
 }
 
 test "lines that differ only in their hints are refused, and stay as they were typed"
