@@ -13,7 +13,7 @@ import ./matches { MatchDetails }
 import ./meanings { MeaningDetails }
 import ./people { invited }
 import ./progress
-import ./scenes { moving }
+import ./scenes { moving, sight_of }
 import ./words { Question, WordDetails }
 import ./results
 import ./example
@@ -51,8 +51,8 @@ test "only staff can tell what a member's email address is" with scenarios {
     _ = visitor.post_call(Server.results.pair(list_id, ids[0], ids[1]))
     _ = visitor.post_call(Server.progress.still_to_answer(ids[0], bo_id))
     meaning = copy bo.send(Server.meanings.all(list_id))[0]
-    word = bo.send(Server.groups.board(meaning.id)).words[0].judged()
-    bo.send(Server.groups.place(moving([word], :new_group)))
+    words = bo.send(Server.groups.board(meaning.id)).words
+    bo.send(Server.groups.place(moving([words[0].judged()], :new_group), sight_of(words)))
   })
 }
 
@@ -145,8 +145,10 @@ fn give_words(user: TestClient, name: Str, question: Question) {
   }
 
   grouped = Judged { ..judged, group: 1 }
-  user.send(Server.groups.place(moving([judged], :borrowed)))
-  user.send(Server.groups.place(moving([Judged { ..judged, is_borrowed: true }], :ungrouped)))
-  user.send(Server.groups.place(moving([judged], :new_group)))
-  user.send(Server.groups.place(moving([grouped], :beside(grouped))))
+  user.send(Server.groups.place(moving([judged], :borrowed), Map()))
+  user.send(
+    Server.groups.place(moving([Judged { ..judged, is_borrowed: true }], :ungrouped), Map())
+  )
+  user.send(Server.groups.place(moving([judged], :new_group), Map()))
+  user.send(Server.groups.place(moving([grouped], :beside(grouped)), Map()))
 }

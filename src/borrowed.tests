@@ -16,7 +16,7 @@ fn borrowed_water() -> Survey {
   survey = load_example()
   ids = survey.board("water").filter(word => word.language == "Tahitian").map(word => word.id)
   loans = survey.seen("water", ["vai", "pape"]).filter(word => ids.has(word.id))
-  survey.lena.send(Server.groups.place(moving(loans, :borrowed)))
+  survey.place("water", moving(loans, :borrowed))
   survey
 }
 
@@ -96,7 +96,7 @@ test "a move is refused if a word has gone into or out of Borrowed since she saw
     if was_borrowed { survey.move("house", ["vale"], :borrowed) }
     step = moving(survey.seen("house", ["hale"]) + survey.seen("house", ["vale"]), :new_group)
     survey.move("house", ["vale"], if was_borrowed { :ungrouped } else { :borrowed })
-    expect survey.lena.send(Server.groups.place(step)) fails e and e.message.contains("been moved")
+    expect survey.place("house", step) fails e and e.message.contains("been moved")
     expect survey.groups("house") == []
   })
 }
@@ -107,7 +107,8 @@ test "a speaker can't mark even their own word as borrowed" {
     teva = survey.invite("teva", "Tahitian")
     teva.give("canoe", "poti")
     step = moving(survey.seen("canoe", ["poti"]), :borrowed)
-    expect teva.client.send(Server.groups.place(step)) fails e and e.kind is :not_found
+    expect teva.client.send(Server.groups.place(step, survey.sight("canoe"))) fails e
+      and e.kind is :not_found
     expect totals(survey) == "71 shared, 9 not grouped, 0 borrowed"
   })
 }

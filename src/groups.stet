@@ -50,6 +50,10 @@ pub type Placement = ungrouped | borrowed | new_group | beside(Judged)
 // Words that go to one place.
 pub data Move { words: List<Judged>, placement: Placement }
 
+// The board that a step was made on. It has each word's id, and the group that the linguist took it
+// to be in, counting her earlier steps that hadn't been answered yet.
+pub type Sight = Map<Text, Int?>
+
 export query progress(user: User, db: State, list_id: Text) -> List<Progress> {
   claim succeeds == terms.is_linguist(db, list_id, user.id)
 
@@ -118,7 +122,7 @@ export query board(user: User, db: State, meaning_id: Text) -> Board {
 }
 
 // One step on a meaning's board. Every move is made, or none is.
-export mutation place(user: User, edit db: State, moves: List<Move>) {
+export mutation place(user: User, edit db: State, moves: List<Move>, sight: Sight) {
   claim if succeeds {
     every move in moves { move.is_made(old db, db) }
   }
@@ -145,6 +149,23 @@ export mutation place(user: User, edit db: State, moves: List<Move>) {
             meaning_of(old db, id) == meaning_of(old db, word.id)
           } else {
             is_left_as_judged(old db, db, meaning_of(old db, word.id), id)
+          }
+        }
+      }
+    }
+  }
+
+  // However late it arrives, it leaves no word in a group unless she saw that word, and takes none
+  // away from a word that she didn't see with it.
+  claim if succeeds {
+    every move in moves {
+      every word in move.words {
+        every id: Text {
+          if not is_moved(moves, id)
+              and meaning_of(old db, id) == meaning_of(old db, word.id)
+              and group_of(db, id) is some(group) {
+            sight.get(id) is some(seen_in)
+              and (seen_in == group or word.group != group or group_of(db, word.id) == group)
           }
         }
       }

@@ -96,9 +96,9 @@ test "a judgment is refused if either word has changed since the linguist saw it
   play(() => {
     (survey, ana, hemi) = two_waters()
     survey.group("water", ["wai"])
-    judgment = Server.groups.place(moving([judged(ana, "vai")], :beside(judged(hemi, "wai"))))
+    step = moving([judged(ana, "vai")], :beside(judged(hemi, "wai")))
     if each(true, false) { ana.respell("vai", "tahi") } else { hemi.respell("wai", "tai") }
-    expect survey.lena.send(judgment) fails e and e.message.contains("just respelled")
+    expect survey.place("water", step) fails e and e.message.contains("just respelled")
   })
 }
 
@@ -147,7 +147,7 @@ test "a speaker can't group words, and nobody can group them across meanings" {
       moving([vai, afi], :new_group),
       moving([vai], :new_group) + moving([afi], :ungrouped),
     ] {
-      call = Server.groups.place(step)
+      call = Server.groups.place(step, survey.sight("water"))
       expect ana.client.send(call) fails e and e.message.starts_with("That word isn't yours")
       expect survey.lena.send(call) fails e and e.message.starts_with("Only words for the same")
     }
@@ -169,7 +169,7 @@ test "another list's linguist can't move a word here, or put one of hers beside 
       moving([vai], :ungrouped), moving([vai], :new_group), moving([vai], :beside(hers)),
       moving([hers], :beside(vai)), moving([hers, vai], :new_group), moving([vai], :borrowed),
     ] {
-      call = Server.groups.place(step)
+      call = Server.groups.place(step, survey.sight("water"))
       expect mal.send(call) fails e and e.message.starts_with("That word isn't yours")
     }
   })
@@ -183,7 +183,7 @@ test "a removed speaker's word comes back to its group, unless its meaning has b
     survey.group("fire", ["afi"])
     survey.set_removed("ana", "Tongan", true)
     expect survey.board("water").size == 1
-    survey.lena.send(Server.groups.place(moving([judged(hemi, "wai")], :new_group)))
+    survey.place("water", moving([judged(hemi, "wai")], :new_group))
     survey.set_removed("ana", "Tongan", false)
     expect survey.board("water").map(word => word.group) == [2, none]
     expect survey.board("fire").map(word => word.group) == [1]
@@ -211,7 +211,10 @@ test "a word that's withdrawn while it's being grouped stays withdrawn" {
     (survey, ana, hemi) = two_waters()
     (vai, wai) = (judged(ana, "vai"), judged(hemi, "wai"))
     racers = [
-      (copy survey.lena, Server.groups.place(moving([vai, wai], :new_group))),
+      (
+        copy survey.lena,
+        Server.groups.place(moving([vai, wai], :new_group), survey.sight("water")),
+      ),
       (copy ana.client, Server.words.withdraw(ana.language_id, vai.id)),
     ]
     _ = simulate(only: [], () => tasks.map_index(2, i => racers[i].0.post_call(racers[i].1)))
@@ -247,7 +250,7 @@ test "a step is refused whole if one of its words has changed since she saw it" 
     }
 
     before = survey.board("head")
-    expect survey.lena.send(Server.groups.place(step)) fails e and e.message.contains("just")
+    expect survey.place("head", step) fails e and e.message.contains("just")
     expect survey.board("head") == before and survey.score("Fijian", "Māori") == "4 of 9"
   })
 }
@@ -259,10 +262,9 @@ test "each new group in a step is separate, and a word can't go to two places" {
       + moving(survey.seen("house", ["vale"]), :ungrouped)
       + moving(survey.seen("house", ["hale", "whare"]), :new_group)
     twice = apart + moving(survey.seen("house", ["hale"]), :ungrouped)
-    expect survey.lena.send(Server.groups.place(twice)) fails e
-      and e.message == "A word can only go to one place."
+    expect survey.place("house", twice) fails e and e.message == "A word can only go to one place."
     expect survey.groups("house") == []
-    survey.lena.send(Server.groups.place(apart))
+    survey.place("house", apart)
     expect survey.groups("house") == ["fale fale", "hale whare"]
   })
 }
@@ -274,8 +276,9 @@ test "of two screens that move some of the same words at once, just one does" {
       moving(survey.seen("house", ["vale", "hale"]), :new_group),
       moving(survey.seen("house", ["hale", "whare"]), :new_group),
     ]
+    sight = survey.sight("house")
     replies = simulate(only: [], () => {
-      tasks.map_index(2, i => survey.lena.post_call(Server.groups.place(steps[i])))
+      tasks.map_index(2, i => survey.lena.post_call(Server.groups.place(steps[i], sight)))
     })
 
     expect replies.count(reply => reply.status() == 200) == 1

@@ -241,8 +241,7 @@ fn Real.step(self, step: Step, words: [Word]) {
       @speaker(person).give(meaning.name, spelling.name, is_shared: is_shared)
     :change(pick, change) => @change(words[pick % words.size], change)
     :move(pick, target, others) => @move(positions(pick, others, words), target, words)
-    :accept_all(meaning) =>
-      @survey.lena.send(Server.groups.place(@survey.suggestions(meaning.name)))
+    :accept_all(meaning) => @survey.place(meaning.name, @survey.suggestions(meaning.name))
     :match_v_and_w(is_on) => @survey.set_matches(if is_on { "v w" } else { "" })
     :withdraw_all(person) =>
       @speaker(person).client.send(Server.words.withdraw_all(@speaker(person).language_id))
@@ -279,7 +278,8 @@ fn Real.move(self, chosen: [Int], target: Target, words: [Word]) {
     :beside(pick) => :beside(@judged(words[pick % words.size]))
   }
 
-  @survey.lena.send(Server.groups.place(moving(chosen.map(at => @judged(words[at])), placement)))
+  moves = moving(chosen.map(at => @judged(words[at])), placement)
+  @survey.place(words[chosen[0]].meaning.name, moves)
 }
 
 // ## Comparing them

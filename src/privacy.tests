@@ -75,10 +75,11 @@ fn Village.look_for(self, word: OwnWord) {
   judged = Judged { id: word.id, spelling: word.details.spelling, group: none, is_borrowed: false }
   change = Edit.of(word.details, WordDetails { spelling: "guess" })
   ana_id = copy @survey.language("Tongan").speakers[0].id
+  sight = @survey.sight("water")
   for outsider in @outsiders() {
     _ = outsider.post_call(Server.progress.still_to_answer(tongan, ana_id))
     _ = outsider.post_call(Server.results.pair(@survey.id, tongan, @samoan_id))
-    _ = outsider.post_call(Server.groups.place(moving([judged], :beside(judged))))
+    _ = outsider.post_call(Server.groups.place(moving([judged], :beside(judged)), sight))
     _ = outsider.post_call(Server.words.update(tongan, word.id, Seen.of(false), change))
     _ = outsider.post_call(Server.words.share(tongan, Seen.of(word)))
     _ = outsider.post_call(Server.words.withdraw(tongan, word.id))

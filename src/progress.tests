@@ -2,7 +2,6 @@
 import calls { Edit, Seen }
 import test_tabs { BrowserTab, css }
 import server/scenarios { becomes_true }
-import ./groups
 import ./invitations
 import ./main { play }
 import ./meanings { MeaningDetails }
@@ -98,7 +97,7 @@ test "a word that's borrowed or waiting still answers its meaning" {
     survey = load_example()
     tahitian = survey.board("water").filter(word => word.language == "Tahitian")
     expect tahitian.size == 2
-    survey.lena.send(Server.groups.place(moving(tahitian.map(it => it.judged()), :borrowed)))
+    survey.place("water", moving(tahitian.map(it => it.judged()), :borrowed))
     survey.move("hand", ["rima"], :ungrouped)
     expect shows(survey.open("languages"), "Tahitian", ["9 of 14 meanings"])
   })

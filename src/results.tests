@@ -8,7 +8,6 @@
 import calls { Seen }
 import test_tabs { BrowserTab, css }
 import server/scenarios { becomes_true, kill, start }
-import ./groups
 import ./main { play }
 import ./meanings
 import ./scenes { Islander, Survey, moving, start_survey }
@@ -35,7 +34,7 @@ fn three_languages() -> (Survey, Islander) {
   survey.group("moon", ["māhina", "māsina"])
   survey.group("moon", ["marama"])
   afi = survey.judged("fire", ana.word("afi").id, "afi")
-  survey.lena.send(Server.groups.place(moving([afi], :new_group)))
+  survey.place("fire", moving([afi], :new_group))
   (survey, hemi)
 }
 

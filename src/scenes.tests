@@ -5,7 +5,7 @@ import server/scenarios { TestClient }
 import ./account { joined }
 import ./example
 import ./forms
-import ./groups { BoardWord, Judged, Move, Placement }
+import ./groups { BoardWord, Judged, Move, Placement, Sight }
 import ./invitations
 import ./languages { LanguageDetails, ListedLanguage }
 import ./lists { ListDetails }
@@ -133,8 +133,17 @@ pub fn Survey.seen(self, gloss: Str, spellings: [Str]) -> List<Judged> {
   @board(gloss).filter(word => spellings.has(word.spelling)).map(word => word.judged())
 }
 
+pub fn sight_of(words: [BoardWord]) -> Sight { Map.of(words, word => (word.id, word.group)) }
+
+pub fn Survey.sight(self, gloss: Str) -> Sight { sight_of(@board(gloss)) }
+
+// Lena takes a step, with a meaning's board as it is now in front of her.
+pub fn Survey.place(self, gloss: Str, moves: List<Move>) {
+  @lena.send(Server.groups.place(moves, @sight(gloss)))
+}
+
 pub fn Survey.move(self, gloss: Str, spellings: [Str], placement: Placement) {
-  @lena.send(Server.groups.place(moving(@seen(gloss, spellings), placement)))
+  @place(gloss, moving(@seen(gloss, spellings), placement))
 }
 
 pub fn Survey.group(self, gloss: Str, spellings: [Str]) { @move(gloss, spellings, :new_group) }

@@ -22,9 +22,7 @@ fn flagged(survey: Survey) -> List<Text> {
   progress.filter(it => it.suggestions > 0).map(it => "{it.gloss} {it.suggestions}")
 }
 
-fn accept_all(survey: Survey, gloss: Str) {
-  survey.lena.send(Server.groups.place(survey.suggestions(gloss)))
-}
+fn accept_all(survey: Survey, gloss: Str) { survey.place(gloss, survey.suggestions(gloss)) }
 
 test "the example has two suggestions, which count once they're accepted" {
   play(() => {
@@ -52,7 +50,7 @@ test "a word that was borrowed is suggested again once it has been withdrawn and
     survey = load_example()
     tahitian = survey.lena_in("Tahitian")
     loans = ["vai", "pape"].map(it => survey.judged("water", tahitian.word(it).id, it))
-    survey.lena.send(Server.groups.place(moving(loans, :borrowed)))
+    survey.place("water", moving(loans, :borrowed))
     expect suggested(survey, "water") == []
     tahitian.respell("pape", "papē")
     tahitian.withdraw("vai")
@@ -104,7 +102,7 @@ test "accepting is refused if the word that was shown as the reason has changed"
       survey.lena_in("Samoan").withdraw("fetū")
     }
 
-    expect survey.lena.send(Server.groups.place(shown)) fails e and e.message.contains("just")
+    expect survey.place("star", shown) fails e and e.message.contains("just")
     expect survey.groups("star") == ["kalokalo", "fetuʻu"]
   })
 }
@@ -115,7 +113,7 @@ test "a speaker can't see or accept a suggestion" {
     teva = survey.invite("teva", "Tahitian").client
     expect teva.send(Server.groups.board(survey.meaning_id("star"))) fails e
       and e.kind is :forbidden
-    expect teva.send(Server.groups.place(survey.suggestions("star"))) fails e
+    expect teva.send(Server.groups.place(survey.suggestions("star"), survey.sight("star"))) fails e
       and e.kind is :not_found
     expect flagged(survey) == ["house 1", "star 1"]
   })

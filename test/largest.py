@@ -129,6 +129,10 @@ def as_judged(word):
     return {field: word.get(field) for field in ("id", "spelling", "group", "is_borrowed")}
 
 
+def sight_of(words):
+    return {word["id"]: word.get("group") for word in words}
+
+
 def check_progress(linguist, list_id, answered):
     """`answered` has a count for each language's one speaker."""
     languages = linguist.quickly("languages/all", list_id=list_id)
@@ -171,7 +175,8 @@ def a_list_with_a_word_in_nearly_every_place(server):
             lena.call("words/add", **word, is_shared=True)
         board = lena.call("groups/board", meaning_id=meaning["id"])["words"]
         judged = [as_judged(it) for it in board]
-        lena.call("groups/place", moves=[{"words": judged, "placement": "new_group"}])
+        moves = [{"words": judged, "placement": "new_group"}]
+        lena.call("groups/place", moves=moves, sight=sight_of(board))
 
     for_each(meanings, fill)
     pairs = lena.quickly("results/overview", list_id=list_id)["pairs"]
@@ -206,13 +211,17 @@ def a_board_with_the_most_words(server):
         for number in range(SYNONYMS)
     ]
     for_each(words, lambda word: lena.call("words/add", **word, is_shared=True))
-    suggestions = lena.quickly("groups/board", meaning_id=meaning["id"])["suggestions"]
-    lena.quickly("groups/place", moves=suggestions)
+    waiting = lena.quickly("groups/board", meaning_id=meaning["id"])
+    lena.quickly("groups/place", moves=waiting["suggestions"], sight=sight_of(waiting["words"]))
     board = lena.quickly("groups/board", meaning_id=meaning["id"])["words"]
     assert len({it["group"] for it in board}) == len(words) // 2
 
+    # This leaves the most grouped words to be checked against what she saw.
+    in_place = {"words": [as_judged(board[0])], "placement": {"beside": as_judged(board[0])}}
+    lena.quickly("groups/place", moves=[in_place], sight=sight_of(board))
+
     everything = {"words": [as_judged(it) for it in board], "placement": "borrowed"}
-    lena.quickly("groups/place", moves=[everything])
+    lena.quickly("groups/place", moves=[everything], sight=sight_of(board))
     assert lena.quickly("results/overview", list_id=list_id)["borrowed"] == len(words)
 
 
@@ -233,7 +242,7 @@ def a_list_where_every_word_waits(server):
     progress = lena.quickly("groups/progress", list_id=list_id)
     assert [it["suggestions"] for it in progress] == [LANGUAGES // 2] * MEANINGS
     board = lena.quickly("groups/board", meaning_id=meanings[0]["id"])
-    lena.quickly("groups/place", moves=board["suggestions"])
+    lena.quickly("groups/place", moves=board["suggestions"], sight=sight_of(board["words"]))
 
 
 def a_speaker_on_many_lists(server):

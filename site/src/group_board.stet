@@ -4,7 +4,7 @@ import browser
 import icons { Icon }
 import extra/sortable
 import widgets/menus
-import ../../src/groups { Board, BoardWord, Judged, Move, Placement }
+import ../../src/groups { Board, BoardWord, Judged, Move, Placement, Sight }
 import ./suggestion_list { SuggestionList }
 
 // `placement` is what to send for a word that's put here.
@@ -44,7 +44,7 @@ fn trays_of(words: [BoardWord]) -> List<Tray> {
 
 // `board` has to stay the same from `on.hold(true)` to `on.hold(false)`, while she holds a word,
 // since a drag knows a tray only by its position. What `latest` no longer has is drawn blank.
-pub view GroupBoard(board: Board, latest: Board, on.hold: Bool) {
+pub view GroupBoard(board: Board, sent: List<Move>, latest: Board, on.hold: Bool) {
   // Each word as it was when it was ticked, so that the move is refused if it has changed since.
   var chosen = List<Judged>()
   live trays = trays_of(board.words)
@@ -67,7 +67,7 @@ pub view GroupBoard(board: Board, latest: Board, on.hold: Bool) {
 
   fn send(moves: List<Move>) {
     @chosen.retain(it => not is_moved(moves, it.id))
-    Server.groups.place(moves)
+    Server.groups.place(moves, sight_of(board.words, sent))
   }
 
   fn move_word(word: BoardWord, placement: Placement) {
@@ -81,7 +81,10 @@ pub view GroupBoard(board: Board, latest: Board, on.hold: Bool) {
     // The word that names a group may have left it during the drag, and any that stayed will do.
     tray = @trays[move.to.list]
     stayed = tray.words.first_where(it => it.group is not none and latest.words.has(it))
-    move_word(word, if stayed is some(relative) { :beside(judged(relative)) } else { tray.placement })
+    move_word(
+      word,
+      if stayed is some(relative) { :beside(judged(relative)) } else { tray.placement },
+    )
   }
 
   if not board.suggestions.is_empty() {
@@ -127,6 +130,7 @@ pub view GroupBoard(board: Board, latest: Board, on.hold: Bool) {
               word={word}
               gloss={board.gloss}
               trays={@trays}
+              is_moving={is_moved(sent, word.id)}
               is_gone={not @still_shared.has(word.id)}
               is_chosen={@chosen.any(it => it.id == word.id)}
               on.choose={choose([word], value)}
@@ -142,6 +146,14 @@ pub view GroupBoard(board: Board, latest: Board, on.hold: Bool) {
 
 fn is_moved(moves: [Move], id: Str) -> Bool {
   moves.any(move => move.words.any(word => word.id == id))
+}
+
+// A tab's steps are saved in order, so those that she has `sent` come before the next.
+fn sight_of(words: [BoardWord], sent: [Move]) -> Sight {
+  Map.of(words, word => {
+    move = sent.first_where(it => it.words.has(judged(word))) else return (word.id, word.group)
+    (word.id, if move.placement is :beside(relative) { relative.group } else { none })
+  })
 }
 
 view ChosenBar(count: Int, trays: List<Tray>, on.move: Placement, on.clear) {
@@ -210,14 +222,13 @@ view WordCard(
   word: BoardWord,
   gloss: Str,
   trays: List<Tray>,
+  is_moving: Bool,
   is_gone: Bool,
   is_chosen: Bool,
   on.choose: Bool,
   on.move: Placement,
 ) {
-  live is_moving = Server.groups.place.pending.any(call => is_moved(call.args.moves, word.id))
-
-  <div class="word-card" class.moving={@is_moving} class.gone={is_gone}>
+  <div class="word-card" class.moving={is_moving} class.gone={is_gone}>
     <Tick
       label="Choose {word.language} {word.spelling}"
       is_chosen={is_chosen}

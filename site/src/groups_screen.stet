@@ -2,7 +2,7 @@
 import browser
 import icons { Icon }
 import router
-import ../../src/groups { Board, Progress }
+import ../../src/groups { Board, Move, Progress }
 import ../../src/matches
 import ./group_board { GroupBoard }
 import ./list_layout { ListLayout }
@@ -92,8 +92,8 @@ view GroupsScreen(list_id: Text) at "/lists/{list_id}/groups" in GroupsLayout {
   </div>
 }
 
-// All of a meaning's screen that could move its trays.
-data Contents { board: Board, next: Progress? }
+// What a meaning's screen is drawn from. `sent` has the moves that haven't been answered yet.
+data Contents { board: Board, sent: List<Move>, next: Progress? }
 
 view MeaningScreen(
   list_id: Text,
@@ -101,7 +101,11 @@ view MeaningScreen(
 ) at "/lists/{list_id}/groups/{meaning_id}" in GroupsLayout {
   live progress = await Server.groups.progress(list_id)
   live board = await Server.groups.board(meaning_id)
-  live latest = Contents { board: @board, next: next_to_group(@progress, meaning_id) }
+  live latest = Contents {
+    board: @board,
+    sent: Server.groups.place.pending.flat_map(call => copy call.args.moves),
+    next: next_to_group(@progress, meaning_id),
+  }
 
   // While she holds a word, the screen stays as it was when she lifted it, so that no tray moves
   // under her hand. The server refuses the drop if the word or its new group has changed since.
@@ -122,6 +126,7 @@ view MeaningScreen(
   } else {
     <GroupBoard
       board={@shown.board}
+      sent={@shown.sent}
       latest={@board}
       on.hold={@at_lift = if value { @latest } else { none }}
     />

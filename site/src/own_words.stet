@@ -181,7 +181,13 @@ view EditDialog(language_id: Text, gloss: Text, word: OwnWord, on.close) {
         on.word={editing.enter(edit @draft.spelling, value)}
         on.note={editing.enter(edit @draft.note, value)}
       />
-      <Field id="edited-note" label="Note" value={edit @draft.note} autocomplete="off" spellcheck="false"/>
+      <Field
+        id="edited-note"
+        label="Note"
+        value={edit @draft.note}
+        autocomplete="off"
+        spellcheck="false"
+      />
       if word.is_shared {
         <p class="muted">"This word is shared, and so is its note."</p>
       }
