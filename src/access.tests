@@ -4,7 +4,7 @@ import server/scenarios { TestClient, anonymous }
 import server/two_worlds
 import ./account { joined, signed_in }
 import ./forms
-import ./groups { Judged }
+import ./groups { Judged, Sight }
 import ./invitations
 import ./languages { LanguageDetails }
 import ./lists { ListDetails }
@@ -145,10 +145,11 @@ fn give_words(user: TestClient, name: Str, question: Question) {
   }
 
   grouped = Judged { ..judged, group: 1 }
-  user.send(Server.groups.place(moving([judged], :borrowed), Map()))
+  sight: Sight = Map.of(given[..2], word => (word.id, none))
+  user.send(Server.groups.place(moving([judged], :borrowed), sight))
   user.send(
-    Server.groups.place(moving([Judged { ..judged, is_borrowed: true }], :ungrouped), Map())
+    Server.groups.place(moving([Judged { ..judged, is_borrowed: true }], :ungrouped), sight)
   )
-  user.send(Server.groups.place(moving([judged], :new_group), Map()))
-  user.send(Server.groups.place(moving([grouped], :beside(grouped)), Map()))
+  user.send(Server.groups.place(moving([judged], :new_group), sight))
+  user.send(Server.groups.place(moving([grouped], :beside(grouped)), sight))
 }

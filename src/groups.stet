@@ -178,6 +178,7 @@ export mutation place(user: User, edit db: State, moves: List<Move>, sight: Sigh
   meaning_id = word_as_judged(db, user, first.words[0]).word.meaning_id
   groups = destinations(db, user, meaning_id, moves)
   placed = placed_words(db, user, meaning_id, moves, groups)
+  check_rest_were_seen(db, meaning_id, placed, sight)
   ungroup_hidden_words(edit db, meaning_id)
   for id, shared in placed {
     invariant differs_only_in_groups(old db, db, user.id)
@@ -333,8 +334,13 @@ spec fn differs_only_in_groups(before: State, after: State, linguist_id: Str) ->
   }
 }
 
-// The linguist can't see a removed speaker's words. Once she regroups their meaning without them,
-// they have to be judged again. One that's borrowed stays so, since that says nothing of the rest.
+// The linguist can't see a removed speaker's words.
+fn is_hidden(db: State, shared: SharedWord) -> Bool {
+  db.speakers.get((shared.language_id, shared.speaker_id))?.is_removed == true
+}
+
+// Once she regroups their meaning without them, hidden words have to be judged again. One that's
+// borrowed stays so, since that says nothing of the rest.
 fn ungroup_hidden_words(edit db: State, meaning_id: Str) {
   claim every id: Text { is_left_as_judged(old db, db, meaning_id, id) }
 
@@ -348,10 +354,37 @@ fn ungroup_hidden_words(edit db: State, meaning_id: Str) {
       }
     }
 
-    if db.speakers.get((shared.language_id, shared.speaker_id))?.is_removed == true {
+    if is_hidden(db, shared) {
       db.shared_words.put(id, SharedWord { ..shared, group: none })
     }
   }
+}
+
+// A step may arrive after a speaker has been let back in, or after a step from another screen.
+fn check_rest_were_seen(db: State, meaning_id: Str, placed: Map<Text, SharedWord>, sight: Sight) {
+  claim if succeeds {
+    every id: Text {
+      if meaning_of(db, id) == meaning_id { is_seen_if_left(db, placed, sight, id) }
+    }
+  }
+
+  words = db.shared_words.all_with_key(it => it.meaning, meaning_id).to_map()
+  for id, shared in words {
+    invariant every other, _ in words {
+      _rest.has(other) or is_seen_if_left(db, placed, sight, other)
+    }
+
+    if shared.group is none or placed.has(id) or is_hidden(db, shared) { continue }
+    seen_in = sight.get(id)
+      else fail calls.invalid("A grouped word has just come onto this board. Take another look.")
+    if seen_in != shared.group and takes_from(db, placed, shared.group) {
+      fail calls.invalid("Another word has just been put with one of those. Take another look.")
+    }
+  }
+}
+
+fn takes_from(db: State, placed: Map<Text, SharedWord>, group: Int?) -> Bool {
+  placed.any((id, now) => now.group != group and db.shared_words.get(id)?.group == group)
 }
 
 fn word_as_judged(db: State, user: User, judged: Judged) -> SharedWord {

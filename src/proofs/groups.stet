@@ -54,3 +54,17 @@ spec fn are_moved_words(
       and terms.is_linguist(db, meaning.list_id, linguist_id)
   }
 }
+
+// If the step leaves this word in a group, she saw it, and saw it there if the group loses a word.
+spec fn is_seen_if_left(db: State, placed: Map<Text, SharedWord>, sight: Sight, id: Str) -> Bool {
+  if not placed.has(id)
+      and db.shared_words.row(id) is some(shared)
+      and shared.group is some(group)
+      and not is_hidden(db, shared) {
+    sight.get(id) is some(seen_in)
+      and (seen_in == group
+        or every other, now in placed { group_of(db, other) != group or now.group == group })
+  } else {
+    true
+  }
+}
