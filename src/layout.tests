@@ -75,3 +75,39 @@ test "on a phone, the strip of meanings shows the one that's open" {
     expect strip_shows(tab, "canoe")
   })
 }
+
+// Checks that the table of results has these languages' names, each whole in both its headings.
+fn expect_whole_names(tab: BrowserTab, names: List<Text>) {
+  for (cell, name) in [("thead th:not(:first-child)", "> *"), ("tbody td:first-child", "strong")] {
+    (cells, labels) = (css(".matrix {cell}"), css(".matrix {cell} {name}"))
+    expect tab.texts(labels) == names
+    expect not tab.overflows_horizontally(cells) and not tab.overflows_horizontally(labels)
+    boxes = tab.bounding_boxes(cells)
+    for i, box in tab.bounding_boxes(labels) { expect is_inside(box, boxes[i]) }
+  }
+
+  // The rows' names stay in view as it scrolls sideways, so they have to leave room for a score.
+  (table, score) =
+    (tab.bounding_box(css(".matrix")), tab.bounding_box(css(".matrix th:nth-child(2)")))
+  expect is_inside(score, table) and not tab.overflows_horizontally(css("html"))
+}
+
+test "the table of results shows each language's whole name" {
+  set_time_limit(2m)
+  play(() => {
+    survey = load_example()
+    added: List<Text> = [
+      "Cook Islands Māori (Rarotonga)", "Cook Islands Māori (Aitutaki)",
+      "Cook Islands Māori (Mangaia)", "Kapingamarangi", "W".repeat(40),
+    ]
+    for name in added { _ = survey.add_language(name) }
+    tab = survey.open("results")
+    for width in [390, 1200, 1920] {
+      tab.resize(width, 800)
+      expect_whole_names(
+        tab,
+        ["Fijian", "Tongan", "Samoan", "Tahitian", "Māori", "Hawaiian"] + added,
+      )
+    }
+  })
+}
