@@ -50,6 +50,7 @@
 - Removal is from one language. The speaker can't rejoin it by a link, and their shared words are out of every result until they're let back in. Those words then have their groups again, except for any meaning that the linguist has regrouped meanwhile.
 - A disabled account's shared words stay in use, until the linguist removes that speaker. She isn't told.
 - A removed speaker sees their language's name as it is now.
+- The table of results shows each language's whole name in its row's and its column's heading, on a phone too, where a whole column of scores still fits beside the rows' names. The table may scroll sideways.
 - Nothing is public, and there's no export, since a speaker couldn't withdraw a word from a file.
 - A speaker gives up to eight different words for a meaning. A word's note is shared and withdrawn with it.
 - A withdrawn word stays with its speaker, unshared. It loses its group or its mark as borrowed, so it has to be judged again if it's shared again.

@@ -1,10 +1,12 @@
 // Where things are on the page, as Chromium lays it out.
+import random
 import test_tabs { BoundingBox, BrowserTab, css }
 import server/scenarios { becomes_true }
 import ./account { joined }
 import ./example
+import ./languages { LanguageDetails }
 import ./main { play }
-import ./scenes { load_example }
+import ./scenes { load_example, start_survey }
 
 with scenarios, test_tabs
 
@@ -108,6 +110,32 @@ test "the table of results shows each language's whole name" {
         tab,
         ["Fijian", "Tongan", "Samoan", "Tahitian", "Māori", "Hawaiian"] + added,
       )
+    }
+  })
+}
+
+// Half have all 40 characters. The number at the end keeps them apart.
+fn drawn_name(number: Int) -> Text {
+  var rng = random.new(u64(number))
+  pieces: List<Text> = ["W", "W", "m", "Ā", "i", "ʻ", "島", "a b", "-"]
+  size = if number % 2 == 0 { 38 } else { 1 + rng.below(38) }
+  letters = List.filled_by(size, _ => pieces[rng.below(pieces.size)]).join("")
+  "{letters.first_chars(size)}{number.zero_pad(2)}"
+}
+
+test "any names are whole in the table, for any number of languages and on any screen" {
+  set_time_limit(2m)
+  play(() => {
+    survey = start_survey()
+    names = List.filled_by(each(2, 9, 60), number => drawn_name(number))
+    for name in names {
+      _ = survey.lena.send(Server.languages.add(survey.id, LanguageDetails { name, place: name }))
+    }
+
+    tab = survey.open("results")
+    for width in [320, 390, 768, 769, 1200, 1920] {
+      tab.resize(width, 800)
+      expect_whole_names(tab, names)
     }
   })
 }
