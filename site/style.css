@@ -12,6 +12,9 @@
 /* A word in one of the languages. */
 .word { font-family: var(--font-heading); font-size: 1.15em; overflow-wrap: anywhere }
 
+/* A heading may have a language's name, which can be one long word. */
+h1 { overflow-wrap: anywhere }
+
 .detail { display: block; color: var(--muted-foreground); font-weight: normal }
 .row-buttons { display: flex; align-items: center; justify-content: end; gap: 0.25rem }
 .cards { display: grid; gap: 1rem; grid-template-columns: repeat(auto-fill, minmax(min(100%, 19rem), 1fr)) }
@@ -39,8 +42,12 @@ textarea.lines { min-height: 9rem; max-height: 40dvh }
 
 /* The table of pairs. Its cells are drawn by extra/data_table, so a sheet beside matrix.stet wouldn't reach them. */
 
-.matrix { max-height: 80dvh }
+.matrix { max-height: 80dvh; margin-inline: 0; padding-inline: 0 } /* Scores would scroll into any padding, beside the names. */
 .matrix :is(th, td):not(:first-child) { padding: 2px; text-align: center }
+.matrix :is(th, td:first-child) { white-space: normal; overflow-wrap: anywhere }
+.matrix th { vertical-align: bottom }
+.matrix th > * { display: block; padding-block: 0.375rem }
+.matrix th:not(:first-child) > * { padding-inline: 0.25rem }
 .matrix tbody :is(th, td) { border: 0 }
 .tile {
   display: grid;

@@ -92,6 +92,9 @@ fn expect_whole_names(tab: BrowserTab, names: List<Text>) {
   (table, score) =
     (tab.bounding_box(css(".matrix")), tab.bounding_box(css(".matrix th:nth-child(2)")))
   expect is_inside(score, table) and not tab.overflows_horizontally(css("html"))
+
+  // No score shows to their left.
+  expect tab.bounding_box(css(".matrix th:first-child")).x == table.x
 }
 
 test "the table of results shows each language's whole name" {
@@ -127,7 +130,7 @@ test "any names are whole in the table, for any number of languages and on any s
   set_time_limit(2m)
   play(() => {
     survey = start_survey()
-    names = List.filled_by(each(2, 9, 60), number => drawn_name(number))
+    names = ["W".repeat(40)] + List.filled_by(each(1, 8, 59), number => drawn_name(number))
     for name in names {
       _ = survey.lena.send(Server.languages.add(survey.id, LanguageDetails { name, place: name }))
     }
@@ -137,5 +140,9 @@ test "any names are whole in the table, for any number of languages and on any s
       tab.resize(width, 800)
       expect_whole_names(tab, names)
     }
+
+    tab.resize(390, 800)
+    tab.click(css(".tile[href$='{survey.language(names[0]).id}/{survey.language(names[1]).id}']"))
+    expect tab.has_text(css("h1"), names[0]) and not tab.overflows_horizontally(css("h1"))
   })
 }

@@ -21,7 +21,9 @@ fn scores_by_ids(overview: Overview) -> Map<(Text, Text), Score> {
 pub view Matrix(list_id: Text, overview: Overview) {
   live by_ids = scores_by_ids(overview)
   live rows = overview.languages.map(it => MatrixRow { id: it.id, name: it.name, place: it.place })
-  live columns = [data_table.column("name", "Language", sortable: false)]
+
+  // The narrowest phone has room for this much of a name, and one column of scores beside it.
+  live columns = [data_table.column("name", "Language", sortable: false, width: 160)]
     + overview.languages.map(it => data_table.column(it.id, it.name, has_data: false))
   live table = data_table.table(@rows, row => row.id, @columns, is_paged: false)
 
