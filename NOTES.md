@@ -1,7 +1,7 @@
 # Notes
 
 ## Open questions
-- **Should an unshared word count toward a speaker's progress?** It doesn't. The ticket says that a meaning is answered once the speaker "has given a word for it", but a count that rose, or a meaning that left their list, would tell the linguist that an unshared word exists. So a speaker who shares nothing is "Not started", even if their form has nothing left to fill in, and the Languages screen says that only shared words count. The linguist's own progress is counted in the same way. The alternative is to let each speaker agree to having their unshared words counted.
+None.
 
 ## Rules that must always hold
 
@@ -66,7 +66,7 @@
 
 ### Each speaker's progress
 - Under each speaker's name, the Languages screen shows how many of the meanings that are asked they've answered in that language, as in "9 of 14 meanings", with a bar. It adds "Not started" for none, and "Finished" for all.
-- A meaning is answered while that speaker has a shared word for it in that language, whether it's grouped, borrowed or waiting, and even if the meaning has since been reworded. A fellow speaker's word doesn't answer it, and a withdrawn word no longer does.
+- A meaning is answered while that speaker has a shared word for it in that language, whether it's grouped, borrowed or waiting, and even if the meaning has since been reworded. An unshared word doesn't answer it, nor does a fellow speaker's, and a withdrawn word no longer does.
 - Unless they've finished, the linguist can open the meanings that they still have to answer, in the list's order and as they're worded now.
 - None of this is shown for a removed speaker, or while the list asks for no meanings.
 

@@ -1,4 +1,5 @@
 # Reviews
+Each is as it was written. README.md's "Known limits" lists the findings that still stand, and the rest have been fixed.
 
 ## 2027-01-09, of 33cf731
 I read the server and the page, and ran the built server with its page in Chromium. I tried:
