@@ -75,7 +75,7 @@ None.
 - In one step she can move any of a board's words, or a whole tray, to a group, a new group, "Not grouped" or "Borrowed". Or she can accept one suggestion, or all that she's shown, where each new group is separate.
 - A step is refused whole if a word that it names has been respelled, withdrawn, hidden or moved since she saw it, including into or out of "Borrowed". It names the words that it moves, and one word of each group that they join. A word that has changed and changed back doesn't stop it.
 - A step is also refused if the meaning has a grouped word that wasn't on her board when she made it, or if it would take a word away from one that she didn't see in its group. She counts as having seen where her own unanswered steps from that screen put their words.
-- While she holds a word, the board stays as it was when she lifted it, except that words that have left it, and suggestions that are out of date, turn blank at once. The drop is refused if the word has changed since, or every word of the group that she took it to has. A drop in its own tray isn't a step.
+- While she holds a word, the board stays as it was when she lifted it, except that words that have left it, and suggestions that are out of date, turn blank at once. The drop is a step on that board, and a group takes it while any of its words is unchanged. A drop in its own tray isn't a step.
 - A ticked word is judged as it was when she ticked it. Sending a step unticks its words, even if it's then refused.
 - On a phone, the strip of meanings above a board scrolls to the one that she opens.
 - Every step regroups its meaning, even one that only fills "Borrowed".

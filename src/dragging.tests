@@ -175,6 +175,15 @@ fn has_landed(id: Str, label: Str, fellows: [BoardWord], board: [BoardWord]) -> 
   label_of(word) == label and (word.group is none or together.any(it => fellows.has(it)))
 }
 
+// Whether moving this word would leave another in a group that she hasn't seen it in: one that's
+// new to the board, or one that has joined this word's group.
+fn leaves_unseen(word: BoardWord, seen: [BoardWord], now: [BoardWord]) -> Bool {
+  now.filter(it => it.group is not none).any(other => {
+    was = seen.first_where(it => it.id == other.id) else return true
+    other.group == word.group and was.group != word.group
+  })
+}
+
 // A hand is never quite still. The top bar is at the window's corner.
 fn tremble(tab: BrowserTab, means: Means, at: BoundingBox) {
   (bar, x, y) = (css(".shell > header"), at.x + 42.0, at.y + 20.0)
@@ -185,11 +194,11 @@ fn tremble(tab: BrowserTab, means: Means, at: BoundingBox) {
   }
 }
 
-test "a held word lands in its tray, or else nothing changes and she's told" (seed: u8) {
+test "a held word lands in its tray, or else nothing changes and she's told" {
   set_time_limit(2m)
   play(() => {
     (survey, means) = (load_example(), each(Means.all))
-    var rng = random.new(seed)
+    var rng = random.new(each(0..4))  // A run in Chromium takes seconds.
     tab = survey.open_board("star")
     tab.resize(1280, 1600)
     tab.set_frame_rate(5)
@@ -216,11 +225,12 @@ test "a held word lands in its tray, or else nothing changes and she's told" (se
       let_go(tab, means)
       after = survey.board("star")
       has_tray = not label.starts_with("Group") or fellows.any(it => before.has(it))
-      if tab.has_text(css("body"), " just ") {
-        expect after == before and not (before.has(word) and has_tray)
-      } else {
-        expect has_landed(word.id, label, fellows, after)
+      is_told = tab.has_text(css("body"), " just ")
+      if before.has(word) and has_tray and not leaves_unseen(word, seen, before) {
+        expect has_landed(word.id, label, fellows, after) and not is_told
         expect after.filter(it => it.id != word.id) == before.filter(it => it.id != word.id)
+      } else {
+        expect after == before and is_told
       }
     }
   })

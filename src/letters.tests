@@ -112,9 +112,9 @@ const actions: List<Action> = [
   :tap_letter, :tab_to_letter,
 ]
 
-// Chromium gets few runs, and the first lists that are generated only repeat one action.
-fn drawn_actions(seed: u8) -> List<Action> {
-  var drawn = actions + actions + actions, rng = random.new(seed)
+// A run in Chromium takes seconds, so there are few, and each takes every action three times.
+fn drawn_actions(seed: Int) -> List<Action> {
+  var drawn = actions + actions + actions, rng = random.new(u64(seed))
   rng.shuffle(edit drawn)
   drawn
 }
@@ -153,7 +153,7 @@ fn tab_to(tab: BrowserTab, form: Form, labels: Labels, wanted: Text) {
   }
 }
 
-test "a letter goes where NOTES.md says, and typing carries on there" (seed: u8) {
+test "a letter goes where NOTES.md says, and typing carries on there" {
   set_time_limit(2m)
   play(() => {
     tab = load_example().lena_in("Tahitian").open_form()
@@ -163,7 +163,7 @@ test "a letter goes where NOTES.md says, and typing carries on there" (seed: u8)
     var cursor = Part.word, typed_in: Part? = none
 
     // She starts in the word, and always moves to the end of a field that she enters.
-    for action in [Action.click_in(:word)] + drawn_actions(seed) {
+    for action in [Action.click_in(:word)] + drawn_actions(each(0..4)) {
       match action {
         :click_in(part) => tab.click(labels.of(part))
         :tab_into(part) => tab_to(tab, form, labels, labels.of(part))
