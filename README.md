@@ -25,7 +25,7 @@ Data that was saved some other way, as by an older release, isn't checked agains
 - **Scores.** The table has every pair of the list's languages. A pair is compared on just the meanings that aren't set aside and for which current speakers of both have a shared, grouped word. Such a meaning is related if two of those words, one from each language, are in one group. Each meaning counts once, and a borrowed word never counts. A pair's screen has that score, the right verdict on each line, and no word that isn't being shared. That it leaves out no line or word is only tested.
 - **Meanings.** If adding lines succeeds, speakers are then asked for each line's wording, ignoring case, with its hint if it gave one. No meaning that was on the list has changed. How a line is split into its wording and its hint, and which line a refusal names, are only tested.
 - **Forms.** A current speaker's form has each meaning that's asked and that they have no word for, once, with how many comparisons it would add, most first. The order of ties and the names of the other languages are only tested.
-- **Grouping.** A step, which is one move or several on a board, names some words and where they're to go. It's saved only if each of them is still spelled and placed as the page says the linguist saw it. They then all go just where the step says, and each new group has no other word. No other word changes, except that removed speakers' words for that meaning leave their groups. A step also says which words her board had, and in which groups. However late it arrives, it leaves no other word in a group, and takes no word away from one that she didn't see in its group. That the page's step says what she saw and did, even if the board changes during a drag, is only tested.
+- **Grouping.** A step, which is one move or several on a board, names some words and where they're to go. It's saved only if each of them is still spelled and placed as the page says the linguist saw it. They then all go just where the step says, and each new group has no other word. No other word changes, except that removed speakers' words for that meaning leave their groups. A step also says which words her board had, and in which groups. However late it arrives, it's never saved with a word for that meaning left in a group unless her board had that word, or if it takes a word away from one that she didn't see in its group. That the page's step says what she saw and did, even if the board changes during a drag, is only tested.
 - **Suggestions.** A board has just the shared words of current speakers, and its suggestions follow from those words and the list's sound matches alone. Each moves one set of alike words to where NOTES.md says, and no set that should get one is left out. None moves a word that's grouped or borrowed. Saving sound matches changes no group or score. Which words are alike, which of a group's alike words is shown as the reason, that no suggestion comes twice, and the marks in the side list are only tested.
 - **Progress.** The linguist is sent every speaker of each language. Each that isn't removed has a count, unless the list asks for no meanings. It's the number of meanings that this speaker has shared a word for in that language, out of all that are asked. Each counts once, and those that are set aside count in neither number. Those still to answer are just the rest, each once and as it's worded now, so the two add up. A removed speaker has no count and none to answer. The speakers' names, and that the meanings come in the list's order, are only tested.
 - **Who may read.** A list's results and summary go only to its linguist and current speakers. Only its linguist can open the Meanings, Languages and Groups screens, which have the invitation links, the speakers' names and progress, and the sound matches. Accepting an invitation adds only that person to only that language, and never undoes a removal. It isn't proved that there's no other way to join a language.
@@ -35,7 +35,7 @@ Data that was saved some other way, as by an older release, isn't checked agains
 **Only tested:**
 - That no other call's reply reveals an unshared word, that a speaker can't tell who gave a shared one, and that removed speakers, admins and strangers learn nothing of the work on a list, apart from the name of a removed speaker's own language. src/privacy.tests plays each scene with and without its secret, and compares the replies. It leaves out how long they take.
 - The names and notes on the grouping board, the totals above the table, the widest gaps, the screen of a speaker's own words, and that valid changes are accepted. src/model.tests compares these with a plain list of words, over generated steps.
-- Which late steps are still accepted (src/late_steps.tests), where a dragged word lands (src/dragging.tests), where a letter button types (src/letters.tests), and that languages' names are whole in the table (src/layout.tests). Each draws its cases, and the last three run in Chromium alone.
+- Which late steps are still accepted (src/late_steps.tests), where a dragged word lands (src/dragging.tests), where a letter button types (src/letters.tests), and that languages' names are whole in the table (src/layout.tests). Each draws its cases, though the last three draw few, and are tried in no browser but Chromium.
 - Which words are alike. src/sounds.tests compares that with reading two words piece by piece.
 - Speed. test/largest.py fills the built server with the most words that a speaker can give in a language, 1,500 lists for one speaker, and a board of 480 words, and holds the costliest calls to 2 seconds of CPU. slow/full_list.sh, which is run by hand, does that for the results, the speakers' progress and the grouping screens of 60 languages, 1,000 meanings and 40 lines of sound matches. Suggestions aren't saved, so the side list reads every unfinished meaning's words each time, which takes 0.1 seconds for 60,000 short words, and 0.4 for the longest. Progress isn't saved either, and counting it for 60,000 words takes under 0.1 seconds, or 0.3 for 120,000 of the longest. Neither script tries many speakers or open tabs at once. A list works with 480,000 short words. But with 60,000 short words and 120,000 of the longest words and notes, its results are refused, since they need more than a request's 256 MB. With 60,000 more of the longest, so are the grouping screens and the forms, where speakers withdraw their words. A speaker's unshared words in a language are one row, which is saved whole at each change, and can reach about 14 MB.
 - Everything else, such as the other limits, accounts, crashes, races and all of the page.
