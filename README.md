@@ -2,7 +2,7 @@
 
 A word list for speakers of related Pacific languages. A linguist writes a list of meanings, and sends a link to each language's speakers. They give their words, and choose whether to share each one. She sees how many meanings each speaker has shared a word for, and which are left. She groups those that share an ancestor, many at a time, with suggestions from the sounds that she says correspond, and sets loanwords apart. The app shows how many meanings each pair of languages has related words for, and puts first on each speaker's form the blanks that would add the most comparisons.
 
-It's written in Stet, and starts with no settings. Create an account, with the code that the server prints, and press "Try an example". The tests and `stet run --watch` need Node 22.15 or later, and test/largest.py needs Python 3.9.
+It's written in Stet, and starts with no settings. Create an account, with the code that the server prints, and press "Try an example", of which you're the linguist and every speaker. The tests and `stet run --watch` need Node 22.15 or later, and test/largest.py needs Python 3.9.
 
     stet run --watch    # serves it at http://127.0.0.1:8081, and shows each change that you save
     stet test           # checks the code and runs its tests
@@ -43,7 +43,6 @@ Data that was saved some other way, as by an older release, isn't checked agains
 Whoever runs the server can read every word from its disk and its backups.
 
 ## Known limits
-REVIEWS.md has the steps for each.
 - A pair's search finds meanings, but not words.
 - A click outside a dialog throws away what's typed in it.
 - Words that are typed on a form and not yet saved are lost on leaving or reloading it, with no warning first.
