@@ -1,9 +1,7 @@
 import test_tabs { css }
 import server/scenarios { becomes_true }
 import ./main { play }
-import ./meanings
 import ./scenes { Islander, Survey, start_survey }
-import ./words
 import ./forms
 
 with scenarios
@@ -33,7 +31,7 @@ test "a form puts first the blanks that add the most, and follows a withdrawal" 
     ]
 
     tab.type("Your word for hand", "ringa")
-    ana.client.send(Server.words.withdraw_all(ana.language_id))
+    ana.withdraw_all()
     expect becomes_true(
       2s,
       () => tab.texts(css(".blank h2")) == ["moon", "fire", "sun", "water", "hand"],
@@ -46,7 +44,7 @@ test "a form puts first the blanks that add the most, and follows a withdrawal" 
 test "what a fellow speaker has covered comes last, and what's set aside isn't asked" {
   play(() => {
     (survey, _) = uneven_survey()
-    survey.lena.send(Server.meanings.set_aside(survey.meaning_id("sun"), true))
+    survey.set_aside("sun", true)
     tavita = survey.invite("tavita", "Samoan")
     left = tavita.client.send(Server.forms.blanks_left(tavita.language_id))
     expect left.map(blank => "{blank.gloss} {blank.partners.size}")

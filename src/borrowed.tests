@@ -7,7 +7,6 @@ import ./groups
 import ./main { play }
 import ./results
 import ./scenes { Survey, load_example, moving }
-import ./words
 
 with scenarios
 
@@ -73,7 +72,7 @@ test "the mark lasts through a new note and a restart, but not a new spelling or
     expect totals(survey) == "70 shared, 8 not grouped, 2 borrowed"
     tahitian.respell("pape", "papē")
     tahitian.withdraw("vai")
-    survey.lena.send(Server.words.share(tahitian.language_id, Seen.of(tahitian.word("vai"))))
+    tahitian.share("vai")
     expect totals(survey) == "70 shared, 10 not grouped, 0 borrowed"
   })
 }

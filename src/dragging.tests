@@ -1,11 +1,9 @@
 // A word that the linguist is holding while its board changes.
-import calls { Edit }
 import random
 import test_tabs { BoundingBox, BrowserTab, css }
 import server/scenarios { wait }
 import ./main { play }
 import ./groups { BoardWord }
-import ./meanings { MeaningDetails }
 import ./scenes { Survey, load_example }
 
 with scenarios, test_tabs
@@ -132,11 +130,7 @@ test "on a phone, a held word lands in its tray, though the heading above has gr
     tab = survey.open_board("moon")
     tab.resize(390, 1600)
     hold(tab, :finger, "marama", "Group 3")
-    change = Edit.of(
-      MeaningDetails { gloss: "moon" },
-      MeaningDetails { gloss: "moon", hint: "not the month ".repeat(14) },
-    )
-    _ = survey.lena.send(Server.meanings.update(survey.meaning_id("moon"), change))
+    survey.reword("moon", "moon", hint: "not the month ".repeat(14))
     wait(2s)
     let_go(tab, :finger)
     expect survey.groups("moon").has("marama ʻāvaʻe")

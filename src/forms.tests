@@ -1,10 +1,7 @@
-import calls { Edit }
 import test_tabs { css }
 import server/scenarios { wait }
 import ./main { play }
-import ./meanings { MeaningDetails }
 import ./scenes { start_survey }
-import ./words
 
 with scenarios
 
@@ -114,7 +111,7 @@ test "what's typed on a form stays in its fields" (events: Events) with test_tab
           tab.type(field, "typed at step {step}")
         }
         :another_shares(at) => hemi.give("meaning {at}", "word {step}")
-        :another_withdraws_all => hemi.client.send(Server.words.withdraw_all(hemi.language_id))
+        :another_withdraws_all => hemi.withdraw_all()
         :look_at_given => {
           tab.click("Given (0)")
           expect not tab.is_visible(css(".blank"))
@@ -179,8 +176,7 @@ test "a word shows the wording that it was given for, if that has changed" with 
     survey = start_survey()
     ana = survey.invite("ana", "Tongan")
     ana.give("water", "vai")
-    change = Edit.of(MeaningDetails { gloss: "water" }, MeaningDetails { gloss: "sea water" })
-    _ = survey.lena.send(Server.meanings.update(survey.meaning_id("water"), change))
+    survey.reword("water", "sea water")
     tab = ana.open_form()
     tab.click("Given (1)")
     expect tab.has_text(css("tbody"), "sea water") and tab.is_visible("Given for “water”")

@@ -87,7 +87,7 @@ test "a word keeps its group through a new note, but not a new spelling or a wit
     expect survey.board("water").all(word => word.group == 1)
     ana.respell("vai", "tahi")
     hemi.withdraw("wai")
-    hemi.client.send(Server.words.share(hemi.language_id, Seen.of(hemi.word("wai"))))
+    hemi.share("wai")
     expect survey.board("water").map(word => word.group) == [none, none]
   })
 }

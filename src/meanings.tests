@@ -39,18 +39,14 @@ test "Swadesh's list adds just the meanings that are missing" with scenarios, te
 test "lines that would take a list over its limit add nothing" with scenarios {
   play(() => {
     survey = start_survey(List.filled_by(999, i => "meaning {i}").join("\n"))
-    expect survey.lena.send(Server.meanings.add(survey.id, "sun\nmoon")) fails e
+    expect survey.add_meanings("sun\nmoon") fails e
       and e.message == "A list can have up to 1,000 meanings."
-    expect survey.lena.send(Server.meanings.add(survey.id, "sun")) == 1
+    expect survey.add_meanings("sun") == 1
   })
 }
 
 fn listed(survey: Survey) -> List<ListedMeaning> {
   survey.lena.send(Server.meanings.all(survey.id))
-}
-
-fn add_lines(survey: Survey, lines: Str) -> Int {
-  survey.lena.send(Server.meanings.add(survey.id, lines))
 }
 
 test "a hint follows a semicolon or a tab, and needs a wording before it" with scenarios {
@@ -61,7 +57,7 @@ test "a hint follows a semicolon or a tab, and needs a wording before it" with s
       MeaningDetails { gloss: "hand", hint: "arm; too" },
     ]
 
-    expect add_lines(survey, "water\n\n; only a hint") fails e
+    expect survey.add_meanings("water\n\n; only a hint") fails e
       and e.message.starts_with("Line 3 needs")
   })
 }
@@ -89,11 +85,11 @@ test "lines that differ only in their hints are refused, and stay as they were t
 test "a repeated line is skipped only if it has no hint, or the same one" with scenarios {
   play(() => {
     survey = load_example()
-    expect add_lines(survey, "water; fresh\ndog") fails e
+    expect survey.add_meanings("water; fresh\ndog") fails e
       and e.message.starts_with("Line 1 repeats “water”")
-    expect add_lines(survey, "Water\nbark; of a tree\nbark; of a tree\nbark") == 1
+    expect survey.add_meanings("Water\nbark; of a tree\nbark; of a tree\nbark") == 1
     expect listed(survey)[14..].map(it => "{it.gloss}; {it.hint}") == ["bark; of a tree"]
-    expect add_lines(survey, "\ndog\nbark\tOf a tree") fails e
+    expect survey.add_meanings("\ndog\nbark\tOf a tree") fails e
       and e.message.starts_with("Line 3 repeats “bark”")
   })
 }
@@ -101,8 +97,8 @@ test "a repeated line is skipped only if it has no hint, or the same one" with s
 test "a line for a meaning that's set aside is refused" with scenarios {
   play(() => {
     survey = load_example()
-    survey.lena.send(Server.meanings.set_aside(survey.meaning_id("sky"), true))
-    expect add_lines(survey, "dog\nsky") fails e
+    survey.set_aside("sky", true)
+    expect survey.add_meanings("dog\nsky") fails e
       and e.message == "Line 2 has “sky”, which is set aside. You can bring it back from the list."
     expect listed(survey).size == 14
   })
@@ -156,13 +152,13 @@ fn expected_after(lines: Lines) -> (List<(Text, Text)>, Text?) {
 test "each line is added, skipped or refused as NOTES.md says" (lines: Lines) with scenarios {
   play(() => {
     survey = start_survey("water; fresh\nhand\nsky")
-    survey.lena.send(Server.meanings.set_aside(survey.meaning_id("sky"), true))
+    survey.set_aside("sky", true)
     typed = lines.map(line => line.map(it => "{it.0.typed}; {it.1.hint}") else "").join("\n")
     (meanings, refusal) = expected_after(lines)
     if refusal is some(start) {
-      expect add_lines(survey, typed) fails e and e.message.starts_with(start)
+      expect survey.add_meanings(typed) fails e and e.message.starts_with(start)
     } else {
-      expect add_lines(survey, typed) == meanings.size - 3
+      expect survey.add_meanings(typed) == meanings.size - 3
     }
 
     expect listed(survey).map(it => (Text(it.gloss), Text(it.hint))) == meanings

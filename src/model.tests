@@ -6,7 +6,6 @@ import ./forms
 import ./groups { Judged, Placement }
 import ./languages
 import ./main { play }
-import ./meanings
 import ./progress { SpeakerProgress }
 import ./results
 import ./scenes { Islander, Survey, moving, start_survey }
@@ -243,12 +242,10 @@ fn Real.step(self, step: Step, words: [Word]) {
     :move(pick, target, others) => @move(positions(pick, others, words), target, words)
     :accept_all(meaning) => @survey.place(meaning.name, @survey.suggestions(meaning.name))
     :match_v_and_w(is_on) => @survey.set_matches(if is_on { "v w" } else { "" })
-    :withdraw_all(person) =>
-      @speaker(person).client.send(Server.words.withdraw_all(@speaker(person).language_id))
+    :withdraw_all(person) => @speaker(person).withdraw_all()
     :set_removed(person, is_removed) =>
       @survey.set_removed(person.name, person.language.name, is_removed)
-    :set_aside(meaning, is_set_aside) =>
-      @survey.lena.send(Server.meanings.set_aside(@survey.meaning_id(meaning.name), is_set_aside))
+    :set_aside(meaning, is_set_aside) => @survey.set_aside(meaning.name, is_set_aside)
     :restart => {
       kill()
       start([])

@@ -200,16 +200,13 @@ test "a removed speaker, an admin and a stranger learn nothing of the work on a 
     samoan = survey.add_language("Samoan")
     rex.give("water", "vai")
     survey.set_removed("rex", "Tongan", true)
-    (water, wording) = (survey.meaning_id("water"), MeaningDetails { gloss: "water" })
+    water = survey.meaning_id("water")
     outsiders = [rex.client, signed_in("admin"), joined("mal"), anonymous()]
     _ = worlds.secretly(survey.lena, outsiders, () => {
       ana.give("water", "vai")
       survey.group("water", ["vai"])
       survey.set_matches("v w")
-      _ = survey.lena.send(Server.meanings.update(water, Edit.of(wording, MeaningDetails {
-        gloss: "rain",
-      })))
-
+      survey.reword("water", "rain")
       survey.lena.post_call(Server.meanings.set_aside(water, true))
     })
 

@@ -4,10 +4,8 @@ import test_tabs { BrowserTab, css }
 import server/scenarios { becomes_true }
 import ./invitations
 import ./main { play }
-import ./meanings { MeaningDetails }
 import ./progress
 import ./scenes { Islander, Survey, load_example, moving, start_survey }
-import ./words
 
 with scenarios, test_tabs
 
@@ -26,14 +24,6 @@ fn open_left(tab: BrowserTab, language: Str, name: Str) {
 fn has_left(tab: BrowserTab, language: Str, name: Str, expected: Str) -> Bool {
   items = in_card(language, "[aria-label='Meanings that {name} has left'] li")
   becomes_true(2s, () => tab.texts(items).join(" ") == expected)
-}
-
-fn set_aside(survey: Survey, gloss: Str, is_set_aside: Bool) {
-  survey.lena.send(Server.meanings.set_aside(survey.meaning_id(gloss), is_set_aside))
-}
-
-fn delete(speaker: Islander, spelling: Str) {
-  speaker.client.send(Server.words.delete(speaker.language_id, Seen.of(speaker.word(spelling))))
 }
 
 test "the linguist sees how many meanings each speaker has answered" {
@@ -66,8 +56,8 @@ test "a meaning counts once, for just the speaker who answered it, on a screen t
     hina.give("fire", "ahi")
     expect shows(survey.open("languages"), "Tahitian", ["9 of 14 meanings", "1 of 14 meanings"])
 
-    delete(hina, "auahi")
-    delete(hina, "ahi")
+    hina.delete("auahi")
+    hina.delete("ahi")
     expect shows(tab, "Tahitian", ["9 of 14 meanings", "0 of 14 meanings", "Not started"])
   })
 }
@@ -76,18 +66,18 @@ test "a meaning that's set aside counts in neither number" {
   play(() => {
     survey = load_example()
     tab = survey.open("languages")
-    set_aside(survey, "canoe", true)
+    survey.set_aside("canoe", true)
     expect shows(tab, "Tongan", ["13 of 13 meanings", "Finished"])
     expect tab.count(in_card("Tongan", "details")) == 0
     expect shows(tab, "Tahitian", ["9 of 13 meanings"])
-    set_aside(survey, "water", true)
+    survey.set_aside("water", true)
     expect shows(tab, "Tongan", ["12 of 12 meanings", "Finished"])
     expect shows(tab, "Tahitian", ["8 of 12 meanings"])
-    _ = survey.lena.send(Server.meanings.add(survey.id, "bird"))
+    _ = survey.add_meanings("bird")
     expect shows(tab, "Tongan", ["12 of 13 meanings"])
     open_left(tab, "Tongan", "lena")
     expect has_left(tab, "Tongan", "lena", "bird")
-    set_aside(survey, "water", false)
+    survey.set_aside("water", false)
     expect shows(tab, "Tongan", ["13 of 14 meanings"])
   })
 }
@@ -134,9 +124,9 @@ test "no progress is shown while the list asks for no meanings" {
     _ = survey.invite("hina", "Tahitian")
     tab = survey.open("languages")
     expect tab.is_visible("Remove hina") and tab.count(css(".under-name")) == 0
-    _ = survey.lena.send(Server.meanings.add(survey.id, "water"))
+    _ = survey.add_meanings("water")
     expect shows(tab, "Tahitian", ["0 of 1 meaning", "Not started"])
-    set_aside(survey, "water", true)
+    survey.set_aside("water", true)
     expect becomes_true(2s, () => tab.count(css(".under-name")) == 0)
   })
 }
@@ -149,7 +139,7 @@ test "a word counts only while it's shared, even if it's the linguist's own" {
     survey.lena_in("Tahitian").give("sky", "raʻi", is_shared: false)
     tab = survey.open("languages")
     expect shows(tab, "Tahitian", ["9 of 14 meanings", "0 of 14 meanings", "Not started"])
-    hina.client.send(Server.words.share(hina.language_id, Seen.of(hina.word("auahi"))))
+    hina.share("auahi")
     expect shows(tab, "Tahitian", ["9 of 14 meanings", "1 of 14 meanings"])
     hina.withdraw("auahi")
     expect shows(tab, "Tahitian", ["9 of 14 meanings", "0 of 14 meanings", "Not started"])
@@ -159,11 +149,8 @@ test "a word counts only while it's shared, even if it's the linguist's own" {
 test "a reworded meaning keeps its answers and its place, and is named as it's now worded" {
   play(() => {
     survey = load_example()
-    for (was, now) in [("water", "fresh water"), ("sky", "heavens")] {
-      change = Edit.of(MeaningDetails { gloss: was }, MeaningDetails { gloss: now })
-      _ = survey.lena.send(Server.meanings.update(survey.meaning_id(was), change))
-    }
-
+    survey.reword("water", "fresh water")
+    survey.reword("sky", "heavens")
     tab = survey.open("languages")
     open_left(tab, "Tahitian", "lena")
     expect shows(tab, "Tahitian", ["9 of 14 meanings"])

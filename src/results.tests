@@ -5,13 +5,10 @@
 //   hand     nima 1           lima 1, ʻaʻao 2    ringa 1, ringaringa 1
 //   moon     māhina 1         māsina 1           marama 2
 //   fire     afi 1            afi (ungrouped)    ahi (unshared)
-import calls { Seen }
 import test_tabs { BrowserTab, css }
 import server/scenarios { becomes_true, kill, start }
 import ./main { play }
-import ./meanings
 import ./scenes { Islander, Survey, moving, start_survey }
-import ./words
 
 with scenarios
 
@@ -78,7 +75,7 @@ test "a withdrawn word leaves every screen that's open, and stays gone after a r
     expect becomes_true(2s, () => not pair_tab.is_visible("wai"))
 
     hemi.withdraw("ringa")  // Its synonym still counts.
-    hemi.client.send(Server.words.delete(hemi.language_id, Seen.of(hemi.word("marama"))))
+    hemi.delete("marama")
     expect shows(tab, "3 of 3", "1 of 1", "1 of 1")
     kill()
     start([])
@@ -89,7 +86,7 @@ test "a withdrawn word leaves every screen that's open, and stays gone after a r
 test "the results leave out a meaning that's set aside, and a removed speaker" with test_tabs {
   play(() => {
     (survey, _) = three_languages()
-    survey.lena.send(Server.meanings.set_aside(survey.meaning_id("moon"), true))
+    survey.set_aside("moon", true)
     expect shows(survey.open("results"), "2 of 2", "2 of 2", "2 of 2")
     survey.set_removed("hemi", "Māori", true)
     expect survey.open("results").count(css(".tile", text: "Not compared")) == 4

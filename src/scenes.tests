@@ -10,9 +10,11 @@ import ./invitations
 import ./languages { LanguageDetails, ListedLanguage }
 import ./lists { ListDetails }
 import ./matches { MatchDetails }
-import ./meanings
+import ./meanings { MeaningDetails }
 import ./results
 import ./words { OwnWord, Question, WordDetails }
+
+// ## Lists and meanings
 
 // A list, and Lena, its linguist.
 pub data Survey { lena: TestClient, id: Text }
@@ -40,12 +42,27 @@ pub fn Survey.meaning_id(self, gloss: Str) -> Text {
   listed.first_where(meaning => meaning.gloss == gloss)?.id else panic("no such meaning")
 }
 
+// Returns how many meanings the lines added.
+pub fn Survey.add_meanings(self, lines: Str) -> Int { @lena.send(Server.meanings.add(@id, lines)) }
+
+// This is for a meaning that has no hint yet.
+pub fn Survey.reword(self, old_gloss: Str, gloss: Str, hint: Str = "") {
+  change = Edit.of(MeaningDetails { gloss: old_gloss }, MeaningDetails { gloss, hint })
+  _ = @lena.send(Server.meanings.update(@meaning_id(old_gloss), change))
+}
+
+pub fn Survey.set_aside(self, gloss: Str, is_set_aside: Bool) {
+  @lena.send(Server.meanings.set_aside(@meaning_id(gloss), is_set_aside))
+}
+
 pub fn Survey.matches(self) -> Text { @lena.send(Server.matches.all(@id)).lines }
 
 pub fn Survey.set_matches(self, lines: Str) {
   change = Edit.of(MatchDetails { lines: @matches() }, MatchDetails { lines })
   _ = @lena.send(Server.matches.update(@id, change))
 }
+
+// ## Languages, speakers and their words
 
 pub fn Survey.language(self, name: Str) -> ListedLanguage {
   listed = @lena.send(Server.languages.all(@id))
@@ -101,6 +118,16 @@ pub fn Islander.word(self, spelling: Str) -> OwnWord {
   @words().first_where(word => word.details.spelling == spelling) else panic("no such word")
 }
 
+pub fn Islander.share(self, spelling: Str) {
+  @client.send(Server.words.share(@language_id, Seen.of(@word(spelling))))
+}
+
+pub fn Islander.delete(self, spelling: Str) {
+  @client.send(Server.words.delete(@language_id, Seen.of(@word(spelling))))
+}
+
+pub fn Islander.withdraw_all(self) { @client.send(Server.words.withdraw_all(@language_id)) }
+
 pub fn Islander.withdraw(self, spelling: Str) {
   @client.send(Server.words.withdraw(@language_id, @word(spelling).id))
 }
@@ -114,6 +141,8 @@ pub fn Islander.respell(self, old_spelling: Str, spelling: Str, note: Str = "") 
 pub fn Islander.open_form(self) -> BrowserTab {
   @client.open_tab("/lists/{@survey.id}/form/{@language_id}")
 }
+
+// ## Grouping
 
 pub fn Survey.board(self, gloss: Str) -> List<BoardWord> {
   @lena.send(Server.groups.board(@meaning_id(gloss))).words

@@ -4,7 +4,6 @@ import server/scenarios { becomes_true, wait }
 import ./groups
 import ./main { play }
 import ./scenes { Survey, load_example, moving }
-import ./words
 
 with scenarios
 
@@ -54,7 +53,7 @@ test "a word that was borrowed is suggested again once it has been withdrawn and
     expect suggested(survey, "water") == []
     tahitian.respell("pape", "papē")
     tahitian.withdraw("vai")
-    survey.lena.send(Server.words.share(tahitian.language_id, Seen.of(tahitian.word("vai"))))
+    tahitian.share("vai")
     expect suggested(survey, "water") == ["vai joins wai"]
   })
 }

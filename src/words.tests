@@ -13,13 +13,13 @@ test "a speaker shares a word, withdraws it and deletes it" {
   play(() => {
     ana = start_survey().invite("ana", "Tongan")
     ana.give("water", "vai", is_shared: false)
-    ana.client.send(Server.words.share(ana.language_id, Seen.of(ana.word("vai"))))
+    ana.share("vai")
     expect ana.words().map(it => it.is_shared) == [true]
     ana.withdraw("vai")
     kill()
     start([])
     expect ana.words().map(it => it.is_shared) == [false]
-    ana.client.send(Server.words.delete(ana.language_id, Seen.of(ana.word("vai"))))
+    ana.delete("vai")
     expect ana.words().is_empty()
   })
 }
@@ -68,7 +68,7 @@ test "a note that was typed for a private word isn't saved once the word is shar
     ana = start_survey().invite("ana", "Tongan")
     ana.give("water", "vai", is_shared: false)
     word = ana.word("vai")
-    ana.client.send(Server.words.share(ana.language_id, Seen.of(word)))
+    ana.share("vai")
     change = Edit.of(word.details, WordDetails { spelling: "vai", note: "Only for the family" })
     expect ana.client.send(
       Server.words.update(ana.language_id, word.id, Seen.of(false), change)
@@ -84,8 +84,7 @@ test "a removed speaker can withdraw their words, but can't share or add any" {
     survey.set_removed("ana", "Tongan", true)
     ana.withdraw("vai")
     expect not ana.word("vai").is_shared
-    expect ana.client.send(Server.words.share(ana.language_id, Seen.of(ana.word("vai")))) fails e
-      and e.kind is :forbidden
+    expect ana.share("vai") fails e and e.kind is :forbidden
     expect ana.give("hand", "nima") fails e and e.kind is :forbidden
   })
 }
@@ -123,7 +122,7 @@ test "a word is refused for another language, another list or a meaning that's s
       ) fails e and e.kind is :not_found
     }
 
-    lena.send(Server.meanings.set_aside(survey.meaning_id("fire"), true))
+    survey.set_aside("fire", true)
     expect ana.give("fire", "afi") fails e
       and e.message == "The linguist has set that meaning aside."
   })
