@@ -6,16 +6,14 @@ import ./forms
 import ./groups
 import ./main { play }
 import ./results
-import ./scenes { Survey, load_example, moving }
+import ./scenes { Survey, load_example, move_chosen, moving, tray }
 
 with scenarios
 
 // Both of Tahitian's words for water are borrowed.
 fn borrowed_water() -> Survey {
   survey = load_example()
-  ids = survey.board("water").filter(word => word.language == "Tahitian").map(word => word.id)
-  loans = survey.seen("water", ["vai", "pape"]).filter(word => ids.has(word.id))
-  survey.place("water", moving(loans, :borrowed))
+  survey.move("water", ["vai", "pape"], :borrowed, language: "Tahitian")
   survey
 }
 
@@ -33,11 +31,10 @@ test "a borrowed word is shown and counted, but not compared" with test_tabs {
     tab.click("To Borrowed")
     expect survey.score("Tongan", "Tahitian") == "4 of 8"
     tab.click("Choose Tahitian pape")
-    tab.click("Move to…")
-    tab.click("To Borrowed")
+    move_chosen(tab, "Borrowed")
     expect survey.score("Tongan", "Tahitian") == "4 of 7"
-    expect tab.texts(css("[aria-label='Borrowed'] .word")) == ["pape", "vai"]
-    expect tab.count(css("[aria-label='Not grouped'] .word")) == 0
+    expect tray(tab, "Borrowed") == ["pape", "vai"]
+    expect tray(tab, "Not grouped").is_empty()
     expect tab.count(css("nav a[aria-current]", text: "water")) == 1
     expect tab.count(css("nav a[aria-current] .badge")) == 0
 

@@ -4,15 +4,11 @@ import test_tabs { BoundingBox, BrowserTab, css }
 import server/scenarios { wait }
 import ./main { play }
 import ./groups { BoardWord }
-import ./scenes { Survey, load_example }
+import ./scenes { Survey, load_example, tray }
 
 with scenarios, test_tabs
 
 type Means = mouse | finger | keyboard
-
-fn tray(tab: BrowserTab, label: Str) -> List<Text> {
-  tab.texts(css("[aria-label='{label}'] .word"))
-}
 
 // Lifts a word and takes it to a tray, without letting go.
 fn hold(tab: BrowserTab, means: Means, spelling: Str, label: Str) {
@@ -139,10 +135,10 @@ test "on a phone, a held word lands in its tray, though the heading above has gr
 
 // ## Any change during any drag
 
-type Upset = withdrawn | respelled | shared | regrouped | merged | borrowed
+type BoardChange = withdrawn | respelled | shared | regrouped | merged | borrowed
 
 // Does something elsewhere to the board for "star". `fresh` is a spelling that it hasn't had.
-fn upset(survey: Survey, kind: Upset, word: BoardWord, fresh: Text) {
+fn change_board(survey: Survey, kind: BoardChange, word: BoardWord, fresh: Text) {
   speaker = survey.lena_in(word.language)
   match kind {
     :withdrawn => speaker.withdraw(word.spelling)
@@ -209,8 +205,8 @@ test "a held word lands in its tray, or else nothing changes and she's told" {
 
       for number in 0..2 {
         words = survey.board("star")
-        kind = Upset.all[rng.below(Upset.all.size)]
-        upset(survey, kind, words[rng.below(words.size)], "new{round}{number}")
+        kind = BoardChange.all[rng.below(BoardChange.all.size)]
+        change_board(survey, kind, words[rng.below(words.size)], "new{round}{number}")
       }
 
       wait(2s)

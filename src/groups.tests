@@ -7,7 +7,7 @@ import ./example
 import ./main { play }
 import ./meanings
 import ./results
-import ./scenes { Islander, Survey, load_example, moving, start_survey }
+import ./scenes { Islander, Survey, load_example, move_chosen, moving, start_survey, tray }
 import ./words
 
 with scenarios
@@ -19,19 +19,6 @@ fn two_waters() -> (Survey, Islander, Islander) {
   ana.give("water", "vai")
   hemi.give("water", "wai")
   (survey, ana, hemi)
-}
-
-fn judged(speaker: Islander, spelling: Str, gloss: Str = "water") -> Judged {
-  speaker.survey.judged(gloss, speaker.word(spelling).id, spelling)
-}
-
-fn tray(tab: BrowserTab, label: Str) -> List<Text> {
-  tab.texts(css("[aria-label='{label}'] .word"))
-}
-
-fn move_chosen(tab: BrowserTab, label: Str) {
-  tab.click("Move to…")
-  tab.click("To {label}")
 }
 
 test "the linguist groups one meaning's words, and goes on to the next" with test_tabs {
@@ -96,7 +83,7 @@ test "a judgment is refused if either word has changed since the linguist saw it
   play(() => {
     (survey, ana, hemi) = two_waters()
     survey.group("water", ["wai"])
-    step = moving([judged(ana, "vai")], :beside(judged(hemi, "wai")))
+    step = moving(survey.seen("water", ["vai"]), :beside(survey.seen("water", ["wai"])[0]))
     if each(true, false) { ana.respell("vai", "tahi") } else { hemi.respell("wai", "tai") }
     expect survey.place("water", step) fails e and e.message.contains("just respelled")
   })
@@ -141,7 +128,7 @@ test "a speaker can't group words, and nobody can group them across meanings" {
     (survey, ana, _) = two_waters()
     ana.give("fire", "afi")
     survey.group("fire", ["afi"])
-    (vai, afi) = (judged(ana, "vai"), judged(ana, "afi", gloss: "fire"))
+    (vai, afi) = (copy survey.seen("water", ["vai"])[0], copy survey.seen("fire", ["afi"])[0])
     for step in [
       moving([vai], :beside(afi)),
       moving([vai, afi], :new_group),
@@ -159,9 +146,9 @@ test "a speaker can't group words, and nobody can group them across meanings" {
 // The access test can't make up a judgment for each kind of move, so this tries them.
 test "another list's linguist can't move a word here, or put one of hers beside it" {
   play(() => {
-    (survey, ana, _) = two_waters()
+    (survey, _, _) = two_waters()
     survey.group("water", ["vai"])
-    (vai, mal) = (judged(ana, "vai"), joined("mal"))
+    (vai, mal) = (copy survey.seen("water", ["vai"])[0], joined("mal"))
     meaning = copy mal.send(Server.meanings.all(mal.send(Server.example.load())))[0]
     own = copy mal.send(Server.groups.board(meaning.id)).words[0]
     hers = Judged { id: own.id, spelling: own.spelling, group: own.group, is_borrowed: false }
@@ -177,13 +164,13 @@ test "another list's linguist can't move a word here, or put one of hers beside 
 
 test "a removed speaker's word comes back to its group, unless its meaning has been regrouped" {
   play(() => {
-    (survey, ana, hemi) = two_waters()
+    (survey, ana, _) = two_waters()
     ana.give("fire", "afi")
     survey.group("water", ["vai"])
     survey.group("fire", ["afi"])
     survey.set_removed("ana", "Tongan", true)
     expect survey.board("water").size == 1
-    survey.place("water", moving([judged(hemi, "wai")], :new_group))
+    survey.group("water", ["wai"])
     survey.set_removed("ana", "Tongan", false)
     expect survey.board("water").map(word => word.group) == [2, none]
     expect survey.board("fire").map(word => word.group) == [1]
@@ -208,14 +195,11 @@ test "a returning speaker's word gets no verdict that the linguist didn't give" 
 
 test "a word that's withdrawn while it's being grouped stays withdrawn" {
   play(() => {
-    (survey, ana, hemi) = two_waters()
-    (vai, wai) = (judged(ana, "vai"), judged(hemi, "wai"))
+    (survey, ana, _) = two_waters()
+    step = moving(survey.seen("water", ["vai"]) + survey.seen("water", ["wai"]), :new_group)
     racers = [
-      (
-        copy survey.lena,
-        Server.groups.place(moving([vai, wai], :new_group), survey.sight("water")),
-      ),
-      (copy ana.client, Server.words.withdraw(ana.language_id, vai.id)),
+      (copy survey.lena, Server.groups.place(step, survey.sight("water"))),
+      (copy ana.client, Server.words.withdraw(ana.language_id, ana.word("vai").id)),
     ]
     _ = simulate(only: [], () => tasks.map_index(2, i => racers[i].0.post_call(racers[i].1)))
     expect survey.board("water").map(word => word.spelling) == ["wai"]
@@ -234,14 +218,14 @@ test "a whole group is merged into another in one step" {
   })
 }
 
-type Upset = withdrawn | respelled | hidden | moved | borrowed
+type WordChange = withdrawn | respelled | hidden | moved | borrowed
 
 test "a step is refused whole if one of its words has changed since she saw it" {
   play(() => {
     survey = load_example()
     ulu = copy survey.seen("head", ["ulu"])[0]
     step = moving(survey.seen("head", ["upoʻo", "upoko", "poʻo"]).reversed(), :beside(ulu))
-    match each(Upset.all) {
+    match each(WordChange.all) {
       :withdrawn => survey.lena_in("Hawaiian").withdraw("poʻo")
       :respelled => survey.lena_in("Hawaiian").respell("poʻo", "poo")
       :hidden => survey.set_removed("lena", "Hawaiian", true)

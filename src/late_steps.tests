@@ -3,7 +3,7 @@ import test_tabs { BrowserTab, css }
 import server/scenarios { wait }
 import ./groups { BoardWord, Placement }
 import ./main { play }
-import ./scenes { Survey, load_example, moving, sight_of }
+import ./scenes { Survey, load_example, move_chosen, moving, sight_of, tray }
 
 with scenarios
 
@@ -14,16 +14,15 @@ fn with_hina() -> Survey {
   survey
 }
 
-fn accept_suggestions(survey: Survey) { survey.place("fire", survey.suggestions("fire")) }
-
 fn merge_groups(tab: BrowserTab) {
-  for label in ["Choose all in Group 2", "Move to…", "To Group 1"] { tab.click(label) }
+  tab.click("Choose all in Group 2")
+  move_chosen(tab, "Group 1")
 }
 
 test "a late step doesn't part a returning speaker's word from its group" with test_tabs {
   play(() => {
     survey = with_hina()
-    accept_suggestions(survey)
+    survey.accept_suggestions("fire")
     expect survey.score("Tahitian", "Māori") == "7 of 9"
     survey.set_removed("hina", "Tahitian", true)
     tab = survey.open_board("fire")
@@ -43,7 +42,7 @@ test "a late step doesn't part a word from the group that it has joined meanwhil
     tab = survey.open_board("fire")
     tab.set_network(:late_request(3s))
     merge_groups(tab)
-    accept_suggestions(survey)
+    survey.accept_suggestions("fire")
     wait(10s)
     expect survey.score("Tahitian", "Māori") == "7 of 9" and survey.groups("fire").size == 2
     expect tab.has_text(css("body"), "has just been put with")
@@ -66,7 +65,7 @@ test "steps in quick succession are accepted, even while a speaker shares a word
     expect survey.groups("fire") == ["bukawaqa", "ahi ahi afi afi"]
     wait(10s)
     expect survey.groups("fire") == ["bukawaqa", "ahi ahi ahi", "afi"]
-    expect tab.texts(css("[aria-label='Borrowed'] .word")) == ["afi"]
+    expect tray(tab, "Borrowed") == ["afi"]
   })
 }
 

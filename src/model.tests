@@ -229,8 +229,11 @@ fn Real.own(self, word: Word) -> OwnWord {
   })?.word else panic("the server has lost a word")
 }
 
+// A generated step may name a word that Lena can't see, which is taken to be waiting.
 fn Real.judged(self, word: Word) -> Judged {
-  @survey.judged(word.meaning.name, @own(word).id, word.spelling.name)
+  (id, spelling) = (copy @own(word).id, word.spelling.name)
+  seen = @survey.seen(word.meaning.name, [spelling])
+  seen.first_where(it => it.id == id) else Judged { id, spelling, group: none, is_borrowed: false }
 }
 
 // `words` is the model's, from before the step.
@@ -240,7 +243,7 @@ fn Real.step(self, step: Step, words: [Word]) {
       @speaker(person).give(meaning.name, spelling.name, is_shared: is_shared)
     :change(pick, change) => @change(words[pick % words.size], change)
     :move(pick, target, others) => @move(positions(pick, others, words), target, words)
-    :accept_all(meaning) => @survey.place(meaning.name, @survey.suggestions(meaning.name))
+    :accept_all(meaning) => @survey.accept_suggestions(meaning.name)
     :match_v_and_w(is_on) => @survey.set_matches(if is_on { "v w" } else { "" })
     :withdraw_all(person) => @speaker(person).withdraw_all()
     :set_removed(person, is_removed) =>

@@ -85,9 +85,9 @@ test "a meaning that's set aside counts in neither number" {
 test "a word that's borrowed or waiting still answers its meaning" {
   play(() => {
     survey = load_example()
-    tahitian = survey.board("water").filter(word => word.language == "Tahitian")
+    tahitian = survey.seen("water", ["vai", "pape"], language: "Tahitian")
     expect tahitian.size == 2
-    survey.place("water", moving(tahitian.map(it => it.judged()), :borrowed))
+    survey.place("water", moving(tahitian, :borrowed))
     survey.move("hand", ["rima"], :ungrouped)
     expect shows(survey.open("languages"), "Tahitian", ["9 of 14 meanings"])
   })

@@ -30,8 +30,7 @@ fn three_languages() -> (Survey, Islander) {
   survey.group("hand", ["ʻaʻao"])
   survey.group("moon", ["māhina", "māsina"])
   survey.group("moon", ["marama"])
-  afi = survey.judged("fire", ana.word("afi").id, "afi")
-  survey.place("fire", moving([afi], :new_group))
+  survey.move("fire", ["afi"], :new_group, language: "Tongan")
   (survey, hemi)
 }
 

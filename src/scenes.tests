@@ -1,6 +1,6 @@
 // What the scenes of every feature start from.
 import calls { Edit, Seen }
-import test_tabs { BrowserTab }
+import test_tabs { BrowserTab, css }
 import server/scenarios { TestClient }
 import ./account { joined }
 import ./example
@@ -157,9 +157,10 @@ pub fn moving(words: List<Judged>, placement: Placement) -> List<Move> {
   [Move { words, placement }]
 }
 
-// A meaning's words that have these spellings, as Lena sees them now.
-pub fn Survey.seen(self, gloss: Str, spellings: [Str]) -> List<Judged> {
-  @board(gloss).filter(word => spellings.has(word.spelling)).map(word => word.judged())
+// A meaning's words that have these spellings, as Lena sees them now, in one language or in all.
+pub fn Survey.seen(self, gloss: Str, spellings: [Str], language: Str = "") -> List<Judged> {
+  words = @board(gloss).filter(word => language.is_empty() or word.language == language)
+  words.filter(word => spellings.has(word.spelling)).map(word => word.judged())
 }
 
 pub fn sight_of(words: [BoardWord]) -> Sight { Map.of(words, word => (word.id, word.group)) }
@@ -171,11 +172,13 @@ pub fn Survey.place(self, gloss: Str, moves: List<Move>) {
   @lena.send(Server.groups.place(moves, @sight(gloss)))
 }
 
-pub fn Survey.move(self, gloss: Str, spellings: [Str], placement: Placement) {
-  @place(gloss, moving(@seen(gloss, spellings), placement))
+pub fn Survey.move(self, gloss: Str, spellings: [Str], placement: Placement, language: Str = "") {
+  @place(gloss, moving(@seen(gloss, spellings, language: language), placement))
 }
 
 pub fn Survey.group(self, gloss: Str, spellings: [Str]) { @move(gloss, spellings, :new_group) }
+
+pub fn Survey.accept_suggestions(self, gloss: Str) { @place(gloss, @suggestions(gloss)) }
 
 // The words in each of a meaning's groups, as in "vai wai".
 pub fn Survey.groups(self, gloss: Str) -> List<Text> {
@@ -193,8 +196,15 @@ pub fn Survey.score(self, first: Str, second: Str) -> Text {
   "{pair.score.related} of {pair.score.compared}"
 }
 
-// A word as Lena sees it now. One that she can't see is taken to be waiting.
-pub fn Survey.judged(self, gloss: Str, id: Str, spelling: Str) -> Judged {
-  word = @board(gloss).first_where(it => it.id == id)
-  Judged { id, spelling, group: word?.group, is_borrowed: word?.is_borrowed == true }
+// ## A board on the page
+
+// The spellings in the tray that has this label.
+pub fn tray(tab: BrowserTab, label: Str) -> List<Text> {
+  tab.texts(css("[aria-label='{label}'] .word"))
+}
+
+// Moves the words that are ticked to the tray that has this label.
+pub fn move_chosen(tab: BrowserTab, label: Str) {
+  tab.click("Move to…")
+  tab.click("To {label}")
 }

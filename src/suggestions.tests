@@ -21,8 +21,6 @@ fn flagged(survey: Survey) -> List<Text> {
   progress.filter(it => it.suggestions > 0).map(it => "{it.gloss} {it.suggestions}")
 }
 
-fn accept_all(survey: Survey, gloss: Str) { survey.place(gloss, survey.suggestions(gloss)) }
-
 test "the example has two suggestions, which count once they're accepted" {
   play(() => {
     survey = load_example()
@@ -30,7 +28,7 @@ test "the example has two suggestions, which count once they're accepted" {
     expect suggested(survey, "house") == ["hale whare fale fare fale"]
     expect suggested(survey, "star") == ["whetū joins fetū"]
     expect survey.score("Samoan", "Māori") == "8 of 10"
-    for gloss in ["house", "star"] { accept_all(survey, gloss) }
+    for gloss in ["house", "star"] { survey.accept_suggestions(gloss) }
     expect survey.score("Samoan", "Māori") == "10 of 12" and flagged(survey) == []
     expect survey.score("Fijian", "Samoan") == "5 of 10"
   })
@@ -48,8 +46,7 @@ test "a word that was borrowed is suggested again once it has been withdrawn and
   play(() => {
     survey = load_example()
     tahitian = survey.lena_in("Tahitian")
-    loans = ["vai", "pape"].map(it => survey.judged("water", tahitian.word(it).id, it))
-    survey.place("water", moving(loans, :borrowed))
+    survey.move("water", ["vai", "pape"], :borrowed, language: "Tahitian")
     expect suggested(survey, "water") == []
     tahitian.respell("pape", "papē")
     tahitian.withdraw("vai")
@@ -71,7 +68,7 @@ test "a word gets no suggestion if it's alike to a loan that she can see, or to 
     survey.set_removed("teva", "Tahitian", true)
     expect suggested(survey, "star") == ["whetū joins fetū"]
     expect flagged(survey) == ["house 1", "star 1"]
-    accept_all(survey, "star")
+    survey.accept_suggestions("star")
     survey.set_removed("teva", "Tahitian", false)
     expect survey.seen("star", ["fetu"])[0].is_borrowed
   })
