@@ -1,5 +1,4 @@
 // Words that the linguist has put in "Borrowed".
-import calls { Seen }
 import test_tabs { css }
 import server/scenarios { kill, start }
 import ./forms
@@ -82,18 +81,6 @@ test "a removed speaker's word keeps the mark, even if its meaning is regrouped"
     survey.group("water", ["wai"])
     survey.set_removed("lena", "Tahitian", false)
     expect totals(survey) == "70 shared, 8 not grouped, 2 borrowed"
-  })
-}
-
-test "a move is refused if a word has gone into or out of Borrowed since she saw it" {
-  play(() => {
-    survey = load_example()
-    was_borrowed = each(true, false)
-    if was_borrowed { survey.move("house", ["vale"], :borrowed) }
-    step = moving(survey.seen("house", ["hale"]) + survey.seen("house", ["vale"]), :new_group)
-    survey.move("house", ["vale"], if was_borrowed { :ungrouped } else { :borrowed })
-    expect survey.place("house", step) fails e and e.message.contains("been moved")
-    expect survey.groups("house") == []
   })
 }
 

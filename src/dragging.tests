@@ -1,10 +1,10 @@
-// A word that the linguist is holding while its board changes.
+// Dragging a word to another tray, and holding one while its board changes.
 import random
 import test_tabs { BoundingBox, BrowserTab, css }
-import server/scenarios { wait }
+import server/scenarios { becomes_true, wait }
 import ./main { play }
 import ./groups { BoardWord }
-import ./scenes { Survey, load_example, tray }
+import ./scenes { Survey, load_example, tray, two_waters }
 
 with scenarios, test_tabs
 
@@ -44,6 +44,26 @@ fn let_go(tab: BrowserTab, means: Means) {
   }
 
   wait(1s)
+}
+
+test "a word can be dragged into a group, by a mouse or a finger" {
+  play(() => {
+    (survey, _, _) = two_waters()
+    survey.group("water", ["wai"])
+    tab = survey.open_board("water")
+    (vai, wai) = (css(".word", text: "vai"), css(".word", text: "wai"))
+    if each(true, false) {
+      tab.drag(vai, wai)
+    } else {
+      tab.finger_down(vai, 5.0, 5.0)
+      wait(1s)
+      for x in [4.0, 5.0] { tab.finger_move(wai, x, 5.0) }
+      tab.finger_up()
+    }
+
+    expect becomes_true(2s, () => survey.board("water").all(word => word.group == 1))
+    expect tab.count(css(":checked")) == 0
+  })
 }
 
 test "a held word lands in its tray, though an earlier tray has emptied" {

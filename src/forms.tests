@@ -25,46 +25,6 @@ test "a speaker chooses whether to share each word, and Enter doesn't share it" 
   })
 }
 
-test "the letter buttons type what a keyboard lacks" with test_tabs {
-  play(() => {
-    tab = start_survey().invite("ana", "Tongan").open_form()
-    tab.type("Your word for fire", "la")
-    tab.click("Type ʻ for fire")
-    tab.click("Type ā for fire")
-    expect tab.value("Your word for fire") == "laʻā"
-  })
-}
-
-test "the letter buttons can be used with just a keyboard" with test_tabs {
-  play(() => {
-    tab = start_survey().invite("ana", "Tongan").open_form()
-    tab.type("Your word for fire", "la")
-    for key in ["tab", "tab"] { tab.press(key) }
-    expect tab.is_focused("Type ā for fire")
-    for key in ["end", "left", "enter"] { tab.press(key) }
-    expect tab.value("Your word for fire") == "laʻ" and tab.is_focused("Your word for fire")
-
-    // They're one stop for the Tab key, so that Share is never far.
-    for key in ["tab", "tab", "tab"] { tab.press(key) }
-    expect tab.is_focused("Keep private: fire")
-  })
-}
-
-test "the dialog for editing a word has the letter buttons too" with test_tabs {
-  play(() => {
-    ana = start_survey().invite("ana", "Tongan")
-    ana.give("fire", "lā")
-    tab = ana.open_form()
-    for label in ["Given (1)", "More for lā", "Edit"] { tab.click(label) }
-    tab.press_in("Spelling", "end")
-    tab.click("Type ā for fire")
-    for key in ["left", "tab", "end", "left", "enter"] { tab.press(key) }
-    expect tab.value("Spelling") == "lāʻā" and tab.is_focused("Spelling")
-    tab.click("Save")
-    expect ana.words().map(word => word.details.spelling) == ["lāʻā"]
-  })
-}
-
 test "a blank that's being filled in stays when someone else's word outranks it" with test_tabs {
   play(() => {
     survey = start_survey(List.filled_by(12, i => "meaning {i + 1}").join("\n"))

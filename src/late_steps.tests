@@ -1,11 +1,122 @@
 // Steps that reach the server after their board has changed.
+import tasks
 import test_tabs { BrowserTab, css }
-import server/scenarios { wait }
+import server/scenarios { becomes_true, wait }
 import ./groups { BoardWord, Placement }
 import ./main { play }
-import ./scenes { Survey, load_example, move_chosen, moving, sight_of, tray }
+import ./scenes { Survey, load_example, move_chosen, moving, sight_of, tray, two_waters }
+import ./words
 
 with scenarios
+
+// ## A word that the step names has changed
+
+test "a judgment is refused if either word has changed since the linguist saw it" {
+  play(() => {
+    (survey, ana, hemi) = two_waters()
+    survey.group("water", ["wai"])
+    step = moving(survey.seen("water", ["vai"]), :beside(survey.seen("water", ["wai"])[0]))
+    if each(true, false) { ana.respell("vai", "tahi") } else { hemi.respell("wai", "tai") }
+    expect survey.place("water", step) fails e and e.message.contains("just respelled")
+  })
+}
+
+type WordChange = withdrawn | respelled | hidden | moved | borrowed
+
+test "a step is refused whole if one of its words has changed since she saw it" {
+  play(() => {
+    survey = load_example()
+    ulu = copy survey.seen("head", ["ulu"])[0]
+    step = moving(survey.seen("head", ["upoʻo", "upoko", "poʻo"]).reversed(), :beside(ulu))
+    match each(WordChange.all) {
+      :withdrawn => survey.lena_in("Hawaiian").withdraw("poʻo")
+      :respelled => survey.lena_in("Hawaiian").respell("poʻo", "poo")
+      :hidden => survey.set_removed("lena", "Hawaiian", true)
+      :moved => survey.group("head", ["poʻo"])
+      :borrowed => survey.move("head", ["poʻo"], :borrowed)
+    }
+
+    before = survey.board("head")
+    expect survey.place("head", step) fails e and e.message.contains("just")
+    expect survey.board("head") == before and survey.score("Fijian", "Māori") == "4 of 9"
+  })
+}
+
+test "a move is refused if a word has gone into or out of Borrowed since she saw it" {
+  play(() => {
+    survey = load_example()
+    was_borrowed = each(true, false)
+    if was_borrowed { survey.move("house", ["vale"], :borrowed) }
+    step = moving(survey.seen("house", ["hale"]) + survey.seen("house", ["vale"]), :new_group)
+    survey.move("house", ["vale"], if was_borrowed { :ungrouped } else { :borrowed })
+    expect survey.place("house", step) fails e and e.message.contains("been moved")
+    expect survey.groups("house") == []
+  })
+}
+
+test "accepting is refused if the word that was shown as the reason has changed" {
+  play(() => {
+    survey = load_example()
+    shown = survey.suggestions("star")
+    if each(true, false) {
+      survey.move("star", ["fetū"], :borrowed)
+    } else {
+      survey.lena_in("Samoan").withdraw("fetū")
+    }
+
+    expect survey.place("star", shown) fails e and e.message.contains("just")
+    expect survey.groups("star") == ["kalokalo", "fetuʻu"]
+  })
+}
+
+test "on a slow line, a word doesn't follow another that has just left its group" with test_tabs {
+  play(() => {
+    (survey, ana, _) = two_waters()
+    ana.give("water", "suāvai")
+    survey.group("water", ["vai", "wai"])
+    tab = survey.open_board("water")
+    tab.set_network(:late_request(3s))
+    tab.click("Move Māori wai")
+    tab.click("To New group")
+    tab.click("Move Tongan suāvai")
+    tab.click("To Group 1")
+    wait(20s)
+    expect tray(tab, "Group 2") == ["wai"] and tray(tab, "Not grouped") == ["suāvai"]
+    expect tab.has_text(css("body"), "One of those words has just been moved.")
+  })
+}
+
+test "on a slow line, grouping the rest doesn't take back a word that was just placed"
+    with test_tabs {
+  play(() => {
+    (survey, ana, _) = two_waters()
+    ana.give("water", "suāvai")
+    survey.group("water", ["wai"])
+    tab = survey.open_board("water")
+    tab.set_network(:late_request(3s))
+    tab.click("Move Tongan vai")
+    tab.click("To Group 1")
+    tab.click("Choose all in Not grouped")
+    move_chosen(tab, "New group")
+    wait(20s)
+    expect tray(tab, "Group 1") == ["wai", "vai"]
+  })
+}
+
+test "ticked words don't move if one has changed since it was ticked" with test_tabs {
+  play(() => {
+    survey = load_example()
+    tab = survey.open_board("head")
+    tab.click("Choose all in Group 2")
+    hawaiian = survey.lena_in("Hawaiian")
+    if each(true, false) { hawaiian.withdraw("poʻo") } else { hawaiian.respell("poʻo", "poo") }
+    expect becomes_true(3s, () => tray(tab, "Group 2") == ["upoko", "upoʻo"])
+    move_chosen(tab, "Group 1")
+    expect tab.has_text(css("body"), " just ") and tray(tab, "Group 2") == ["upoko", "upoʻo"]
+  })
+}
+
+// ## The rest of the board has changed
 
 // Hina has joined Tahitian, and her ahi for "fire" waits.
 fn with_hina() -> Survey {
@@ -80,6 +191,40 @@ test "a drop is accepted though her last step joined the group that it leaves" w
     tab.press("space")
     wait(1s)
     expect survey.groups("fire") == ["ahi", "bukawaqa ahi ahi afi afi"]
+  })
+}
+
+// ## Calls that arrive together
+
+test "a word that's withdrawn while it's being grouped stays withdrawn" {
+  play(() => {
+    (survey, ana, _) = two_waters()
+    step = moving(survey.seen("water", ["vai"]) + survey.seen("water", ["wai"]), :new_group)
+    racers = [
+      (copy survey.lena, Server.groups.place(step, survey.sight("water"))),
+      (copy ana.client, Server.words.withdraw(ana.language_id, ana.word("vai").id)),
+    ]
+    _ = simulate(only: [], () => tasks.map_index(2, i => racers[i].0.post_call(racers[i].1)))
+    expect survey.board("water").map(word => word.spelling) == ["wai"]
+    expect ana.words().map(word => word.is_shared) == [false]
+  })
+}
+
+test "of two screens that move some of the same words at once, just one does" {
+  play(() => {
+    survey = load_example()
+    steps = [
+      moving(survey.seen("house", ["vale", "hale"]), :new_group),
+      moving(survey.seen("house", ["hale", "whare"]), :new_group),
+    ]
+    sight = survey.sight("house")
+    replies = simulate(only: [], () => {
+      tasks.map_index(2, i => survey.lena.post_call(Server.groups.place(steps[i], sight)))
+    })
+
+    expect replies.count(reply => reply.status() == 200) == 1
+    expect survey.groups("house")
+      == [if replies[0].status() == 200 { "vale hale" } else { "hale whare" }]
   })
 }
 

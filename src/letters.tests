@@ -3,7 +3,7 @@ import random
 import test_tabs { BrowserTab }
 import server/scenarios
 import ./main { play }
-import ./scenes { load_example }
+import ./scenes { load_example, start_survey }
 import ./words { WordDetails }
 
 with scenarios, test_tabs
@@ -17,6 +17,46 @@ fn note_the_island(tab: BrowserTab, field: Str, gloss: Str) {
   tab.type(field, "from Ra")
   tab.click("Type ʻ for {gloss}")
   type_on(tab, "iatea")
+}
+
+test "the letter buttons type what a keyboard lacks" {
+  play(() => {
+    tab = start_survey().invite("ana", "Tongan").open_form()
+    tab.type("Your word for fire", "la")
+    tab.click("Type ʻ for fire")
+    tab.click("Type ā for fire")
+    expect tab.value("Your word for fire") == "laʻā"
+  })
+}
+
+test "the letter buttons can be used with just a keyboard" {
+  play(() => {
+    tab = start_survey().invite("ana", "Tongan").open_form()
+    tab.type("Your word for fire", "la")
+    for key in ["tab", "tab"] { tab.press(key) }
+    expect tab.is_focused("Type ā for fire")
+    for key in ["end", "left", "enter"] { tab.press(key) }
+    expect tab.value("Your word for fire") == "laʻ" and tab.is_focused("Your word for fire")
+
+    // They're one stop for the Tab key, so that Share is never far.
+    for key in ["tab", "tab", "tab"] { tab.press(key) }
+    expect tab.is_focused("Keep private: fire")
+  })
+}
+
+test "the dialog for editing a word has the letter buttons too" {
+  play(() => {
+    ana = start_survey().invite("ana", "Tongan")
+    ana.give("fire", "lā")
+    tab = ana.open_form()
+    for label in ["Given (1)", "More for lā", "Edit"] { tab.click(label) }
+    tab.press_in("Spelling", "end")
+    tab.click("Type ā for fire")
+    for key in ["left", "tab", "end", "left", "enter"] { tab.press(key) }
+    expect tab.value("Spelling") == "lāʻā" and tab.is_focused("Spelling")
+    tab.click("Save")
+    expect ana.words().map(word => word.details.spelling) == ["lāʻā"]
+  })
 }
 
 test "a letter goes into the note that's being typed, and leaves the word alone" {

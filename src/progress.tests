@@ -1,11 +1,10 @@
 // Each figure here was counted by hand, from the table in example.stet.
-import calls { Edit, Seen }
 import test_tabs { BrowserTab, css }
 import server/scenarios { becomes_true }
 import ./invitations
 import ./main { play }
 import ./progress
-import ./scenes { Islander, Survey, load_example, moving, start_survey }
+import ./scenes { Islander, load_example, moving, start_survey }
 
 with scenarios, test_tabs
 

@@ -8,7 +8,7 @@
 import test_tabs { BrowserTab, css }
 import server/scenarios { becomes_true, kill, start }
 import ./main { play }
-import ./scenes { Islander, Survey, moving, start_survey }
+import ./scenes { Islander, Survey, start_survey }
 
 with scenarios
 

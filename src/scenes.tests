@@ -142,6 +142,15 @@ pub fn Islander.open_form(self) -> BrowserTab {
   @client.open_tab("/lists/{@survey.id}/form/{@language_id}")
 }
 
+// Ana has shared "vai" for water, and Hemi "wai".
+pub fn two_waters() -> (Survey, Islander, Islander) {
+  survey = start_survey()
+  (ana, hemi) = (survey.invite("ana", "Tongan"), survey.invite("hemi", "Māori"))
+  ana.give("water", "vai")
+  hemi.give("water", "wai")
+  (survey, ana, hemi)
+}
+
 // ## Grouping
 
 pub fn Survey.board(self, gloss: Str) -> List<BoardWord> {

@@ -1,9 +1,8 @@
-import calls { Seen }
 import test_tabs { BrowserTab, css }
 import server/scenarios { becomes_true, wait }
 import ./groups
 import ./main { play }
-import ./scenes { Survey, load_example, moving }
+import ./scenes { Survey, load_example }
 
 with scenarios
 
@@ -85,21 +84,6 @@ test "neither an unshared word nor a removed speaker's leads to a suggestion" {
     survey.lena_in("Tahitian").give("star", "fotu", is_shared: false)
     expect suggested(survey, "star") == ["whetū joins fetū"]
     expect flagged(survey) == ["house 1", "star 1"]
-  })
-}
-
-test "accepting is refused if the word that was shown as the reason has changed" {
-  play(() => {
-    survey = load_example()
-    shown = survey.suggestions("star")
-    if each(true, false) {
-      survey.move("star", ["fetū"], :borrowed)
-    } else {
-      survey.lena_in("Samoan").withdraw("fetū")
-    }
-
-    expect survey.place("star", shown) fails e and e.message.contains("just")
-    expect survey.groups("star") == ["kalokalo", "fetuʻu"]
   })
 }
 
