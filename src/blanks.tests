@@ -1,7 +1,7 @@
 import test_tabs { css }
 import server/scenarios { becomes_true }
 import ./main { play }
-import ./scenes { Islander, Survey, start_survey }
+import ./scenes { Islander, Survey, load_example, start_survey }
 import ./forms
 
 with scenarios
@@ -59,5 +59,16 @@ test "the results name the missing words that would add the most" with test_tabs
     tab = survey.open("results")
     expect tab.texts(css(".gap > span"))
       == ["moon in Māori", "+2 comparisons", "hand in Samoan", "+1 comparison"]
+  })
+}
+
+test "what to ask next has the six widest gaps, in order" with test_tabs {
+  play(() => {
+    tab = load_example().open("results")
+    expect tab.texts(css(".gap > span:first-child")) == [
+      "fire in Tahitian", "fish in Hawaiian", "sky in Fijian", "sky in Tahitian",
+      "star in Tahitian", "rain in Samoan",
+    ]
+    expect tab.texts(css(".gap .badge")) == [5, 5, 4, 4, 3, 2].map(it => "+{it} comparisons")
   })
 }

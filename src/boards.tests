@@ -78,3 +78,18 @@ test "a ticked word that's moved by itself is no longer ticked" {
     expect tray(tab, "Not grouped") == ["poʻo"] and tray(tab, "Group 1").size == 5
   })
 }
+
+test "Next goes round to the top of the list, until no other meaning has a word that waits" {
+  play(() => {
+    tab = load_example().open_board("star")
+    tab.click("Next: house")
+    expect tab.is_visible("Words for “house”") and tab.is_visible("Next: star")
+    for label in ["Accept for hale", "Move Fijian vale", "To Borrowed", "Next: star"] {
+      tab.click(label)
+    }
+
+    expect tab.is_visible("Words for “star”") and not tab.has_text(css("main"), "Next")
+    tab.click("Results")
+    expect tab.texts(css(".stats dd"))[2..] == ["70", "2", "1"]
+  })
+}

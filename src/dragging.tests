@@ -153,6 +153,25 @@ test "on a phone, a held word lands in its tray, though the heading above has gr
   })
 }
 
+test "a drop in the word's own tray isn't a step, so it leaves a hidden word in its group" {
+  play(() => {
+    survey = load_example()
+    survey.set_removed("lena", "Hawaiian", true)
+    tab = survey.open_board("moon")
+    hold(tab, :keyboard, "marama", "Borrowed")
+    is_taken_back = each(true, false)
+    if is_taken_back {
+      for _ in ["New group", "Group 4"] { tab.press("left") }
+    }
+
+    let_go(tab, :keyboard)
+    survey.set_removed("lena", "Hawaiian", false)
+    (label, score) = if is_taken_back { ("Group 2", "8 of 9") } else { ("Not grouped", "7 of 8") }
+    expect becomes_true(2s, () => tray(tab, label).has("mahina"))
+    expect survey.score("Samoan", "Hawaiian") == score
+  })
+}
+
 // ## Any change during any drag
 
 type BoardChange = withdrawn | respelled | shared | regrouped | merged | borrowed

@@ -1,7 +1,7 @@
 import test_tabs { css }
 import server/scenarios { wait }
 import ./main { play }
-import ./scenes { start_survey }
+import ./scenes { load_example, start_survey }
 
 with scenarios
 
@@ -22,6 +22,22 @@ test "a speaker chooses whether to share each word, and Enter doesn't share it" 
     expect tab.is_visible("There's nothing left to fill in.")
     expect ana.words().map(it => it.is_shared) == [true, false, false]
     expect ana.word("vai").details.note == "Fresh water"
+  })
+}
+
+test "a form shows ten blanks, and then ten more" with test_tabs {
+  play(() => {
+    survey = load_example()
+    linguist = survey.open("meanings")
+    for label in ["Add meanings", "Insert Swadesh's 100 basic meanings", "Add"] {
+      linguist.click(label)
+    }
+
+    tab = survey.lena_in("Tahitian").open_form()
+    expect tab.is_visible("To fill in (94)")
+    expect tab.texts(css(".blank h2")).join(" ") == "fire sky star rain canoe I you we this that"
+    tab.click("Show more meanings")
+    expect tab.count(css(".blank")) == 20
   })
 }
 
@@ -128,6 +144,25 @@ test "a speaker shares, edits, withdraws and deletes their words" with test_tabs
     tab.click("Withdraw all")
     tab.click("Withdraw them")
     expect tab.texts(css("td .badge")) == ["Only you", "Only you"]
+  })
+}
+
+test "a word whose meaning is set aside can be withdrawn, but not shared until that's back"
+    with test_tabs {
+  play(() => {
+    survey = load_example()
+    survey.set_aside("hand", true)
+    tab = survey.lena_in("Tahitian").open_form()
+    for label in ["Given (10)", "Withdraw rima", "More for rima"] { tab.click(label) }
+    expect tab.is_visible("Edit") and tab.is_visible("Delete")
+    expect not tab.is_visible("Share rima") and not tab.is_visible("Add another word")
+    tab.press("escape")
+
+    survey.set_aside("hand", false)
+    wait(2s)
+    tab.click("Share rima")
+    tab.click("Results")
+    expect tab.texts(css(".stats dd"))[3] == "9" and survey.score("Samoan", "Tahitian") == "4 of 7"
   })
 }
 

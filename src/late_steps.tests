@@ -116,6 +116,19 @@ test "ticked words don't move if one has changed since it was ticked" with test_
   })
 }
 
+test "a ticked word that has been moved and moved back doesn't stop the step" with test_tabs {
+  play(() => {
+    survey = load_example()
+    tab = survey.open_board("house")
+    tab.click("Choose Fijian vale")
+    survey.move("house", ["vale"], :borrowed)
+    expect becomes_true(3s, () => tray(tab, "Borrowed") == ["vale"])
+    survey.move("house", ["vale"], :ungrouped)
+    move_chosen(tab, "New group")
+    expect tray(tab, "Group 1") == ["vale"] and survey.groups("house") == ["vale"]
+  })
+}
+
 // ## The rest of the board has changed
 
 // Hina has joined Tahitian, and her ahi for "fire" waits.

@@ -140,6 +140,22 @@ test "tabbing back through the note doesn't let a letter replace it" {
   })
 }
 
+test "a letter replaces what's selected, in the word or its note" {
+  play(() => {
+    tab = load_example().lena_in("Tahitian").open_form()
+    tab.type("Your word for sky", "raki")
+    for key in ["left", "shift+left"] { tab.press(key) }
+    tab.click("Type ʻ for sky")
+    expect tab.value("Your word for sky") == "raʻi"
+
+    tab.type("Note on fire", "from Rakiatea")
+    for _ in 0.."iatea".size { tab.press("left") }
+    tab.press("shift+left")
+    tab.click("Type ʻ for fire")
+    expect tab.value("Note on fire") == "from Raʻiatea" and tab.value("Your word for fire") == ""
+  })
+}
+
 // ## Any way of filling in a word and its note
 
 type Form = blank | synonym | rewrite

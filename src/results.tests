@@ -1,4 +1,5 @@
-// Each figure here was worked out by hand, from this table. A number is a word's group.
+// Each figure here was worked out by hand, from the example or from this table. A number is a
+// word's group.
 //
 //            Tongan           Samoan             Māori
 //   water    vai 1            vai 1              wai 1
@@ -8,7 +9,7 @@
 import test_tabs { BrowserTab, css }
 import server/scenarios { becomes_true, kill, start }
 import ./main { play }
-import ./scenes { Islander, Survey, start_survey }
+import ./scenes { Islander, Survey, load_example, start_survey }
 
 with scenarios
 
@@ -60,6 +61,23 @@ test "a pair's screen shows the words behind its score" with test_tabs {
     expect tab.texts(css("td .badge")) == ["Related", "Related", "Not related", "Not compared"]
     expect tab.texts(css("td .word"))
       == ["vai", "wai", "lima", "ʻaʻao", "ringa", "ringaringa", "māsina", "marama", "afi"]
+  })
+}
+
+test "a word that two speakers have given is shown once, if both are in one group" with test_tabs {
+  play(() => {
+    survey = load_example()
+    teva = survey.invite("teva", "Tahitian")
+    teva.give("hand", "rima")
+    tab = survey.open("results/{survey.language("Samoan").id}/{teva.language_id}")
+    tahitian_hands = css("tbody tr:nth-child(2) td:nth-child(3) > div > div")
+    expect tab.texts(tahitian_hands) == ["rima 1", "rima not grouped"]
+
+    survey.accept_suggestions("hand")
+    expect becomes_true(2s, () => tab.texts(tahitian_hands) == ["rima 1"])
+    expect tab.has_text(css("hgroup"), "Related words for 5 of 8 meanings")
+    expect survey.board("hand").size == 7
+    expect survey.open("results").texts(css(".stats dd"))[2] == "71"
   })
 }
 
