@@ -2,9 +2,12 @@ import calls { Edit, Seen }
 import server/access_test { Customer }
 import server/scenarios { TestClient, anonymous }
 import server/two_worlds
+import ../share/moves { Judged, Sight }
 import ./account { joined, signed_in }
+import ./boards
+import ./example
 import ./forms
-import ./groups { Judged, Sight }
+import ./groups
 import ./invitations
 import ./languages { LanguageDetails }
 import ./lists { ListDetails }
@@ -13,10 +16,9 @@ import ./matches { MatchDetails }
 import ./meanings { MeaningDetails }
 import ./people { invited }
 import ./progress
+import ./results
 import ./scenes { moving, sight_of }
 import ./words { Question, WordDetails }
-import ./results
-import ./example
 
 // This fails if a user can see or change what's another's, or use what's only for staff. It finds
 // each export by itself. What the app is meant to share is listed here.
@@ -51,7 +53,7 @@ test "only staff can tell what a member's email address is" with scenarios {
     _ = visitor.post_call(Server.results.pair(list_id, ids[0], ids[1]))
     _ = visitor.post_call(Server.progress.still_to_answer(ids[0], bo_id))
     meaning = copy bo.send(Server.meanings.all(list_id))[0]
-    words = bo.send(Server.groups.board(meaning.id)).words
+    words = bo.send(Server.boards.of_meaning(meaning.id)).words
     bo.send(Server.groups.place(moving([words[0].judged()], :new_group), sight_of(words)))
   })
 }

@@ -2,8 +2,8 @@
 import random
 import test_tabs { BoundingBox, BrowserTab, css }
 import server/scenarios { becomes_true, wait }
+import ./boards { BoardWord }
 import ./main { play }
-import ./groups { BoardWord }
 import ./scenes { Survey, load_example, tray, two_waters }
 
 with scenarios, test_tabs

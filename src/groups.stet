@@ -3,128 +3,15 @@ part proofs/groups
 
 import calls
 import server/backend { User }
+import ../share/moves { Judged, Move, Placement, Sight }
 import ./access
-import ./account
-import ./evidence { Entry }
-import ./sounds { Alphabet }
-import ./state { SharedWord, SoundMatches, State }
-import ./suggestions
-import ./terms
-
-// `ungrouped` leaves out the words that are borrowed.
-pub data Progress { key id: Text, gloss: Text, words: Int, ungrouped: Int, suggestions: Int }
-
-// A word as the linguist saw it when she made a judgment.
-pub data Judged { id: Text, spelling: Text, group: Int?, is_borrowed: Bool }
-
-fn Judged.new(id: Str, shared: SharedWord) -> Judged {
-  Judged {
-    id,
-    spelling: shared.word.spelling,
-    group: shared.group,
-    is_borrowed: shared.is_borrowed,
-  }
-}
-
-pub data BoardWord {
-  key id: Text,
-  spelling: Text,
-  note: Text,
-  asked_as: Text,
-  language: Text,
-  speaker: Text,
-  group: Int?,
-  is_borrowed: Bool,
-}
-
-pub fn BoardWord.judged(self) -> Judged {
-  Judged { id: @id, spelling: @spelling, group: @group, is_borrowed: @is_borrowed }
-}
-
-pub data Board { gloss: Text, hint: Text, words: List<BoardWord>, suggestions: List<Move> }
-
-// A group is named by a word that's in it. Its number may be given to another group once its words
-// have been withdrawn.
-pub type Placement = ungrouped | borrowed | new_group | beside(Judged)
-
-// Words that go to one place.
-pub data Move { words: List<Judged>, placement: Placement }
-
-// The board that a step was made on. It has each word's id, and the group that the linguist took it
-// to be in, counting her earlier steps that hadn't been answered yet.
-pub type Sight = Map<Text, Int?>
-
-export query progress(user: User, db: State, list_id: Text) -> List<Progress> {
-  claim succeeds == terms.is_linguist(db, list_id, user.id)
-
-  alphabet = Alphabet(access.sound_matches(db, user, list_id))
-  evidence.gather(db, access.linguist(db, user, list_id)).entries.map(entry => Progress {
-    id: entry.id,
-    gloss: entry.meaning.gloss,
-    words: entry.row.size,
-    ungrouped: entry.waiting_count(),
-    suggestions: count_suggestions(entry, alphabet),
-  })
-}
-
-fn count_suggestions(entry: Entry, alphabet: Alphabet) -> Int {
-  if entry.waiting_count() == 0 { return 0 }  // This saves reading a finished meaning's spellings.
-  words = entry.words.map(((id, shared)) => Judged(id, shared))
-  suggestions.among(suggestions.candidates(words, alphabet)).size
-}
-
-export query board(user: User, db: State, meaning_id: Text) -> Board {
-  claim succeeds
-    == (db.meanings.row(meaning_id) is some(it) and terms.is_linguist(db, it.list_id, user.id))
-
-  // The suggestions follow from the words that she's shown, which are just those that she may see.
-  claim if succeeds and db.meanings.row(meaning_id) is some(it) {
-    suggestions.are_right(
-      result.suggestions,
-      suggestions.candidates(
-        result.words.map(word => word.judged()),
-        Alphabet(db.sound_matches.row(it.list_id) else SoundMatches {}),
-      ),
-    )
-  }
-
-  claim if succeeds {
-    every word in result.words { is_as_judged(db, word.judged()) }
-  }
-
-  claim if succeeds and db.meanings.row(meaning_id) is some(it) {
-    every id: Text {
-      (any word in result.words { word.id == id })
-        == (db.shared_words.row(id) is some(shared)
-          and terms.is_usable(db, it.list_id, meaning_id, shared))
-    }
-  }
-
-  meaning = access.meaning_to_change(db, user, meaning_id)
-  linguist = access.linguist(db, user, meaning.list_id)
-  languages = linguist.languages(db)
-  var words = linguist.shared_words(db, meaning_id).map(((id, shared)) => BoardWord {
-    id,
-    spelling: shared.word.spelling,
-    note: shared.word.note,
-    asked_as: shared.word.asked_as,
-    language: languages.get(shared.language_id)?.name
-      else panic("a speaker's language is on their list"),
-    speaker: account.name_of(db, shared.speaker_id),
-    group: shared.group,
-    is_borrowed: shared.is_borrowed,
-  })
-
-  words.sort_by(word => (word.language[..], word.spelling[..]))
-  alphabet = Alphabet(access.sound_matches(db, user, meaning.list_id))
-  suggested = suggestions.among(suggestions.candidates(words.map(word => word.judged()), alphabet))
-  Board { gloss: meaning.gloss, hint: meaning.hint, words, suggestions: suggested }
-}
+import ./state { SharedWord, State }
+import ./terms { is_as_judged }
 
 // One step on a meaning's board. Every move is made, or none is.
 export mutation place(user: User, edit db: State, moves: List<Move>, sight: Sight) {
   claim if succeeds {
-    every move in moves { move.is_made(old db, db) }
+    every move in moves { is_made(move, old db, db) }
   }
 
   // Each new group is separate.
@@ -271,12 +158,12 @@ fn placed_words(
 }
 
 // Its words were as the linguist saw them, and are now together, just where she put them.
-spec fn Move.is_made(self, before: State, after: State) -> Bool {
-  every word in @words {
+spec fn is_made(move: Move, before: State, after: State) -> Bool {
+  every word in move.words {
     is_as_judged(before, word)
-      and group_of(after, word.id) == group_of(after, @words[0].id)
-      and after.shared_words.row(word.id)?.is_borrowed == (@placement is :borrowed)
-      and match @placement {
+      and group_of(after, word.id) == group_of(after, move.words[0].id)
+      and after.shared_words.row(word.id)?.is_borrowed == (move.placement is :borrowed)
+      and match move.placement {
         :ungrouped | :borrowed => group_of(after, word.id) is none
         :new_group => is_in_new_group(before, after, word.id)
         :beside(relative) => is_as_judged(before, relative)
@@ -295,13 +182,6 @@ spec fn is_moved(moves: [Move], id: Str) -> Bool {
 
 spec fn group_of(db: State, id: Str) -> Int? { db.shared_words.row(id)?.group }
 spec fn meaning_of(db: State, id: Str) -> Text? { db.shared_words.row(id)?.word.meaning_id }
-
-spec fn is_as_judged(db: State, word: Judged) -> Bool {
-  db.shared_words.row(word.id) is some(it)
-    and it.word.spelling == word.spelling
-    and it.group == word.group
-    and it.is_borrowed == word.is_borrowed
-}
 
 // The word is now in a group that no word for its meaning was in.
 spec fn is_in_new_group(before: State, after: State, id: Str) -> Bool {

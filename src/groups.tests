@@ -6,6 +6,7 @@ import ./main { play }
 import ./meanings
 import ./results
 import ./scenes { load_example, moving, two_waters }
+import ./boards
 
 with scenarios
 
@@ -49,7 +50,7 @@ test "another list's linguist can't move a word here, or put one of hers beside 
     survey.group("water", ["vai"])
     (vai, mal) = (copy survey.seen("water", ["vai"])[0], joined("mal"))
     meaning = copy mal.send(Server.meanings.all(mal.send(Server.example.load())))[0]
-    own = copy mal.send(Server.groups.board(meaning.id)).words[0]
+    own = copy mal.send(Server.boards.of_meaning(meaning.id)).words[0]
     hers = Judged { id: own.id, spelling: own.spelling, group: own.group, is_borrowed: false }
     for step in [
       moving([vai], :ungrouped), moving([vai], :new_group), moving([vai], :beside(hers)),

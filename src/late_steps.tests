@@ -2,7 +2,9 @@
 import tasks
 import test_tabs { BrowserTab, css }
 import server/scenarios { becomes_true, wait }
-import ./groups { BoardWord, Placement }
+import ../share/moves { Placement }
+import ./boards { BoardWord }
+import ./groups
 import ./main { play }
 import ./scenes { Survey, load_example, move_chosen, moving, sight_of, tray, two_waters }
 import ./words

@@ -2,13 +2,14 @@
 // After each step, both have to agree on whether it was allowed, and on what everyone is shown.
 import calls { Edit, Seen }
 import server/scenarios { kill, start }
+import ../share/moves { Judged, Placement }
 import ./forms
-import ./groups { Judged, Placement }
 import ./languages
 import ./main { play }
 import ./progress { SpeakerProgress }
 import ./results
 import ./scenes { Islander, Survey, moving, start_survey }
+import ./side_list
 import ./words { OwnWord, WordDetails }
 
 type Language = tongan | samoan | maori
@@ -315,8 +316,8 @@ fn Real.expect_boards(self, model: Model) {
     expect with_relatives(shown) == with_relatives(usable)
   }
 
-  expect @survey.lena.send(Server.groups.progress(@survey.id))
-      .map(it => "{it.gloss} {it.words} {it.ungrouped}")
+  expect @survey.lena.send(Server.side_list.all(@survey.id))
+      .map(it => "{it.gloss} {it.words} {it.waiting}")
     == model.asked().map(it => {
       "{it.name} {model.usable(it).size} {model.usable(it).count(word => word.waits())}"
     })
@@ -337,7 +338,7 @@ fn Real.expect_suggestions(self, model: Model) {
     expect shown.sorted() == expected.sorted()
   }
 
-  expect @survey.lena.send(Server.groups.progress(@survey.id)).map(it => it.suggestions)
+  expect @survey.lena.send(Server.side_list.all(@survey.id)).map(it => it.suggestions)
     == model.asked().map(it => Int(model.suggestions(it).size))
 }
 

@@ -5,8 +5,8 @@ import calls { Edit, Seen }
 import server/backend { Tx, User }
 import server/private_rows { Private }
 import ./account
+import ./boards
 import ./forms
-import ./groups
 import ./invitations
 import ./languages
 import ./lists
@@ -14,6 +14,7 @@ import ./matches
 import ./meanings
 import ./progress
 import ./results
+import ./side_list
 import ./state { Notebook, SpeakerKey, State }
 import ./words { NewWord, OwnWord, WordDetails }
 
@@ -123,16 +124,16 @@ pub fn forms_blanks_left(edit trial: Trial, id: Text) -> ProofOnly<Bool> fails n
   trial.has_same_answer((user, db) => forms.blanks_left(user, db, id))
 }
 
-pub fn groups_progress(edit trial: Trial, id: Text) -> ProofOnly<Bool> fails nothing {
+pub fn side_list_all(edit trial: Trial, id: Text) -> ProofOnly<Bool> fails nothing {
   claim result
 
-  trial.has_same_answer((user, db) => groups.progress(user, db, id))
+  trial.has_same_answer((user, db) => side_list.all(user, db, id))
 }
 
-pub fn groups_board(edit trial: Trial, id: Text) -> ProofOnly<Bool> fails nothing {
+pub fn boards_of_meaning(edit trial: Trial, id: Text) -> ProofOnly<Bool> fails nothing {
   claim result
 
-  trial.has_same_answer((user, db) => groups.board(user, db, id))
+  trial.has_same_answer((user, db) => boards.of_meaning(user, db, id))
 }
 
 pub fn results_overview(edit trial: Trial, id: Text) -> ProofOnly<Bool> fails nothing {

@@ -2,9 +2,11 @@
 import calls { Edit, Seen }
 import server/scenarios { Reply, TestClient, anonymous, served_routes }
 import server/two_worlds
+import ../share/moves { Judged }
 import ./account { joined, signed_in }
+import ./boards
 import ./forms
-import ./groups { Judged }
+import ./groups
 import ./languages { LanguageDetails }
 import ./lists { ListDetails }
 import ./main { play }
@@ -14,6 +16,7 @@ import ./people { invited }
 import ./progress
 import ./results
 import ./scenes { Islander, Survey, moving, start_survey }
+import ./side_list
 import ./words { OwnWord, Question, WordDetails }
 
 with scenarios
@@ -242,10 +245,10 @@ fn all_results(survey: Survey, ana: Islander, hemi: Islander) -> List<Text> {
     survey.lena.post_call(Server.results.overview(survey.id)),
     survey.lena.post_call(Server.results.pair(survey.id, ana.language_id, hemi.language_id)),
     survey.lena.post_call(Server.results.widest_gaps(survey.id)),
-    survey.lena.post_call(Server.groups.progress(survey.id)),
+    survey.lena.post_call(Server.side_list.all(survey.id)),
     survey.lena.post_call(Server.languages.all(survey.id)),
     survey.lena.post_call(Server.progress.still_to_answer(ana.language_id, ana_id)),
-    survey.lena.post_call(Server.groups.board(survey.meaning_id("water"))),
+    survey.lena.post_call(Server.boards.of_meaning(survey.meaning_id("water"))),
     hemi.client.post_call(Server.forms.blanks_left(hemi.language_id)),
   ].map(reply => Text(reply.body))
 }
@@ -289,7 +292,7 @@ fn statuses_as_linguist(survey: Survey, client: TestClient) -> List<Int> {
     client.post_call(Server.progress.still_to_answer(tongan.id, tongan.speakers[0].id)),
     client.post_call(Server.matches.all(survey.id)),
     client.post_call(Server.matches.update(survey.id, sounds)),
-    client.post_call(Server.groups.progress(survey.id)),
-    client.post_call(Server.groups.board(water)),
+    client.post_call(Server.side_list.all(survey.id)),
+    client.post_call(Server.boards.of_meaning(water)),
   ].map(reply => Int(reply.status()))
 }

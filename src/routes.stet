@@ -3,6 +3,7 @@ import server/backend
 import server/http
 import ./account
 import ./account_mail
+import ./boards
 import ./example
 import ./forms
 import ./groups
@@ -15,6 +16,7 @@ import ./people
 import ./progress
 import ./reset
 import ./results
+import ./side_list
 import ./state { database }
 import ./words
 
@@ -28,6 +30,7 @@ pub fn config() -> http.Config {
 // A file's add_routes serves its queries and mutations.
 pub fn add(edit router: backend.Router) {
   account.add_routes(edit router)
+  boards.add_routes(edit router)
   example.add_routes(edit router)
   forms.add_routes(edit router)
   groups.add_routes(edit router)
@@ -40,6 +43,7 @@ pub fn add(edit router: backend.Router) {
   progress.add_routes(edit router)
   reset.add_routes(edit router)
   results.add_routes(edit router)
+  side_list.add_routes(edit router)
   words.add_routes(edit router)
   backend.add_sign_out(edit router, database)
   router.background(() => account_mail.send_codes(database))

@@ -2,10 +2,12 @@
 import calls { Edit, Seen }
 import test_tabs { BrowserTab, css }
 import server/scenarios { TestClient }
+import ../share/moves { Judged, Move, Placement, Sight }
 import ./account { joined }
+import ./boards { BoardWord }
 import ./example
 import ./forms
-import ./groups { BoardWord, Judged, Move, Placement, Sight }
+import ./groups
 import ./invitations
 import ./languages { LanguageDetails, ListedLanguage }
 import ./lists { ListDetails }
@@ -154,11 +156,11 @@ pub fn two_waters() -> (Survey, Islander, Islander) {
 // ## Grouping
 
 pub fn Survey.board(self, gloss: Str) -> List<BoardWord> {
-  @lena.send(Server.groups.board(@meaning_id(gloss))).words
+  @lena.send(Server.boards.of_meaning(@meaning_id(gloss))).words
 }
 
 pub fn Survey.suggestions(self, gloss: Str) -> List<Move> {
-  @lena.send(Server.groups.board(@meaning_id(gloss))).suggestions
+  @lena.send(Server.boards.of_meaning(@meaning_id(gloss))).suggestions
 }
 
 // A step that puts these words in one place.

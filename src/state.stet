@@ -5,6 +5,7 @@ import server/members
 import server/private_rows { Private }
 import server/saved_state
 import server/store
+import ../share/moves { Judged }
 import ./roles { Role }
 import ./rules
 
@@ -109,6 +110,10 @@ pub data SharedWord {
 } where not is_borrowed or group is none
 
 pub fn SharedWord.is_waiting(self) -> Bool { @group is none and not @is_borrowed }
+
+pub fn SharedWord.judged(self, id: Str) -> Judged {
+  Judged { id, spelling: @word.spelling, group: @group, is_borrowed: @is_borrowed }
+}
 
 pub data WordIndexes { meaning: store.Index<Text>, speaker: store.Index<SpeakerKey> }
 

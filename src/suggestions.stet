@@ -1,6 +1,6 @@
 // The moves that a meaning's board suggests. They're never saved, and accepting one is an ordinary
 // step, which names the words that the linguist was shown.
-import ./groups { Judged, Move }
+import ../share/moves { Judged, Move }
 import ./sounds { Alphabet, Pattern }
 
 // A word on the board. Those that have the same pattern are alike.

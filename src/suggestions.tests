@@ -1,8 +1,10 @@
 import test_tabs { BrowserTab, css }
 import server/scenarios { becomes_true, wait }
+import ./boards
 import ./groups
 import ./main { play }
 import ./scenes { Survey, load_example }
+import ./side_list
 
 with scenarios
 
@@ -16,8 +18,8 @@ fn suggested(survey: Survey, gloss: Str) -> List<Text> {
 
 // The meanings that have suggestions, and how many.
 fn flagged(survey: Survey) -> List<Text> {
-  progress = survey.lena.send(Server.groups.progress(survey.id))
-  progress.filter(it => it.suggestions > 0).map(it => "{it.gloss} {it.suggestions}")
+  meanings = survey.lena.send(Server.side_list.all(survey.id))
+  meanings.filter(it => it.suggestions > 0).map(it => "{it.gloss} {it.suggestions}")
 }
 
 test "the example has two suggestions, which count once they're accepted" {
@@ -91,7 +93,7 @@ test "a speaker can't see or accept a suggestion" {
   play(() => {
     survey = load_example()
     teva = survey.invite("teva", "Tahitian").client
-    expect teva.send(Server.groups.board(survey.meaning_id("star"))) fails e
+    expect teva.send(Server.boards.of_meaning(survey.meaning_id("star"))) fails e
       and e.kind is :forbidden
     expect teva.send(Server.groups.place(survey.suggestions("star"), survey.sight("star"))) fails e
       and e.kind is :not_found

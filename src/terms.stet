@@ -1,6 +1,7 @@
 // The terms of SPEC.md and NOTES.md, defined on the saved rows. Only claims use these, and they
 // share no code with what they check.
 import server/private_rows
+import ../share/moves { Judged }
 import ./state { SharedWord, State, Word }
 
 pub spec fn is_current_speaker(db: State, list_id: Str, language_id: Str, user_id: Str) -> Bool {
@@ -55,6 +56,14 @@ pub spec fn usable_word(
   } else {
     none
   }
+}
+
+// The word is shared, and is spelled and placed as the linguist saw it.
+pub spec fn is_as_judged(db: State, word: Judged) -> Bool {
+  db.shared_words.row(word.id) is some(it)
+    and it.word.spelling == word.spelling
+    and it.group == word.group
+    and it.is_borrowed == word.is_borrowed
 }
 
 // The group by which a word counts in comparisons. A borrowed word never counts.

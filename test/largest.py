@@ -173,7 +173,7 @@ def a_list_with_a_word_in_nearly_every_place(server):
         for language in languages:
             word = new_word(language, meaning, 0) | {"details": {"spelling": "vai", "note": ""}}
             lena.call("words/add", **word, is_shared=True)
-        board = lena.call("groups/board", meaning_id=meaning["id"])["words"]
+        board = lena.call("boards/of_meaning", meaning_id=meaning["id"])["words"]
         judged = [as_judged(it) for it in board]
         moves = [{"words": judged, "placement": "new_group"}]
         lena.call("groups/place", moves=moves, sight=sight_of(board))
@@ -185,7 +185,7 @@ def a_list_with_a_word_in_nearly_every_place(server):
     assert len(lena.quickly("results/pair", list_id=list_id, **ids)["lines"]) == MEANINGS
     assert lena.quickly("results/widest_gaps", list_id=list_id)[0]["gain"] == len(languages)
     assert len(lena.quickly("forms/blanks_left", language_id=empty["id"])) == MEANINGS
-    assert len(lena.quickly("groups/progress", list_id=list_id)) == MEANINGS
+    assert len(lena.quickly("side_list/all", list_id=list_id)) == MEANINGS
     check_progress(lena, list_id, [0] + [MEANINGS] * len(languages))
 
 
@@ -211,9 +211,9 @@ def a_board_with_the_most_words(server):
         for number in range(SYNONYMS)
     ]
     for_each(words, lambda word: lena.call("words/add", **word, is_shared=True))
-    waiting = lena.quickly("groups/board", meaning_id=meaning["id"])
+    waiting = lena.quickly("boards/of_meaning", meaning_id=meaning["id"])
     lena.quickly("groups/place", moves=waiting["suggestions"], sight=sight_of(waiting["words"]))
-    board = lena.quickly("groups/board", meaning_id=meaning["id"])["words"]
+    board = lena.quickly("boards/of_meaning", meaning_id=meaning["id"])["words"]
     assert len({it["group"] for it in board}) == len(words) // 2
 
     # This leaves the most grouped words to be checked against what she saw.
@@ -239,9 +239,9 @@ def a_list_where_every_word_waits(server):
 
     for_each(enumerate(meanings), fill)
     check_progress(lena, list_id, [MEANINGS] * LANGUAGES)
-    progress = lena.quickly("groups/progress", list_id=list_id)
-    assert [it["suggestions"] for it in progress] == [LANGUAGES // 2] * MEANINGS
-    board = lena.quickly("groups/board", meaning_id=meanings[0]["id"])
+    side_list = lena.quickly("side_list/all", list_id=list_id)
+    assert [it["suggestions"] for it in side_list] == [LANGUAGES // 2] * MEANINGS
+    board = lena.quickly("boards/of_meaning", meaning_id=meanings[0]["id"])
     lena.quickly("groups/place", moves=board["suggestions"], sight=sight_of(board["words"]))
 
 

@@ -4,7 +4,9 @@ import browser
 import icons { Icon }
 import extra/sortable
 import widgets/menus
-import ../../src/groups { Board, BoardWord, Judged, Move, Placement, Sight }
+import ../../share/moves { Judged, Move, Placement, Sight }
+import ../../src/boards { Board, BoardWord }
+import ../../src/groups
 import ./suggestion_list { SuggestionList }
 
 // `placement` is what to send for a word that's put here.

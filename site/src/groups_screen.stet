@@ -2,15 +2,18 @@
 import browser
 import icons { Icon }
 import router
-import ../../src/groups { Board, Move, Progress }
+import ../../share/moves { Move }
+import ../../src/boards { Board }
+import ../../src/groups
 import ../../src/matches
+import ../../src/side_list { MeaningToGroup }
 import ./group_board { GroupBoard }
 import ./list_layout { ListLayout }
 import ./matches_dialog { MatchesDialog }
 
 view GroupsLayout(list_id: Text, children: view()) at "/lists/{list_id}/groups" in ListLayout {
-  live progress = await Server.groups.progress(list_id)
-  live with_words = @progress.filter(meaning => meaning.words > 0)
+  live meanings = await Server.side_list.all(list_id)
+  live with_words = @meanings.filter(meaning => meaning.words > 0)
   live sounds = await Server.matches.all(list_id)
   live open_id = @with_words.first_where(meaning => meaning.id == router.segments().last())?.id
   var is_editing_sounds = false
@@ -44,8 +47,8 @@ view GroupsLayout(list_id: Text, children: view()) at "/lists/{list_id}/groups" 
                 <Icon name={icons.lightbulb}/>
               </span>
             }
-            if meaning.ungrouped > 0 {
-              <span class="badge warning">"{meaning.ungrouped} to group"</span>
+            if meaning.waiting > 0 {
+              <span class="badge warning">"{meaning.waiting} to group"</span>
             } else {
               <Icon name={icons.check}/>
             }
@@ -68,8 +71,8 @@ fn center_in(strip: Element, link: Element) {
 }
 
 view GroupsScreen(list_id: Text) at "/lists/{list_id}/groups" in GroupsLayout {
-  live progress = await Server.groups.progress(list_id)
-  live waiting = @progress.sum(meaning => meaning.ungrouped)
+  live meanings = await Server.side_list.all(list_id)
+  live waiting = @meanings.sum(meaning => meaning.waiting)
 
   <title>"Groups"</title>
   <div class="empty">
@@ -84,7 +87,7 @@ view GroupsScreen(list_id: Text) at "/lists/{list_id}/groups" in GroupsLayout {
     <p>
       "Words arrive here as speakers share them. Put together those that share an ancestor, give one with no relatives a group of its own, and put a loanword in “Borrowed”."
     </p>
-    if @progress.first_where(meaning => meaning.ungrouped > 0) is some(first) {
+    if @meanings.first_where(meaning => meaning.waiting > 0) is some(first) {
       <a class="button primary" href="/lists/{list_id}/groups/{first.id}">
         "Begin with “{first.gloss}”"
       </a>
@@ -93,18 +96,18 @@ view GroupsScreen(list_id: Text) at "/lists/{list_id}/groups" in GroupsLayout {
 }
 
 // What a meaning's screen is drawn from. `sent` has the moves that haven't been answered yet.
-data Contents { board: Board, sent: List<Move>, next: Progress? }
+data Contents { board: Board, sent: List<Move>, next: MeaningToGroup? }
 
 view MeaningScreen(
   list_id: Text,
   meaning_id: Text,
 ) at "/lists/{list_id}/groups/{meaning_id}" in GroupsLayout {
-  live progress = await Server.groups.progress(list_id)
-  live board = await Server.groups.board(meaning_id)
+  live meanings = await Server.side_list.all(list_id)
+  live board = await Server.boards.of_meaning(meaning_id)
   live latest = Contents {
     board: @board,
     sent: Server.groups.place.pending.flat_map(call => copy call.args.moves),
-    next: next_to_group(@progress, meaning_id),
+    next: next_to_group(@meanings, meaning_id),
   }
 
   // While she holds a word, the screen stays as it was when she lifted it, so that no tray moves
@@ -134,8 +137,8 @@ view MeaningScreen(
 }
 
 // The next meaning that has words to group, going round to the top of the list.
-fn next_to_group(progress: [Progress], current_id: Str) -> Progress? {
-  start = progress.find_where(meaning => meaning.id == current_id) else 0
-  in_turn = progress[start..] + progress[..start]
-  in_turn.first_where(meaning => meaning.ungrouped > 0 and meaning.id != current_id)
+fn next_to_group(meanings: [MeaningToGroup], current_id: Str) -> MeaningToGroup? {
+  start = meanings.find_where(meaning => meaning.id == current_id) else 0
+  in_turn = meanings[start..] + meanings[..start]
+  in_turn.first_where(meaning => meaning.waiting > 0 and meaning.id != current_id)
 }

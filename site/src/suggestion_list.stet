@@ -1,6 +1,8 @@
 // A board's suggestions. Accepting sends back just the moves that are shown.
 import icons { Icon }
-import ../../src/groups { Board, BoardWord, Judged, Move }
+import ../../share/moves { Judged, Move }
+import ../../src/boards { Board, BoardWord }
+import ../../src/groups
 
 pub view SuggestionList(board: Board, on.accept: List<Move>) {
   // Until a step has been answered, these may be about words that it's moving.
