@@ -1,4 +1,4 @@
-// The linguist's judgments of which words share an ancestor.
+// Saves the linguist's steps, by which she says which words share an ancestor.
 part proofs/groups
 
 import calls
@@ -7,6 +7,26 @@ import ../share/moves { Judged, Move, Placement, Sight }
 import ./access
 import ./state { SharedWord, State }
 import ./terms { is_as_judged }
+
+// Why a step is refused. `access.word_to_group` also refuses one that names a word that has been
+// withdrawn or hidden, or that isn't on her list.
+table Refusal    | message: Str {
+  // A word that it names is no longer as it was `Judged`.
+  respelled      | "A speaker has just respelled one of those words. Take another look."
+  moved          | "One of those words has just been moved. Take another look."
+
+  // A grouped word that it doesn't name is missing from its `Sight`, or has joined a group that it
+  // takes a word from.
+  unseen_word    | "A grouped word has just come onto this board. Take another look."
+  unseen_partner | "Another word has just been put with one of those. Take another look."
+
+  // It would make no sense on any board.
+  two_meanings   | "Only words for the same meaning can be grouped."
+  two_places     | "A word can only go to one place."
+  no_group       | "That word isn't in a group."
+}
+
+fn refusal(why: Refusal) -> calls.CallError { calls.invalid(why.message) }
 
 // One step on a meaning's board. Every move is made, or none is.
 export mutation place(user: User, edit db: State, moves: List<Move>, sight: Sight) {
@@ -63,10 +83,14 @@ export mutation place(user: User, edit db: State, moves: List<Move>, sight: Sigh
 
   first = moves.first_where(move => not move.words.is_empty()) else return
   meaning_id = word_as_judged(db, user, first.words[0]).word.meaning_id
-  groups = destinations(db, user, meaning_id, moves)
+
+  // Unlike her board, this has the words of removed speakers.
+  words = db.shared_words.all_with_key(it => it.meaning, meaning_id).to_map()
+  groups = destinations(db, user, meaning_id, moves, first_unused_group(words))
   placed = placed_words(db, user, meaning_id, moves, groups)
-  check_rest_were_seen(db, meaning_id, placed, sight)
-  ungroup_hidden_words(edit db, meaning_id)
+  check_rest_were_seen(db, words, placed, sight)
+
+  ungroup_hidden_words(edit db, meaning_id, words)
   for id, shared in placed {
     invariant differs_only_in_groups(old db, db, user.id)
     invariant every other: Text {
@@ -81,13 +105,47 @@ export mutation place(user: User, edit db: State, moves: List<Move>, sight: Sigh
   }
 }
 
+// ## The words that it names
+
+// Returns the saved word, if it's still as she saw it.
+fn word_as_judged(db: State, user: User, judged: Judged) -> SharedWord {
+  shared = access.word_to_group(db, user, judged.id)
+  if shared.word.spelling != judged.spelling { fail refusal(:respelled) }
+  if shared.group != judged.group or shared.is_borrowed != judged.is_borrowed {
+    fail refusal(:moved)
+  }
+
+  shared
+}
+
+fn word_on_board(db: State, user: User, meaning_id: Str, judged: Judged) -> SharedWord {
+  shared = word_as_judged(db, user, judged)
+  if shared.word.meaning_id != meaning_id { fail refusal(:two_meanings) }
+  shared
+}
+
+fn first_unused_group(words: Map<Text, SharedWord>) -> Int {
+  claim every _, shared in words {
+    if shared.group is some(group) { group < result }
+  }
+
+  (words.map((_, shared) => shared.group).filter_map(group => group).max() else 0) + 1
+}
+
 // The group that each move's words go to.
-fn destinations(db: State, user: User, meaning_id: Str, moves: [Move]) -> List<Int?> {
+fn destinations(
+  db: State,
+  user: User,
+  meaning_id: Str,
+  moves: [Move],
+  first_unused: Int,
+) -> List<Int?> {
+  proved require are_unused_from(db, meaning_id, first_unused)
   claim if succeeds {
     result.size == moves.size and are_destinations(result, db, meaning_id, moves)
   }
 
-  var groups = List<Int?>(), unused = first_unused_group(db, meaning_id)
+  var groups = List<Int?>(), unused = first_unused
   for i, move in moves {
     invariant groups.size == i and are_destinations(groups, db, meaning_id, moves)
     invariant are_unused_from(db, meaning_id, unused)
@@ -103,7 +161,7 @@ fn destinations(db: State, user: User, meaning_id: Str, moves: [Move]) -> List<I
       }
       :beside(relative) => {
         group = word_on_board(db, user, meaning_id, relative).group
-        if group is none { fail calls.invalid("That word isn't in a group.") }
+        if group is none { fail refusal(:no_group) }
         groups.push(group)
       }
     }
@@ -145,7 +203,7 @@ fn placed_words(
       invariant every it in move.words[..k] { is_placed(placed, db, it, groups[i], move.placement) }
 
       shared = word_on_board(db, user, meaning_id, word)
-      if placed.has(word.id) { fail calls.invalid("A word can only go to one place.") }
+      if placed.has(word.id) { fail refusal(:two_places) }
       placed[word.id] = SharedWord {
         ..shared,
         group: groups[i],
@@ -157,74 +215,49 @@ fn placed_words(
   placed
 }
 
-// Its words were as the linguist saw them, and are now together, just where she put them.
-spec fn is_made(move: Move, before: State, after: State) -> Bool {
-  every word in move.words {
-    is_as_judged(before, word)
-      and group_of(after, word.id) == group_of(after, move.words[0].id)
-      and after.shared_words.row(word.id)?.is_borrowed == (move.placement is :borrowed)
-      and match move.placement {
-        :ungrouped | :borrowed => group_of(after, word.id) is none
-        :new_group => is_in_new_group(before, after, word.id)
-        :beside(relative) => is_as_judged(before, relative)
-          and relative.group is not none
-          and group_of(after, word.id) == relative.group
-          and meaning_of(after, word.id) == meaning_of(after, relative.id)
-      }
-  }
-}
-
-spec fn is_moved(moves: [Move], id: Str) -> Bool {
-  any move in moves {
-    any word in move.words { word.id == id }
-  }
-}
-
-spec fn group_of(db: State, id: Str) -> Int? { db.shared_words.row(id)?.group }
-spec fn meaning_of(db: State, id: Str) -> Text? { db.shared_words.row(id)?.word.meaning_id }
-
-// The word is now in a group that no word for its meaning was in.
-spec fn is_in_new_group(before: State, after: State, id: Str) -> Bool {
-  group_of(after, id) is some(group) and every other: Text {
-    if meaning_of(before, other) == meaning_of(before, id) { group_of(before, other) != group }
-  }
-}
-
-// What a judgment does to a word that it doesn't name. That stays as it was, unless it's for the
-// same meaning and the linguist can't see it. Its group would then say what she hasn't judged.
-spec fn is_left_as_judged(before: State, after: State, meaning_id: Text?, id: Str) -> Bool {
-  if before.shared_words.row(id) is some(was)
-      and was.word.meaning_id == meaning_id
-      and before.speakers.row((was.language_id, was.speaker_id))?.is_removed == true {
-    after.shared_words.row(id) == (SharedWord { ..was, group: none })
-  } else {
-    after.shared_words.row(id) == before.shared_words.row(id)
-  }
-}
-
-// Every word is as it was, apart from the groups and marks of those on this linguist's lists.
-spec fn differs_only_in_groups(before: State, after: State, linguist_id: Str) -> Bool {
-  every id: Text {
-    after.shared_words.row(id) == before.shared_words.row(id)
-      or (before.shared_words.row(id) is some(was)
-        and after.shared_words.row(id) is some(now)
-        and now == (SharedWord { ..was, group: now.group, is_borrowed: now.is_borrowed })
-        and before.meanings.row(was.word.meaning_id) is some(meaning)
-        and before.lists.row(meaning.list_id)?.linguist_id == linguist_id)
-  }
-}
+// ## The meaning's other words
 
 // The linguist can't see a removed speaker's words.
 fn is_hidden(db: State, shared: SharedWord) -> Bool {
   db.speakers.get((shared.language_id, shared.speaker_id))?.is_removed == true
 }
 
+// A step may arrive after a speaker has been let back in, or after a step from another screen.
+fn check_rest_were_seen(
+  db: State,
+  words: Map<Text, SharedWord>,
+  placed: Map<Text, SharedWord>,
+  sight: Sight,
+) {
+  proved require every id, shared in words { db.shared_words.row(id) == shared }
+  claim if succeeds {
+    every id, _ in words { is_seen_if_left(db, placed, sight, id) }
+  }
+
+  for id, shared in words {
+    invariant every other, _ in words {
+      _rest.has(other) or is_seen_if_left(db, placed, sight, other)
+    }
+
+    if shared.group is none or placed.has(id) or is_hidden(db, shared) { continue }
+    seen_in = sight.get(id) else fail refusal(:unseen_word)
+    if seen_in != shared.group and takes_from(db, placed, shared.group) {
+      fail refusal(:unseen_partner)
+    }
+  }
+}
+
+// Whether the step takes a word out of this group.
+fn takes_from(db: State, placed: Map<Text, SharedWord>, group: Int?) -> Bool {
+  placed.any((id, now) => now.group != group and db.shared_words.get(id)?.group == group)
+}
+
 // Once she regroups their meaning without them, hidden words have to be judged again. One that's
 // borrowed stays so, since that says nothing of the rest.
-fn ungroup_hidden_words(edit db: State, meaning_id: Str) {
+fn ungroup_hidden_words(edit db: State, meaning_id: Str, words: Map<Text, SharedWord>) {
+  proved require are_words_for(words, db, meaning_id)
   claim every id: Text { is_left_as_judged(old db, db, meaning_id, id) }
 
-  words = db.shared_words.all_with_key(it => it.meaning, meaning_id).to_map()
   for id, shared in words {
     invariant every other: Text {
       if _rest.has(other) {
@@ -238,60 +271,4 @@ fn ungroup_hidden_words(edit db: State, meaning_id: Str) {
       db.shared_words.put(id, SharedWord { ..shared, group: none })
     }
   }
-}
-
-// A step may arrive after a speaker has been let back in, or after a step from another screen.
-fn check_rest_were_seen(db: State, meaning_id: Str, placed: Map<Text, SharedWord>, sight: Sight) {
-  claim if succeeds {
-    every id: Text {
-      if meaning_of(db, id) == meaning_id { is_seen_if_left(db, placed, sight, id) }
-    }
-  }
-
-  words = db.shared_words.all_with_key(it => it.meaning, meaning_id).to_map()
-  for id, shared in words {
-    invariant every other, _ in words {
-      _rest.has(other) or is_seen_if_left(db, placed, sight, other)
-    }
-
-    if shared.group is none or placed.has(id) or is_hidden(db, shared) { continue }
-    seen_in = sight.get(id)
-      else fail calls.invalid("A grouped word has just come onto this board. Take another look.")
-    if seen_in != shared.group and takes_from(db, placed, shared.group) {
-      fail calls.invalid("Another word has just been put with one of those. Take another look.")
-    }
-  }
-}
-
-fn takes_from(db: State, placed: Map<Text, SharedWord>, group: Int?) -> Bool {
-  placed.any((id, now) => now.group != group and db.shared_words.get(id)?.group == group)
-}
-
-fn word_as_judged(db: State, user: User, judged: Judged) -> SharedWord {
-  shared = access.word_to_group(db, user, judged.id)
-  if shared.word.spelling != judged.spelling {
-    fail calls.invalid("A speaker has just respelled one of those words. Take another look.")
-  }
-
-  if shared.group != judged.group or shared.is_borrowed != judged.is_borrowed {
-    fail calls.invalid("One of those words has just been moved. Take another look.")
-  }
-
-  shared
-}
-
-fn word_on_board(db: State, user: User, meaning_id: Str, judged: Judged) -> SharedWord {
-  shared = word_as_judged(db, user, judged)
-  if shared.word.meaning_id != meaning_id {
-    fail calls.invalid("Only words for the same meaning can be grouped.")
-  }
-
-  shared
-}
-
-fn first_unused_group(db: State, meaning_id: Str) -> Int {
-  claim are_unused_from(db, meaning_id, result)
-
-  words = db.shared_words.all_with_key(it => it.meaning, meaning_id).values()
-  (words.filter_map(shared => shared.group).max() else 0) + 1
 }
