@@ -5,6 +5,11 @@
 // A word as the linguist saw it.
 pub data Judged { id: Text, spelling: Text, group: Int?, is_borrowed: Bool }
 
+// A word waits until she has put it in a group or in "Borrowed".
+pub fn is_waiting(group: Int?, is_borrowed: Bool) -> Bool { group is none and not is_borrowed }
+
+pub fn Judged.is_waiting(self) -> Bool { is_waiting(@group, @is_borrowed) }
+
 // A group is named by a word that's in it. Its number may be given to another group once its words
 // have been withdrawn.
 pub type Placement = ungrouped | borrowed | new_group | beside(Judged)

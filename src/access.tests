@@ -54,7 +54,7 @@ test "only staff can tell what a member's email address is" with scenarios {
     _ = visitor.post_call(Server.progress.still_to_answer(ids[0], bo_id))
     meaning = copy bo.send(Server.meanings.all(list_id))[0]
     words = bo.send(Server.boards.of_meaning(meaning.id)).words
-    bo.send(Server.groups.place(moving([words[0].judged()], :new_group), sight_of(words)))
+    bo.send(Server.groups.place(moving([words[0].judged], :new_group), sight_of(words)))
   })
 }
 

@@ -18,7 +18,7 @@ fn borrowed_water() -> Survey {
 
 fn totals(survey: Survey) -> Text {
   overview = survey.lena.send(Server.results.overview(survey.id))
-  "{overview.words} shared, {overview.ungrouped} not grouped, {overview.borrowed} borrowed"
+  "{overview.words} shared, {overview.waiting} not grouped, {overview.borrowed} borrowed"
 }
 
 test "a borrowed word is shown and counted, but not compared" with test_tabs {

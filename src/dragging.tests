@@ -61,7 +61,7 @@ test "a word can be dragged into a group, by a mouse or a finger" {
       tab.finger_up()
     }
 
-    expect becomes_true(2s, () => survey.board("water").all(word => word.group == 1))
+    expect becomes_true(2s, () => survey.board("water").all(word => word.judged.group == 1))
     expect tab.count(css(":checked")) == 0
   })
 }
@@ -180,36 +180,37 @@ type BoardChange = withdrawn | respelled | shared | regrouped | merged | borrowe
 fn change_board(survey: Survey, kind: BoardChange, word: BoardWord, fresh: Text) {
   speaker = survey.lena_in(word.language)
   match kind {
-    :withdrawn => speaker.withdraw(word.spelling)
-    :respelled => speaker.respell(word.spelling, fresh)
+    :withdrawn => speaker.withdraw(word.judged.spelling)
+    :respelled => speaker.respell(word.judged.spelling, fresh)
     :shared => speaker.give("star", fresh)
-    :regrouped => survey.group("star", [word.spelling])
-    :merged => if survey.board("star").first_where(it => it.group is not none) is some(other) {
-      survey.move("star", [word.spelling], :beside(other.judged()))
+    :regrouped => survey.group("star", [word.judged.spelling])
+    :merged => if survey.board("star").first_where(it => it.judged.group is not none)
+        is some(other) {
+      survey.move("star", [word.judged.spelling], :beside(other.judged))
     }
-    :borrowed => survey.move("star", [word.spelling], :borrowed)
+    :borrowed => survey.move("star", [word.judged.spelling], :borrowed)
   }
 }
 
 fn label_of(word: BoardWord) -> Text {
-  if word.group is some(group) { return "Group {group}" }
-  if word.is_borrowed { "Borrowed" } else { "Not grouped" }
+  if word.judged.group is some(group) { return "Group {group}" }
+  if word.judged.is_borrowed { "Borrowed" } else { "Not grouped" }
 }
 
 // Whether a word is in the tray that had this label and these words when she took it there.
 fn has_landed(id: Str, label: Str, fellows: [BoardWord], board: [BoardWord]) -> Bool {
-  word = board.first_where(it => it.id == id) else return false
-  together = board.filter(it => it.id != id and label_of(it) == label_of(word))
-  if label == "New group" { return word.group is not none and together.is_empty() }
-  label_of(word) == label and (word.group is none or together.any(it => fellows.has(it)))
+  word = board.first_where(it => it.judged.id == id) else return false
+  together = board.filter(it => it.judged.id != id and label_of(it) == label_of(word))
+  if label == "New group" { return word.judged.group is not none and together.is_empty() }
+  label_of(word) == label and (word.judged.group is none or together.any(it => fellows.has(it)))
 }
 
 // Whether moving this word would leave another in a group that she hasn't seen it in: one that's
 // new to the board, or one that has joined this word's group.
 fn leaves_unseen(word: BoardWord, seen: [BoardWord], now: [BoardWord]) -> Bool {
-  now.filter(it => it.group is not none).any(other => {
-    was = seen.first_where(it => it.id == other.id) else return true
-    other.group == word.group and was.group != word.group
+  now.filter(it => it.judged.group is not none).any(other => {
+    was = seen.first_where(it => it.judged.id == other.judged.id) else return true
+    other.judged.group == word.judged.group and was.judged.group != word.judged.group
   })
 }
 
@@ -239,7 +240,7 @@ test "a held word lands in its tray, or else nothing changes and she's told" {
       labels = tab.texts(css(".tray h2")).filter(it => it != label_of(word))
       label = labels[rng.below(labels.size)]
       fellows = seen.filter(it => label_of(it) == label)
-      hold(tab, means, word.spelling, label)
+      hold(tab, means, word.judged.spelling, label)
       held_at = tab.bounding_box(css("[aria-label='Words in {label}']"))
 
       for number in 0..2 {
@@ -256,8 +257,9 @@ test "a held word lands in its tray, or else nothing changes and she's told" {
       has_tray = not label.starts_with("Group") or fellows.any(it => before.has(it))
       is_told = tab.has_text(css("body"), " just ")
       if before.has(word) and has_tray and not leaves_unseen(word, seen, before) {
-        expect has_landed(word.id, label, fellows, after) and not is_told
-        expect after.filter(it => it.id != word.id) == before.filter(it => it.id != word.id)
+        expect has_landed(word.judged.id, label, fellows, after) and not is_told
+        expect after.filter(it => it.judged.id != word.judged.id)
+          == before.filter(it => it.judged.id != word.judged.id)
       } else {
         expect after == before and is_told
       }

@@ -15,11 +15,11 @@ test "a word keeps its group through a new note, but not a new spelling or a wit
     (survey, ana, hemi) = two_waters()
     survey.group("water", ["vai", "wai"])
     ana.respell("vai", "vai", note: "Fresh water")
-    expect survey.board("water").all(word => word.group == 1)
+    expect survey.board("water").all(word => word.judged.group == 1)
     ana.respell("vai", "tahi")
     hemi.withdraw("wai")
     hemi.share("wai")
-    expect survey.board("water").map(word => word.group) == [none, none]
+    expect survey.board("water").map(word => word.judged.group) == [none, none]
   })
 }
 
@@ -39,7 +39,7 @@ test "a speaker can't group words, and nobody can group them across meanings" {
       expect survey.lena.send(call) fails e and e.message.starts_with("Only words for the same")
     }
 
-    expect survey.board("water").all(word => word.group is none)
+    expect survey.board("water").all(word => word.judged.group is none)
   })
 }
 
@@ -50,8 +50,7 @@ test "another list's linguist can't move a word here, or put one of hers beside 
     survey.group("water", ["vai"])
     (vai, mal) = (copy survey.seen("water", ["vai"])[0], joined("mal"))
     meaning = copy mal.send(Server.meanings.all(mal.send(Server.example.load())))[0]
-    own = copy mal.send(Server.boards.of_meaning(meaning.id)).words[0]
-    hers = Judged { id: own.id, spelling: own.spelling, group: own.group, is_borrowed: false }
+    hers = copy mal.send(Server.boards.of_meaning(meaning.id)).words[0].judged
     for step in [
       moving([vai], :ungrouped), moving([vai], :new_group), moving([vai], :beside(hers)),
       moving([hers], :beside(vai)), moving([hers, vai], :new_group), moving([vai], :borrowed),
@@ -72,8 +71,8 @@ test "a removed speaker's word comes back to its group, unless its meaning has b
     expect survey.board("water").size == 1
     survey.group("water", ["wai"])
     survey.set_removed("ana", "Tongan", false)
-    expect survey.board("water").map(word => word.group) == [2, none]
-    expect survey.board("fire").map(word => word.group) == [1]
+    expect survey.board("water").map(word => word.judged.group) == [2, none]
+    expect survey.board("fire").map(word => word.judged.group) == [1]
   })
 }
 

@@ -220,7 +220,7 @@ test "a word that's withdrawn while it's being grouped stays withdrawn" {
       (copy ana.client, Server.words.withdraw(ana.language_id, ana.word("vai").id)),
     ]
     _ = simulate(only: [], () => tasks.map_index(2, i => racers[i].0.post_call(racers[i].1)))
-    expect survey.board("water").map(word => word.spelling) == ["wai"]
+    expect survey.board("water").map(word => word.judged.spelling) == ["wai"]
     expect ana.words().map(word => word.is_shared) == [false]
   })
 }
@@ -264,7 +264,7 @@ fn placement(target: Target, board: [BoardWord]) -> Placement {
     :new_group => :new_group
     :beside(pick) => {
       word = board[pick % board.size]
-      if word.group is none { :new_group } else { :beside(word.judged()) }
+      if word.judged.group is none { :new_group } else { :beside(word.judged) }
     }
   }
 }
@@ -278,18 +278,20 @@ fn happen(survey: Survey, event: Event) {
       speaker.give("fire", "auahi{speaker.words().size}")
     }
     :move(pick, target) =>
-      survey.place("fire", moving([board[pick % board.size].judged()], placement(target, board)))
+      survey.place("fire", moving([board[pick % board.size].judged], placement(target, board)))
   }
 }
 
 // Whether NOTES.md allows a step that was made on the board `seen`, and finds it as it is `now`.
 fn is_allowed(word: BoardWord, to: Placement, seen: [BoardWord], now: [BoardWord]) -> Bool {
   joined = if to is :beside(relative) { some(relative) } else { none }
-  names_hold = now.has(word) and (joined is none or now.any(it => it.judged() == joined))
-  has_stranger = now.any(it => it.group is not none and not seen.any(was => was.id == it.id))
-  leaves_newcomer = word.group is not none
-    and joined?.group != word.group
-    and now.any(it => it.group == word.group and not seen.has(it))
+  names_hold = now.has(word) and (joined is none or now.any(it => it.judged == joined))
+  has_stranger = now.any(
+    it => it.judged.group is not none and not seen.any(was => was.judged.id == it.judged.id)
+  )
+  leaves_newcomer = word.judged.group is not none
+    and joined?.group != word.judged.group
+    and now.any(it => it.judged.group == word.judged.group and not seen.has(it))
   names_hold and not has_stranger and not leaves_newcomer
 }
 
@@ -308,11 +310,12 @@ test "a late step is saved or refused as NOTES.md says" (
     for event in meanwhile { happen(survey, event) }
     now = survey.board("fire")
 
-    step = Server.groups.place(moving([word.judged()], to), sight_of(seen))
+    step = Server.groups.place(moving([word.judged], to), sight_of(seen))
     if is_allowed(word, to, seen, now) {
       survey.lena.send(step)
       for island in Island.all { happen(survey, :set_removed(island, false)) }
-      expect survey.board("fire").all(it => it.group is none or seen.any(was => was.id == it.id))
+      expect survey.board("fire")
+        .all(it => it.judged.group is none or seen.any(was => was.judged.id == it.judged.id))
     } else {
       expect survey.lena.send(step) fails e and e.message.contains(" just ")
       expect survey.board("fire") == now

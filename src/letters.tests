@@ -95,8 +95,8 @@ test "a letter in an edited or an added word's note leaves its spelling and its 
     tab.click("Share: eye")
 
     noted = (survey.board("hand") + survey.board("eye")).filter(it => it.note == "from Raʻiatea")
-    expect noted.map(word => word.spelling) == ["rima", "nohi"]
-    expect noted.map(word => word.group) == [1, none]
+    expect noted.map(word => word.judged.spelling) == ["rima", "nohi"]
+    expect noted.map(word => word.judged.group) == [1, none]
   })
 }
 

@@ -310,7 +310,7 @@ fn Real.expect_forms(self, model: Model) {
 fn Real.expect_boards(self, model: Model) {
   for meaning in Meaning.all {
     shown = @survey.board(meaning.name)
-      .map(it => ("{it.speaker} {it.spelling} {it.is_borrowed}", it.group))
+      .map(it => ("{it.speaker} {it.judged.spelling} {it.judged.is_borrowed}", it.judged.group))
     usable = model.usable(meaning)
       .map(it => ("{it.person.name} {it.spelling.name} {it.is_borrowed}", it.group))
     expect with_relatives(shown) == with_relatives(usable)
@@ -355,7 +355,7 @@ fn Real.expect_scores(self, model: Model) {
   overview = @survey.lena.send(Server.results.overview(@survey.id))
   counted = model.asked().flat_map(meaning => model.usable(meaning))
   expect (overview.meanings, overview.words) == (model.asked().size, counted.size)
-  expect overview.ungrouped == counted.count(word => word.waits())
+  expect overview.waiting == counted.count(word => word.waits())
   expect overview.borrowed == counted.count(word => word.is_borrowed)
 
   pairs: [(Language, Language)] = [(:tongan, :samoan), (:tongan, :maori), (:samoan, :maori)]

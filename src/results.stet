@@ -36,7 +36,7 @@ pub data Overview {
   pairs: List<Pair>,
   meanings: Int,
   words: Int,
-  ungrouped: Int,  // This leaves out those that are borrowed.
+  waiting: Int,
   borrowed: Int,
 }
 
@@ -71,7 +71,7 @@ export query overview(user: User, db: State, list_id: Text) -> Overview {
     pairs,
     meanings: rows.size,
     words: rows.sum(row => row.size),
-    ungrouped: found.entries.sum(entry => entry.waiting_count()),
+    waiting: found.entries.sum(entry => entry.waiting_count()),
     borrowed: found.entries.sum(entry => entry.words.count(((_, shared)) => shared.is_borrowed)),
   }
 }

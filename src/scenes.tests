@@ -171,10 +171,12 @@ pub fn moving(words: List<Judged>, placement: Placement) -> List<Move> {
 // A meaning's words that have these spellings, as Lena sees them now, in one language or in all.
 pub fn Survey.seen(self, gloss: Str, spellings: [Str], language: Str = "") -> List<Judged> {
   words = @board(gloss).filter(word => language.is_empty() or word.language == language)
-  words.filter(word => spellings.has(word.spelling)).map(word => word.judged())
+  words.filter(word => spellings.has(word.judged.spelling)).map(word => word.judged)
 }
 
-pub fn sight_of(words: [BoardWord]) -> Sight { Map.of(words, word => (word.id, word.group)) }
+pub fn sight_of(words: [BoardWord]) -> Sight {
+  Map.of(words, word => (word.judged.id, word.judged.group))
+}
 
 pub fn Survey.sight(self, gloss: Str) -> Sight { sight_of(@board(gloss)) }
 
@@ -194,8 +196,8 @@ pub fn Survey.accept_suggestions(self, gloss: Str) { @place(gloss, @suggestions(
 // The words in each of a meaning's groups, as in "vai wai".
 pub fn Survey.groups(self, gloss: Str) -> List<Text> {
   words = @board(gloss)
-  Set.of(words.filter_map(word => word.group).sorted()).keys().map(group => {
-    words.filter(word => word.group == group).map(word => word.spelling).join(" ")
+  Set.of(words.filter_map(word => word.judged.group).sorted()).keys().map(group => {
+    words.filter(word => word.judged.group == group).map(word => word.judged.spelling).join(" ")
   })
 }
 

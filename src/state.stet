@@ -109,7 +109,7 @@ pub data SharedWord {
   is_borrowed: Bool = false,
 } where not is_borrowed or group is none
 
-pub fn SharedWord.is_waiting(self) -> Bool { @group is none and not @is_borrowed }
+pub fn SharedWord.is_waiting(self) -> Bool { moves.is_waiting(@group, @is_borrowed) }
 
 pub fn SharedWord.judged(self, id: Str) -> Judged {
   Judged { id, spelling: @word.spelling, group: @group, is_borrowed: @is_borrowed }

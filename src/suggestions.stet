@@ -104,7 +104,7 @@ spec fn are_sorted_out(sets: Map<Pattern, List<Judged>>, board: [Candidate]) -> 
 fn for_alike(alike: [Judged]) -> Move? {
   claim if result is some(move) { is_suggestion_for(move, alike) } else { not is_due(alike) }
 
-  words = alike.filter(word => is_waiting(word))
+  words = alike.filter(word => word.is_waiting())
   if words.is_empty() or alike.any(word => word.is_borrowed) { return none }
   if alike.first_where(word => word.group is not none) is some(reason) {
     if alike.any(word => word.group is not none and word.group != reason.group) { return none }
@@ -113,5 +113,3 @@ fn for_alike(alike: [Judged]) -> Move? {
 
   if words.size >= 2 { Move { words, placement: :new_group } } else { none }
 }
-
-fn is_waiting(word: Judged) -> Bool { word.group is none and not word.is_borrowed }

@@ -125,8 +125,8 @@ def new_word(language, meaning, number):
     }
 
 
-def as_judged(word):
-    return {field: word.get(field) for field in ("id", "spelling", "group", "is_borrowed")}
+def as_judged(board):
+    return [word["judged"] for word in board["words"]]
 
 
 def sight_of(words):
@@ -173,9 +173,8 @@ def a_list_with_a_word_in_nearly_every_place(server):
         for language in languages:
             word = new_word(language, meaning, 0) | {"details": {"spelling": "vai", "note": ""}}
             lena.call("words/add", **word, is_shared=True)
-        board = lena.call("boards/of_meaning", meaning_id=meaning["id"])["words"]
-        judged = [as_judged(it) for it in board]
-        moves = [{"words": judged, "placement": "new_group"}]
+        board = as_judged(lena.call("boards/of_meaning", meaning_id=meaning["id"]))
+        moves = [{"words": board, "placement": "new_group"}]
         lena.call("groups/place", moves=moves, sight=sight_of(board))
 
     for_each(meanings, fill)
@@ -212,15 +211,15 @@ def a_board_with_the_most_words(server):
     ]
     for_each(words, lambda word: lena.call("words/add", **word, is_shared=True))
     waiting = lena.quickly("boards/of_meaning", meaning_id=meaning["id"])
-    lena.quickly("groups/place", moves=waiting["suggestions"], sight=sight_of(waiting["words"]))
-    board = lena.quickly("boards/of_meaning", meaning_id=meaning["id"])["words"]
+    lena.quickly("groups/place", moves=waiting["suggestions"], sight=sight_of(as_judged(waiting)))
+    board = as_judged(lena.quickly("boards/of_meaning", meaning_id=meaning["id"]))
     assert len({it["group"] for it in board}) == len(words) // 2
 
     # This leaves the most grouped words to be checked against what she saw.
-    in_place = {"words": [as_judged(board[0])], "placement": {"beside": as_judged(board[0])}}
+    in_place = {"words": [board[0]], "placement": {"beside": board[0]}}
     lena.quickly("groups/place", moves=[in_place], sight=sight_of(board))
 
-    everything = {"words": [as_judged(it) for it in board], "placement": "borrowed"}
+    everything = {"words": board, "placement": "borrowed"}
     lena.quickly("groups/place", moves=[everything], sight=sight_of(board))
     assert lena.quickly("results/overview", list_id=list_id)["borrowed"] == len(words)
 
@@ -242,7 +241,7 @@ def a_list_where_every_word_waits(server):
     side_list = lena.quickly("side_list/all", list_id=list_id)
     assert [it["suggestions"] for it in side_list] == [LANGUAGES // 2] * MEANINGS
     board = lena.quickly("boards/of_meaning", meaning_id=meanings[0]["id"])
-    lena.quickly("groups/place", moves=board["suggestions"], sight=sight_of(board["words"]))
+    lena.quickly("groups/place", moves=board["suggestions"], sight=sight_of(as_judged(board)))
 
 
 def a_speaker_on_many_lists(server):

@@ -12,24 +12,20 @@ import ./suggestion_list { SuggestionList }
 // `placement` is what to send for a word that's put here.
 data Tray { label: Text, placement: Placement, words: List<BoardWord> }
 
-fn judged(word: BoardWord) -> Judged {
-  Judged { id: word.id, spelling: word.spelling, group: word.group, is_borrowed: word.is_borrowed }
-}
-
 // The groups come after the words that wait, and before the trays for a new group and for loans.
 fn trays_of(words: [BoardWord]) -> List<Tray> {
   var trays: List<Tray> = [
     Tray {
       label: "Not grouped",
       placement: :ungrouped,
-      words: words.filter(word => word.group is none and not word.is_borrowed),
+      words: words.filter(word => word.judged.is_waiting()),
     },
   ]
-  for group in Set.of(words.filter_map(word => word.group).sorted()) {
-    members = words.filter(word => word.group == group)
+  for group in Set.of(words.filter_map(word => word.judged.group).sorted()) {
+    members = words.filter(word => word.judged.group == group)
     trays.push(Tray {
       label: "Group {group}",
-      placement: :beside(judged(members[0])),
+      placement: :beside(members[0].judged),
       words: members,
     })
   }
@@ -38,7 +34,7 @@ fn trays_of(words: [BoardWord]) -> List<Tray> {
   trays.push(Tray {
     label: "Borrowed",
     placement: :borrowed,
-    words: words.filter(word => word.is_borrowed),
+    words: words.filter(word => word.judged.is_borrowed),
   })
 
   trays
@@ -51,10 +47,14 @@ pub view GroupBoard(board: Board, sent: List<Move>, latest: Board, on.hold: Bool
   var chosen = List<Judged>()
   live trays = trays_of(board.words)
   live lists = @trays.map(tray => tray.words)
-  live dragging =
-    sortable.board(@lists, word => word.id, word => word.spelling, on.move: drop(value))
+  live dragging = sortable.board(
+    @lists,
+    word => word.judged.id,
+    word => word.judged.spelling,
+    on.move: drop(value),
+  )
   live is_holding = @dragging.holding is not none
-  live still_shared = Set.of(latest.words.map(word => word.id))
+  live still_shared = Set.of(latest.words.map(word => word.judged.id))
 
   task report_holding {
     restart on @is_holding
@@ -63,8 +63,8 @@ pub view GroupBoard(board: Board, sent: List<Move>, latest: Board, on.hold: Bool
   }
 
   fn choose(words: List<BoardWord>, is_chosen: Bool) {
-    @chosen.retain(it => not words.any(word => word.id == it.id))
-    if is_chosen { @chosen += words.map(judged) }
+    @chosen.retain(it => not words.any(word => word.judged.id == it.id))
+    if is_chosen { @chosen += words.map(word => word.judged) }
   }
 
   fn send(moves: List<Move>) {
@@ -73,19 +73,19 @@ pub view GroupBoard(board: Board, sent: List<Move>, latest: Board, on.hold: Bool
   }
 
   fn move_word(word: BoardWord, placement: Placement) {
-    send([Move { words: [judged(word)], placement }])
+    send([Move { words: [word.judged], placement }])
   }
 
   fn drop(move: sortable.Move<Text>) {
-    word = board.words.first_where(it => it.id == move.id) else return
+    word = board.words.first_where(it => it.judged.id == move.id) else return
     if move.to.list == move.from.list { return }
 
     // The word that names a group may have left it during the drag, and any that stayed will do.
     tray = @trays[move.to.list]
-    stayed = tray.words.first_where(it => it.group is not none and latest.words.has(it))
+    stayed = tray.words.first_where(it => it.judged.group is not none and latest.words.has(it))
     move_word(
       word,
-      if stayed is some(relative) { :beside(judged(relative)) } else { tray.placement },
+      if stayed is some(relative) { :beside(relative.judged) } else { tray.placement },
     )
   }
 
@@ -114,7 +114,7 @@ pub view GroupBoard(board: Board, sent: List<Move>, latest: Board, on.hold: Bool
           if not tray.words.is_empty() {
             <Tick
               label="Choose all in {tray.label}"
-              is_chosen={tray.words.all(word => @chosen.any(it => it.id == word.id))}
+              is_chosen={tray.words.all(word => @chosen.any(it => it.id == word.judged.id))}
               on.choose={choose(tray.words, value)}
             >
               <small>"All"</small>
@@ -132,9 +132,9 @@ pub view GroupBoard(board: Board, sent: List<Move>, latest: Board, on.hold: Bool
               word={word}
               gloss={board.gloss}
               trays={@trays}
-              is_moving={is_moved(sent, word.id)}
-              is_gone={not @still_shared.has(word.id)}
-              is_chosen={@chosen.any(it => it.id == word.id)}
+              is_moving={is_moved(sent, word.judged.id)}
+              is_gone={not @still_shared.has(word.judged.id)}
+              is_chosen={@chosen.any(it => it.id == word.judged.id)}
               on.choose={choose([word], value)}
               on.move={move_word(word, value)}
             />
@@ -153,8 +153,9 @@ fn is_moved(moves: [Move], id: Str) -> Bool {
 // A tab's steps are saved in order, so those that she has `sent` come before the next.
 fn sight_of(words: [BoardWord], sent: [Move]) -> Sight {
   Map.of(words, word => {
-    move = sent.first_where(it => it.words.has(judged(word))) else return (word.id, word.group)
-    (word.id, if move.placement is :beside(relative) { relative.group } else { none })
+    move = sent.first_where(it => it.words.has(word.judged))
+      else return (word.judged.id, word.judged.group)
+    (word.judged.id, if move.placement is :beside(relative) { relative.group } else { none })
   })
 }
 
@@ -232,18 +233,18 @@ view WordCard(
 ) {
   <div class="word-card" class.moving={is_moving} class.gone={is_gone}>
     <Tick
-      label="Choose {word.language} {word.spelling}"
+      label="Choose {word.language} {word.judged.spelling}"
       is_chosen={is_chosen}
       on.choose={on.choose(value)}
     >
       <span>
-        <span class="word">{word.spelling}</span>
+        <span class="word">{word.judged.spelling}</span>
         <small class="detail">"{word.language} · {word.speaker}"</small>
         if not word.note.is_empty() { <small class="detail"><i>{word.note}</i></small> }
         if word.asked_as != gloss { <small class="detail">"Given for “{word.asked_as}”"</small> }
       </span>
     </Tick>
-    <menus.Menu class="ghost icon small" aria-label="Move {word.language} {word.spelling}">
+    <menus.Menu class="ghost icon small" aria-label="Move {word.language} {word.judged.spelling}">
       view label() { <Icon name={icons.arrow_right_left}/> }
       <Destinations
         trays={trays.filter(tray => not tray.words.has(word))}

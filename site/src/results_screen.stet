@@ -12,7 +12,7 @@ view ResultsScreen(list_id: Text) at "/lists/{list_id}/results" in ListLayout {
   <title>"How the languages compare"</title>
   <header>
     <h1>"How the languages compare"</h1>
-    if @list.is_linguist and @overview.ungrouped > 0 {
+    if @list.is_linguist and @overview.waiting > 0 {
       <a class="button primary" href="/lists/{list_id}/groups">"Group the new words"</a>
     }
   </header>
@@ -38,7 +38,7 @@ view Totals(overview: Overview) {
     <div><dt>"Languages"</dt><dd>{overview.languages.size}</dd></div>
     <div><dt>"Meanings"</dt><dd>{overview.meanings.with_commas()}</dd></div>
     <div><dt>"Shared words"</dt><dd>{overview.words.with_commas()}</dd></div>
-    <div><dt>"Not grouped yet"</dt><dd>{overview.ungrouped.with_commas()}</dd></div>
+    <div><dt>"Not grouped yet"</dt><dd>{overview.waiting.with_commas()}</dd></div>
     <div><dt>"Borrowed"</dt><dd>{overview.borrowed.with_commas()}</dd></div>
   </dl>
 }

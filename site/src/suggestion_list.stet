@@ -44,7 +44,7 @@ pub view SuggestionList(board: Board, on.accept: List<Move>) {
 }
 
 view Named(word: Judged, words: List<BoardWord>) {
-  language = words.first_where(it => it.id == word.id)?.language
+  language = words.first_where(it => it.judged.id == word.id)?.language
     else panic("a suggestion names only words on its board")
 
   <span class="word">{word.spelling}</span>
