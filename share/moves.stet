@@ -17,6 +17,10 @@ pub type Placement = ungrouped | borrowed | new_group | beside(Judged)
 // Words that go to one place.
 pub data Move { words: List<Judged>, placement: Placement }
 
+pub fn is_moving(moves: [Move], id: Str) -> Bool {
+  moves.any(move => move.words.any(word => word.id == id))
+}
+
 // The id of every word on her board, and the group that she took it to be in, counting her earlier
 // steps that hadn't been answered yet.
 pub type Sight = Map<Text, Int?>

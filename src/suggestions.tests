@@ -156,3 +156,14 @@ test "accepting all makes separate groups, of just the words that she was shown"
     expect survey.score("Tahitian", "Māori") == "7 of 9"
   })
 }
+
+test "no suggestion can be accepted until her last step has been answered" with test_tabs {
+  play(() => {
+    tab = load_example().open_board("house")
+    tab.set_network(:late_request(3s))
+    for label in ["Move Fijian vale", "To Borrowed"] { tab.click(label) }
+    expect tab.is_disabled("Accept for hale") and tab.texts(css(".moving .word")) == ["vale"]
+    wait(20s)
+    expect not tab.is_disabled("Accept for hale") and tab.count(css(".moving")) == 0
+  })
+}

@@ -4,95 +4,32 @@ import browser
 import icons { Icon }
 import extra/sortable
 import widgets/menus
-import ../../share/moves { Judged, Move, Placement, Sight }
-import ../../src/boards { Board, BoardWord }
-import ../../src/groups
+import ../../share/moves { Judged, Move, Placement }
+import ../../src/boards { BoardWord }
+import ./steady_board { steady_board, word_drag }
 import ./suggestion_list { SuggestionList }
+import ./trays { Tray }
 
-// `placement` is what to send for a word that's put here.
-data Tray { label: Text, placement: Placement, words: List<BoardWord> }
-
-// The groups come after the words that wait, and before the trays for a new group and for loans.
-fn trays_of(words: [BoardWord]) -> List<Tray> {
-  var trays: List<Tray> = [
-    Tray {
-      label: "Not grouped",
-      placement: :ungrouped,
-      words: words.filter(word => word.judged.is_waiting()),
-    },
-  ]
-  for group in Set.of(words.filter_map(word => word.judged.group).sorted()) {
-    members = words.filter(word => word.judged.group == group)
-    trays.push(Tray {
-      label: "Group {group}",
-      placement: :beside(members[0].judged),
-      words: members,
-    })
-  }
-
-  trays.push(Tray { label: "New group", placement: :new_group, words: [] })
-  trays.push(Tray {
-    label: "Borrowed",
-    placement: :borrowed,
-    words: words.filter(word => word.judged.is_borrowed),
-  })
-
-  trays
-}
-
-// `board` has to stay the same from `on.hold(true)` to `on.hold(false)`, while she holds a word,
-// since a drag knows a tray only by its position. What `latest` no longer has is drawn blank.
-pub view GroupBoard(board: Board, sent: List<Move>, latest: Board, on.hold: Bool) {
+pub view GroupBoard(steady: steady_board) {
   // Each word as it was when it was ticked, so that the move is refused if it has changed since.
   var chosen = List<Judged>()
-  live trays = trays_of(board.words)
-  live lists = @trays.map(tray => tray.words)
-  live dragging = sortable.board(
-    @lists,
-    word => word.judged.id,
-    word => word.judged.spelling,
-    on.move: drop(value),
-  )
-  live is_holding = @dragging.holding is not none
-  live still_shared = Set.of(latest.words.map(word => word.judged.id))
-
-  task report_holding {
-    restart on @is_holding
-
-    on.hold(@is_holding)
-  }
+  live drag = word_drag(steady, on.drop: send([value]))
 
   fn choose(words: List<BoardWord>, is_chosen: Bool) {
     @chosen.retain(it => not words.any(word => word.judged.id == it.id))
     if is_chosen { @chosen += words.map(word => word.judged) }
   }
 
-  fn send(moves: List<Move>) {
-    @chosen.retain(it => not is_moved(moves, it.id))
-    Server.groups.place(moves, sight_of(board.words, sent))
+  fn send(step: List<Move>) {
+    @chosen.retain(it => not moves.is_moving(step, it.id))
+    steady.send(step)
   }
 
-  fn move_word(word: BoardWord, placement: Placement) {
-    send([Move { words: [word.judged], placement }])
-  }
-
-  fn drop(move: sortable.Move<Text>) {
-    word = board.words.first_where(it => it.judged.id == move.id) else return
-    if move.to.list == move.from.list { return }
-
-    // The word that names a group may have left it during the drag, and any that stayed will do.
-    tray = @trays[move.to.list]
-    stayed = tray.words.first_where(it => it.judged.group is not none and latest.words.has(it))
-    move_word(
-      word,
-      if stayed is some(relative) { :beside(relative.judged) } else { tray.placement },
-    )
-  }
-
-  if not board.suggestions.is_empty() {
-    <div class.gone={board.suggestions != latest.suggestions}>
+  if not steady.board.suggestions.is_empty() {
+    <div class.gone={steady.are_suggestions_gone}>
       <SuggestionList
-        board={board}
+        board={steady.board}
+        is_saving={steady.is_saving}
         on.accept={
           send(value)
           Window.focus("chosen")
@@ -102,12 +39,12 @@ pub view GroupBoard(board: Board, sent: List<Move>, latest: Board, on.hold: Bool
   }
   <ChosenBar
     count={@chosen.size}
-    trays={@trays}
+    trays={steady.trays}
     on.move={send([Move { words: @chosen, placement: value }])}
     on.clear={@chosen = []}
   />
   <div class="trays">
-    for index, tray in @trays key tray.label {
+    for index, tray in steady.trays key tray.label {
       <section class="tray" class.grouped={tray.placement is :beside(_)} aria-label={tray.label}>
         <div class="tray-heading">
           <h2>{tray.label}</h2>
@@ -123,20 +60,20 @@ pub view GroupBoard(board: Board, sent: List<Move>, latest: Board, on.hold: Bool
         </div>
         <sortable.Column
           class="tray-words"
-          board={@dragging}
+          board={@drag.columns}
           index={index}
           label="Words in {tray.label}"
         >
           view row(word) {
             <WordCard
               word={word}
-              gloss={board.gloss}
-              trays={@trays}
-              is_moving={is_moved(sent, word.judged.id)}
-              is_gone={not @still_shared.has(word.judged.id)}
+              gloss={steady.board.gloss}
+              trays={steady.trays}
+              is_moving={steady.is_moving(word)}
+              is_gone={steady.is_gone(word)}
               is_chosen={@chosen.any(it => it.id == word.judged.id)}
               on.choose={choose([word], value)}
-              on.move={move_word(word, value)}
+              on.move={send([Move { words: [word.judged], placement: value }])}
             />
           }
         </sortable.Column>
@@ -144,19 +81,6 @@ pub view GroupBoard(board: Board, sent: List<Move>, latest: Board, on.hold: Bool
       </section>
     }
   </div>
-}
-
-fn is_moved(moves: [Move], id: Str) -> Bool {
-  moves.any(move => move.words.any(word => word.id == id))
-}
-
-// A tab's steps are saved in order, so those that she has `sent` come before the next.
-fn sight_of(words: [BoardWord], sent: [Move]) -> Sight {
-  Map.of(words, word => {
-    move = sent.first_where(it => it.words.has(word.judged))
-      else return (word.judged.id, word.judged.group)
-    (word.judged.id, if move.placement is :beside(relative) { relative.group } else { none })
-  })
 }
 
 view ChosenBar(count: Int, trays: List<Tray>, on.move: Placement, on.clear) {

@@ -2,14 +2,13 @@
 import browser
 import icons { Icon }
 import router
-import ../../share/moves { Move }
-import ../../src/boards { Board }
-import ../../src/groups
+import ../../src/boards
 import ../../src/matches
 import ../../src/side_list { MeaningToGroup }
 import ./group_board { GroupBoard }
 import ./list_layout { ListLayout }
 import ./matches_dialog { MatchesDialog }
+import ./steady_board { steady_board }
 
 view GroupsLayout(list_id: Text, children: view()) at "/lists/{list_id}/groups" in ListLayout {
   live meanings = await Server.side_list.all(list_id)
@@ -95,44 +94,27 @@ view GroupsScreen(list_id: Text) at "/lists/{list_id}/groups" in GroupsLayout {
   </div>
 }
 
-// What a meaning's screen is drawn from. `sent` has the moves that haven't been answered yet.
-data Contents { board: Board, sent: List<Move>, next: MeaningToGroup? }
-
 view MeaningScreen(
   list_id: Text,
   meaning_id: Text,
 ) at "/lists/{list_id}/groups/{meaning_id}" in GroupsLayout {
   live meanings = await Server.side_list.all(list_id)
   live board = await Server.boards.of_meaning(meaning_id)
-  live latest = Contents {
-    board: @board,
-    sent: Server.groups.place.pending.flat_map(call => copy call.args.moves),
-    next: next_to_group(@meanings, meaning_id),
-  }
-
-  // While she holds a word, the screen stays as it was when she lifted it, so that no tray moves
-  // under her hand. The server refuses the drop if the word or its new group has changed since.
-  var at_lift: Contents? = none
-  live shown = @at_lift else @latest
+  live steady = steady_board(@board, next_to_group(@meanings, meaning_id))
 
   <title>"Words for “{@board.gloss}”"</title>
   <div class="row">
-    <hgroup><h1>"Words for “{@shown.board.gloss}”"</h1><p>{@shown.board.hint}</p></hgroup>
-    if @shown.next is some(next) {
+    <hgroup><h1>"Words for “{@steady.board.gloss}”"</h1><p>{@steady.board.hint}</p></hgroup>
+    if @steady.next is some(next) {
       <a class="button end" href="/lists/{list_id}/groups/{next.id}">
         "Next: {next.gloss}"<Icon name={icons.arrow_right}/>
       </a>
     }
   </div>
-  if @shown.board.words.is_empty() {
+  if @steady.board.words.is_empty() {
     <p class="empty">"No words are shared for this meaning."</p>
   } else {
-    <GroupBoard
-      board={@shown.board}
-      sent={@shown.sent}
-      latest={@board}
-      on.hold={@at_lift = if value { @latest } else { none }}
-    />
+    <GroupBoard steady={@steady}/>
   }
 }
 

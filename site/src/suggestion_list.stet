@@ -2,17 +2,14 @@
 import icons { Icon }
 import ../../share/moves { Judged, Move }
 import ../../src/boards { Board, BoardWord }
-import ../../src/groups
 
-pub view SuggestionList(board: Board, on.accept: List<Move>) {
-  // Until a step has been answered, these may be about words that it's moving.
-  live is_stale = not Server.groups.place.pending.is_empty()
-
+// None can be accepted while a step `is_saving`, since they may be about words that it's moving.
+pub view SuggestionList(board: Board, is_saving: Bool, on.accept: List<Move>) {
   <section class="card suggestions" aria-label="Suggestions">
     <div class="row">
       <h2><Icon name={icons.lightbulb}/>"Alike by your sound matches"</h2>
       if board.suggestions.size > 1 {
-        <button class="small end" disabled={@is_stale} on.click={on.accept(board.suggestions)}>
+        <button class="small end" disabled={is_saving} on.click={on.accept(board.suggestions)}>
           "Accept all"
         </button>
       }
@@ -33,7 +30,7 @@ pub view SuggestionList(board: Board, on.accept: List<Move>) {
         <button
           class="small"
           aria-label="Accept for {move.words[0].spelling}"
-          disabled={@is_stale}
+          disabled={is_saving}
           on.click={on.accept([move])}
         >
           "Accept"
