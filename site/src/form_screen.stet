@@ -84,7 +84,7 @@ view Blanks(language_id: Text, left: List<Blank>) {
         <Prompt blank={blank}/>
         <WordForm
           question={Question { language_id, meaning_id: blank.meaning_id, gloss: blank.gloss }}
-          on.save={if next_id is some(id) { Window.focus(word_form.field_id(id)) }}
+          on.save={if next_id is some(id) { Window.focus(word_form.word_field_id(id)) }}
         />
       </article>
     }

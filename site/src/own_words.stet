@@ -9,7 +9,8 @@ import widgets/toasts
 import ../../src/forms { Answer, OwnWords }
 import ../../src/words { OwnWord, Question }
 import ./layout { Field, FormButtons, FormDialog, HomeLayout }
-import ./word_form { Letters, WordForm }
+import ./letters { Letters }
+import ./word_form { WordForm }
 
 // A removed speaker can't open the list any more, so they find their words here.
 view KeptWordsScreen(language_id: Text) at "/words/{language_id}" in HomeLayout {
