@@ -40,9 +40,10 @@ export mutation add(user: User, edit db: State, edit tx: Tx, list_id: Text, line
       unicode.trim(it).is_empty() or asks_for(db, list_id, it)
     }
 
+    number = index + 1
     if unicode.trim(line).is_empty() { continue }
     MeaningDetails { gloss, hint } = parse_line(line) else fail refusal(
-      index,
+      number,
       "needs a meaning of up to 60 characters, and a hint of no more than 200.",
     )
 
@@ -50,14 +51,14 @@ export mutation add(user: User, edit db: State, edit tx: Tx, list_id: Text, line
     if find(db, list_id, gloss) is some((_, listed)) {
       if listed.is_set_aside {
         fail refusal(
-          index,
+          number,
           "has “{gloss}”, which is set aside. You can bring it back from the list.",
         )
       }
 
       if hint.is_empty() or hint == listed.hint { continue }
       fail refusal(
-        index,
+        number,
         "repeats “{gloss}” with a different hint. The difference belongs in the wording.",
       )
     }
@@ -77,8 +78,8 @@ export mutation add(user: User, edit db: State, edit tx: Tx, list_id: Text, line
   added
 }
 
-fn refusal(line_index: Size, reason: Str) -> calls.CallError {
-  calls.invalid("Line {line_index + 1} {reason}", field: "lines")
+fn refusal(line_number: Int, reason: Str) -> calls.CallError {
+  calls.invalid("Line {line_number} {reason}", field: "lines")
 }
 
 // Speakers are asked for a meaning that has this line's wording, and its hint if it gives one.

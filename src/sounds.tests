@@ -28,7 +28,7 @@ test "alike words have equally many pieces" {
   expect not are_alike("", "ulu", "u lu")
 }
 
-// ## The ticket's rule, as it's worded
+// ## Which words are alike, as NOTES.md words it
 
 type Letter = a | b | c
 type Letters = List<Letter> where it.size <= 5
