@@ -1,6 +1,6 @@
-import test_tabs { css }
+import test_tabs { css, open_tab }
 import server/scenarios
-import ./account { joined }
+import ./account { join_by_form, joined }
 import ./languages
 import ./main { play }
 import ./meanings
@@ -14,6 +14,26 @@ test "the example opens on its results" with scenarios, test_tabs {
     // Fijian's row, counted by hand from the table.
     expect tab.texts(css(".tile strong"))[..5]
       == ["6 of 11", "5 of 10", "4 of 8", "4 of 9", "3 of 8"]
+  })
+}
+
+test "the steps in README.md change a score as it says" with scenarios, test_tabs {
+  play(() => {
+    tab = open_tab("/")
+    join_by_form(tab, "lena")
+    tab.click("Try an example")
+    samoan_and_maori = css(".matrix tbody tr:nth-child(3) td:nth-child(6) strong")
+    expect tab.texts(samoan_and_maori) == ["8 of 10"]
+    for target in [
+      "Groups",
+      css(".side-list .gloss", text: "star"),
+      "Accept for whetū",
+      "Results",
+    ] {
+      tab.click(target)
+    }
+
+    expect tab.texts(samoan_and_maori) == ["9 of 11"]
   })
 }
 
