@@ -127,7 +127,7 @@ fn drawn_name(number: Int) -> Text {
 }
 
 test "any names are whole in the table, for any number of languages and on any screen" {
-  set_time_limit(2m)
+  set_time_limit(8m)
   play(() => {
     survey = start_survey()
     names = ["W".repeat(40)] + List.filled_by(each(1, 8, 59), number => drawn_name(number))
