@@ -40,7 +40,7 @@ None.
 - A list has up to 1,000 meanings, whose wordings must differ, ignoring case.
 - In "Add meanings", a line that has the wording of an earlier line, or of a meaning on the list, is refused if that meaning is set aside. Otherwise it's skipped if it has no hint or exactly the same one, and else refused, since the difference belongs in the wording. A refusal adds nothing, keeps what she typed, and names the first such line by its wording and its number as typed.
 - A meaning that's set aside is neither asked for nor compared, and no word can be added or shared for it. Its words and groups return if it's brought back.
-- If a meaning is reworded, its words' speakers and the linguist see the wording that those were given for.
+- A reworded meaning keeps its words, and their speakers and the linguist see the wording that they were given for.
 
 ### Languages and speakers
 - A list has up to 60 languages, with different names. One can be deleted until someone joins it.
